@@ -1,0 +1,29 @@
+# Notes
+
+## Open questions
+- **What is blamed when a room's own switch is known to work?** The brief says that every live complaint is in an outage, and also that no such switch is blamed. So the room gets an outage of its own, which points to its cable, socket or access point.
+- **What does a working report show once the tree has been changed?** A move may be a real change of cables, or may correct a mistake in the record. To be safe under both, a report clears the devices that it went through when it was made, and whatever those hang from now. That can leave an outage split until someone says "Still down".
+- **When is a screen "loaded", if it updates itself?** When the technician opened it, or last pressed "Add to the list". A complaint that arrives by itself is shown, but their repair leaves it open.
+
+## Rules that must always hold
+Who may do what:
+- A visitor sees nothing. Nor does someone who has joined, until a technician lets them in.
+- A teacher sees the board, the diagram and every thread. They say that any room is down or working, withdraw their own complaints, and choose their own rooms.
+- A technician also records the network, posts updates and repairs, keeps notes on equipment, and lets teachers in, invites them or disables them.
+- An admin also gives out roles.
+- Only technicians and admins see the notes on equipment, or anyone's email address.
+
+Outages:
+- A device is never blamed for a complaint when a newer report shows a room working through it.
+- Every live complaint belongs to exactly one outage.
+- Complaints are grouped under as few devices as possible, and each group is under the lowest device that explains it.
+
+Complaints:
+- A repair never closes a complaint made after the technician's screen was loaded.
+- A complaint ends in only four ways: a repair at or above its room, a newer report that its room works, its author withdrawing it, or its author replacing it with a newer one. It never comes back.
+- Teachers in every room below a device see its updates and repairs.
+- Nobody posts in someone else's name, and nothing that was posted is changed or deleted.
+
+The network:
+- It's a tree. No device hangs from itself, every room hangs from a device, and nothing hangs from a room.
+- A room that has a live complaint can't be removed.

@@ -63,7 +63,7 @@ pub const store_options: saved_state.Options = saved_state.Options {
 pub State is saved_state.Stored {
   keeps_members = true
   keeps_jobs = true
-  staff_role = Role.staff.rank()  // The lowest rank for an export that takes `Staff`.
+  staff_role = Role.technician.rank()  // The lowest rank for an export that takes `Staff`.
 
   // This runs after every change, whichever mutation, job or sign-up made it. If a rule is broken,
   // nothing is saved. state.tests breaks each one on purpose.
@@ -73,10 +73,11 @@ pub State is saved_state.Stored {
     only_own_name = names.all_changes(before.names, (member_id, _, _) => member_id == tx.user_id)
     tx.guard_rule(
       "only staff can set someone else's name",
-      only_own_name or tx.role >= Role.staff.rank(),
+      only_own_name or tx.role >= Role.technician.rank(),
     )
 
-    places_by_staff = places.all_changes(before.places, (_, _, _) => tx.role >= Role.staff.rank())
+    places_by_staff =
+      places.all_changes(before.places, (_, _, _) => tx.role >= Role.technician.rank())
     kept_places_by_staff =
       tx.keeps_rule("only a technician can change the network", places_by_staff)
     proved require kept_places_by_staff

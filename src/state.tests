@@ -30,28 +30,29 @@ fn change(edit db: State, id: Int, make_edit: fn(edit Place)) {
 }
 
 test "only staff can set someone else's name" {
-  expect broken_by("ann", :member, db => db.names.put("ann", "Ann")) is none
-  expect broken_by("bo", :member, db => db.names.put("ann", "Ann")) is not none
-  expect broken_by("bo", :staff, db => db.names.put("ann", "Ann")) is none
+  expect broken_by("ann", :teacher, db => db.names.put("ann", "Ann")) is none
+  expect broken_by("bo", :teacher, db => db.names.put("ann", "Ann")) is not none
+  expect broken_by("bo", :technician, db => db.names.put("ann", "Ann")) is none
 }
 
 test "only a technician can change the network" {
-  expect broken_by("tom", :staff, db => change(edit db, lab, it => { it.parent = core })) is none
-  expect broken_by("ann", :member, db => change(edit db, lab, it => { it.parent = core }))
+  expect broken_by("tom", :technician, db => change(edit db, lab, it => { it.parent = core }))
+    is none
+  expect broken_by("ann", :teacher, db => change(edit db, lab, it => { it.parent = core }))
     == "only a technician can change the network"
 }
 
 test "the network stays a tree" {
   (id, parent): (Int, Int?) =
     each((core, wing), (wing, wing), (wing, hall), (lab, hall), (lab, none), (lab, 99))
-  expect broken_by("tom", :staff, db => change(edit db, id, it => { it.parent = parent }))
+  expect broken_by("tom", :technician, db => change(edit db, id, it => { it.parent = parent }))
     == "the network is a tree"
 }
 
 test "a device that holds others can't be removed, or become a room" {
-  expect broken_by("tom", :staff, db => change(edit db, wing, it => { it.is_removed = true }))
+  expect broken_by("tom", :technician, db => change(edit db, wing, it => { it.is_removed = true }))
     == "the network is a tree"
-  expect broken_by("tom", :staff, db => change(edit db, wing, it => { it.kind = :room }))
+  expect broken_by("tom", :technician, db => change(edit db, wing, it => { it.kind = :room }))
     == "the network is a tree"
-  expect broken_by("tom", :staff, db => db.places.remove(hall)) == "the network is a tree"
+  expect broken_by("tom", :technician, db => db.places.remove(hall)) == "the network is a tree"
 }

@@ -1,16 +1,15 @@
 // The first screen.
 import ../../src/network
-import ./layout { Layout }
+import ./layout { Shell }
 
-view BoardScreen() at "/" in Layout {
+view BoardScreen() at "/" in Shell {
   live places = await Server.network.places()
 
-  <header>
+  <main class="flow">
     <h1>"Board"</h1>
-    <button on.click={Server.sign_out("/")}>"Sign out"</button>
-  </header>
-  if @places.is_empty() { <p class="empty">"The network hasn't been recorded yet."</p> }
-  <ul class="list">
-    for place in @places { <li>{place.details.name}</li> }
-  </ul>
+    if @places.is_empty() { <p class="empty">"The network hasn't been recorded yet."</p> }
+    <ul class="list">
+      for place in @places { <li>{place.details.name}</li> }
+    </ul>
+  </main>
 }

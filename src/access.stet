@@ -2,7 +2,6 @@
 // test the user themselves. Everyone who has been let in shares one board, and an export that's
 // only for technicians takes `Staff`.
 import calls
-import server/backend { User }
 import ./roles { Role }
 import ./state { Place, State }
 
@@ -15,9 +14,19 @@ pub fn check_let_in(rank: Int) {
 }
 
 // Returns every device and room that hasn't been removed, by id.
-pub fn places(db: State, user: User) -> Map<Int, Place> {
-  check_let_in(user.role)
+pub fn places(db: State, rank: Int) -> Map<Int, Place> {
+  check_let_in(rank)
   var found = db.places.all().to_map()
   found.retain((_, place) => not place.is_removed)
+  found
+}
+
+pub fn place(db: State, rank: Int, id: Int) -> Place {
+  check_let_in(rank)
+  found = db.places.get(id) else fail calls.not_found("There's no such device or room.")
+  if found.is_removed {
+    fail calls.not_found("{found.name} has been removed from the network.")
+  }
+
   found
 }

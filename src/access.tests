@@ -3,6 +3,7 @@ import server/scenarios { anonymous }
 import server/two_worlds
 import ./account { joined, signed_in }
 import ./main { play }
+import ./network
 import ./people { invited }
 
 // The whole school shares one board, so this tests the roles. It finds each export by itself, and
@@ -44,6 +45,7 @@ fn set_up_users(name: Str) -> Customer {
   ((teacher, _), (technician, _)) = (invited(name), invited("tech-{name}", :technician))
   (leaver, leaver_id) = invited("left-{name}", :technician)
   admin.send(Server.people.set_disabled(leaver_id, true))
+  _ = network.new_device(admin, "Switch {name}", none)
   Customer {
     people: [admin, copy technician, copy teacher],
     refused: [

@@ -6,6 +6,18 @@ pub fn devices_above(db: State, id: Int) -> List<Int> {
   climb(db, id) else panic("an invariant keeps the network a tree")
 }
 
+// Returns the ids of the devices and rooms below a place, in order.
+pub fn places_below(db: State, id: Int) -> List<Int> {
+  var below = List<Int>(), to_visit: List<Int> = [id]
+  while to_visit.pop() is some(next) {
+    children = db.places.all_with_key(it => it.parent, next).keys()
+    below.extend(children)
+    to_visit.extend(children)
+  }
+
+  below.sorted()
+}
+
 // Returns none if the climb meets a missing place, or goes round a loop.
 fn climb(db: State, id: Int) -> List<Int>? {
   var above = List<Int>(), place = try db.places.get(id)

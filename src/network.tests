@@ -1,0 +1,114 @@
+import tasks
+import server/scenarios { TestClient }
+import ./account { signed_in }
+import ./main { play }
+import ./network
+import ./people { invited }
+
+with scenarios
+
+// The ids in the school that `build_school` records:
+//
+//     Core ─┬─ Office
+//           ├─ East ─── Gym
+//           └─ West ─┬─ Room 9, Room 10
+//                    └─ Annex ─── Lab
+pub const core = 1
+pub const west = 2
+pub const east = 3
+pub const annex = 4
+pub const office = 5
+pub const room_9 = 6
+pub const room_10 = 7
+pub const gym = 8
+pub const lab = 9
+
+// Returns Tom, the technician who recorded it.
+pub fn build_school() -> TestClient {
+  (tom, _) = invited("tom", :technician)
+  _ = new_device(tom, "Core", none)
+  for (name, parent) in [("West", core), ("East", core), ("Annex", west)] {
+    _ = new_device(tom, name, parent)
+  }
+
+  for (device, names) in [
+    (core, "Office"),
+    (west, "Room 9\nRoom 10"),
+    (east, "Gym"),
+    (annex, "Lab"),
+  ] {
+    tom.send(Server.network.add_rooms(device, names))
+  }
+
+  tom
+}
+
+pub fn new_device(technician: TestClient, name: PlaceName, parent: Int?) -> Int {
+  technician.send(Server.network.add_device(Details { name, parent }))
+}
+
+pub fn move(technician: TestClient, id: Int, parent: Int?) {
+  was = technician.send(Server.network.branch(id)).details
+  _ = technician.send(Server.network.update(id, Edit.of(was, Details { ..was, parent })))
+}
+
+pub fn remove_branch(technician: TestClient, id: Int) {
+  technician.send(Server.network.remove(Seen.of(technician.send(Server.network.branch(id)))))
+}
+
+fn names(client: TestClient) -> Text {
+  client.send(Server.network.places()).map(place => Text(place.details.name)).join(", ")
+}
+
+test "a name can't be used twice, and one bad line adds no rooms" {
+  play(() => {
+    tom = build_school()
+    expect tom.send(Server.network.add_rooms(east, "Pool\n room 9 ")) fails e
+      and e.message == "There's already a room called Room 9."
+    expect tom.send(Server.network.add_rooms(east, "Pool\n{"x".repeat(41)}")) fails e
+      and e.message.starts_with("Put each room on its own line")
+    expect new_device(tom, "WEST", none) fails e
+      and e.message == "There's already a device called West."
+    expect names(tom) == "Annex, Core, East, Gym, Lab, Office, Room 9, Room 10, West"
+  })
+}
+
+test "a move that would spoil the tree is refused in plain words" {
+  play(() => {
+    tom = build_school()
+    for below in [west, annex] {
+      expect move(tom, west, below) fails e and e.message.starts_with("A device can't be connected")
+    }
+
+    for unfit in [gym, 99] {
+      expect move(tom, lab, unfit) fails e and e.message.starts_with("It can only be connected")
+    }
+
+    expect move(tom, lab, none) fails e and e.message == "A room has to be connected to a device."
+    move(tom, annex, east)
+    expect tom.send(Server.network.branch(east)).below == [annex, gym, lab]
+  })
+}
+
+test "two technicians can't make a loop between them" {
+  play(() => simulate(only: [], () => {
+    technicians = [build_school(), signed_in("admin")]
+    moves = [(west, east), (east, west)]
+    were_made = tasks.map_index(2, i => not (move(technicians[i], moves[i].0, moves[i].1) fails _))
+    expect were_made.count(was_made => was_made) == 1
+  }))
+}
+
+test "a branch is removed as it was seen, and its names are then free" {
+  play(() => {
+    tom = build_school()
+    stale = tom.send(Server.network.branch(west))
+    tom.send(Server.network.add_rooms(annex, "Studio"))
+    expect tom.send(Server.network.remove(Seen.of(stale))) fails e and e.code == "changed_elsewhere"
+
+    remove_branch(tom, west)
+    expect names(tom) == "Core, East, Gym, Office"
+    expect tom.send(Server.network.add_rooms(annex, "Lab")) fails e and e.kind is :invalid
+    tom.send(Server.network.add_rooms(east, "Lab"))
+  })
+}

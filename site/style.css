@@ -11,6 +11,13 @@
 .pitch svg { box-sizing: content-box; width: 2rem; height: 2rem; padding: 0.75rem; border-radius: 1rem; background: var(--primary); color: var(--primary-foreground) }
 .pitch strong { font-size: 1.6rem; letter-spacing: -0.02em }
 
+.workbench { display: grid; grid-template-columns: minmax(0, 1fr) minmax(0, 1fr); gap: 1.5rem; align-items: start }
+.place-tree { max-height: 72vh; padding: 0.5rem }
+@media (width < 48rem) {
+  .workbench { grid-template-columns: minmax(0, 1fr) }
+  .place-tree { max-height: 35vh }
+}
+
 .signed-out { visibility: hidden }
 .sign-in-again { width: 26rem; border: 0; background: none; box-shadow: none }
 .sign-in-again[open] { display: grid; gap: 1rem }

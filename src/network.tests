@@ -1,9 +1,11 @@
 import tasks
+import test_tabs { BrowserTab, css, role }
 import server/scenarios { TestClient }
 import ./account { signed_in }
 import ./main { play }
 import ./network
 import ./people { invited }
+import ./sample
 
 with scenarios
 
@@ -110,5 +112,52 @@ test "a branch is removed as it was seen, and its names are then free" {
     expect names(tom) == "Core, East, Gym, Office"
     expect tom.send(Server.network.add_rooms(annex, "Lab")) fails e and e.kind is :invalid
     tom.send(Server.network.add_rooms(east, "Lab"))
+  })
+}
+
+// ## Through the page
+
+// Returns each row's depth and words.
+fn outline(tab: BrowserTab) -> List<Text> {
+  var rows = List<Text>()
+  for level in 1..=4 {
+    rows.extend(tab.texts(css("[role=treeitem][aria-level='{level}']")).map(row => "{level} {row}"))
+  }
+
+  rows
+}
+
+test "a technician records a network, moves a room and removes a branch" with test_tabs {
+  play(() => {
+    tab = signed_in("admin").open_tab("/network")
+    tab.type("Name", "Core")
+    tab.click("Add the device")
+    tab.click("Add a device below it")
+    tab.type("Name", "Wing")
+    tab.click("Add the device")
+    tab.type("Rooms to connect to it", "Room 10\n\nRoom 9\nLab")
+    tab.click("Add the rooms")
+    expect outline(tab) == ["1 Core", "2 Wing", "3 Lab", "3 Room 9", "3 Room 10"]
+    expect tab.texts(css("option")) == ["Nothing: it's at the top", "Core"]
+
+    tab.click(role(:treeitem, "Lab"))
+    tab.type("Connected to", "Core")
+    tab.click("Save")
+    expect outline(tab) == ["1 Core", "2 Lab", "2 Wing", "3 Room 9", "3 Room 10"]
+
+    tab.click(role(:treeitem, "Wing"))
+    tab.click("Remove from the network")
+    expect tab.is_visible("That also removes the 2 devices and rooms below it.")
+    tab.click("Remove")
+    expect outline(tab) == ["1 Core", "2 Lab"] and tab.address() == "/network"
+  })
+}
+
+test "the sample school can only be loaded into an empty network" with test_tabs {
+  play(() => {
+    admin = signed_in("admin")
+    admin.open_tab("/network").click("Load a sample school")
+    expect admin.send(Server.network.places()).size == 27
+    expect admin.send(Server.sample.load()) fails e and e.kind is :invalid
   })
 }

@@ -4,6 +4,7 @@ import router
 import widgets/dialog
 import widgets/toasts
 import ../../src/account
+import ../../src/network { PlaceKind }
 import ../../src/people
 import ./sign_in { SignInAgain }
 
@@ -47,6 +48,10 @@ pub view Shell(children: view()) in Layout {
           "Board"
         </a>
         if @me.is_technician {
+          <a href="/network" aria-current={if @section == "network" { "page" }}>
+            <Icon name={icons.cable}/>
+            "Network"
+          </a>
           <a href="/people" aria-label="People" aria-current={if @section == "people" { "page" }}>
             <Icon name={icons.users}/>
             "People"
@@ -76,3 +81,7 @@ view WaitingBadge() {
 // An input and its label. If what's typed is refused, Stet puts the reason after the label, inside
 // the div.
 pub view Field(label: Str, ...input) {<div><label>{label} <input .../></label></div>}
+
+pub view PlaceIcon(kind: PlaceKind) {
+  <Icon name={if kind is :device { icons.server } else { icons.door_open }}/>
+}

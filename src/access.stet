@@ -2,8 +2,9 @@
 // test the user themselves. Everyone who has been let in shares one board, and an export that's
 // only for technicians takes `Staff`.
 import calls
+import server/backend { Tx }
 import ./roles { Role }
-import ./state { Place, State }
+import ./state { Complaint, Place, State }
 
 pub fn is_technician(rank: Int) -> Bool { rank >= Role.technician.rank() }
 
@@ -29,4 +30,17 @@ pub fn place(db: State, rank: Int, id: Int) -> Place {
   }
 
   found
+}
+
+// Teachers move about, so any of them may report on any room.
+pub fn check_room(db: State, rank: Int, id: Int) {
+  found = place(db, rank, id)
+  if found.kind is not :room { fail calls.invalid("{found.name} isn't a room.") }
+}
+
+pub fn own_complaint(db: State, tx: Tx, serial: Int) -> Complaint {
+  check_let_in(tx.role)
+  complaint = db.complaints.get(serial) else fail calls.not_found("There's no such complaint.")
+  if complaint.author_id != tx.user_id { fail calls.forbidden("That isn't your complaint.") }
+  complaint
 }

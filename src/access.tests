@@ -5,6 +5,7 @@ import ./account { joined, signed_in }
 import ./main { play }
 import ./network
 import ./people { invited }
+import ./reports
 
 // The whole school shares one board, so this tests the roles. It finds each export by itself, and
 // fails if one of them serves someone whom `set_up_users` says it should refuse.
@@ -31,7 +32,7 @@ test "only technicians can tell what a teacher's email address is" with scenario
 // Each list has what a role may use after `except`, so that a route that's added later is refused.
 const for_anyone = "/_calls/account/* /_calls/reset/* /_calls/session /_calls/sign_out"
 const not_for_newcomers = "/_calls/* except {for_anyone}"
-const not_for_teachers = "/_calls/* except {for_anyone} /_calls/network/places"
+const not_for_teachers = "/_calls/* except {for_anyone} /_calls/network/places /_calls/reports/*"
 const not_for_technicians = """
   /_calls/people/* except /_calls/people/list /_calls/people/invite /_calls/people/withdraw
   /_calls/people/set_disabled /_calls/people/let_in /_calls/people/waiting_count
@@ -45,7 +46,9 @@ fn set_up_users(name: Str) -> Customer {
   ((teacher, _), (technician, _)) = (invited(name), invited("tech-{name}", :technician))
   (leaver, leaver_id) = invited("left-{name}", :technician)
   admin.send(Server.people.set_disabled(leaver_id, true))
-  _ = network.new_device(admin, "Switch {name}", none)
+  device = network.new_device(admin, "Switch {name}", none)
+  admin.send(Server.network.add_rooms(device, "Room {name}"))
+  for client in [copy admin, copy teacher] { _ = client.send(Server.reports.down(device + 1, "")) }
   Customer {
     people: [admin, copy technician, copy teacher],
     refused: [

@@ -76,6 +76,11 @@ export mutation remove(staff: Staff, edit db: State, seen: Seen<Branch>) {
   current = branch_at(db, staff, seen.value.id)
   seen.check_unchanged(current)
   for id in current.below + [current.id] {
+    if not db.live_complaints_in(id).is_empty() {
+      name = access.place(db, staff.role, id).name
+      fail calls.invalid("{name} has an open complaint. Post a repair for it first.")
+    }
+
     _ = db.places.update(id, place => { place.is_removed = true })
   }
 }
@@ -100,7 +105,7 @@ fn check_parent(db: State, id: Int, kind: PlaceKind, parent: Int?) {
     fail calls.invalid("It can only be connected to a device that's in the network.")
   }
 
-  if parent_id == id or tree.devices_above(db, parent_id).has(id) {
+  if tree.route_to(db, parent_id).has(id) {
     fail calls.invalid("A device can't be connected to itself, or to one that's below it.")
   }
 }

@@ -5,6 +5,7 @@ import ./account
 import ./account_mail
 import ./network
 import ./people
+import ./reports
 import ./reset
 import ./sample
 import ./state { database }
@@ -21,6 +22,7 @@ pub fn add(edit router: backend.Router) {
   account.add_routes(edit router)
   network.add_routes(edit router)
   people.add_routes(edit router)
+  reports.add_routes(edit router)
   reset.add_routes(edit router)
   sample.add_routes(edit router)
   backend.add_sign_out(edit router, database)

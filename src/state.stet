@@ -5,6 +5,7 @@ import server/members
 import server/saved_state
 import server/store
 import ./roles { Role }
+import ./rules
 import ./tree
 
 // A form shows the message that follows each `where`.
@@ -38,14 +39,53 @@ pub PlaceIndexes is store.Indexes<Int, Place> {
   }
 }
 
+pub type Note = Text where it.char_count() <= 1_000, "Keep it to 1,000 characters."
+
+pub type Event = down | working | withdrawal
+
+// Something that was reported or posted about a place. Its key in the log is its serial, which
+// counts from 1, so a higher one is newer.
+pub data Entry { place: Int, event: Event, note: Note = "", author_id: Text, at: Moment }
+
+pub data EntryIndexes { place: store.Index<Int> }
+
+pub EntryIndexes is store.Indexes<Int, Entry> {
+  fn add_keys(edit self, _serial: Int, entry: Entry) { @place.add(entry.place) }
+}
+
+// A complaint is live until it has the serial of the entry that closed it. `since` is when its
+// author first said that the room was down, which a "Still down" carries over.
+pub data Complaint { room: Int, author_id: Text, since: Moment, closed_by: Int? = none }
+
+pub data ComplaintIndexes { live: store.Index<Int> }
+
+pub ComplaintIndexes is store.Indexes<Int, Complaint> {
+  fn add_keys(edit self, _serial: Int, complaint: Complaint) {
+    if complaint.closed_by is none { @live.add(complaint.room) }
+  }
+}
+
 pub type State {
   // By user id. Show these to others, and not email addresses.
   pub names: store.Table<Text, UserName> = store.Table(),
   // by id, from 1
   pub places: store.Table<Int, Place, store.InMemory, PlaceIndexes> = store.Table(),
+  pub log: store.Table<Int, Entry, store.InMemory, EntryIndexes> = store.Table(),
+
+  // By the serial of the report that opened each.
+  pub complaints: store.Table<Int, Complaint, store.InMemory, ComplaintIndexes> = store.Table(),
+
+  // For each place, the serial of the newest report of a room working in it or through it.
+  pub last_worked: store.Table<Int, Int> = store.Table(),
 }
 
 pub State is store.Tables
+
+pub fn State.last_serial(self) -> Int { @log.size() }
+
+pub fn State.live_complaints_in(self, room: Int) -> List<(Int, Complaint)> {
+  @complaints.all_with_key(it => it.live, room).to_list()
+}
 
 pub const database = saved_state.Database<State>.new()
 
@@ -68,7 +108,7 @@ pub State is saved_state.Stored {
   // This runs after every change, whichever mutation, job or sign-up made it. If a rule is broken,
   // nothing is saved. state.tests breaks each one on purpose.
   fn rules(before: State, after: State, edit tx: saved_state.Tx) {
-    State { names, places } = after
+    State { names, places, log: _, complaints: _, last_worked: _ } = after
 
     only_own_name = names.all_changes(before.names, (member_id, _, _) => member_id == tx.user_id)
     tx.guard_rule(
@@ -81,9 +121,40 @@ pub State is saved_state.Stored {
     kept_places_by_staff =
       tx.keeps_rule("only a technician can change the network", places_by_staff)
     proved require kept_places_by_staff
+
+    kept_log =
+      tx.keeps_rule("nothing that was posted is changed", rules.log_only_grows(before, after))
+    proved require kept_log
+
+    kept_authors = tx.keeps_rule(
+      "people post in their own name, and within their role",
+      rules.authors_are_allowed(before, after, tx.user_id, tx.role),
+    )
+    proved require kept_authors
+
+    kept_openings = tx.keeps_rule(
+      "a report that a room is down opens a complaint",
+      rules.down_reports_open_complaints(before, after),
+    )
+    proved require kept_openings
+
+    kept_endings = tx.keeps_rule(
+      "a complaint ends once, and for a proper reason",
+      rules.complaints_end_properly(before, after),
+    )
+    proved require kept_endings
+
+    tx.guard_rule(
+      "a working report is remembered by every device that it went through",
+      rules.working_reports_are_remembered(before, after),
+    )
   }
 
   fn invariants(before: State, after: State, edit checks: saved_state.Checks) {
     checks.guard_rule("the network is a tree", tree.stays_a_tree(before, after))
+    checks.guard_rule(
+      "a live complaint has a room",
+      rules.live_complaints_have_rooms(before, after),
+    )
   }
 }

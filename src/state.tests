@@ -6,14 +6,30 @@ const wing = 2
 const lab = 3
 const hall = 4
 
-// The core has the hall and a wing's switch, which has the lab.
+// The core has the hall and a wing's switch, which has the lab. Ann has said that the lab is down.
 fn small_school() -> State {
   var school = State {}
   school.places.insert(core, Place { kind: :device, name: "Core", parent: none })
   school.places.insert(wing, Place { kind: :device, name: "Wing", parent: core })
   school.places.insert(lab, Place { kind: :room, name: "Lab", parent: wing })
   school.places.insert(hall, Place { kind: :room, name: "Hall", parent: core })
+  post(edit school, "ann", lab, :down)
+  school.complaints.insert(1, complaint_by("ann", lab))
   school
+}
+
+fn post(edit db: State, author_id: Text, place: Int, event: Event) {
+  db.log.insert(db.log.size() + 1, Entry { place, event, author_id, at: Moment.epoch() })
+}
+
+fn complaint_by(author_id: Text, room: Int) -> Complaint {
+  Complaint { room, author_id, since: Moment.epoch() }
+}
+
+// Posts an entry, and has it close Ann's complaint.
+fn close_by(edit db: State, author_id: Text, place: Int, event: Event) {
+  post(edit db, author_id, place, event)
+  db.complaints.put(1, Complaint { ..complaint_by("ann", lab), closed_by: 2 })
 }
 
 // Returns the name of the rule that this edit of the small school breaks, if any.
@@ -55,4 +71,47 @@ test "a device that holds others can't be removed, or become a room" {
   expect broken_by("tom", :technician, db => change(edit db, wing, it => { it.kind = :room }))
     == "the network is a tree"
   expect broken_by("tom", :technician, db => db.places.remove(hall)) == "the network is a tree"
+}
+
+test "a room that has a live complaint can't be removed" {
+  expect broken_by("tom", :technician, db => change(edit db, lab, it => { it.is_removed = true }))
+    == "a live complaint has a room"
+}
+
+test "nothing that was posted is changed" {
+  expect broken_by("ann", :admin, db => {
+    _ = db.log.update(1, entry => { entry.note = "Oops" })
+  }) == "nothing that was posted is changed"
+
+  expect broken_by("ann", :admin, db => db.log.remove(1)) == "nothing that was posted is changed"
+}
+
+test "nobody posts as someone else, or before they're let in" {
+  (user_id, role) = each(("bo", Role.admin), ("ann", Role.waiting))
+  expect broken_by(user_id, role, db => close_by(edit db, "ann", lab, :withdrawal))
+    == "people post in their own name, and within their role"
+}
+
+test "a report that a room is down can't go without a complaint" {
+  expect broken_by("bo", :teacher, db => post(edit db, "bo", hall, :down))
+    == "a report that a room is down opens a complaint"
+}
+
+test "a complaint can't be deleted, or closed by another teacher's withdrawal or another room" {
+  rule = "a complaint ends once, and for a proper reason"
+  expect broken_by("ann", :teacher, db => close_by(edit db, "ann", lab, :withdrawal)) is none
+  expect broken_by("ann", :admin, db => db.complaints.remove(1)) == rule
+  expect broken_by("bo", :teacher, db => close_by(edit db, "bo", lab, :withdrawal)) == rule
+  expect broken_by("bo", :teacher, db => close_by(edit db, "bo", hall, :working)) == rule
+}
+
+test "a working report has to mark its whole route" {
+  marked: List<Int> = each([core, wing, lab], [wing, lab])
+  broken = broken_by("bo", :teacher, db => {
+    close_by(edit db, "bo", lab, :working)
+    for id in marked { db.last_worked.put(id, 2) }
+  })
+
+  expect (broken is none) == marked.has(core)
+  expect broken_by("bo", :teacher, db => db.last_worked.put(core, 1)) is not none
 }

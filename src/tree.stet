@@ -6,6 +6,9 @@ pub fn devices_above(db: State, id: Int) -> List<Int> {
   climb(db, id) else panic("an invariant keeps the network a tree")
 }
 
+// The same, followed by the place itself.
+pub fn route_to(db: State, id: Int) -> List<Int> { devices_above(db, id) + [id] }
+
 // Returns the ids of the devices and rooms below a place, in order.
 pub fn places_below(db: State, id: Int) -> List<Int> {
   var below = List<Int>(), to_visit: List<Int> = [id]

@@ -8,6 +8,7 @@ import ../../src/network { Branch, Details, ListedPlace }
 import ./layout { Field, PlaceIcon }
 
 pub view NewDeviceForm(places: List<ListedPlace>, parent: Int?) {
+  // allow(unchecked-edit): this only adds, and `parent` is a suggestion.
   <form
     class="card"
     on.submit={

@@ -1,0 +1,79 @@
+// The tests behind the rules about reports, which `State.rules` names and enforces. Each looks only
+// at the rows that a change has touched.
+import ./roles { Role }
+import ./state { Complaint, Entry, State }
+import ./tree
+
+pub fn log_only_grows(before: State, after: State) -> Bool {
+  after.log.all_changes(before.log, (serial, old_entry, _) => {
+    old_entry is none and serial > before.last_serial()
+  })
+}
+
+pub fn authors_are_allowed(before: State, after: State, user_id: Str, rank: Int) -> Bool {
+  after.log.all_changes(before.log, (_, _, added) => {
+    entry = added else return true
+    entry.author_id == user_id and rank >= Role.teacher.rank()
+  })
+}
+
+pub fn down_reports_open_complaints(before: State, after: State) -> Bool {
+  after.log.all_changes(before.log, (serial, _, added) => {
+    entry = added else return true
+    entry.event is not :down
+      or (after.complaints.get(serial) is some(complaint)
+        and complaint.closed_by is none
+        and (complaint.room, complaint.author_id) == (entry.place, entry.author_id))
+  })
+}
+
+pub fn complaints_end_properly(before: State, after: State) -> Bool {
+  after.complaints.all_changes(before.complaints, (serial, old_complaint, new_complaint) => {
+    was = old_complaint else return is_new_entry(before, after, serial)
+    closer = new_complaint?.closed_by else return false
+    was.closed_by is none
+      and new_complaint == Complaint { ..was, closed_by: closer }
+      and is_new_entry(before, after, closer)
+      and (after.log.get(closer) is some(entry) and may_close(entry, was))
+  })
+}
+
+fn is_new_entry(before: State, after: State, serial: Int) -> Bool {
+  after.log.has(serial) and not before.log.has(serial)
+}
+
+fn may_close(entry: Entry, complaint: Complaint) -> Bool {
+  match entry.event {
+    :working => entry.place == complaint.room
+    :down | :withdrawal => entry.place == complaint.room and entry.author_id == complaint.author_id
+  }
+}
+
+// The grouping only reads `last_worked`, so a report that was missing there would be ignored.
+pub fn working_reports_are_remembered(before: State, after: State) -> Bool {
+  are_marked = after.log.all_changes(before.log, (serial, _, added) => {
+    entry = added else return true
+    entry.event is not :working
+      or tree.route_to(after, entry.place).all(id => (after.last_worked.get(id) else 0) >= serial)
+  })
+
+  are_marked and after.last_worked.all_changes(before.last_worked, (_, old_serial, new_serial) => {
+    serial = new_serial else return false
+    serial > (old_serial else 0) and after.log.get(serial)?.event == :working
+  })
+}
+
+pub fn live_complaints_have_rooms(before: State, after: State) -> Bool {
+  new_ones_do = after.complaints.all_changes(before.complaints, (_, _, changed) => {
+    complaint = changed else return true
+    complaint.closed_by is not none or is_room(after, complaint.room)
+  })
+
+  new_ones_do and after.places.all_changes(before.places, (id, _, _) => {
+    is_room(after, id) or after.complaints.count_by(it => it.live, id) == 0
+  })
+}
+
+fn is_room(db: State, id: Int) -> Bool {
+  db.places.get(id) is some(place) and place.kind is :room and not place.is_removed
+}

@@ -32,7 +32,10 @@ test "only technicians can tell what a teacher's email address is" with scenario
 // Each list has what a role may use after `except`, so that a route that's added later is refused.
 const for_anyone = "/_calls/account/* /_calls/reset/* /_calls/session /_calls/sign_out"
 const not_for_newcomers = "/_calls/* except {for_anyone}"
-const not_for_teachers = "/_calls/* except {for_anyone} /_calls/network/places /_calls/reports/*"
+
+const not_for_teachers =
+  "/_calls/* except {for_anyone} /_calls/network/places /_calls/reports/* /_calls/board/*"
+
 const not_for_technicians = """
   /_calls/people/* except /_calls/people/list /_calls/people/invite /_calls/people/withdraw
   /_calls/people/set_disabled /_calls/people/let_in /_calls/people/waiting_count

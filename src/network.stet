@@ -77,8 +77,7 @@ export mutation remove(staff: Staff, edit db: State, seen: Seen<Branch>) {
   seen.check_unchanged(current)
   for id in current.below + [current.id] {
     if not db.live_complaints_in(id).is_empty() {
-      name = access.place(db, staff.role, id).name
-      fail calls.invalid("{name} has an open complaint. Post a repair for it first.")
+      fail calls.invalid("{db.place(id).name} has an open complaint. Post a repair for it first.")
     }
 
     _ = db.places.update(id, place => { place.is_removed = true })

@@ -83,6 +83,14 @@ pub State is store.Tables
 
 pub fn State.last_serial(self) -> Int { @log.size() }
 
+// These three are for ids that come from saved rows. No such row is ever deleted.
+pub fn State.place(self, id: Int) -> Place { @places.get(id) else panic("no such place") }
+pub fn State.entry(self, serial: Int) -> Entry { @log.get(serial) else panic("no such entry") }
+
+pub fn State.complaint(self, serial: Int) -> Complaint {
+  @complaints.get(serial) else panic("no such complaint")
+}
+
 pub fn State.live_complaints_in(self, room: Int) -> List<(Int, Complaint)> {
   @complaints.all_with_key(it => it.live, room).to_list()
 }

@@ -1,0 +1,94 @@
+// The board, which everyone shares: the outages, and each place's status for the diagram.
+import extra/text_order
+import server/backend { Now, User }
+import ./grouping
+import ./network { PlaceKind }
+import ./situation { Situation, blamed_place }
+import ./state { State }
+
+pub type Status = situation.Status
+
+pub data Link { key id: Int, name: Text }
+
+// A place in the diagram. `above` has the ids of the devices above it, from the top down.
+pub data Tile {
+  key id: Int,
+  kind: PlaceKind,
+  name: Text,
+  location: Text,
+  above: List<Int>,
+  status: Status,
+}
+
+// A report that rules out a device: a room was working through it after the outage began.
+pub data Alibi { device: Link, room: Link, at: Moment }
+
+pub data Outage {
+  key id: Int,  // of the place that's blamed
+  kind: PlaceKind,
+  name: Text,
+  location: Text,
+  since: Moment,
+  complaint_count: Int,
+  rooms_down: List<Link>,
+  rooms_to_check: List<Link>,  // These are below the device, and have no live complaint.
+  other_suspects: List<Link>,  // These are above it, and would explain the same complaints.
+  alibi: Alibi?,
+}
+
+pub data Board { tiles: List<Tile>, outages: List<Outage> }
+
+// The outage with the most rooms down comes first, and the older of two that are the same size.
+export query overview(user: User, db: State, now: Now) -> Board {
+  current = Situation(db, user.role)
+  var tiles = current.places.map((id, place) => Tile {
+    id,
+    kind: place.kind,
+    name: place.name,
+    location: place.location,
+    above: current.route(id).filter(other => other != id),
+    status: current.status(db, id, now),
+  })
+
+  text_order.sort_by(edit tiles, tile => tile.name)
+
+  outages = current.outages.map(outage => describe(db, current, tiles, outage))
+  Board { outages: outages.sorted_by(outage => (-outage.rooms_down.size, outage.since)), tiles }
+}
+
+pub fn link(db: State, id: Int) -> Link { Link { id, name: db.place(id).name } }
+
+fn describe(db: State, current: Situation, tiles: [Tile], outage: grouping.Outage) -> Outage {
+  id = blamed_place(outage)
+  place = db.place(id)
+  down = Set.of(outage.complaints.map(complaint => complaint.room))
+  to_check =
+    tiles.filter(tile => tile.kind is :room and tile.above.has(id) and tile.status is not :down)
+  Outage {
+    id,
+    kind: place.kind,
+    name: place.name,
+    location: place.location,
+    since: began(db, outage),
+    complaint_count: outage.complaints.size,
+    rooms_down: tiles.filter(tile => down.has(tile.id)).map(tile => link(db, tile.id)),
+    rooms_to_check: to_check.map(tile => link(db, tile.id)),
+    other_suspects: current.route(id)[outage.cleared..]
+      .filter(it => it != id)
+      .map(it => link(db, it)),
+    alibi: alibi(db, current, outage),
+  }
+}
+
+fn began(db: State, outage: grouping.Outage) -> Moment {
+  starts = outage.complaints.map(complaint => db.complaint(complaint.serial).since)
+  starts.min() else panic("an outage has a complaint")
+}
+
+// Returns the newest report that went through the lowest device that has been ruled out.
+fn alibi(db: State, current: Situation, outage: grouping.Outage) -> Alibi? {
+  device = try outage.oldest.route[..outage.cleared].last()
+  through_it = current.working.filter(report => report.route.has(device))
+  entry = db.entry(try through_it.map(report => report.serial).max())
+  Alibi { device: link(db, device), room: link(db, entry.place), at: entry.at }
+}

@@ -1,0 +1,114 @@
+import tasks
+import server/scenarios { TestClient, kill, start, wait }
+import ./board
+import ./main { play }
+import ./network {
+  annex, build_school, east, gym, lab, move, office, remove_branch, room_10, room_9,
+}
+import ./reports { say_down, say_working, teacher }
+
+with scenarios
+
+fn names(links: [Link]) -> Text { links.map(it => it.name).join(", ") }
+
+// Returns each outage as what's blamed, its number of complaints and their rooms.
+pub fn outages(client: TestClient) -> List<Text> {
+  board = client.send(Server.board.overview())
+  board.outages.map(it => "{it.name} ({it.complaint_count}): {names(it.rooms_down)}")
+}
+
+pub fn with_status(client: TestClient, status: Status) -> Text {
+  tiles = client.send(Server.board.overview()).tiles
+  tiles.filter(tile => tile.status == status).map(tile => tile.name).join(", ")
+}
+
+test "complaints gather under one device, and working rooms narrow it down" {
+  play(() => {
+    (tom, ann) = (build_school(), teacher("ann"))
+    _ = say_down(ann, gym)
+    expect outages(ann) == ["East (1): Gym"]
+    _ = (say_down(ann, room_9), say_down(ann, lab), say_down(tom, lab))
+    expect outages(ann) == ["Core (4): Gym, Lab, Room 9"]
+    say_working(tom, office)
+    expect outages(ann) == ["West (3): Lab, Room 9", "East (1): Gym"]
+    say_working(tom, room_10)
+    expect outages(ann) == ["East (1): Gym", "Room 9 (1): Room 9", "Annex (2): Lab"]
+    say_working(tom, lab)
+    expect outages(ann) == ["East (1): Gym", "Room 9 (1): Room 9"]
+  })
+}
+
+test "Still down replaces a complaint with fresh news, and keeps when it began" {
+  play(() => {
+    (tom, ann) = (build_school(), teacher("ann"))
+    _ = say_down(ann, room_9)
+    began = ann.send(Server.board.overview()).outages[0].since
+    wait(10m)
+    say_working(tom, room_10)
+    _ = say_down(ann, room_9)
+    expect outages(ann) == ["West (1): Room 9"]
+    expect ann.send(Server.board.overview()).outages[0].since == began
+  })
+}
+
+test "a withdrawn complaint leaves the board, and clears no device" {
+  play(() => {
+    (tom, ann) = (build_school(), teacher("ann"))
+    _ = say_down(tom, room_9)
+    ann.send(Server.reports.withdraw(say_down(ann, room_10)))
+    expect outages(ann) == ["West (1): Room 9"]
+  })
+}
+
+test "a working report still counts when its room goes down, is moved or is removed" {
+  play(() => {
+    (tom, ann) = (build_school(), teacher("ann"))
+    _ = say_down(ann, room_9)
+    say_working(ann, room_10)
+    match each("down", "moved", "removed") {
+      "down" => _ = say_down(ann, room_10)
+      "moved" => move(tom, room_10, east)
+      else => remove_branch(tom, room_10)
+    }
+
+    expect outages(ann).has("Room 9 (1): Room 9")
+  })
+}
+
+test "correcting the tree clears the devices that a working room turns out to hang from" {
+  play(() => {
+    (tom, ann) = (build_school(), teacher("ann"))
+    _ = say_down(ann, gym)
+    say_working(ann, lab)
+    move(tom, each(lab, annex), east)
+    expect outages(ann) == ["Gym (1): Gym"]
+  })
+}
+
+test "a place shows as working until a newer complaint puts that in doubt, or a day passes" {
+  play(() => {
+    (tom, ann) = (build_school(), teacher("ann"))
+    for room in [gym, room_10] { say_working(tom, room) }
+    _ = say_down(ann, room_9)
+    expect with_status(ann, :down) == "Room 9, West"
+    expect with_status(ann, :at_risk) == "Annex, Lab, Room 10"
+    expect with_status(ann, :working) == "East, Gym"
+    wait(23h)
+    expect with_status(ann, :working) == "East, Gym"
+    wait(1h)
+    expect with_status(ann, :working) == "" and with_status(ann, :down) == "Room 9, West"
+  })
+}
+
+test "teachers who complain at once end up in one outage, which outlasts a restart" {
+  play(() => simulate(only: [], () => {
+    _ = build_school()
+    teachers = ["ann", "bo", "cy", "di"].map(name => teacher(name))
+    rooms = [room_9, room_9, room_10, lab]
+    serials = tasks.map_index(4, i => say_down(teachers[i], rooms[i]))
+    expect serials.sorted() == [1, 2, 3, 4]
+    kill()
+    start([])
+    expect outages(teachers[0]) == ["West (4): Lab, Room 9, Room 10"]
+  }))
+}

@@ -3,6 +3,10 @@
 /* Red, amber and green say how a room is doing, so everything else is the blue of a patch cable. */
 @palette { color: #2456c9; gray: cool }
 
+@media (width >= 56rem) {
+  .shell > header { padding-inline: max(1.5rem, 50% - 48.5rem) }
+}
+
 .own-name { max-width: 9rem; overflow: hidden; text-overflow: ellipsis; white-space: nowrap; color: var(--foreground); text-decoration: none }
 
 .doorway { display: grid; gap: 1.5rem; width: min(26rem, 100% - 2rem); margin: 10vh auto 2rem }
@@ -10,6 +14,21 @@
 .pitch { display: grid; justify-items: center; gap: 0.5rem; text-align: center }
 .pitch svg { box-sizing: content-box; width: 2rem; height: 2rem; padding: 0.75rem; border-radius: 1rem; background: var(--primary); color: var(--primary-foreground) }
 .pitch strong { font-size: 1.6rem; letter-spacing: -0.02em }
+
+/* Each status has an ink and a paper, which whatever shows it can use. */
+[data-status=down] { --tone: var(--destructive); --tone-soft: var(--destructive-soft) }
+[data-status=at_risk] { --tone: var(--warning); --tone-soft: var(--warning-soft) }
+[data-status=working] { --tone: var(--success); --tone-soft: var(--success-soft) }
+[data-status=quiet] { --tone: var(--muted-foreground); --tone-soft: var(--secondary) }
+.toned { background: var(--tone-soft); color: var(--tone) }
+
+.board { display: grid; grid-template-columns: 23rem minmax(0, 1fr); gap: 1.5rem; align-items: start; align-content: start; width: 100%; max-width: 100rem; margin-inline: auto; padding: 1.5rem }
+.board > .stack { --gap: 1.5rem }
+.board section.stack { --gap: 0.75rem }
+.board :is(h1, h2) { font-size: 1.15rem }
+@media (width < 56rem) {
+  .board { grid-template-columns: minmax(0, 1fr); padding: 1rem }
+}
 
 .workbench { display: grid; grid-template-columns: minmax(0, 1fr) minmax(0, 1fr); gap: 1.5rem; align-items: start }
 .place-tree { max-height: 72vh; padding: 0.5rem }

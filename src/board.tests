@@ -1,5 +1,6 @@
 import tasks
-import server/scenarios { TestClient, kill, start, wait }
+import test_tabs { BrowserTab, css }
+import server/scenarios { TestClient, becomes_true, kill, start, wait }
 import ./board
 import ./main { play }
 import ./network {
@@ -111,4 +112,51 @@ test "teachers who complain at once end up in one outage, which outlasts a resta
     start([])
     expect outages(teachers[0]) == ["West (4): Lab, Room 9, Room 10"]
   }))
+}
+
+// ## Through the page
+
+// Returns the names of the devices and rooms that the diagram shows with this status.
+pub fn drawn(tab: BrowserTab, status: Status) -> List<Text> {
+  tab.texts(
+    css(".diagram :is(.device[data-status={status.name}] b, .room[data-status={status.name}])")
+  )
+}
+
+test "the board follows the reports, and explains each outage" with test_tabs {
+  play(() => {
+    (tom, ann) = (build_school(), teacher("ann"))
+    tab = tom.open_tab("/")
+    expect tab.is_visible("No outages") and tab.is_visible("Nobody has an open complaint.")
+
+    _ = (say_down(ann, gym), say_down(ann, lab), say_down(tom, lab), say_down(ann, room_9))
+    wait(5m)
+    say_working(tom, office)
+    expect becomes_true(5s, () => tab.is_visible("2 outages, 3 rooms down"))
+    expect tab.texts(css(".outage h3")) == ["West", "East"]
+    expect tab.texts(css(".tally strong"))
+      == ["3 complaints from 2 rooms", "1 complaint from 1 room"]
+    expect tab.texts(css(".tally time")) == ["5 minutes ago", "5 minutes ago"]
+    expect tab.texts(css(".outage .down")) == ["Down: Lab and Room 9", "Down: Gym"]
+    alibi = "Core is ruled out: Office was working through it at 9:05 AM."
+    expect tab.texts(css(".reasons li")) == [alibi, "To narrow it down, check Room 10.", alibi]
+  })
+}
+
+test "the diagram has each room under its device, and marks the one that's blamed" with test_tabs {
+  play(() => {
+    (tom, ann) = (build_school(), teacher("ann"))
+    say_working(ann, gym)
+    _ = (say_down(ann, room_9), say_down(tom, room_9))
+    tab = ann.open_tab("/")
+    expect tab.texts(css("[data-name=West] b, [data-name=West] .room"))
+      == ["West", "Room 9", "Room 10", "Annex", "Lab"]
+    expect tab.texts(css("[data-name=Annex] .room")) == ["Lab"]
+    expect tab.texts(css(".device[data-status=down] small")) == ["2 complaints"]
+    expect drawn(tab, :down) == ["West", "Room 9"]
+    expect drawn(tab, :at_risk) == ["Room 10", "Annex", "Lab"]
+    expect drawn(tab, :working) == ["East", "Gym"]
+    expect drawn(tab, :quiet) == ["Core", "Office"]
+    expect tab.is_visible("Not ruled out above it: Core.")
+  })
 }

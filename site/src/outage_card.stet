@@ -1,0 +1,56 @@
+// One outage, with the reasons for where it's blamed.
+import icons { Icon }
+import locale
+import widgets/relative_time { RelativeTime }
+import ../../src/board { Link, Outage }
+import ./layout { PlaceIcon }
+
+// More names than this are cut short, since the diagram has them all.
+const most_names = 6
+
+pub view OutageCard(outage: Outage) {
+  live complaints = outage.complaint_count.with_noun("complaint", "complaints")
+  live rooms = outage.rooms_down.size.with_noun("room", "rooms")
+
+  <article class="card outage">
+    <h3>
+      <PlaceIcon kind={outage.kind}/>
+      <a href="/places/{outage.id}">{outage.name}</a>
+      if not outage.location.is_blank() { <small class="muted">{outage.location}</small> }
+    </h3>
+    <p class="tally">
+      <strong>"{@complaints} from {@rooms}"</strong>
+      <span class="muted">"Began " <RelativeTime at={outage.since} is_past={true}/></span>
+    </p>
+    if outage.kind is :device { <p class="down">"Down: {names(outage.rooms_down)}"</p> }
+    <Reasons outage={outage}/>
+  </article>
+}
+
+view Reasons(outage: Outage) {
+  <ul class="reasons">
+    if outage.kind is :room {
+      <li><Icon name={icons.plug}/>"Probably this room's own cable, socket or access point."</li>
+    }
+    if outage.alibi is some(alibi) {
+      <li>
+        <Icon name={icons.shield_check}/>
+        "{alibi.device.name} is ruled out: {alibi.room.name} was working through it at {locale.moment_time(alibi.at)}."
+      </li>
+    }
+    if not outage.other_suspects.is_empty() {
+      <li>
+        <Icon name={icons.arrow_up}/>"Not ruled out above it: {names(outage.other_suspects)}."
+      </li>
+    }
+    if not outage.rooms_to_check.is_empty() {
+      <li><Icon name={icons.search}/>"To narrow it down, check {names(outage.rooms_to_check)}."</li>
+    }
+  </ul>
+}
+
+fn names(links: [Link]) -> Text {
+  all = links.map(link => link.name)
+  if all.size <= most_names { return locale.list(all) }
+  locale.list(all[..most_names - 1].list() + ["{all.size - most_names + 1} more"])
+}

@@ -18,6 +18,7 @@
 /* Each status has an ink and a paper, which whatever shows it can use. */
 [data-status=down] { --tone: var(--destructive); --tone-soft: var(--destructive-soft) }
 [data-status=at_risk] { --tone: var(--warning); --tone-soft: var(--warning-soft) }
+[data-status=repaired] { --tone: var(--primary-text); --tone-soft: var(--selected) }
 [data-status=working] { --tone: var(--success); --tone-soft: var(--success-soft) }
 [data-status=quiet] { --tone: var(--muted-foreground); --tone-soft: var(--secondary) }
 .toned { background: var(--tone-soft); color: var(--tone) }

@@ -6,6 +6,7 @@ import ./account_mail
 import ./board
 import ./network
 import ./people
+import ./posts
 import ./reports
 import ./reset
 import ./sample
@@ -24,6 +25,7 @@ pub fn add(edit router: backend.Router) {
   board.add_routes(edit router)
   network.add_routes(edit router)
   people.add_routes(edit router)
+  posts.add_routes(edit router)
   reports.add_routes(edit router)
   reset.add_routes(edit router)
   sample.add_routes(edit router)

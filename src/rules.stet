@@ -13,7 +13,8 @@ pub fn log_only_grows(before: State, after: State) -> Bool {
 pub fn authors_are_allowed(before: State, after: State, user_id: Str, rank: Int) -> Bool {
   after.log.all_changes(before.log, (_, _, added) => {
     entry = added else return true
-    entry.author_id == user_id and rank >= Role.teacher.rank()
+    least: Role = if entry.event is :update | :repair(_) { :technician } else { :teacher }
+    entry.author_id == user_id and rank >= least.rank()
   })
 }
 
@@ -46,7 +47,25 @@ fn may_close(entry: Entry, complaint: Complaint) -> Bool {
   match entry.event {
     :working => entry.place == complaint.room
     :down | :withdrawal => entry.place == complaint.room and entry.author_id == complaint.author_id
+    :repair(_) => true  // The next two rules limit this.
+    :update => false
   }
+}
+
+pub fn repairs_close_only_what_was_seen(before: State, after: State) -> Bool {
+  after.complaints.all_changes(before.complaints, (serial, _, changed) => {
+    closer = changed?.closed_by else return true
+    some(:repair(seen_through)) = after.log.get(closer)?.event else return true
+    serial <= seen_through and seen_through < closer
+  })
+}
+
+pub fn repairs_stay_in_their_branch(before: State, after: State) -> Bool {
+  after.complaints.all_changes(before.complaints, (_, _, changed) => {
+    complaint = changed else return true
+    entry = after.log.get(complaint.closed_by else return true) else return true
+    entry.event is not :repair(_) or tree.route_to(after, complaint.room).has(entry.place)
+  })
 }
 
 // The grouping only reads `last_worked`, so a report that was missing there would be ignored.

@@ -6,8 +6,9 @@ import ./state { Place, State }
 import ./tree
 
 pub type Status =
-  | down     // A room has a live complaint, or a device is blamed for one.
-  | at_risk  // It's below a device that's blamed.
+  | down      // A room has a live complaint, or a device is blamed for one.
+  | at_risk   // It's below a device that's blamed.
+  | repaired  // A repair closed the room's last complaint, and nobody has said that it works.
   | working
   | quiet  // There's no recent news.
 
@@ -65,7 +66,18 @@ pub fn Situation.status(self, db: State, id: Int, now: Moment) -> Status {
   if @outages.any(outage => blamed_place(outage) == id) { return :down }
   if @outages.any(outage => @route(id).has(blamed_place(outage))) { return :at_risk }
 
-  worked = db.last_worked.get(id) else return :quiet
-  is_newest = @complaints_at(id).all(serial => serial < worked)
-  if is_newest and now - db.entry(worked).at < good_news_lasts { :working } else { :quiet }
+  serial = last_good_news(db, id) else return :quiet
+  news = db.entry(serial)
+  is_newest = @complaints_at(id).all(complaint => complaint < serial)
+  if not is_newest or now - news.at >= good_news_lasts { return :quiet }
+  if news.event is :working { :working } else { :repaired }
+}
+
+// Returns the serial of a place's last working report, or of a later repair that closed its last
+// complaint.
+fn last_good_news(db: State, id: Int) -> Int? {
+  last_closed = db.complaints.all_by(it => it.closings).under(id).reversed().limit(1).values()
+  repair =
+    last_closed.filter_map(it => it.closed_by).first_where(it => db.entry(it).event is :repair(_))
+  [repair, db.last_worked.get(id)].filter_map(serial => serial).max()
 }

@@ -41,7 +41,8 @@ pub PlaceIndexes is store.Indexes<Int, Place> {
 
 pub type Note = Text where it.char_count() <= 1_000, "Keep it to 1,000 characters."
 
-pub type Event = down | working | withdrawal
+// A repair has the log's last serial when the technician's screen was loaded.
+pub type Event = down | working | withdrawal | update | repair(seen_through: Int)
 
 // Something that was reported or posted about a place. Its key in the log is its serial, which
 // counts from 1, so a higher one is newer.
@@ -57,11 +58,20 @@ pub EntryIndexes is store.Indexes<Int, Entry> {
 // author first said that the room was down, which a "Still down" carries over.
 pub data Complaint { room: Int, author_id: Text, since: Moment, closed_by: Int? = none }
 
-pub data ComplaintIndexes { live: store.Index<Int> }
+pub data ComplaintIndexes {
+  live: store.Index<Int>,  // by room
+  closer: store.Index<Int>,
+  closings: store.Index<(Int, Int)>,  // by room, and then by closer
+}
 
 pub ComplaintIndexes is store.Indexes<Int, Complaint> {
   fn add_keys(edit self, _serial: Int, complaint: Complaint) {
-    if complaint.closed_by is none { @live.add(complaint.room) }
+    if complaint.closed_by is some(closer) {
+      @closer.add(closer)
+      @closings.add((complaint.room, closer))
+    } else {
+      @live.add(complaint.room)
+    }
   }
 }
 
@@ -89,6 +99,10 @@ pub fn State.entry(self, serial: Int) -> Entry { @log.get(serial) else panic("no
 
 pub fn State.complaint(self, serial: Int) -> Complaint {
   @complaints.get(serial) else panic("no such complaint")
+}
+
+pub fn State.complaints_closed_by(self, serial: Int) -> List<Complaint> {
+  @complaints.all_with_key(it => it.closer, serial).values()
 }
 
 pub fn State.live_complaints_in(self, room: Int) -> List<(Int, Complaint)> {
@@ -152,6 +166,16 @@ pub State is saved_state.Stored {
     )
     proved require kept_endings
 
+    kept_late_complaints = tx.keeps_rule(
+      "a repair never closes a complaint made after its screen was loaded",
+      rules.repairs_close_only_what_was_seen(before, after),
+    )
+    proved require kept_late_complaints
+
+    tx.guard_rule(
+      "a repair only closes complaints below it",
+      rules.repairs_stay_in_their_branch(before, after),
+    )
     tx.guard_rule(
       "a working report is remembered by every device that it went through",
       rules.working_reports_are_remembered(before, after),

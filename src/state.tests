@@ -115,3 +115,22 @@ test "a working report has to mark its whole route" {
   expect (broken is none) == marked.has(core)
   expect broken_by("bo", :teacher, db => db.last_worked.put(core, 1)) is not none
 }
+
+test "only a technician posts an update or a repair" {
+  event: Event = each(:update, :repair(1))
+  expect broken_by("tom", :technician, db => post(edit db, "tom", wing, event)) is none
+  expect broken_by("ann", :teacher, db => post(edit db, "ann", wing, event))
+    == "people post in their own name, and within their role"
+}
+
+fn broken_by_closing(place: Int, event: Event) -> Text? {
+  broken_by("tom", :technician, db => close_by(edit db, "tom", place, event))
+}
+
+test "a repair only closes a complaint that's below it, and older than its screen" {
+  expect broken_by_closing(each(core, wing, lab), :repair(1)) is none
+  expect broken_by_closing(wing, :repair(each(0, 2)))
+    == "a repair never closes a complaint made after its screen was loaded"
+  expect broken_by_closing(hall, :repair(1)) == "a repair only closes complaints below it"
+  expect broken_by_closing(wing, :update) == "a complaint ends once, and for a proper reason"
+}

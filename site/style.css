@@ -31,6 +31,11 @@
   .board { grid-template-columns: minmax(0, 1fr); padding: 1rem }
 }
 
+.place-heading { grid-column: 1 / -1; display: grid; gap: 0.4rem }
+.place-heading nav { display: flex; flex-wrap: wrap; align-items: center; gap: 0.25rem; color: var(--muted-foreground); font-size: 0.85rem }
+.place-heading nav a { color: inherit }
+.board .place-heading h1 { display: flex; align-items: center; gap: 0.5rem; font-size: 1.6rem; overflow-wrap: anywhere }
+
 .workbench { display: grid; grid-template-columns: minmax(0, 1fr) minmax(0, 1fr); gap: 1.5rem; align-items: start }
 .place-tree { max-height: 72vh; padding: 0.5rem }
 @media (width < 48rem) {

@@ -5,6 +5,7 @@ import ./grouping
 import ./network { PlaceKind }
 import ./situation { Situation, blamed_place }
 import ./state { State }
+import ./timeline { Post }
 
 pub type Status = situation.Status
 
@@ -34,13 +35,17 @@ pub data Outage {
   rooms_to_check: List<Link>,  // These are below the device, and have no live complaint.
   other_suspects: List<Link>,  // These are above it, and would explain the same complaints.
   alibi: Alibi?,
+  news: Post?,  // The latest update or repair, on it or above it, since it began.
 }
 
 pub data Board { tiles: List<Tile>, outages: List<Outage> }
 
-// The outage with the most rooms down comes first, and the older of two that are the same size.
 export query overview(user: User, db: State, now: Now) -> Board {
-  current = Situation(db, user.role)
+  draw(db, Situation(db, user.role), now)
+}
+
+// The outage with the most rooms down comes first, and the older of two that are the same size.
+pub fn draw(db: State, current: Situation, now: Moment) -> Board {
   var tiles = current.places.map((id, place) => Tile {
     id,
     kind: place.kind,
@@ -60,7 +65,7 @@ pub fn link(db: State, id: Int) -> Link { Link { id, name: db.place(id).name } }
 
 fn describe(db: State, current: Situation, tiles: [Tile], outage: grouping.Outage) -> Outage {
   id = blamed_place(outage)
-  place = db.place(id)
+  (place, since) = (db.place(id), began(db, outage))
   down = Set.of(outage.complaints.map(complaint => complaint.room))
   to_check =
     tiles.filter(tile => tile.kind is :room and tile.above.has(id) and tile.status is not :down)
@@ -69,7 +74,7 @@ fn describe(db: State, current: Situation, tiles: [Tile], outage: grouping.Outag
     kind: place.kind,
     name: place.name,
     location: place.location,
-    since: began(db, outage),
+    since,
     complaint_count: outage.complaints.size,
     rooms_down: tiles.filter(tile => down.has(tile.id)).map(tile => link(db, tile.id)),
     rooms_to_check: to_check.map(tile => link(db, tile.id)),
@@ -77,6 +82,7 @@ fn describe(db: State, current: Situation, tiles: [Tile], outage: grouping.Outag
       .filter(it => it != id)
       .map(it => link(db, it)),
     alibi: alibi(db, current, outage),
+    news: timeline.latest_news(db, current.route(id), since),
   }
 }
 

@@ -48,10 +48,16 @@ pub type Event = down | working | withdrawal | update | repair(seen_through: Int
 // counts from 1, so a higher one is newer.
 pub data Entry { place: Int, event: Event, note: Note = "", author_id: Text, at: Moment }
 
-pub data EntryIndexes { place: store.Index<Int> }
+pub data EntryIndexes {
+  place: store.Index<Int>,
+  news: store.Index<Int>,  // by place, for technicians' posts alone
+}
 
 pub EntryIndexes is store.Indexes<Int, Entry> {
-  fn add_keys(edit self, _serial: Int, entry: Entry) { @place.add(entry.place) }
+  fn add_keys(edit self, _serial: Int, entry: Entry) {
+    @place.add(entry.place)
+    if entry.event is :update | :repair(_) { @news.add(entry.place) }
+  }
 }
 
 // A complaint is live until it has the serial of the entry that closed it. `since` is when its

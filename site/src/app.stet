@@ -8,6 +8,7 @@ import ./network_screen
 import ./people_screen
 import ./reset_screens
 import ./sign_in { SignInForm }
+import ./thread_screen
 
 const config = site.Config {}
 

@@ -4,6 +4,7 @@ import locale
 import widgets/relative_time { RelativeTime }
 import ../../src/board { Link, Outage }
 import ./layout { PlaceIcon }
+import ./posts { News }
 
 // More names than this are cut short, since the diagram has them all.
 const most_names = 6
@@ -24,6 +25,7 @@ pub view OutageCard(outage: Outage) {
     </p>
     if outage.kind is :device { <p class="down">"Down: {names(outage.rooms_down)}"</p> }
     <Reasons outage={outage}/>
+    if outage.news is some(post) { <News post={post}/> }
   </article>
 }
 

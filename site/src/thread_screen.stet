@@ -1,0 +1,63 @@
+// The screen for one device or room, which is its outage's thread while it's blamed.
+import icons { Icon }
+import ../../src/thread { Thread }
+import ./diagram { Diagram }
+import ./layout { PlaceIcon, Shell }
+import ./outage_card { OutageCard }
+import ./posts { Timeline }
+import ./status { StatusBadge }
+
+view ThreadScreen(id: Int, before: Int? = none) at "/places/{id}" in Shell {
+  live shown = await Server.thread.of(id, before)
+
+  <title>"{@shown.place.name} · One Thread"</title>
+  <main class="board">
+    <Heading shown={@shown}/>
+    <div class="stack">
+      for outage in @shown.branch.outages { <OutageCard outage={outage}/> }
+    </div>
+    <div class="stack">
+      if @shown.place.kind is :device { <Diagram board={@shown.branch} top={id}/> }
+      <Posts shown={@shown} is_first_page={before is none}/>
+    </div>
+  </main>
+}
+
+view Heading(shown: Thread) {
+  live place = shown.place
+
+  <header class="place-heading">
+    <nav aria-label="What it's connected through">
+      <a href="/">"Board"</a>
+      for device in shown.above {
+        <Icon name={icons.chevron_right}/>
+        <a href="/places/{device.id}">{device.name}</a>
+      }
+    </nav>
+    <div class="row">
+      <h1><PlaceIcon kind={@place.kind}/>{@place.name}</h1>
+      <StatusBadge status={@place.status} kind={@place.kind}/>
+      <span class="muted">{@place.location}</span>
+    </div>
+  </header>
+}
+
+view Posts(shown: Thread, is_first_page: Bool) {
+  live id = shown.place.id
+
+  <section class="card stack">
+    <h2>"Thread"</h2>
+    if shown.posts.is_empty() {
+      <p class="empty">"Nothing has been reported or posted here."</p>
+    }
+    <Timeline posts={shown.posts}/>
+    if shown.older is not none or not is_first_page {
+      <nav class="row" aria-label="Pages of the thread">
+        if not is_first_page { <a href="/places/{@id}">"Newest"</a> }
+        if shown.older is some(older) {
+          <a class="end" href="/places/{@id}?before={older}">"Older"</a>
+        }
+      </nav>
+    }
+  </section>
+}

@@ -1,11 +1,13 @@
 import tasks
-import server/scenarios { TestClient, kill, start }
+import test_tabs { css }
+import server/scenarios { TestClient, becomes_true, kill, start, wait }
 import ./account { signed_in }
 import ./board { outages, with_status }
 import ./main { play }
-import ./network { build_school, gym, lab, room_10, room_9, west }
+import ./network { build_school, core, gym, lab, office, room_10, room_9, west }
 import ./posts
 import ./reports { say_down, say_working, teacher }
+import ./thread { deeds }
 
 with scenarios
 
@@ -98,5 +100,77 @@ test "a teacher can't post, and an update can't be blank" {
     expect ann.send(Server.posts.update(west, "Fixed!")) fails e and e.kind is :forbidden
     expect tom.send(Server.posts.update(west, " ")) fails e
       and e.message == "Write the update first."
+  })
+}
+
+// ## Through the page
+
+test "a technician posts an update, which a teacher below sees but can't answer in kind"
+    with test_tabs {
+  play(() => {
+    (toms, anns) =
+      (build_school().open_tab("/places/{west}"), teacher("ann").open_tab("/places/{lab}"))
+    toms.type("What should teachers know?", "On my way")
+    toms.click("Post the update")
+    expect toms.value("What should teachers know?") == ""
+    expect becomes_true(5s, () => anns.is_visible("On my way"))
+    expect not anns.is_visible("Post the update") and not anns.is_visible("Repair")
+  })
+}
+
+test "a complaint that appears on an open screen stays out of its repair" with test_tabs {
+  play(() => {
+    (tom, ann) = (build_school(), teacher("ann"))
+    _ = say_down(ann, room_9)
+    tab = tom.open_tab("/places/{west}")
+    _ = say_down(ann, lab)
+    wait(5s)
+    tab.click("Repair")
+    expect tab.texts(css(".checklist label")) == ["Room 9 ann"]
+    expect tab.texts(css(".late li")) == ["Lab ann"]
+    tab.click("Post the repair and close 1 complaint")
+    expect tab.is_visible("The repair was posted, and closed 1 complaint.")
+    expect outages(ann) == ["Annex (1): Lab"]
+
+    wait(1s)
+    tab.click("Add to the list")
+    tab.click("Post the repair and close 1 complaint")
+    expect outages(ann).is_empty()
+  })
+}
+
+test "a repair is posted once, and spares a complaint that overtakes it" with test_tabs {
+  play(() => {
+    (tom, ann) = (build_school(), teacher("ann"))
+    _ = say_down(ann, room_9)
+    tab = tom.open_tab("/places/{west}")
+    tab.click("Repair")
+    tab.set_network(each(:late_request(5s), :lost_request(1), :lost_reply(1)))
+    tab.click("Post the repair and close 1 complaint")
+    _ = say_down(ann, room_9)
+    wait(45s)
+    expect outages(ann) == ["West (1): Room 9"]
+    expect deeds(tab).count(deed => deed == "tom repaired West") == 1
+  })
+}
+
+test "a repair starts with the complaints that it explains, and the technician decides"
+    with test_tabs {
+  play(() => {
+    (tom, ann) = (build_school(), teacher("ann"))
+    _ = say_down(ann, lab)
+    say_working(ann, room_9)
+    _ = (say_down(ann, gym), say_down(ann, office))
+    tab = tom.open_tab("/places/{core}")
+    tab.click("Repair")
+    expect tab.texts(css(".checklist label"))
+      == ["Gym ann", "Lab ann · seems to have another cause", "Office ann"]
+    expect ["Gym", "Lab", "Office"].map(room => tab.is_checked("{room}, from ann"))
+      == [true, false, true]
+    tab.click("Gym, from ann")
+    tab.click("Lab, from ann")
+    tab.click("Post the repair and close 2 complaints")
+    expect outages(ann) == ["East (1): Gym"]
+    expect tab.texts(css(".timeline small")) == ["Closed 2 complaints"]
   })
 }

@@ -1,17 +1,25 @@
 // One place's thread. It has the reports from every room below the place, and whatever technicians
 // have posted on it, above it or below it.
+import extra/text_order
 import server/backend { Now, User }
 import ./access
+import ./account
 import ./board { Board, Link, Tile }
 import ./situation { Situation }
 import ./state { State }
 import ./timeline { Post }
 import ./tree
 
+// `is_explained` says whether a fault in this place would account for the complaint's whole outage,
+// or for the part of it that's below here. A repair starts with those ticked.
+pub data LiveComplaint { key serial: Int, room: Text, author: Text, is_explained: Bool }
+
 pub data Thread {
   place: Tile,
   above: List<Link>,
   branch: Board,  // The place and what's below it, with the outages that touch those.
+  complaints: List<LiveComplaint>,
+  last_serial: Int,
   posts: List<Post>,
   older: Int?,  // What to pass as `before` for the next page, if there is one.
 }
@@ -33,7 +41,27 @@ export query of(user: User, db: State, now: Now, id: Int, before: Int?) -> Threa
       outages: whole.outages.filter(outage => related.has(outage.id)),
     },
     place,
+    complaints: live_complaints(db, current, id),
+    last_serial: db.last_serial(),
     posts: serials[..min(page_size, serials.size)].map(serial => timeline.post(db, serial)),
     older: if serials.size > page_size { serials[page_size - 1] } else { none },
   }
+}
+
+fn live_complaints(db: State, current: Situation, id: Int) -> List<LiveComplaint> {
+  var found = List<LiveComplaint>()
+  for outage in current.outages {
+    for complaint in outage.complaints {
+      depth = current.route(complaint.room).find(id) else continue
+      found.push(LiveComplaint {
+        serial: complaint.serial,
+        room: db.place(complaint.room).name,
+        author: account.name_of(db, db.complaint(complaint.serial).author_id),
+        is_explained: depth >= outage.cleared,
+      })
+    }
+  }
+
+  text_order.sort_by(edit found, complaint => complaint.room)
+  found
 }

@@ -1,20 +1,24 @@
 // The screen for one device or room, which is its outage's thread while it's blamed.
 import icons { Icon }
+import ../../src/account
 import ../../src/thread { Thread }
 import ./diagram { Diagram }
 import ./layout { PlaceIcon, Shell }
 import ./outage_card { OutageCard }
 import ./posts { Timeline }
 import ./status { StatusBadge }
+import ./technician_tools { TechnicianTools }
 
 view ThreadScreen(id: Int, before: Int? = none) at "/places/{id}" in Shell {
   live shown = await Server.thread.of(id, before)
+  live me = await Server.account.me()
 
   <title>"{@shown.place.name} · One Thread"</title>
   <main class="board">
     <Heading shown={@shown}/>
     <div class="stack">
       for outage in @shown.branch.outages { <OutageCard outage={outage}/> }
+      if @me.is_technician { <TechnicianTools shown={@shown}/> }
     </div>
     <div class="stack">
       if @shown.place.kind is :device { <Diagram board={@shown.branch} top={id}/> }

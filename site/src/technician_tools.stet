@@ -1,0 +1,128 @@
+// The forms with which a technician posts an update or a repair.
+import widgets/tabs
+import widgets/toasts
+import ../../src/posts
+import ../../src/reports { Note }
+import ../../src/thread { LiveComplaint, Thread }
+
+table Tool | title: Str {
+  update   | "Update"
+  repair   | "Repair"
+}
+
+// What a repair is to close. The thread keeps up with the server, but this stays as it was when the
+// screen was loaded, until the technician adds to it.
+data Checklist { seen_through: Int = 0, ticked: List<Int> = [] }
+
+fn Checklist.catch_up(self, shown: Thread) -> Checklist {
+  added = shown.complaints.filter(it => it.serial > @seen_through and it.is_explained)
+  Checklist { seen_through: shown.last_serial, ticked: @ticked + added.map(it => it.serial) }
+}
+
+pub view TechnicianTools(shown: Thread) {
+  var tool = Tool.update
+  var checklist = Checklist {}.catch_up(shown)
+
+  <section class="card stack">
+    <tabs.Tabs
+      id="tools"
+      aria-label="What to post"
+      items={Tool.all}
+      selected={@tool}
+      on.select={@tool = value}
+    >
+      view label(it) { {it.title} }
+    </tabs.Tabs>
+    <tabs.Panel id="tools">
+      match @tool {
+        :update => <UpdateForm place={shown.place.id}/>
+        :repair => <RepairForm shown={shown} checklist={edit @checklist}/>
+      }
+    </tabs.Panel>
+  </section>
+}
+
+view UpdateForm(place: Int) {
+  <form
+    on.submit={
+      await Server.posts.update(place, form)
+      form.reset()
+    }
+  >
+    <label>
+      "What should teachers know?"
+      <textarea name="note" required placeholder="On my way. Expect it back by 10:30."></textarea>
+    </label>
+    <button class="primary">"Post the update"</button>
+  </form>
+}
+
+view RepairForm(shown: Thread, edit checklist: Checklist) {
+  live listed = shown.complaints.filter(it => it.serial <= @checklist.seen_through)
+  live late = shown.complaints.filter(it => it.serial > @checklist.seen_through)
+  live chosen = @listed.map(it => it.serial).filter(serial => @checklist.ticked.has(serial))
+
+  fn tick(serial: Int, is_ticked: Bool) {
+    @checklist.ticked.retain(other => other != serial)
+    if is_ticked { @checklist.ticked.push(serial) }
+  }
+
+  fn post(note: Note) {
+    closed = await Server.posts.repair(shown.place.id, @checklist.seen_through, @chosen, note)
+    toasts.show("The repair was posted, and closed {complaints(closed)}.", kind: :success)
+  }
+
+  <form
+    on.submit={
+      await post(form)
+      form.reset()
+    }
+  >
+    if not @listed.is_empty() {
+      <fieldset class="checklist" data-never-store="">
+        <legend>"Complaints that it closes"</legend>
+        for complaint in @listed {
+          <label>
+            <input
+              type="checkbox"
+              aria-label="{complaint.room}, from {complaint.author}"
+              checked={@chosen.has(complaint.serial)}
+              on.change={tick(complaint.serial, checked)}
+            />
+            <ComplaintWords complaint={complaint}/>
+          </label>
+        }
+      </fieldset>
+    }
+    <label>
+      "What was done?"
+      <textarea name="note" placeholder="Replaced the power supply."></textarea>
+    </label>
+    <button class="primary">"Post the repair and close {complaints(@chosen.size)}"</button>
+    if not @late.is_empty() {
+      <LateComplaints late={@late} on.add={@checklist = @checklist.catch_up(shown)}/>
+    }
+  </form>
+}
+
+view ComplaintWords(complaint: LiveComplaint) {
+  <span>
+    "{complaint.room} "
+    <small class="muted">
+      {complaint.author}
+      if not complaint.is_explained { " · seems to have another cause" }
+    </small>
+  </span>
+}
+
+view LateComplaints(late: List<LiveComplaint>, on.add) {
+  <div class="late" role="status">
+    <p>"{complaints(late.size)} came in after you opened this screen, and will stay open:"</p>
+    <ul>
+      for complaint in late { <li><ComplaintWords complaint={complaint}/></li> }
+    </ul>
+    <button type="button" class="small" on.click={on.add()}>"Add to the list"</button>
+  </div>
+}
+
+fn complaints(count: Int) -> Text { count.with_noun("complaint", "complaints") }

@@ -2,7 +2,7 @@
 // test the user themselves. Everyone who has been let in shares one board, and an export that's
 // only for technicians takes `Staff`.
 import calls
-import server/backend { Tx }
+import server/backend { Tx, User }
 import ./roles { Role }
 import ./state { Complaint, Place, State }
 
@@ -43,4 +43,8 @@ pub fn own_complaint(db: State, tx: Tx, serial: Int) -> Complaint {
   complaint = db.complaints.get(serial) else fail calls.not_found("There's no such complaint.")
   if complaint.author_id != tx.user_id { fail calls.forbidden("That isn't your complaint.") }
   complaint
+}
+
+pub fn own_rooms(db: State, user: User) -> List<Int> {
+  db.own_rooms.all().under(user.id).keys().map(key => key.1)
 }

@@ -33,7 +33,9 @@ test "only technicians can tell what a teacher's email address is" with scenario
 const for_anyone = "/_calls/account/* /_calls/reset/* /_calls/session /_calls/sign_out"
 const not_for_newcomers = "/_calls/* except {for_anyone}"
 
-const not_for_teachers = "/_calls/* except {for_anyone} /_calls/network/places /_calls/reports/* /_calls/board/* /_calls/thread/*"
+const not_for_teachers = """
+  /_calls/* except {for_anyone} /_calls/board/* /_calls/reports/* /_calls/rooms/* /_calls/thread/*
+  """
 
 const not_for_technicians = """
   /_calls/people/* except /_calls/people/list /_calls/people/invite /_calls/people/withdraw

@@ -86,7 +86,7 @@ fn describe(db: State, current: Situation, tiles: [Tile], outage: grouping.Outag
   }
 }
 
-fn began(db: State, outage: grouping.Outage) -> Moment {
+pub fn began(db: State, outage: grouping.Outage) -> Moment {
   starts = outage.complaints.map(complaint => db.complaint(complaint.serial).since)
   starts.min() else panic("an outage has a complaint")
 }

@@ -2,7 +2,7 @@
 import calls { Edit, Seen }
 import unicode
 import extra/text_order
-import server/backend { Staff, User }
+import server/backend { Staff }
 import ./access
 import ./state { Place, State }
 import ./tree
@@ -22,8 +22,8 @@ fn Details.new(place: Place) -> Details {
 }
 
 // Lists the whole network by name, with Room 9 before Room 10.
-export query places(user: User, db: State) -> List<ListedPlace> {
-  var listed = access.places(db, user.role)
+export query places(staff: Staff, db: State) -> List<ListedPlace> {
+  var listed = access.places(db, staff.role)
     .map((id, place) => ListedPlace { id, kind: place.kind, details: Details(place) })
   text_order.sort_by(edit listed, place => place.details.name)
   listed

@@ -22,6 +22,7 @@ export mutation down(edit db: State, edit tx: Tx, room: Int, note: Note) -> Int 
   }
 
   db.complaints.insert(serial, Complaint { room, author_id: tx.user_id, since })
+  db.own_rooms.put((tx.user_id, room), ())  // so that they see what's done about it
   serial
 }
 

@@ -9,6 +9,7 @@ import ./people
 import ./posts
 import ./reports
 import ./reset
+import ./rooms
 import ./sample
 import ./state { database }
 import ./thread
@@ -29,6 +30,7 @@ pub fn add(edit router: backend.Router) {
   posts.add_routes(edit router)
   reports.add_routes(edit router)
   reset.add_routes(edit router)
+  rooms.add_routes(edit router)
   sample.add_routes(edit router)
   thread.add_routes(edit router)
   backend.add_sign_out(edit router, database)

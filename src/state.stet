@@ -93,6 +93,9 @@ pub type State {
 
   // For each place, the serial of the newest report of a room working in it or through it.
   pub last_worked: store.Table<Int, Int> = store.Table(),
+
+  // The rooms on each person's board, by user id and room.
+  pub own_rooms: store.Table<(Text, Int), ()> = store.Table(),
 }
 
 pub State is store.Tables
@@ -136,13 +139,17 @@ pub State is saved_state.Stored {
   // This runs after every change, whichever mutation, job or sign-up made it. If a rule is broken,
   // nothing is saved. state.tests breaks each one on purpose.
   fn rules(before: State, after: State, edit tx: saved_state.Tx) {
-    State { names, places, log: _, complaints: _, last_worked: _ } = after
+    State { names, places, own_rooms, log: _, complaints: _, last_worked: _ } = after
 
     only_own_name = names.all_changes(before.names, (member_id, _, _) => member_id == tx.user_id)
     tx.guard_rule(
       "only staff can set someone else's name",
       only_own_name or tx.role >= Role.technician.rank(),
     )
+
+    only_own_rooms = own_rooms.all_changes(before.own_rooms, (key, _, _) => key.0 == tx.user_id)
+    kept_own_rooms = tx.keeps_rule("people choose only their own rooms", only_own_rooms)
+    proved require kept_own_rooms
 
     places_by_staff =
       places.all_changes(before.places, (_, _, _) => tx.role >= Role.technician.rank())

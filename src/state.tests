@@ -51,6 +51,12 @@ test "only staff can set someone else's name" {
   expect broken_by("bo", :technician, db => db.names.put("ann", "Ann")) is none
 }
 
+test "people choose only their own rooms" {
+  expect broken_by("ann", :teacher, db => db.own_rooms.put(("ann", lab), ())) is none
+  expect broken_by("bo", :admin, db => db.own_rooms.put(("ann", lab), ()))
+    == "people choose only their own rooms"
+}
+
 test "only a technician can change the network" {
   expect broken_by("tom", :technician, db => change(edit db, lab, it => { it.parent = core }))
     is none

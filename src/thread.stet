@@ -5,6 +5,7 @@ import server/backend { Now, User }
 import ./access
 import ./account
 import ./board { Board, Link, Tile }
+import ./rooms { RoomCard }
 import ./situation { Situation }
 import ./state { State }
 import ./timeline { Post }
@@ -17,7 +18,8 @@ pub data LiveComplaint { key serial: Int, room: Text, author: Text, is_explained
 pub data Thread {
   place: Tile,
   above: List<Link>,
-  branch: Board,  // The place and what's below it, with the outages that touch those.
+  room: RoomCard?,  // This is none for a device.
+  branch: Board,    // The place and what's below it, with the outages that touch those.
   complaints: List<LiveComplaint>,
   last_serial: Int,
   posts: List<Post>,
@@ -36,6 +38,7 @@ export query of(user: User, db: State, now: Now, id: Int, before: Int?) -> Threa
   serials = timeline.newest_serials(db, related, before, page_size + 1)
   Thread {
     above: place.above.map(device => board.link(db, device)),
+    room: if place.kind is :room { rooms.card(db, current, user, id, now) } else { none },
     branch: Board {
       tiles: whole.tiles.filter(tile => tile.id == id or tile.above.has(id)),
       outages: whole.outages.filter(outage => related.has(outage.id)),

@@ -2,12 +2,15 @@
 import icons { Icon }
 import ../../src/account
 import ../../src/board { Board }
+import ../../src/rooms
 import ./diagram { Diagram }
 import ./layout { Shell }
 import ./outage_card { OutageCard }
+import ./own_rooms { OwnRooms }
 
 view BoardScreen() at "/" in Shell {
   live overview = await Server.board.overview()
+  live own = await Server.rooms.mine()
   live me = await Server.account.me()
 
   <title>"{headline(@overview)} · One Thread"</title>
@@ -15,8 +18,11 @@ view BoardScreen() at "/" in Shell {
     <NothingRecorded is_technician={@me.is_technician}/>
   } else {
     <main class="board">
+      // A teacher has come to report on a room, and a technician to see what's broken.
       <div class="stack">
+        if not @me.is_technician { <OwnRooms own={@own} tiles={@overview.tiles}/> }
         <Outages overview={@overview}/>
+        if @me.is_technician { <OwnRooms own={@own} tiles={@overview.tiles}/> }
       </div>
       <section class="stack">
         <h2>"The network"</h2>

@@ -6,6 +6,7 @@ import ./diagram { Diagram }
 import ./layout { PlaceIcon, Shell }
 import ./outage_card { OutageCard }
 import ./posts { Timeline }
+import ./room_card { Room }
 import ./status { StatusBadge }
 import ./technician_tools { TechnicianTools }
 
@@ -17,6 +18,7 @@ view ThreadScreen(id: Int, before: Int? = none) at "/places/{id}" in Shell {
   <main class="board">
     <Heading shown={@shown}/>
     <div class="stack">
+      if @shown.room is some(room) { <Room room={room}/> }
       for outage in @shown.branch.outages { <OutageCard outage={outage}/> }
       if @me.is_technician { <TechnicianTools shown={@shown}/> }
     </div>

@@ -1,0 +1,94 @@
+// The card on which a teacher says how a room is, and sees what's being done about it.
+import icons { Icon }
+import widgets/toasts
+import ../../src/reports { Note }
+import ../../src/rooms { RoomCard }
+import ./posts { News }
+import ./status { StatusBadge }
+
+pub view Room(room: RoomCard) {
+  <article class="card room-card" data-status={room.status.name} aria-label={room.name}>
+    <header>
+      <h3><a href="/places/{room.id}">{room.name}</a></h3>
+      <StatusBadge status={room.status} kind={:room}/>
+      <button
+        class="ghost icon small pin"
+        aria-label="Keep {room.name} in your rooms"
+        title={if room.is_mine { "Take it out of your rooms" } else { "Add it to your rooms" }}
+        aria-pressed={room.is_mine}
+        on.click={await Server.rooms.set_mine(room.id, not room.is_mine)}
+      >
+        <Icon name={icons.pin}/>
+      </button>
+    </header>
+    <p class="advice"><Advice room={room}/></p>
+    if room.news is some(post) { <News post={post}/> }
+    <ReportButtons room={room}/>
+  </article>
+}
+
+view Advice(room: RoomCard) {
+  if room.cause is some(cause) {
+    if cause.place.id == room.id {
+      "Its switch has worked since, so the fault is probably in this room's own wiring."
+    } else {
+      if room.status is :down { "It's part of the outage at " } else { "There's an outage at " }
+      <a href="/places/{cause.place.id}">{cause.place.name}</a>
+      ", with {cause.complaint_count.with_noun("complaint", "complaints")}."
+      if room.status is :at_risk { " Saying how this room is will help to find the fault." }
+    }
+  } else if room.status is :repaired {
+    "A technician has made a repair. Does the network work here now?"
+  } else {
+    "How is the network in this room?"
+  }
+}
+
+view ReportButtons(room: RoomCard) {
+  live down_label = if room.own_complaint is none { "It's down" } else { "Still down" }
+  var note: Note = ""
+
+  fn say_down() {
+    _ = await Server.reports.down(room.id, @note)
+    @note = ""
+    toasts.show("Your complaint about {room.name} is on the board.")
+  }
+
+  fn say_working() {
+    await Server.reports.working(room.id, @note)
+    @note = ""
+    toasts.show("Thanks. {room.name} is marked as working.", kind: :success)
+  }
+
+  <input
+    aria-label="Details about {room.name}"
+    placeholder="Add details, if you like"
+    maxlength="1000"
+    value={edit @note}
+  />
+  <div class="answers">
+    <button
+      class="toned"
+      data-status="down"
+      aria-label="{room.name}: {@down_label}"
+      on.click={await say_down()}
+    >
+      <Icon name={icons.wifi_off}/>
+      {@down_label}
+    </button>
+    <button
+      class="toned"
+      data-status="working"
+      aria-label="{room.name}: It's working"
+      on.click={await say_working()}
+    >
+      <Icon name={icons.wifi}/>
+      "It's working"
+    </button>
+  </div>
+  if room.own_complaint is some(serial) {
+    <button class="link withdraw" on.click={await Server.reports.withdraw(serial)}>
+      "Wrong room? Withdraw your complaint"
+    </button>
+  }
+}

@@ -7,6 +7,7 @@
   .shell > header { padding-inline: max(1.5rem, 50% - 48.5rem) }
 }
 
+.shell .badge.waiting { background: var(--primary); color: var(--primary-foreground); border-radius: 1rem }
 .own-name { max-width: 9rem; overflow: hidden; text-overflow: ellipsis; white-space: nowrap; color: var(--foreground); text-decoration: none }
 
 .doorway { display: grid; gap: 1.5rem; width: min(26rem, 100% - 2rem); margin: 10vh auto 2rem }
@@ -24,6 +25,7 @@
 .toned { background: var(--tone-soft); color: var(--tone) }
 
 .board { display: grid; grid-template-columns: 23rem minmax(0, 1fr); gap: 1.5rem; align-items: start; align-content: start; width: 100%; max-width: 100rem; margin-inline: auto; padding: 1.5rem }
+.outages { display: grid; grid-template-columns: repeat(auto-fill, minmax(min(20rem, 100%), 1fr)); gap: 0.75rem; align-items: start }
 .board > .stack { --gap: 1.5rem }
 .board section.stack { --gap: 0.75rem }
 .board :is(h1, h2) { font-size: 1.15rem }

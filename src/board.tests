@@ -132,13 +132,14 @@ test "the board follows the reports, and explains each outage" with test_tabs {
     _ = (say_down(ann, gym), say_down(ann, lab), say_down(tom, lab), say_down(ann, room_9))
     wait(5m)
     say_working(tom, office)
+    wait(2m)
     expect becomes_true(5s, () => tab.is_visible("2 outages, 3 rooms down"))
     expect tab.texts(css(".outage h3")) == ["West", "East"]
     expect tab.texts(css(".tally strong"))
       == ["3 complaints from 2 rooms", "1 complaint from 1 room"]
-    expect tab.texts(css(".tally time")) == ["5 minutes ago", "5 minutes ago"]
+    expect tab.texts(css(".tally time")) == ["7 minutes ago", "7 minutes ago"]
     expect tab.texts(css(".outage .down")) == ["Down: Lab and Room 9", "Down: Gym"]
-    alibi = "Core is ruled out: Office was working through it at 9:05 AM."
+    alibi = "Core is ruled out: Office was working through it 2 minutes ago."
     expect tab.texts(css(".reasons li")) == [alibi, "To narrow it down, check Room 10.", alibi]
   })
 }

@@ -18,16 +18,18 @@ view BoardScreen() at "/" in Shell {
     <NothingRecorded is_technician={@me.is_technician}/>
   } else {
     <main class="board">
-      // A teacher has come to report on a room, and a technician to see what's broken.
+      // A technician has come to see what's broken, and a teacher to report on a room.
       <div class="stack">
-        if not @me.is_technician { <OwnRooms own={@own} tiles={@overview.tiles}/> }
-        <Outages overview={@overview}/>
-        if @me.is_technician { <OwnRooms own={@own} tiles={@overview.tiles}/> }
+        if @me.is_technician { <Outages overview={@overview}/> }
+        <OwnRooms own={@own} tiles={@overview.tiles}/>
       </div>
-      <section class="stack">
-        <h2>"The network"</h2>
-        <Diagram board={@overview}/>
-      </section>
+      <div class="stack">
+        if not @me.is_technician { <Outages overview={@overview}/> }
+        <section class="stack">
+          <h2>"The network"</h2>
+          <Diagram board={@overview}/>
+        </section>
+      </div>
     </main>
   }
 }
@@ -43,8 +45,11 @@ view Outages(overview: Board) {
     <h1>{headline(overview)}</h1>
     if overview.outages.is_empty() {
       <p class="alert success"><Icon name={icons.circle_check}/>"Nobody has an open complaint."</p>
+    } else {
+      <div class="outages">
+        for outage in overview.outages { <OutageCard outage={outage}/> }
+      </div>
     }
-    for outage in overview.outages { <OutageCard outage={outage}/> }
   </section>
 }
 

@@ -20,8 +20,8 @@ pub view Layout(children: view()) {
   if Server.session_ended { <title>"Sign in again"</title> }
 }
 
-// Goes around the screens that someone sees before they're in.
-pub view Doorway(children: view()) in Layout {
+// Frames what someone sees before they're in, or in place of a screen that was refused.
+pub view Doorway(children: view()) {
   <main class="doorway">
     <div class="pitch">
       <Icon name={icons.network}/>
@@ -74,7 +74,7 @@ view WaitingBadge() {
   live waiting = Server.people.waiting_count()
 
   if @waiting is some(count) and count > 0 {
-    <span class="badge warning" title="Waiting to be let in">{count}</span>
+    <span class="badge waiting" title="Waiting to be let in">{count}</span>
   }
 }
 

@@ -37,7 +37,11 @@ view Reasons(outage: Outage) {
     if outage.alibi is some(alibi) {
       <li>
         <Icon name={icons.shield_check}/>
-        "{alibi.device.name} is ruled out: {alibi.room.name} was working through it at {locale.moment_time(alibi.at)}."
+        <span>
+          "{alibi.device.name} is ruled out: {alibi.room.name} was working through it "
+          <RelativeTime at={alibi.at} is_past={true}/>
+          "."
+        </span>
       </li>
     }
     if not outage.other_suspects.is_empty() {

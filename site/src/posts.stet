@@ -50,10 +50,10 @@ pub view News(post: Post) {
     <PostIcon kind={post.kind}/>
     <div>
       <p class="note">
-        if post.note.is_blank() { "Repaired." } else { {post.note} }
+        if post.kind is :repair { "Repaired. {post.note}" } else { {post.note} }
       </p>
       <small class="muted">
-        "{if post.kind is :repair { "Repair" } else { "Update" }} on {post.place.name} by {post.author}, "
+        "{post.author} on {post.place.name}, "
         <RelativeTime at={post.at} is_past={true}/>
       </small>
     </div>

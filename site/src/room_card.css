@@ -1,6 +1,6 @@
 .room-card { display: grid; gap: 0.7rem; padding: 1rem; border-top: 4px solid var(--tone) }
 .room-card[data-status=quiet] { border-top-color: var(--input) }
-header { display: flex; flex-wrap: wrap; align-items: center; gap: 0.25rem 0.6rem }
+header { display: flex; flex-wrap: wrap; align-items: center; gap: 0.25rem 0.6rem; margin: 0 }
 h3 { margin: 0; font-size: 1.15rem; overflow-wrap: anywhere }
 h3 a { color: inherit; text-decoration: none }
 .pin { margin-inline-start: auto }

@@ -13,17 +13,32 @@ import ./technician_tools { TechnicianTools }
 view ThreadScreen(id: Int, before: Int? = none) at "/places/{id}" in Shell {
   live shown = await Server.thread.of(id, before)
   live me = await Server.account.me()
+  live outages = @shown.branch.outages
 
   <title>"{@shown.place.name} · One Thread"</title>
   <main class="board">
     <Heading shown={@shown}/>
     <div class="stack">
-      if @shown.room is some(room) { <Room room={room}/> }
-      for outage in @shown.branch.outages { <OutageCard outage={outage}/> }
+      if @shown.room is some(room) {
+        <Room room={room}/>
+      } else if @outages.is_empty() {
+        <p class="alert success">
+          <Icon name={icons.circle_check}/>"No outage touches this device."
+        </p>
+      } else {
+        for outage in @outages if outage.id == id { <OutageCard outage={outage}/> }
+      }
       if @me.is_technician { <TechnicianTools shown={@shown}/> }
+      if @shown.room is none {
+        for outage in @outages if outage.id != id { <OutageCard outage={outage}/> }
+      }
     </div>
     <div class="stack">
-      if @shown.place.kind is :device { <Diagram board={@shown.branch} top={id}/> }
+      if @shown.room is none {
+        <Diagram board={@shown.branch} top={id}/>
+      } else {
+        for outage in @outages { <OutageCard outage={outage}/> }
+      }
       <Posts shown={@shown} is_first_page={before is none}/>
     </div>
   </main>

@@ -3,8 +3,9 @@
 // only for technicians takes `Staff`.
 import calls
 import server/backend { Tx, User }
+import server/private_rows
 import ./roles { Role }
-import ./state { Complaint, Place, State }
+import ./state { Complaint, Note, Place, State }
 
 pub fn is_technician(rank: Int) -> Bool { rank >= Role.technician.rank() }
 
@@ -47,4 +48,15 @@ pub fn own_complaint(db: State, tx: Tx, serial: Int) -> Complaint {
 
 pub fn own_rooms(db: State, user: User) -> List<Int> {
   db.own_rooms.all().under(user.id).keys().map(key => key.1)
+}
+
+// The owner of every row in the handbook.
+pub const technicians = "technicians"
+
+pub fn technicians_notes(db: State, rank: Int, place_id: Int) -> Note? {
+  claim if result is not none { rank > Role.teacher.rank() }
+
+  if not is_technician(rank) { return none }
+  stored = try db.handbook.get(place_id)
+  copy try stored.read(private_rows.read_as(technicians))
 }

@@ -6,6 +6,7 @@ import ./main { play }
 import ./network
 import ./people { invited }
 import ./reports
+import ./sample
 
 // The whole school shares one board, so this tests the roles. It finds each export by itself, and
 // fails if one of them serves someone whom `set_up_users` says it should refuse.
@@ -22,10 +23,11 @@ test "only technicians can tell what a teacher's email address is" with scenario
     (admin, (bo, _)) = (signed_in("admin"), invited("bo"))
     _ = worlds.secretly_either(
       owner: admin,
-      outsiders: [bo, anonymous()],
+      outsiders: [copy bo, anonymous()],
       () => admin.post_call(Server.people.invite("Ann", "ann@example.com", :teacher)),
       () => admin.post_call(Server.people.invite("Ann", "amy@example.com", :teacher)),
     )
+    for outsider in [bo, anonymous()] { expect outsider.send(Server.sample.load()) fails _ }
   })
 }
 

@@ -4,6 +4,7 @@ import server/http
 import ./account
 import ./account_mail
 import ./board
+import ./handbook
 import ./network
 import ./people
 import ./posts
@@ -25,6 +26,7 @@ pub fn config() -> http.Config {
 pub fn add(edit router: backend.Router) {
   account.add_routes(edit router)
   board.add_routes(edit router)
+  handbook.add_routes(edit router)
   network.add_routes(edit router)
   people.add_routes(edit router)
   posts.add_routes(edit router)

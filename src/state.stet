@@ -2,6 +2,7 @@
 // synced to a log on disk before the reply is sent.
 import unicode
 import server/members
+import server/private_rows { Private }
 import server/saved_state
 import server/store
 import ./roles { Role }
@@ -96,6 +97,9 @@ pub type State {
 
   // The rooms on each person's board, by user id and room.
   pub own_rooms: store.Table<(Text, Int), ()> = store.Table(),
+
+  // Technicians' notes, by place. Only `access.technicians_notes` can look inside one.
+  pub handbook: store.Table<Int, Private<Note>> = store.Table(),
 }
 
 pub State is store.Tables
@@ -139,11 +143,11 @@ pub State is saved_state.Stored {
   // This runs after every change, whichever mutation, job or sign-up made it. If a rule is broken,
   // nothing is saved. state.tests breaks each one on purpose.
   fn rules(before: State, after: State, edit tx: saved_state.Tx) {
-    State { names, places, own_rooms, log: _, complaints: _, last_worked: _ } = after
+    State { names, places, own_rooms, handbook, log: _, complaints: _, last_worked: _ } = after
 
     only_own_name = names.all_changes(before.names, (member_id, _, _) => member_id == tx.user_id)
     tx.guard_rule(
-      "only staff can set someone else's name",
+      "only a technician can set someone else's name",
       only_own_name or tx.role >= Role.technician.rank(),
     )
 
@@ -151,11 +155,13 @@ pub State is saved_state.Stored {
     kept_own_rooms = tx.keeps_rule("people choose only their own rooms", only_own_rooms)
     proved require kept_own_rooms
 
-    places_by_staff =
-      places.all_changes(before.places, (_, _, _) => tx.role >= Role.technician.rank())
-    kept_places_by_staff =
-      tx.keeps_rule("only a technician can change the network", places_by_staff)
-    proved require kept_places_by_staff
+    is_technician = tx.role >= Role.technician.rank()
+    kept_network = tx.keeps_rule(
+      "only a technician can change the network",
+      places.all_changes(before.places, (_, _, _) => is_technician)
+        and handbook.all_changes(before.handbook, (_, _, _) => is_technician),
+    )
+    proved require kept_network
 
     kept_log =
       tx.keeps_rule("nothing that was posted is changed", rules.log_only_grows(before, after))

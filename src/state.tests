@@ -45,7 +45,7 @@ fn change(edit db: State, id: Int, make_edit: fn(edit Place)) {
   expect db.places.update(id, make_edit)
 }
 
-test "only staff can set someone else's name" {
+test "only a technician can set someone else's name" {
   expect broken_by("ann", :teacher, db => db.names.put("ann", "Ann")) is none
   expect broken_by("bo", :teacher, db => db.names.put("ann", "Ann")) is not none
   expect broken_by("bo", :technician, db => db.names.put("ann", "Ann")) is none
@@ -61,6 +61,8 @@ test "only a technician can change the network" {
   expect broken_by("tom", :technician, db => change(edit db, lab, it => { it.parent = core }))
     is none
   expect broken_by("ann", :teacher, db => change(edit db, lab, it => { it.parent = core }))
+    == "only a technician can change the network"
+  expect broken_by("ann", :teacher, db => db.handbook.put(wing, Private("technicians", "Mine")))
     == "only a technician can change the network"
 }
 

@@ -72,6 +72,7 @@ view RepairForm(shown: Thread, edit checklist: Checklist) {
     toasts.show("The repair was posted, and closed {complaints(closed)}.", kind: :success)
   }
 
+  // allow(unchecked-edit): a repair is only ever added, and its one named field starts blank.
   <form
     on.submit={
       await post(form)

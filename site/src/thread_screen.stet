@@ -3,6 +3,7 @@ import icons { Icon }
 import ../../src/account
 import ../../src/thread { Thread }
 import ./diagram { Diagram }
+import ./handbook_card { HandbookCard }
 import ./layout { PlaceIcon, Shell }
 import ./outage_card { OutageCard }
 import ./posts { Timeline }
@@ -28,7 +29,10 @@ view ThreadScreen(id: Int, before: Int? = none) at "/places/{id}" in Shell {
       } else {
         for outage in @outages if outage.id == id { <OutageCard outage={outage}/> }
       }
-      if @me.is_technician { <TechnicianTools shown={@shown}/> }
+      if @me.is_technician {
+        <TechnicianTools shown={@shown}/>
+        <HandbookCard place={id}/>
+      }
       if @shown.room is none {
         for outage in @outages if outage.id != id { <OutageCard outage={outage}/> }
       }

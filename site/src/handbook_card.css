@@ -1,0 +1,3 @@
+.handbook h2.row { font-size: 0.95rem }
+p { white-space: pre-line; overflow-wrap: anywhere }
+textarea { width: 100% }

@@ -38,6 +38,8 @@
 .place-heading nav a { color: inherit }
 .board .place-heading h1 { display: flex; align-items: center; gap: 0.5rem; font-size: 1.6rem; overflow-wrap: anywhere }
 
+td.wrapped { min-width: 14rem; white-space: normal; overflow-wrap: anywhere }
+
 .workbench { display: grid; grid-template-columns: minmax(0, 1fr) minmax(0, 1fr); gap: 1.5rem; align-items: start }
 .place-tree { max-height: 72vh; padding: 0.5rem }
 @media (width < 48rem) {

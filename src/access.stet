@@ -46,6 +46,11 @@ pub fn own_complaint(db: State, tx: Tx, serial: Int) -> Complaint {
   complaint
 }
 
+pub fn repair_serials(db: State, rank: Int) -> List<Int> {
+  check_let_in(rank)
+  db.log.all_by(it => it.repairs).keys()
+}
+
 pub fn own_rooms(db: State, user: User) -> List<Int> {
   db.own_rooms.all().under(user.id).keys().map(key => key.1)
 }

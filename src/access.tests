@@ -36,7 +36,8 @@ const for_anyone = "/_calls/account/* /_calls/reset/* /_calls/session /_calls/si
 const not_for_newcomers = "/_calls/* except {for_anyone}"
 
 const not_for_teachers = """
-  /_calls/* except {for_anyone} /_calls/board/* /_calls/reports/* /_calls/rooms/* /_calls/thread/*
+  /_calls/* except {for_anyone} /_calls/board/* /_calls/history/* /_calls/reports/*
+  /_calls/rooms/* /_calls/thread/*
   """
 
 const not_for_technicians = """

@@ -5,6 +5,7 @@ import ./account
 import ./account_mail
 import ./board
 import ./handbook
+import ./history
 import ./network
 import ./people
 import ./posts
@@ -27,6 +28,7 @@ pub fn add(edit router: backend.Router) {
   account.add_routes(edit router)
   board.add_routes(edit router)
   handbook.add_routes(edit router)
+  history.add_routes(edit router)
   network.add_routes(edit router)
   people.add_routes(edit router)
   posts.add_routes(edit router)

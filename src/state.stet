@@ -51,13 +51,15 @@ pub data Entry { place: Int, event: Event, note: Note = "", author_id: Text, at:
 
 pub data EntryIndexes {
   place: store.Index<Int>,
-  news: store.Index<Int>,  // by place, for technicians' posts alone
+  news: store.Index<Int>,     // by place, for technicians' posts alone
+  repairs: store.Index<Int>,  // by serial
 }
 
 pub EntryIndexes is store.Indexes<Int, Entry> {
-  fn add_keys(edit self, _serial: Int, entry: Entry) {
+  fn add_keys(edit self, serial: Int, entry: Entry) {
     @place.add(entry.place)
     if entry.event is :update | :repair(_) { @news.add(entry.place) }
+    if entry.event is :repair(_) { @repairs.add(serial) }
   }
 }
 

@@ -4,6 +4,7 @@ import site
 import ./layout { Doorway, Layout }
 import ./account_screen
 import ./board_screen
+import ./history_screen
 import ./network_screen
 import ./people_screen
 import ./reset_screens

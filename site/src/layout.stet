@@ -47,6 +47,10 @@ pub view Shell(children: view()) in Layout {
           <Icon name={icons.activity}/>
           "Board"
         </a>
+        <a href="/repairs" aria-current={if @section == "repairs" { "page" }}>
+          <Icon name={icons.wrench}/>
+          "Repairs"
+        </a>
         if @me.is_technician {
           <a href="/network" aria-current={if @section == "network" { "page" }}>
             <Icon name={icons.cable}/>

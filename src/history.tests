@@ -1,0 +1,32 @@
+import test_tabs { css }
+import server/scenarios { wait }
+import ./main { play }
+import ./network { annex, build_school, lab, remove_branch, room_9, west }
+import ./posts { post_repair }
+import ./reports { say_down, teacher }
+
+test "each repair is listed with what it closed, and how long that was down"
+    with scenarios, test_tabs {
+  play(() => {
+    (tom, ann) = (build_school(), teacher("ann"))
+    tab = ann.open_tab("/repairs")
+    expect tab.is_visible("Nothing has needed a repair yet.")
+
+    _ = say_down(ann, lab)
+    wait(50m)
+    chosen = [lab, room_9].map(room => say_down(ann, room))
+    wait(25m)
+    _ = tom.send(Server.posts.repair(west, 3, chosen, "New power supply"))
+    tom.send(Server.posts.update(west, "This isn't a repair"))
+    wait(1m)
+    _ = post_repair(tom, annex, 3, chosen)
+    remove_branch(tom, annex)
+
+    tab.reload()
+    rows = tab.texts(css("tbody td")).chunks(6).map(cells => cells.join(" | "))
+    expect rows == [
+      "Annex (removed) | Mar 1, 2027, 10:16 AM |  | tom | 0 | –",
+      "West | Mar 1, 2027, 10:15 AM | New power supply | tom | 2 | 1h 15m",
+    ]
+  })
+}

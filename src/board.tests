@@ -52,6 +52,21 @@ test "Still down replaces a complaint with fresh news, and keeps when it began" 
   })
 }
 
+test "an outage began with its first complaint, and cites the newest report that narrows it" {
+  play(() => {
+    (tom, ann) = (build_school(), teacher("ann"))
+    _ = say_down(ann, room_9)
+    began = ann.send(Server.board.overview()).outages[0].since
+    say_working(tom, office)
+    wait(10m)
+    say_working(tom, gym)
+    _ = say_down(ann, room_10)
+    outage = copy ann.send(Server.board.overview()).outages[0]
+    expect outage.since == began and outage.complaint_count == 2
+    expect outage.alibi is some(alibi) and alibi.device.name == "Core" and alibi.room.name == "Gym"
+  })
+}
+
 test "a withdrawn complaint leaves the board, and clears no device" {
   play(() => {
     (tom, ann) = (build_school(), teacher("ann"))

@@ -12,6 +12,7 @@
 
 .doorway { display: grid; gap: 1.5rem; width: min(26rem, 100% - 2rem); margin: 10vh auto 2rem }
 .doorway h1 { font-size: 1.25rem }
+.doorway button { width: 100% }
 .pitch { display: grid; justify-items: center; gap: 0.5rem; text-align: center }
 .pitch svg { box-sizing: content-box; width: 2rem; height: 2rem; padding: 0.75rem; border-radius: 1rem; background: var(--primary); color: var(--primary-foreground) }
 .pitch strong { font-size: 1.6rem; letter-spacing: -0.02em }
@@ -28,7 +29,7 @@
 .outages { display: grid; grid-template-columns: repeat(auto-fill, minmax(min(20rem, 100%), 1fr)); gap: 0.75rem; align-items: start }
 .board > .stack { --gap: 1.5rem }
 .board section.stack { --gap: 0.75rem }
-.board :is(h1, h2) { font-size: 1.15rem }
+.board :is(h1, h2) { font-size: 1.15rem; line-height: 1.3 }
 @media (width < 56rem) {
   .board { grid-template-columns: minmax(0, 1fr); padding: 1rem }
 }

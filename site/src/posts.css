@@ -17,5 +17,9 @@ p { margin: 0; overflow-wrap: anywhere }
 .deed a:hover { text-decoration: underline }
 .note { white-space: pre-line }
 
+@media (width < 36rem) {
+  .heading :global(time) { flex-basis: 100% }
+}
+
 .news { display: flex; gap: 0.6rem; padding: 0.6rem 0.75rem; border-radius: var(--radius); background: var(--selected) }
 .news > :global(svg) { flex: none; margin-top: 0.2em; color: var(--primary-text) }

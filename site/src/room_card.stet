@@ -40,7 +40,7 @@ view Advice(room: RoomCard) {
   } else if room.status is :repaired {
     "A technician has made a repair. Does the network work here now?"
   } else {
-    "How is the network in this room?"
+    "Does the school's network work in this room?"
   }
 }
 

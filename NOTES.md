@@ -27,3 +27,19 @@ Complaints:
 The network:
 - It's a tree. No device hangs from itself, every room hangs from a device, and nothing hangs from a room.
 - A room that has a live complaint can't be removed.
+
+## Other rules that people will notice
+- Of two reports, the newer is the one that reached the server later.
+- A lone complaint is blamed on its room's switch, until a newer report clears that.
+- A complaint that two outages could explain goes to the lower one, and all of a room's complaints are in the same outage.
+- A person has at most one live complaint about a room. "Still down" replaces it with a newer one, and keeps the time that it began.
+- A working report closes everyone's complaints about that room, and can't be taken back. A withdrawal or a repair clears no device.
+- A repair's list starts with a tick on each complaint that the device would explain. The technician can tick or untick any below it, and the repair is posted even if it closes none.
+- A room shows as working, or as repaired but not confirmed, for a day. Below a device that's blamed, it shows as "May be affected".
+- Outages are listed by how many rooms are down, and then by age.
+- An outage's card shows the latest post on or above it since it began. A room's card shows the latest from the past week or its current outage, but not a repair from before that outage. Threads have them all.
+- A thread follows the tree as it is now. A removed place's posts are kept, but only its repairs are still shown.
+- Complaining about a room adds it to your rooms.
+- No two devices or rooms share a name, whatever its case. Removing a device removes all that's below it.
+- The sample school can only be loaded into an empty network. Removing its core switch clears it away.
+- The Repairs screen lists the latest 1,000.

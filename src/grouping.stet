@@ -39,6 +39,7 @@ pub fn group(complaints: [Complaint], working: [WorkingReport]) -> List<Outage> 
     every complaint in outage.complaints { complaints.has(complaint) }
   }
 
+  // Each outage is under the lowest device that explains all of it, or else under its room.
   claim every outage in result { is_well_blamed(outage, working) }
 
   // No device could explain two outages, so there's no answer with fewer devices.

@@ -50,7 +50,7 @@ pub fn Situation.route(self, id: Int) -> read List<Int> {
 }
 
 // Returns the serials of the live complaints in a room, or in all the rooms below a device.
-pub fn Situation.complaints_at(self, id: Int) -> List<Int> {
+fn Situation.complaints_at(self, id: Int) -> List<Int> {
   var serials = List<Int>()
   for outage in @outages {
     for complaint in outage.complaints {

@@ -87,7 +87,8 @@ pub ComplaintIndexes is store.Indexes<Int, Complaint> {
 pub type State {
   // By user id. Show these to others, and not email addresses.
   pub names: store.Table<Text, UserName> = store.Table(),
-  // by id, from 1
+
+  // Ids and serials both count from 1.
   pub places: store.Table<Int, Place, store.InMemory, PlaceIndexes> = store.Table(),
   pub log: store.Table<Int, Entry, store.InMemory, EntryIndexes> = store.Table(),
 
@@ -131,8 +132,7 @@ pub const store_options: saved_state.Options = saved_state.Options {
   members: members.Options {
     token_transport: :cookie,
     names: :confirmed_emails,
-    // So that an admin who leaves can be removed by another. Any admin can then demote or disable
-    // the rest, so say that in your README.
+    // This lets an admin who leaves be removed by another.
     top_role: Role.admin.rank(),
   },
 }

@@ -1,10 +1,11 @@
 import tasks
-import test_tabs { css }
-import server/scenarios { TestClient, becomes_true, kill, start, wait }
-import ./account { signed_in }
+import test_tabs { BrowserTab, css }
+import server/scenarios { TestClient, becomes_true, kill, power_loss, start, wait }
+import ./account { sign_in_by_form, signed_in }
 import ./board { outages, with_status }
 import ./main { play }
-import ./network { build_school, core, gym, lab, office, room_10, room_9, west }
+import ./network { annex, build_school, core, gym, lab, office, room_10, room_9, west }
+import ./people { invited }
 import ./posts
 import ./reports { say_down, say_working, teacher }
 import ./thread { deeds }
@@ -172,5 +173,156 @@ test "a repair starts with the complaints that it explains, and the technician d
     tab.click("Post the repair and close 2 complaints")
     expect outages(ann) == ["East (1): Gym"]
     expect tab.texts(css(".timeline small")) == ["Closed 2 complaints"]
+  })
+}
+
+// ## When a repair's list is loaded
+
+// Returns each complaint on the repair's form, and how it's listed.
+fn checklist(tab: BrowserTab) -> List<Text> {
+  listed = tab.texts(css(".checklist label")).map(words => {
+    room = words.cut_text(" ann").0
+    "{room}: {if tab.is_checked("{room}, from ann") { "ticked" } else { "unticked" }}"
+  })
+
+  listed + tab.texts(css(".late li")).map(words => "{words.cut_text(" ann").0}: late")
+}
+
+type Interruption = offline | hidden_tab | crash | power_loss
+
+fn interrupt(tab: BrowserTab, interruption: Interruption) {
+  match interruption {
+    :offline => tab.set_network(:offline)
+    :hidden_tab => tab.hide()
+    :crash => kill()
+    :power_loss => power_loss()
+  }
+}
+
+// The page stops retrying after 30 seconds, so this tries a gap on either side of that.
+test "a repair's list stays as it was loaded, through a lost connection or a restart"
+    with test_tabs {
+  set_time_limit(5m)
+  (interruption, gap) = (each(Interruption.all), each(3s, 2m))
+  play(() => {
+    (tom, ann) = (build_school(), teacher("ann"))
+    _ = (say_down(ann, room_9), say_down(ann, room_10))
+    tab = tom.open_tab("/places/{west}")
+    tab.click("Repair")
+    tab.click("Room 10, from ann")
+
+    interrupt(tab, interruption)
+    wait(gap)
+    if interruption is :crash | :power_loss { start([]) }
+    _ = say_down(ann, lab)
+    tab.set_network(:ok)
+    tab.show()
+    wait(40s)
+
+    expect checklist(tab) == ["Room 9: ticked", "Room 10: unticked", "Lab: late"]
+    tab.click("Post the repair and close 1 complaint")
+    expect outages(ann) == ["West (2): Lab, Room 10"]
+  })
+}
+
+test "a repair that's posted while the server is down spares a complaint that gets in first"
+    with test_tabs {
+  play(() => {
+    (tom, ann) = (build_school(), teacher("ann"))
+    _ = say_down(ann, room_9)
+    tab = tom.open_tab("/places/{west}")
+    tab.click("Repair")
+    kill()
+    tab.click("Post the repair and close 1 complaint")
+    start([])
+    _ = say_down(ann, lab)
+    wait(40s)
+    expect deeds(tab) == ["tom repaired West", "ann said Lab is down", "ann said Room 9 is down"]
+    expect outages(ann) == ["Annex (1): Lab"]
+  })
+}
+
+test "a repair's list stays as it was loaded, whatever else the technician does on that screen"
+    with test_tabs {
+  play(() => {
+    (tom, ann) = (build_school(), teacher("ann"))
+    for number in 1..=41 { tom.send(Server.posts.update(west, "{number}")) }
+    _ = say_down(ann, room_9)
+    tab = tom.open_tab("/places/{west}")
+    _ = say_down(ann, lab)
+    wait(5s)
+
+    tab.type("What should teachers know?", "On my way")
+    tab.click("Post the update")
+    tab.click("Repair")
+    tab.click("Update")
+    tab.click("Older")
+    tab.click("Repair")
+    expect checklist(tab) == ["Room 9: ticked", "Lab: late"]
+  })
+}
+
+test "a repair's list stays as it was loaded when the technician has to sign in again"
+    with test_tabs {
+  play(() => {
+    (_, ann, admin) = (build_school(), teacher("ann"), signed_in("admin"))
+    (tia, tia_id) = invited("tia", :technician)
+    _ = say_down(ann, room_9)
+    tab = tia.open_tab("/places/{west}")
+    tab.click("Repair")
+    for is_disabled in [true, false] { admin.send(Server.people.set_disabled(tia_id, is_disabled)) }
+    _ = say_down(ann, lab)
+    expect becomes_true(40s, () => tab.is_visible("Your session has ended."))
+    sign_in_by_form(tab, "tia", "a-password")
+    wait(5s)
+    expect checklist(tab) == ["Room 9: ticked", "Lab: late"]
+  })
+}
+
+test "a repair's list starts afresh on going from one place's screen to another's" with test_tabs {
+  play(() => {
+    (tom, ann) = (build_school(), teacher("ann"))
+    _ = (say_down(ann, lab), say_down(ann, gym))
+    tab = tom.open_tab("/places/{annex}")
+    tab.click("Repair")
+    tab.click("Lab, from ann")
+    _ = say_down(ann, room_9)
+    wait(5s)
+
+    tab.click(css(".place-heading a", text: "Core"))
+    tab.click("Repair")
+    expect checklist(tab) == ["Gym: ticked", "Lab: ticked", "Room 9: ticked"]
+
+    // The Core's list had the Gym, which isn't West's to close.
+    tab.click(css(".diagram a", showing: "West"))
+    _ = say_down(ann, room_10)
+    wait(5s)
+    tab.click("Repair")
+    expect checklist(tab) == ["Lab: ticked", "Room 9: ticked", "Room 10: late"]
+    tab.click("Post the repair and close 2 complaints")
+    expect outages(ann) == ["Core (2): Gym, Room 10"]
+    expect deeds(tab)[0] == "tom repaired West"
+  })
+}
+
+test "Add to the list keeps the technician's ticks, and takes in only what has been shown"
+    with test_tabs {
+  play(() => {
+    (tom, ann) = (build_school(), teacher("ann"))
+    _ = say_down(ann, room_9)
+    tab = tom.open_tab("/places/{west}")
+    tab.click("Repair")
+    tab.click("Room 9, from ann")
+    _ = say_down(ann, lab)
+    wait(5s)
+
+    tab.set_network(:offline)
+    _ = say_down(ann, room_10)
+    tab.click("Add to the list")
+    tab.set_network(:ok)
+    wait(40s)
+    expect checklist(tab) == ["Lab: ticked", "Room 9: unticked", "Room 10: late"]
+    tab.click("Post the repair and close 1 complaint")
+    expect outages(ann) == ["West (2): Room 9, Room 10"]
   })
 }

@@ -30,6 +30,8 @@ spec fn goes_through(route: [Int], device: [Int]) -> Bool {
 
 // Returns the outages, with the oldest first.
 pub fn group(complaints: [Complaint], working: [WorkingReport]) -> List<Outage> {
+  proved require rooms_have_one_route(complaints)
+
   // Every complaint belongs to exactly one outage, and no outage has any other.
   claim every complaint in complaints {
     result.count(outage => outage.complaints.has(complaint)) == 1
@@ -42,11 +44,38 @@ pub fn group(complaints: [Complaint], working: [WorkingReport]) -> List<Outage> 
   // Each outage is under the lowest device that explains all of it, or else under its room.
   claim every outage in result { is_well_blamed(outage, working) }
 
-  // No device could explain two outages, so there's no answer with fewer devices.
+  // All of a room's complaints are in one outage.
+  claim every outage in result { has_whole_rooms(outage, complaints) }
+
+  // `oldest` is the outage's first complaint, and `cleared` counts the devices that can't explain
+  // it.
+  claim every outage in result { is_well_described(outage, working) }
+
+  // Each device below those, on the way to any of the outage's rooms, explains that room's
+  // complaints.
+  claim every outage in result { leaves_only_suspects(outage, working) }
+
+  // A complaint that's below the devices of two outages is in the lower one.
+  claim every i, own in result {
+    every j, other in result { i == j or is_nearer(own, other) }
+  }
+
+  // No device could explain two outages.
   claim every later in 0..result.size {
     every earlier in 0..later {
       are_apart(result[earlier].oldest, result[later].oldest, working)
     }
+  }
+
+  // So any devices that could explain the same complaints are at least as many as are blamed.
+  claim every devices: List<Route> {
+    if every outage in result {
+      outage.device is none or are_explained(outage, devices, working)
+    } {
+      result.count(outage => outage.device is not none) <= devices.size
+    }
+  } by {
+    each_needs_a_device(result, devices, working)
   }
 
   var outages = List<Outage>(), left = complaints.list()
@@ -61,6 +90,23 @@ pub fn group(complaints: [Complaint], working: [WorkingReport]) -> List<Outage> 
     }
 
     invariant every done in outages { is_well_blamed(done, working) }
+    invariant every done in outages { has_whole_rooms(done, complaints) }
+    invariant every waiting in left {
+      every other in complaints {
+        if other.room == waiting.room { left.has(other) }
+      }
+    }
+
+    invariant every done in outages { is_well_described(done, working) }
+    invariant every done in outages { leaves_only_suspects(done, working) }
+    invariant every done in outages {
+      every complaint in left { not is_under(complaint, done) }
+    }
+
+    invariant every i, own in outages {
+      every j, other in outages { i == j or is_nearer(own, other) }
+    }
+
     invariant every done in outages {
       every complaint in left { are_apart(done.oldest, complaint, working) }
     }
@@ -72,11 +118,46 @@ pub fn group(complaints: [Complaint], working: [WorkingReport]) -> List<Outage> 
     }
 
     outage = gather(oldest, left, working)
+    prove has_whole_rooms(outage, complaints)
+    prove every done in outages { is_nearer(outage, done) }
+    prove every done in outages { is_nearer(done, outage) } by {
+      earlier_is_nearer(done, outage, complaints, working)
+    }
+
     left.retain(complaint => not outage.complaints.has(complaint))
     outages.push(outage)
   }
 
   outages
+}
+
+spec fn are_explained(outage: Outage, devices: [Route], working: [WorkingReport]) -> Bool {
+  every complaint in outage.complaints {
+    any device in devices { explains(device, complaint, working) }
+  }
+}
+
+proof fn each_needs_a_device(outages: [Outage], devices: [Route], working: [WorkingReport]) {
+  require every later in 0..outages.size {
+    every earlier in 0..later {
+      are_apart(outages[earlier].oldest, outages[later].oldest, working)
+    }
+  }
+
+  require every outage in outages {
+    outage.device is none or any device in devices { explains(device, outage.oldest, working) }
+  }
+
+  claim outages.count(outage => outage.device is not none) <= devices.size
+
+  last = outages.last() else return
+  rest = outages[..outages.size - 1]
+  if last.device is none {
+    each_needs_a_device(rest, devices, working)
+  } else {
+    others = devices.filter(device => not explains(device, last.oldest, working))
+    each_needs_a_device(rest, others, working)
+  }
 }
 
 spec fn is_well_blamed(outage: Outage, working: [WorkingReport]) -> Bool {
@@ -94,6 +175,72 @@ spec fn is_well_blamed(outage: Outage, working: [WorkingReport]) -> Bool {
   }
 }
 
+pub spec fn rooms_have_one_route(complaints: [Complaint]) -> Bool {
+  every a in complaints {
+    every b in complaints {
+      if a.room == b.room { a.route == b.route }
+    }
+  }
+}
+
+spec fn has_whole_rooms(outage: Outage, complaints: [Complaint]) -> Bool {
+  every own in outage.complaints {
+    every other in complaints {
+      if other.room == own.room { outage.complaints.has(other) }
+    }
+  }
+}
+
+spec fn is_well_described(outage: Outage, working: [WorkingReport]) -> Bool {
+  outage.cleared <= outage.oldest.route.size
+    and (every complaint in outage.complaints { outage.oldest.serial <= complaint.serial })
+    and every device: Route {
+      explains(device, outage.oldest, working)
+        == (goes_through(outage.oldest.route, device) and device.size > outage.cleared)
+    }
+}
+
+spec fn leaves_only_suspects(outage: Outage, working: [WorkingReport]) -> Bool {
+  every complaint in outage.complaints {
+    every device: Route {
+      if goes_through(complaint.route, device) and device.size > outage.cleared {
+        explains(device, complaint, working)
+      }
+    }
+  }
+}
+
+// Whether a complaint is in the room that's blamed, or below the device that is.
+spec fn is_under(complaint: Complaint, outage: Outage) -> Bool {
+  match outage.device {
+    some(device) => goes_through(complaint.route, device)
+    none => complaint.room == outage.oldest.room
+  }
+}
+
+// Whether each of `own`'s complaints that's also under `other` has `own` lower down.
+spec fn is_nearer(own: Outage, other: Outage) -> Bool {
+  every complaint in own.complaints {
+    if is_under(complaint, other) {
+      other.device is some(above)
+        and (own.device is none or (own.device is some(device) and device.size > above.size))
+    }
+  }
+}
+
+// If the earlier outage were no lower, it would have taken the later one's first complaint.
+proof fn earlier_is_nearer(
+  earlier: Outage,
+  later: Outage,
+  complaints: [Complaint],
+  working: [WorkingReport],
+) {
+  require is_well_blamed(earlier, working) and is_well_blamed(later, working)
+  require has_whole_rooms(earlier, complaints) and complaints.has(later.oldest)
+  require not is_under(later.oldest, earlier)
+  claim is_nearer(earlier, later)
+}
+
 spec fn are_apart(a: Complaint, b: Complaint, working: [WorkingReport]) -> Bool {
   every device: Route {
     not (explains(device, a, working) and explains(device, b, working))
@@ -104,7 +251,14 @@ spec fn are_apart(a: Complaint, b: Complaint, working: [WorkingReport]) -> Bool 
 fn gather(oldest: Complaint, left: [Complaint], working: [WorkingReport]) -> Outage {
   proved require left.has(oldest) and every complaint in left { oldest.serial <= complaint.serial }
   claim result.oldest == oldest and is_well_blamed(result, working)
+  proved require rooms_have_one_route(left)
+  claim is_well_described(result, working) and leaves_only_suspects(result, working)
+  claim has_whole_rooms(result, left)
   claim every complaint in result.complaints { left.has(complaint) }
+  claim every complaint in left {
+    if is_under(complaint, result) { result.complaints.has(complaint) }
+  }
+
   claim every complaint in left {
     result.complaints.has(complaint) or are_apart(oldest, complaint, working)
   }

@@ -101,6 +101,18 @@ test "correcting the tree clears the devices that a working room turns out to ha
   })
 }
 
+test "those devices stay cleared when the working room is then removed" {
+  play(() => {
+    (tom, ann) = (build_school(), teacher("ann"))
+    _ = say_down(ann, gym)
+    say_working(ann, lab)
+    moved = each(lab, annex)
+    move(tom, moved, east)
+    remove_branch(tom, moved)
+    expect outages(ann) == ["Gym (1): Gym"]
+  })
+}
+
 test "a place shows as working until a newer complaint puts that in doubt, or a day passes" {
   play(() => {
     (tom, ann) = (build_school(), teacher("ann"))

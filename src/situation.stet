@@ -25,20 +25,21 @@ pub type Situation {
 pub fn Situation.new(db: State, rank: Int) -> Situation {
   places = access.places(db, rank)
   routes = Map.of(places.keys(), id => (id, tree.route_to(db, id)))
-  working = places.keys().filter_map(id => {
-    WorkingReport { serial: try db.last_worked.get(id), route: devices_in(db, id) }
-  })
+
+  // This includes the places that have been removed, since their reports still count.
+  working = db.last_worked.all()
+    .to_list()
+    .map(((id, serial)) => { WorkingReport { serial, route: tree.route_to(db, id) } })
 
   complaints = db.complaints.all_by(it => it.live).to_list().map(((serial, complaint)) => {
-    grouping.Complaint { serial, room: complaint.room, route: devices_in(db, complaint.room) }
+    grouping.Complaint {
+      serial,
+      room: complaint.room,
+      route: tree.devices_above(db, complaint.room),
+    }
   })
 
   Situation { places, routes, outages: grouping.group(complaints, working), working }
-}
-
-// Returns the devices that a place's traffic goes through, which for a device includes itself.
-fn devices_in(db: State, id: Int) -> List<Int> {
-  if db.places.get(id)?.kind == :room { tree.devices_above(db, id) } else { tree.route_to(db, id) }
 }
 
 // Returns the device that an outage is blamed on, or else its room.

@@ -1,118 +1,284 @@
-// The grouping is proved, but not the code that feeds it or draws its answer. So this plays random
-// days against the real server, and after each step holds the board to a plain model of the brief.
+// This plays random days against the real server. After each step it holds the board, the room
+// cards and a thread to a plain model of the brief and NOTES.md, which shares no code with them.
 import random
-import server/scenarios { TestClient }
+import server/scenarios { TestClient, kill, power_loss, start }
 import ./board
 import ./main { play }
-import ./network { annex, build_school, core, east, move, west }
+import ./network { annex, build_school, core, east, move, new_device, remove_branch, west }
 import ./posts { post_repair }
 import ./reports { say_down, say_working, teacher }
+import ./rooms
+import ./thread
 
-type Device = Int where 1 <= it <= 4
-type Room = Int where 5 <= it <= 9
+// Chooses among the rooms, devices or complaints that there are when its step is played.
+type Pick = Int where 0 <= it < 60
+
+fn pick(ids: [Int], choice: Pick) -> Int? {
+  if ids.is_empty() { none } else { ids[choice % ids.size] }
+}
 
 type Step =
-  | down(room: Room, is_tom: Bool)
-  | working(room: Room)
+  | down(room: Pick, is_tom: Bool)
+  | working(room: Pick)
+  | withdraw(complaint: Pick)
   | load_screen
-  | repair(device: Device)
-  | move_room(room: Room, to: Device)
-  | move_annex(to_east: Bool)
+  | update(place: Pick)
+  | repair(place: Pick, unticked: Pick?)
+  | add_device(parent: Pick?)
+  | add_room(device: Pick)
+  | move(place: Pick, to: Pick?)
+  | remove(place: Pick)
+  | restart(is_power_cut: Bool)
 
+// ## The model
+
+data Node { parent: Int?, is_room: Bool = false, is_removed: Bool = false }
 data Said { serial: Int, room: Int, is_tom: Bool = false, through: List<Int> = [] }
 
 type Model {
-  // Each place's parent, by id, as `build_school` records them.
-  parents: List<Int> = [0, 0, core, core, west, core, west, west, east, annex],
+  // Each place, from id 1, starting with those that `build_school` records.
+  nodes: List<Node> = [none, some(core), some(core), some(west)].map(parent => Node { parent })
+    + [core, west, west, east, annex].map(parent => Node { parent, is_room: true }),
+  log: List<Int> = [],  // the place that each entry is about, from serial 1
   live: List<Said> = [],
   working: List<Said> = [],
-  last_serial: Int = 0,
   screen: Int = 0,
 }
 
-fn Model.route(self, id: Int) -> List<Int> {
-  var route = List<Int>(), at = id
-  while at != 0 {
-    route.push(at)
-    at = @parents[at]
-  }
+fn Model.places(self) -> List<Int> {
+  List.filled_by(@nodes.size, at => at + 1).filter(id => not @nodes[id - 1].is_removed)
+}
 
+fn Model.rooms(self) -> List<Int> { @places().filter(id => @nodes[id - 1].is_room) }
+fn Model.devices(self) -> List<Int> { @places().filter(id => not @nodes[id - 1].is_room) }
+
+// From the place itself up to the top.
+fn Model.route(self, id: Int) -> List<Int> {
+  var route: List<Int> = [id]
+  while @nodes[route[route.size - 1] - 1].parent is some(parent) { route.push(parent) }
   route
 }
 
+fn Model.has_worked_since(self, device: Int, serial: Int) -> Bool {
+  @working.any(it => it.serial > serial and it.through.any(id => @route(id).has(device)))
+}
+
 fn Model.explains(self, device: Int, complaint: Said) -> Bool {
-  newer = @working.filter(report => report.serial > complaint.serial)
-  @route(complaint.room).has(device)
-    and not newer.any(report => report.through.any(id => @route(id).has(device)))
+  @route(complaint.room).has(device) and not @has_worked_since(device, complaint.serial)
 }
 
-fn Model.play_step(edit self, step: Step, tom: TestClient, ann: TestClient) {
-  if step is :down(..) | :working(_) | :repair(_) { @last_serial += 1 }
-  match step {
-    :down(room, is_tom) => {
-      _ = say_down(if is_tom { tom } else { ann }, room)
-      @live.retain(it => it.room != room or it.is_tom != is_tom)
-      @live.push(Said { serial: @last_serial, room, is_tom })
-    }
-    :working(room) => {
-      say_working(ann, room)
-      @live.retain(it => it.room != room)
-      @working.push(Said { serial: @last_serial, room, through: @route(room) })
-    }
-    :load_screen => @screen = @last_serial
-    :repair(device) => {
-      _ = post_repair(tom, device, @screen, @live.map(it => it.serial))
-      @live = @live.filter(it => it.serial > @screen or not @route(it.room).has(device))
-    }
-    :move_room(room, to) => {
-      move(tom, room, to)
-      @parents[room] = to
-    }
-    :move_annex(to_east) => {
-      @parents[annex] = if to_east { east } else { west }
-      move(tom, annex, @parents[annex])
-    }
-  }
-}
-
-const devices: List<Int> = [core, west, east, annex]
+// Trying every set of devices doubles in cost with each one.
+const most_devices = 8
 
 // A room that has to have an outage of its own needs no device for its newer complaints either.
 fn Model.fewest_devices(self) -> Int {
+  devices = @devices()
   unexplained = @live.filter(it => not devices.any(device => @explains(device, it)))
   explained = @live.filter(it => not unexplained.any(other => other.room == it.room))
-  sets = List.filled_by(16, bits => devices.filter(id => ((bits >> (id - 1)) & 1) == 1))
-  enough = sets.filter(set => explained.all(it => set.any(device => @explains(device, it))))
-  enough.map(set => set.size).min() else panic("all four are enough")
+  suspects = explained.map(it => devices.filter(device => @explains(device, it)))
+  var sets: List<List<Int>> = [[]]
+  for device in devices { sets = sets + sets.map(set => set + [device]) }
+  enough = sets.filter(set => suspects.all(some_of => some_of.any(device => set.has(device))))
+  enough.map(set => set.size).min() else panic("all of them are enough")
 }
 
-fn Model.check(self, outages: [board.Outage]) {
-  for complaint in @live {
-    expect outages.count(outage => outage.rooms_down.any(room => room.id == complaint.room)) == 1
-  }
+// ## Taking a step, on both the server and the model
 
-  expect outages.count(outage => outage.kind is :device) == @fewest_devices()
-  for outage in outages {
-    own = @live.filter(it => outage.rooms_down.any(room => room.id == it.room))
-    expect outage.complaint_count == own.size and own.size > 0
-    if outage.kind is :room {
-      expect own.any(it => not devices.any(device => @explains(device, it)))
-      continue
+fn Model.post(edit self, place: Int) -> Int {
+  @log.push(place)
+  @log.size
+}
+
+// Returns none if there's nothing for the step to pick.
+fn Model.play_step(edit self, step: Step, tom: TestClient, ann: TestClient) -> ()? {
+  match step {
+    :down(choice, is_tom) => {
+      room = try pick(@rooms(), choice)
+      serial = @post(room)
+      expect say_down(if is_tom { tom } else { ann }, room) == serial
+      @live.retain(it => it.room != room or it.is_tom != is_tom)
+      @live.push(Said { serial, room, is_tom })
     }
+    :working(choice) => {
+      room = try pick(@rooms(), choice)
+      say_working(ann, room)
+      @live.retain(it => it.room != room)
+      serial = @post(room)
+      @working.push(Said { serial, room, through: @route(room) })
+    }
+    :withdraw(choice) => {
+      said = @live.remove(try pick(List.filled_by(@live.size, at => at), choice))
+      (if said.is_tom { tom } else { ann }).send(Server.reports.withdraw(said.serial))
+      _ = @post(said.room)
+    }
+    :load_screen => @screen = @log.size
+    :update(choice) => {
+      place = try pick(@places(), choice)
+      tom.send(Server.posts.update(place, "On my way"))
+      _ = @post(place)
+    }
+    :repair(choice, unticked) => @repair(tom, try pick(@places(), choice), unticked)
+    :add_device(choice) => if @devices().size < most_devices {
+      parent = @pick_parent(choice)
+      @nodes.push(Node { parent })
+      expect new_device(tom, "Switch {@nodes.size}", parent) == @nodes.size
+    }
+    :add_room(choice) => {
+      parent = try pick(@devices(), choice)
+      @nodes.push(Node { parent, is_room: true })
+      tom.send(Server.network.add_rooms(parent, "Class {@nodes.size}"))
+    }
+    :move(choice, to) => @move(tom, try pick(@places(), choice), @pick_parent(to))
+    :remove(choice) => @remove(tom, try pick(@places(), choice))
+    :restart(is_power_cut) => {
+      if is_power_cut { power_loss() } else { kill() }
+      start([])
+    }
+  }
 
-    explaining = devices.filter(device => own.all(it => @explains(device, it)))
-    expect explaining.max_by(device => @route(device).size) == outage.id
-    expect outage.other_suspects.size == explaining.size - 1
+  some(())
+}
+
+fn Model.pick_parent(self, choice: Pick?) -> Int? { pick(@devices(), try choice) }
+
+// This asks to close far too much: every serial there has been, whatever it was and wherever.
+fn Model.repair(edit self, tom: TestClient, place: Int, unticked: Pick?) {
+  spared = if unticked is some(choice) { pick(@live.map(it => it.serial), choice) } else { none }
+  chosen = List.filled_by(@log.size + 2, serial => serial).filter(serial => serial != spared)
+  left =
+    @live.filter(it => it.serial > @screen or it.serial == spared or not @route(it.room).has(place))
+  expect post_repair(tom, place, @screen, chosen) == @live.size - left.size
+  @live = left
+  _ = @post(place)
+}
+
+fn Model.move(edit self, tom: TestClient, id: Int, to: Int?) {
+  if (if to is some(parent) { @route(parent).has(id) } else { @nodes[id - 1].is_room }) {
+    expect move(tom, id, to) fails e and e.kind is :invalid
+    return
+  }
+
+  move(tom, id, to)
+  @nodes[id - 1].parent = to
+}
+
+fn Model.remove(edit self, tom: TestClient, id: Int) {
+  if @live.any(it => @route(it.room).has(id)) {
+    expect remove_branch(tom, id) fails e and e.message.contains("has an open complaint")
+    return
+  }
+
+  remove_branch(tom, id)
+  for gone in @places().filter(it => @route(it).has(id)) { @nodes[gone - 1].is_removed = true }
+}
+
+// ## What the server has to show
+
+fn ids(links: [board.Link]) -> List<Int> { links.map(it => it.id).sorted() }
+
+fn Model.complaints_in(self, outage: board.Outage) -> List<Said> {
+  @live.filter(it => ids(outage.rooms_down).has(it.room))
+}
+
+// The lowest place that's blamed, at or above this one.
+fn Model.blamed_above(self, shown: board.Board, id: Int) -> Int? {
+  @route(id).first_where(place => shown.outages.any(outage => outage.id == place))
+}
+
+fn Model.check_board(self, shown: board.Board) {
+  for complaint in @live {
+    own = shown.outages.filter(outage => ids(outage.rooms_down).has(complaint.room))
+    expect own.size == 1 and own[0].id == @blamed_above(shown, complaint.room)
+  }
+
+  expect shown.outages.count(outage => outage.kind is :device) == @fewest_devices()
+  for outage in shown.outages { @check_outage(outage) }
+  order = shown.outages.map(outage => (-outage.rooms_down.size, outage.since))
+  expect order == order.sorted()
+
+  expect shown.tiles.map(tile => tile.id).sorted() == @places()
+  for tile in shown.tiles {
+    expect (tile.above + [tile.id]).reversed() == @route(tile.id)
+    blamed = @blamed_above(shown, tile.id)
+    is_down = blamed == tile.id or @live.any(it => it.room == tile.id)
+    expect (tile.status is :down) == is_down
+    expect (tile.status is :at_risk) == (blamed is not none and not is_down)
   }
 }
+
+fn Model.check_outage(self, outage: board.Outage) {
+  own = @complaints_in(outage)
+  expect outage.complaint_count == own.size and own.size > 0
+  expect ids(outage.rooms_down) == @rooms().filter(room => own.any(it => it.room == room))
+  expect ids(outage.rooms_to_check)
+    == @rooms().filter(room => @route(room).has(outage.id) and @live.all(it => it.room != room))
+
+  explaining = @devices().filter(device => own.all(it => @explains(device, it)))
+  expect ids(outage.other_suspects) == explaining.filter(device => device != outage.id)
+  if outage.kind is :room {
+    expect ids(outage.rooms_down) == [outage.id] and explaining.is_empty()
+  } else {
+    expect explaining.max_by(device => @route(device).size) == outage.id
+  }
+
+  // The card names the lowest device that's ruled out, and the newest report that went through it.
+  ruled_out = @route(outage.id)[1..].first_where(device => not explaining.has(device))
+  report = @working.last_where(it => it.through.any(id => @route(id).any(up => up == ruled_out)))
+  expect outage.alibi?.device.id == ruled_out and outage.alibi?.room.id == report?.room
+}
+
+fn Model.check_card(self, shown: board.Board, card: rooms.RoomCard) {
+  outage = shown.outages.first_where(it => it.id == @blamed_above(shown, card.id))
+  expect card.cause?.place.id == outage?.id
+  expect card.cause?.complaint_count == outage?.complaint_count
+  expect card.own_complaint == @live.first_where(it => it.room == card.id and not it.is_tom)?.serial
+}
+
+fn Model.check_thread(self, shown: board.Board, found: thread.Thread) {
+  id = found.place.id
+  expect found.last_serial == @log.size
+  if found.room is some(card) { @check_card(shown, card) }
+
+  // It has the latest 40 entries from the place itself, and from all that's above it or below it.
+  related = @places().filter(place => @route(id).has(place) or @route(place).has(id))
+  serials = List.filled_by(@log.size, at => @log.size - at).filter(it => related.has(@log[it - 1]))
+  expect found.posts.map(post => post.serial) == serials[..min(40, serials.size)]
+  for post in found.posts {
+    expect post.is_live == @live.any(it => it.serial == post.serial)
+  }
+
+  below = @live.filter(it => @route(it.room).has(id))
+  expect found.complaints.map(it => it.serial).sorted() == below.map(it => it.serial)
+  for outage in shown.outages {
+    own = @complaints_in(outage)
+    is_suspect = found.room is not none or not @has_worked_since(id, own[0].serial)
+    for listed in found.complaints.filter(listed => own.any(it => it.serial == listed.serial)) {
+      expect listed.is_explained == is_suspect
+    }
+  }
+}
+
+// Every day begins with a second device at the top, which has a room.
+const second_site: List<Step> = [:add_device(none), :add_room(4)]
 
 fn play_day(steps: [Step]) {
   play(() => {
     (tom, ann) = (build_school(), teacher("ann"))
     var model = Model {}
-    for step in steps {
-      model.play_step(step, tom, ann)
-      model.check(ann.send(Server.board.overview()).outages)
+    day = second_site + steps.list()
+    for turn, step in day {
+      _ = model.play_step(step, tom, ann)
+      shown = ann.send(Server.board.overview())
+      model.check_board(shown)
+      for card in ann.send(Server.rooms.mine()) { model.check_card(shown, card) }
+
+      // The threads take turns, and all of them are read at the end.
+      places = model.places()
+      for at, id in places {
+        if at == turn % places.size or turn == day.size - 1 {
+          model.check_thread(shown, ann.send(Server.thread.of(id, none)))
+        }
+      }
     }
   })
 }
@@ -125,16 +291,38 @@ test "the board keeps the brief's rules through any day" (steps: List<Step>) wit
 // Generated days are short, and seldom have several outages at once.
 test "the board keeps them through a long day that's mostly complaints" with scenarios {
   set_time_limit(5m)
-  var dice = random.new(each(1, 2))
-  play_day(List.filled_by(300, _ => {
-    (room, device) = (Room(5 + dice.below(5)), Device(1 + dice.below(4)))
-    match dice.below(12) {
-      0..=5 => :down(room, dice.below(2) == 0)
-      6 | 7 => :working(room)
-      8 => :load_screen
-      9 => :repair(device)
-      10 => :move_room(room, device)
-      else => :move_annex(dice.below(2) == 0)
+  var dice = random.new(each(1..=6))
+  play_day(List.filled_by(400, _ => {
+    (first, second) = (Pick(dice.below(60)), Pick(dice.below(60)))
+    mostly: Pick? = if dice.below(5) == 0 { none } else { second }
+    match dice.below(40) {
+      0..=13 => :down(first, dice.below(2) == 0)
+      14..=20 => :working(first)
+      21 | 22 => :withdraw(first)
+      23 | 24 => :load_screen
+      25 => :update(first)
+      26..=28 => :repair(first, mostly)
+      29 => :add_device(mostly)
+      30 | 31 => :add_room(first)
+      32..=36 => :move(first, mostly)
+      37 | 38 => :remove(first)
+      else => :restart(dice.below(2) == 0)
+    }
+  }))
+}
+
+// On a busy day, a report is soon overtaken. Here a few have to outlast many changes to the tree.
+test "the board keeps them while the network is rebuilt under old reports" with scenarios {
+  set_time_limit(5m)
+  var dice = random.new(each(1..=24))
+  play_day(List.filled_by(40, turn => {
+    (first, second) = (Pick(dice.below(60)), Pick(dice.below(60)))
+    match (turn % 20, dice.below(6)) {
+      (0..=2, _) => :down(first, dice.below(2) == 0)
+      (3 | 4, _) => :working(first)
+      (_, 0) => :remove(first)
+      (_, 1) => if dice.below(2) == 0 { :add_device(second) } else { :add_room(second) }
+      else => :move(first, if dice.below(5) == 0 { none } else { second })
     }
   }))
 }

@@ -4,7 +4,8 @@ import server/backend { Staff, Tx }
 import ./access
 import ./log
 import ./reports { Note }
-import ./state { State }
+import ./roles { Role }
+import ./state { Complaint, State }
 import ./tree
 
 export mutation update(_: Staff, edit db: State, edit tx: Tx, place: Int, note: Note) {
@@ -25,6 +26,39 @@ export mutation repair(
   chosen: List<Int>,
   note: Note,
 ) -> Int {
+  // A complaint that came after the screen was loaded is left just as it was.
+  claim every serial: Int {
+    if serial > seen_through { db.complaints.row(serial) == (old db).complaints.row(serial) }
+  }
+
+  // Of the earlier ones, it closes just those that were ticked, are still open and are below it.
+  claim if succeeds {
+    every serial: Int {
+      if (old db).complaints.row(serial) is some(was) {
+        is_mended = serial <= seen_through
+          and chosen.has(serial)
+          and was.closed_by is none
+          and tree.is_at_or_below((old db).places, was.room, place)
+        db.complaints.row(serial)
+          == if is_mended { Complaint { ..was, closed_by: db.last_serial() } } else { was }
+      }
+    }
+  }
+
+  // The log keeps the position that was sent, which is the one that `State.rules` goes by.
+  claim if succeeds {
+    db.log.row(db.last_serial()) is some(entry)
+      and entry.place == place
+      and entry.event == :repair(seen_through)
+  }
+
+  // It's only refused for a place or a position that isn't there.
+  claim if fails {
+    tx.role < Role.teacher.rank()
+      or seen_through > (old db).last_serial()
+      or (old db).places.row(place)?.is_removed != false
+  }
+
   _ = access.place(db, tx.role, place)
   if seen_through > db.last_serial() {
     fail calls.invalid("This screen doesn't match the board. Reload it, and try again.")

@@ -1,13 +1,55 @@
 // The shape of the network.
-import ./state { Place, State }
+import server/store
+import ./state { Place, PlaceIndexes, State }
+
+// Claims about routes name just this table, so that they outlast a change to the others.
+pub type Places = store.Table<Int, Place, store.InMemory, PlaceIndexes>
+
+// A route starts at the top, and each place on it hangs from the one before.
+pub spec fn is_route(places: Places, route: [Int]) -> Bool {
+  every i in 0..route.size {
+    places.row(route[i]) is some(place)
+      and place.parent == (if i == 0 { none } else { some(route[i - 1]) })
+  }
+}
+
+// Whether a place is `upper`, or is connected through it.
+pub spec fn is_at_or_below(places: Places, id: Int, upper: Int) -> Bool {
+  any route: List<Int> {
+    is_route(places, route) and route.last() == id and route.has(upper)
+  }
+}
+
+// Two routes that meet at a place have come the same way.
+pub proof fn routes_agree(places: Places, a: [Int], i: Int, b: [Int], j: Int) {
+  require is_route(places, a) and is_route(places, b)
+  require 0 <= i < a.size and 0 <= j < b.size and a[i] == b[j]
+  claim i == j and every k in 0..=i { a[k] == b[k] }
+
+  if i > 0 and j > 0 { routes_agree(places, a, i - 1, b, j - 1) }
+}
 
 // Returns the ids of the devices above a place, from the top down.
 pub fn devices_above(db: State, id: Int) -> List<Int> {
+  claim is_route(db.places, result + [id])
+
   climb(db, id) else panic("an invariant keeps the network a tree")
 }
 
 // The same, followed by the place itself.
-pub fn route_to(db: State, id: Int) -> List<Int> { devices_above(db, id) + [id] }
+pub fn route_to(db: State, id: Int) -> List<Int> {
+  claim is_route(db.places, result) and result.last() == id
+  claim every upper: Int { result.has(upper) == is_at_or_below(db.places, id, upper) }
+
+  route = devices_above(db, id) + [id]
+  prove every other: List<Int> {
+    if is_route(db.places, other) and other.last() == id { other == route }
+  } by {
+    routes_agree(db.places, other, other.size - 1, route, route.size - 1)
+  }
+
+  route
+}
 
 // Returns the ids of the devices and rooms below a place, in order.
 pub fn places_below(db: State, id: Int) -> List<Int> {
@@ -23,8 +65,15 @@ pub fn places_below(db: State, id: Int) -> List<Int> {
 
 // Returns none if the climb meets a missing place, or goes round a loop.
 fn climb(db: State, id: Int) -> List<Int>? {
+  claim if result is some(found) { is_route(db.places, found + [id]) }
+
   var above = List<Int>(), place = try db.places.get(id)
   while place.parent is some(parent) {
+    invariant db.places.row(above.last() else id) == place
+    invariant every i in 0..above.size {
+      db.places.row(if i == 0 { id } else { above[i - 1] })?.parent == above[i]
+    }
+
     if above.size >= db.places.size() { return none }
     above.push(parent)
     place = try db.places.get(parent)

@@ -6,7 +6,7 @@ import ./tree
 
 pub fn log_only_grows(before: State, after: State) -> Bool {
   after.log.all_changes(before.log, (serial, old_entry, _) => {
-    old_entry is none and serial > before.last_serial()
+    old_entry is none and before.last_serial() < serial <= after.last_serial()
   })
 }
 
@@ -28,9 +28,16 @@ pub fn down_reports_open_complaints(before: State, after: State) -> Bool {
   })
 }
 
+pub fn complaints_come_from_down_reports(before: State, after: State) -> Bool {
+  after.complaints.all_changes(before.complaints, (serial, old_complaint, _) => {
+    old_complaint is not none
+      or (is_new_entry(before, after, serial) and after.log.get(serial)?.event == :down)
+  })
+}
+
 pub fn complaints_end_properly(before: State, after: State) -> Bool {
-  after.complaints.all_changes(before.complaints, (serial, old_complaint, new_complaint) => {
-    was = old_complaint else return is_new_entry(before, after, serial)
+  after.complaints.all_changes(before.complaints, (_, old_complaint, new_complaint) => {
+    was = old_complaint else return true
     closer = new_complaint?.closed_by else return false
     was.closed_by is none
       and new_complaint == Complaint { ..was, closed_by: closer }
@@ -70,16 +77,31 @@ pub fn repairs_stay_in_their_branch(before: State, after: State) -> Bool {
 
 // The grouping only reads `last_worked`, so a report that was missing there would be ignored.
 pub fn working_reports_are_remembered(before: State, after: State) -> Bool {
-  are_marked = after.log.all_changes(before.log, (serial, _, added) => {
+  after.log.all_changes(before.log, (serial, _, added) => {
     entry = added else return true
     entry.event is not :working
       or tree.route_to(after, entry.place).all(id => (after.last_worked.get(id) else 0) >= serial)
   })
+}
 
-  are_marked and after.last_worked.all_changes(before.last_worked, (_, old_serial, new_serial) => {
+// A mark is never removed. It's only replaced by that of a new report, which is a higher one.
+pub fn only_working_reports_clear(before: State, after: State) -> Bool {
+  after.last_worked.all_changes(before.last_worked, (id, old_serial, new_serial) => {
     serial = new_serial else return false
-    serial > (old_serial else 0) and after.log.get(serial)?.event == :working
+    entry = after.log.get(serial) else return false
+    serial > (old_serial else 0)
+      and is_new_entry(before, after, serial)
+      and entry.event is :working
+      and tree.route_to(after, entry.place).has(id)
   })
+}
+
+// Otherwise, a later working report would put a device's mark back.
+pub fn marks_are_in_the_log(before: State, after: State) -> Bool {
+  after.last_serial() >= before.last_serial()
+    and after.last_worked.all_changes(before.last_worked, (_, _, mark) => {
+      (mark else 0) <= after.last_serial()
+    })
 }
 
 pub fn live_complaints_have_rooms(before: State, after: State) -> Bool {

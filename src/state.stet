@@ -125,6 +125,20 @@ pub fn State.live_complaints_in(self, room: Int) -> List<(Int, Complaint)> {
   @complaints.all_with_key(it => it.live, room).to_list()
 }
 
+// What `invariants` shows of all the saved rows, for the proofs that need it.
+pub spec fn State.is_valid(self) -> Bool {
+  (every id: Int {
+    if @last_worked.row(id) is some(serial) { serial <= @log.size() }
+  })
+    and every serial: Int {
+      if @complaints.row(serial) is some(complaint) and complaint.closed_by is none {
+        @places.row(complaint.room) is some(place) and place.kind is :room and not place.is_removed
+      }
+    }
+}
+
+pub proof fn new_state_is_valid() { claim State {}.is_valid() }
+
 pub const database = saved_state.Database<State>.new()
 
 // Users sign in with an email address that they've shown is theirs. Their session is in a cookie.
@@ -181,6 +195,12 @@ pub State is saved_state.Stored {
     )
     proved require kept_openings
 
+    kept_origins = tx.keeps_rule(
+      "a complaint is only opened by a report that its room is down",
+      rules.complaints_come_from_down_reports(before, after),
+    )
+    proved require kept_origins
+
     kept_endings = tx.keeps_rule(
       "a complaint ends once, and for a proper reason",
       rules.complaints_end_properly(before, after),
@@ -193,14 +213,26 @@ pub State is saved_state.Stored {
     )
     proved require kept_late_complaints
 
-    tx.guard_rule(
+    kept_branches = tx.keeps_rule(
       "a repair only closes complaints below it",
       rules.repairs_stay_in_their_branch(before, after),
     )
-    tx.guard_rule(
+    proved require kept_branches
+
+    kept_working = tx.keeps_rule(
       "a working report is remembered by every device that it went through",
       rules.working_reports_are_remembered(before, after),
     )
+    proved require kept_working
+
+    are_cleared_properly = rules.only_working_reports_clear(before, after)
+    tx.guard_rule(
+      "a device is only cleared by a new report of a room working through it",
+      are_cleared_properly,
+    )
+    if not tx.skips_proof {
+      proved require if before.is_valid() { are_cleared_properly }
+    }
   }
 
   fn invariants(before: State, after: State, edit checks: saved_state.Checks) {
@@ -209,5 +241,7 @@ pub State is saved_state.Stored {
       "a live complaint has a room",
       rules.live_complaints_have_rooms(before, after),
     )
+    checks.guard_rule("no mark is ahead of the log", rules.marks_are_in_the_log(before, after))
+    proved require if before.is_valid() and checks.have_passed() { after.is_valid() }
   }
 }

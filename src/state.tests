@@ -34,7 +34,10 @@ fn close_by(edit db: State, author_id: Text, place: Int, event: Event) {
 
 // Returns the name of the rule that this edit of the small school breaks, if any.
 fn broken_by(user_id: Str, role: Role, make_edit: fn(edit State)) -> Text? {
-  before = small_school()
+  broken_after(small_school(), user_id, role, make_edit)
+}
+
+fn broken_after(before: State, user_id: Str, role: Role, make_edit: fn(edit State)) -> Text? {
   var after = copy before, tx = saved_state.fake_tx(user_id, Moment.epoch(), role.rank())
   make_edit(edit after)
   saved_state.run_rules(before, after, edit tx)
@@ -86,12 +89,31 @@ test "a room that has a live complaint can't be removed" {
     == "a live complaint has a room"
 }
 
+test "a complaint can't be about a device, or a place that isn't there" {
+  place = each(wing, 99)
+  expect broken_by("bo", :teacher, db => {
+    post(edit db, "bo", place, :down)
+    db.complaints.insert(2, complaint_by("bo", place))
+  }) == "a live complaint has a room"
+}
+
 test "nothing that was posted is changed" {
   expect broken_by("ann", :admin, db => {
     _ = db.log.update(1, entry => { entry.note = "Oops" })
   }) == "nothing that was posted is changed"
 
   expect broken_by("ann", :admin, db => db.log.remove(1)) == "nothing that was posted is changed"
+}
+
+test "the log has no gaps" {
+  expect broken_by("tom", :technician, db => {
+    db.log.insert(each(0, 3), Entry {
+      place: wing,
+      event: :update,
+      author_id: "tom",
+      at: Moment.epoch(),
+    })
+  }) == "nothing that was posted is changed"
 }
 
 test "nobody posts as someone else, or before they're let in" {
@@ -105,12 +127,90 @@ test "a report that a room is down can't go without a complaint" {
     == "a report that a room is down opens a complaint"
 }
 
+test "a complaint is about its report's room, in its author's name, and starts out open" {
+  own = complaint_by("bo", hall)
+  saved =
+    each(own, complaint_by("ann", hall), complaint_by("bo", lab), Complaint { ..own, closed_by: 2 })
+  expect broken_by("bo", :teacher, db => {
+    post(edit db, "bo", hall, :down)
+    db.complaints.insert(2, saved)
+  }) == if saved == own { none } else { some("a report that a room is down opens a complaint") }
+}
+
+test "a complaint can't be made up without a report that its room is down" {
+  expect broken_by("tom", :technician, db => {
+    if each(true, false) { post(edit db, "tom", hall, :update) }
+    db.complaints.insert(2, complaint_by("ann", hall))
+  }) == "a complaint is only opened by a report that its room is down"
+}
+
 test "a complaint can't be deleted, or closed by another teacher's withdrawal or another room" {
   rule = "a complaint ends once, and for a proper reason"
   expect broken_by("ann", :teacher, db => close_by(edit db, "ann", lab, :withdrawal)) is none
   expect broken_by("ann", :admin, db => db.complaints.remove(1)) == rule
   expect broken_by("bo", :teacher, db => close_by(edit db, "bo", lab, :withdrawal)) == rule
   expect broken_by("bo", :teacher, db => close_by(edit db, "bo", hall, :working)) == rule
+}
+
+test "a complaint can't be rewritten, closed by an old entry, or replaced by someone else" {
+  (rule, anns) = ("a complaint ends once, and for a proper reason", complaint_by("ann", lab))
+  for changed in [
+    complaint_by("bo", lab),
+    complaint_by("ann", hall),
+    Complaint { ..anns, closed_by: 1 },
+  ] {
+    expect broken_by("ann", :admin, db => db.complaints.put(1, changed)) == rule
+  }
+
+  author = each("ann", "bo")
+  expect broken_by(author, :teacher, db => {
+    close_by(edit db, author, lab, :down)
+    db.complaints.insert(2, complaint_by(author, lab))
+  }) == if author == "ann" { none } else { some(rule) }
+}
+
+test "a complaint that has been closed can't be reopened, or closed again" {
+  var before = small_school()
+  close_by(edit before, "ann", lab, :withdrawal)
+  closed_by: Int? = each(none, 3)
+  expect broken_after(before, "ann", :teacher, db => {
+    post(edit db, "ann", lab, :withdrawal)
+    db.complaints.put(1, Complaint { ..complaint_by("ann", lab), closed_by })
+  }) == "a complaint ends once, and for a proper reason"
+}
+
+// Has Bo say that the hall works.
+fn hall_works(edit db: State) {
+  post(edit db, "bo", hall, :working)
+  for id in [core, hall] { db.last_worked.put(id, db.last_serial()) }
+}
+
+test "a device is only cleared by a new report through it, and stays cleared" {
+  rule = "a device is only cleared by a new report of a room working through it"
+  expect broken_by("bo", :teacher, db => hall_works(edit db)) is none
+  expect broken_by("bo", :teacher, db => {
+    hall_works(edit db)
+    db.last_worked.put(wing, 2)
+  }) == rule
+
+  expect broken_by("tom", :technician, db => {
+    post(edit db, "tom", wing, :repair(1))
+    db.last_worked.put(wing, 2)
+  }) == rule
+
+  var before = small_school()
+  for _ in 0..2 { hall_works(edit before) }
+  expect broken_after(before, "bo", :teacher, db => db.last_worked.remove(core)) == rule
+  expect broken_after(before, "bo", :teacher, db => db.last_worked.put(core, 2)) == rule
+}
+
+// No change can get past the rules to break this one, so it's for rows that another build saved.
+test "no mark is ahead of the log" {
+  (mark, is_allowed) = each((1, true), (2, false))
+  var saved = small_school()
+  empty = State {}
+  saved.last_worked.put(core, mark)
+  expect rules.marks_are_in_the_log(empty, saved) == is_allowed
 }
 
 test "a working report has to mark its whole route" {

@@ -4,6 +4,7 @@ import calls
 import server/backend { Tx }
 import ./access
 import ./log
+import ./roles { Role }
 import ./state { Complaint, State }
 import ./tree
 
@@ -12,10 +13,38 @@ pub type Note = state.Note
 // Someone who already has a live complaint about the room is saying that it's still down. The new
 // complaint replaces theirs, so that it's weighed as the fresh news that it is.
 export mutation down(edit db: State, edit tx: Tx, room: Int, note: Note) -> Int {
+  claim succeeds == may_report(old db, tx.role, room)
+
+  // The new complaint is the newest report of all, and it's live.
+  claim if succeeds {
+    result == db.last_serial()
+      and db.complaints.row(result) is some(made)
+      and made.closed_by is none
+      and (made.room, made.author_id) == (room, tx.user_id)
+  }
+
+  // It replaces its author's own about that room, so they never have two, and leaves all the rest.
+  claim if succeeds {
+    every serial: Int {
+      if (old db).complaints.row(serial) is some(was) {
+        is_replaced = was.room == room and was.author_id == tx.user_id
+        db.complaints.row(serial) == if is_replaced { closed(was, result) } else { was }
+      }
+    }
+  }
+
   access.check_room(db, tx.role, room)
   serial = log.add(edit db, tx, room, :down, note)
   var since: Moment = tx.now
-  for (earlier, complaint) in db.live_complaints_in(room) {
+  live = db.live_complaints_in(room)
+  for done, (earlier, complaint) in live {
+    invariant every other: Int {
+      if (old db).complaints.row(other) is some(was) {
+        is_replaced = was.author_id == tx.user_id and any it in live[..done] { it.0 == other }
+        db.complaints.row(other) == if is_replaced { closed(was, serial) } else { was }
+      }
+    }
+
     if complaint.author_id != tx.user_id { continue }
     since = min(since, complaint.since)
     log.close_complaint(edit db, earlier, serial)
@@ -27,16 +56,62 @@ export mutation down(edit db: State, edit tx: Tx, room: Int, note: Note) -> Int 
 }
 
 export mutation working(edit db: State, edit tx: Tx, room: Int, note: Note) {
+  claim succeeds == may_report(old db, tx.role, room)
+  claim if succeeds {
+    db.log.row(db.last_serial()) is some(entry) and entry.place == room and entry.event is :working
+  }
+
+  // It closes everyone's complaints about that room, and no others.
+  claim if succeeds {
+    every serial: Int {
+      if (old db).complaints.row(serial) is some(was) {
+        db.complaints.row(serial)
+          == if was.room == room { closed(was, db.last_serial()) } else { was }
+      }
+    }
+  }
+
   access.check_room(db, tx.role, room)
   serial = log.add(edit db, tx, room, :working, note)
   for id in tree.route_to(db, room) { db.last_worked.put(id, serial) }
-  for (earlier, _) in db.live_complaints_in(room) { log.close_complaint(edit db, earlier, serial) }
+  live = db.live_complaints_in(room)
+  for done, (earlier, _) in live {
+    invariant every other: Int {
+      if (old db).complaints.row(other) is some(was) {
+        is_closed = any it in live[..done] { it.0 == other }
+        db.complaints.row(other) == if is_closed { closed(was, serial) } else { was }
+      }
+    }
+
+    log.close_complaint(edit db, earlier, serial)
+  }
 }
 
 // This is for a complaint that was a mistake. Unlike a working report, it clears no device.
 export mutation withdraw(edit db: State, edit tx: Tx, serial: Int) {
+  claim succeeds
+    == (tx.role >= Role.teacher.rank()
+      and (old db).complaints.row(serial) is some(own)
+      and own.author_id == tx.user_id
+      and own.closed_by is none)
+  claim if succeeds { db.complaints.row(serial)?.closed_by == db.last_serial() }
+  claim db.complaints.differs_only_at((old db).complaints, serial)
+
   complaint = access.own_complaint(db, tx, serial)
   if complaint.closed_by is not none { fail calls.invalid("That complaint is no longer open.") }
   withdrawal = log.add(edit db, tx, complaint.room, :withdrawal)
   log.close_complaint(edit db, serial, withdrawal)
+}
+
+// Anyone who has been let in may report on any room that's in the network.
+spec fn may_report(db: State, rank: Int, room: Int) -> Bool {
+  rank >= Role.teacher.rank()
+    and db.places.row(room) is some(place)
+    and place.kind is :room
+    and not place.is_removed
+}
+
+// A complaint that had already ended stays as it was.
+spec fn closed(complaint: Complaint, serial: Int) -> Complaint {
+  Complaint { ..complaint, closed_by: complaint.closed_by else serial }
 }

@@ -122,6 +122,18 @@ pub fn State.complaints_closed_by(self, serial: Int) -> List<Complaint> {
 }
 
 pub fn State.live_complaints_in(self, room: Int) -> List<(Int, Complaint)> {
+  claim every (serial, complaint) in result {
+    @complaints.row(serial) == complaint and complaint.room == room and complaint.closed_by is none
+  }
+
+  claim every serial: Int {
+    if @complaints.row(serial) is some(complaint)
+        and complaint.room == room
+        and complaint.closed_by is none {
+      any found in result { found.0 == serial }
+    }
+  }
+
   @complaints.all_with_key(it => it.live, room).to_list()
 }
 

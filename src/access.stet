@@ -17,6 +17,11 @@ pub fn check_let_in(rank: Int) {
 
 // Returns every device and room that hasn't been removed, by id.
 pub fn places(db: State, rank: Int) -> Map<Int, Place> {
+  claim succeeds == (rank >= Role.teacher.rank())
+  claim if succeeds {
+    every id: Int { result.has(id) == (db.places.row(id)?.is_removed == false) }
+  }
+
   check_let_in(rank)
   var found = db.places.all().to_map()
   found.retain((_, place) => not place.is_removed)

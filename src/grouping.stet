@@ -6,6 +6,7 @@
 // The oldest complaint is the hardest to explain, since the most reports have come in after it. So
 // `group` takes the highest device that can explain that one, gives it every complaint below it,
 // and repeats with the rest. It then moves each group down as far as its complaints allow.
+part proofs/grouping
 
 pub type Route = List<Int>
 
@@ -18,13 +19,13 @@ pub data WorkingReport { serial: Int, route: Route }
 pub data Outage { device: Route?, oldest: Complaint, cleared: Size, complaints: List<Complaint> }
 
 // The brief's rule for when a device may be blamed for a complaint.
-spec fn explains(device: [Int], complaint: Complaint, working: [WorkingReport]) -> Bool {
+pub spec fn explains(device: [Int], complaint: Complaint, working: [WorkingReport]) -> Bool {
   device.size > 0 and goes_through(complaint.route, device) and every report in working {
     not (report.serial > complaint.serial and goes_through(report.route, device))
   }
 }
 
-spec fn goes_through(route: [Int], device: [Int]) -> Bool {
+pub spec fn goes_through(route: [Int], device: [Int]) -> Bool {
   device.size <= route.size and every i in 0..device.size { route[i] == device[i] }
 }
 
@@ -137,30 +138,7 @@ spec fn are_explained(outage: Outage, devices: [Route], working: [WorkingReport]
   }
 }
 
-proof fn each_needs_a_device(outages: [Outage], devices: [Route], working: [WorkingReport]) {
-  require every later in 0..outages.size {
-    every earlier in 0..later {
-      are_apart(outages[earlier].oldest, outages[later].oldest, working)
-    }
-  }
-
-  require every outage in outages {
-    outage.device is none or any device in devices { explains(device, outage.oldest, working) }
-  }
-
-  claim outages.count(outage => outage.device is not none) <= devices.size
-
-  last = outages.last() else return
-  rest = outages[..outages.size - 1]
-  if last.device is none {
-    each_needs_a_device(rest, devices, working)
-  } else {
-    others = devices.filter(device => not explains(device, last.oldest, working))
-    each_needs_a_device(rest, others, working)
-  }
-}
-
-spec fn is_well_blamed(outage: Outage, working: [WorkingReport]) -> Bool {
+pub spec fn is_well_blamed(outage: Outage, working: [WorkingReport]) -> Bool {
   outage.complaints.has(outage.oldest) and match outage.device {
     // The device explains every complaint, and no lower one is even connected to them all.
     some(device) => (every complaint in outage.complaints { explains(device, complaint, working) })
@@ -183,7 +161,7 @@ pub spec fn rooms_have_one_route(complaints: [Complaint]) -> Bool {
   }
 }
 
-spec fn has_whole_rooms(outage: Outage, complaints: [Complaint]) -> Bool {
+pub spec fn has_whole_rooms(outage: Outage, complaints: [Complaint]) -> Bool {
   every own in outage.complaints {
     every other in complaints {
       if other.room == own.room { outage.complaints.has(other) }
@@ -226,19 +204,6 @@ spec fn is_nearer(own: Outage, other: Outage) -> Bool {
         and (own.device is none or (own.device is some(device) and device.size > above.size))
     }
   }
-}
-
-// If the earlier outage were no lower, it would have taken the later one's first complaint.
-proof fn earlier_is_nearer(
-  earlier: Outage,
-  later: Outage,
-  complaints: [Complaint],
-  working: [WorkingReport],
-) {
-  require is_well_blamed(earlier, working) and is_well_blamed(later, working)
-  require has_whole_rooms(earlier, complaints) and complaints.has(later.oldest)
-  require not is_under(later.oldest, earlier)
-  claim is_nearer(earlier, later)
 }
 
 spec fn are_apart(a: Complaint, b: Complaint, working: [WorkingReport]) -> Bool {

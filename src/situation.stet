@@ -1,5 +1,7 @@
 // How the network stands now. Outages aren't saved, but are worked out from the reports each time,
 // so they can't fall behind.
+part proofs/situation
+
 import ./access
 import ./grouping { Outage, WorkingReport }
 import ./state { Place, State }
@@ -23,23 +25,35 @@ pub type Situation {
 }
 
 pub fn Situation.new(db: State, rank: Int) -> Situation {
+  claim if succeeds { result.follows_from(db) }
+
   places = access.places(db, rank)
   routes = Map.of(places.keys(), id => (id, tree.route_to(db, id)))
+  (complaints, working) = (live_complaints(db), working_reports(db))
+  outages = grouping.group(complaints, working)
+  proof grouping_fits_the_store(db, complaints, working, outages)
+  Situation { places, routes, outages, working }
+}
 
-  // This includes the places that have been removed, since their reports still count.
-  working = db.last_worked.all()
-    .to_list()
-    .map(((id, serial)) => { WorkingReport { serial, route: tree.route_to(db, id) } })
+fn live_complaints(db: State) -> List<grouping.Complaint> {
+  claim are_the_live_complaints(db, result) and grouping.rooms_have_one_route(result)
 
-  complaints = db.complaints.all_by(it => it.live).to_list().map(((serial, complaint)) => {
+  db.complaints.all_by(it => it.live).to_list().map(((serial, complaint)) => {
     grouping.Complaint {
       serial,
       room: complaint.room,
       route: tree.devices_above(db, complaint.room),
     }
   })
+}
 
-  Situation { places, routes, outages: grouping.group(complaints, working), working }
+// This includes the places that have been removed, since their reports still count.
+fn working_reports(db: State) -> List<WorkingReport> {
+  claim are_the_marks(db, result)
+
+  db.last_worked.all()
+    .to_list()
+    .map(((id, serial)) => { WorkingReport { serial, route: tree.route_to(db, id) } })
 }
 
 // Returns the device that an outage is blamed on, or else its room.
@@ -81,4 +95,53 @@ fn last_good_news(db: State, id: Int) -> Int? {
   repair =
     last_closed.filter_map(it => it.closed_by).first_where(it => db.entry(it).event is :repair(_))
   [repair, db.last_worked.get(id)].filter_map(serial => serial).max()
+}
+
+// ## What the proofs say of a situation
+
+pub spec fn Situation.follows_from(self, db: State) -> Bool {
+  (every id: Int { @places.has(id) == (db.places.row(id)?.is_removed == false) })
+    and are_sound(db, @outages)
+}
+
+// The brief's first two rules, in terms of the saved rows.
+pub spec fn are_sound(db: State, outages: [Outage]) -> Bool {
+  (every serial: Int {
+    if db.live_room(serial) is some(room) { outages.count(outage => has_room(outage, room)) == 1 }
+  }) and every outage in outages { is_sound(db, outage) }
+}
+
+pub spec fn is_sound(db: State, outage: Outage) -> Bool {
+  outage.complaints.size > 0
+    and (outage.device is not none or is_last_resort(db, outage.oldest.room))
+    and (every complaint in outage.complaints { db.live_room(complaint.serial) == complaint.room })
+    and every serial: Int {
+      if db.live_room(serial) is some(room) and has_room(outage, room) {
+        may_be_blamed(db, blamed_place(outage), room, serial)
+      }
+    }
+}
+
+pub spec fn has_room(outage: Outage, room: Int) -> Bool {
+  any complaint in outage.complaints { complaint.room == room }
+}
+
+// A complaint may be blamed on its own room, or on a device above it that no newer report has gone
+// through.
+pub spec fn may_be_blamed(db: State, place: Int, room: Int, serial: Int) -> Bool {
+  place == room
+    or (tree.is_at_or_below(db.places, room, place) and every id: Int {
+      if db.last_worked.row(id) is some(mark) and mark > serial {
+        not tree.is_at_or_below(db.places, id, place)
+      }
+    })
+}
+
+// Whether a room has a live complaint that can't be blamed on anything else. Without this, a board
+// that blamed every room for itself would count as sound.
+pub spec fn is_last_resort(db: State, room: Int) -> Bool {
+  any serial: Int {
+    db.live_room(serial) == room
+      and every place: Int { place == room or not may_be_blamed(db, place, room, serial) }
+  }
 }

@@ -137,6 +137,12 @@ pub fn State.live_complaints_in(self, room: Int) -> List<(Int, Complaint)> {
   @complaints.all_with_key(it => it.live, room).to_list()
 }
 
+// The room of the complaint that has this serial, if there's one and it's live.
+pub spec fn State.live_room(self, serial: Int) -> Int? {
+  complaint = try @complaints.row(serial)
+  if complaint.closed_by is none { complaint.room } else { none }
+}
+
 // What `invariants` shows of all the saved rows, for the proofs that need it.
 pub spec fn State.is_valid(self) -> Bool {
   (every id: Int {

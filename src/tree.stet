@@ -15,9 +15,13 @@ pub spec fn is_route(places: Places, route: [Int]) -> Bool {
 
 // Whether a place is `upper`, or is connected through it.
 pub spec fn is_at_or_below(places: Places, id: Int, upper: Int) -> Bool {
-  any route: List<Int> {
-    is_route(places, route) and route.last() == id and route.has(upper)
-  }
+  id == upper or any above: List<Int> { is_route(places, above + [id]) and above.has(upper) }
+}
+
+// Whether a route has a place and all that's above it, and nothing else.
+pub spec fn leads_to(places: Places, route: [Int], id: Int) -> Bool {
+  is_route(places, route)
+    and every upper: Int { route.has(upper) == is_at_or_below(places, id, upper) }
 }
 
 // Two routes that meet at a place have come the same way.
@@ -31,24 +35,23 @@ pub proof fn routes_agree(places: Places, a: [Int], i: Int, b: [Int], j: Int) {
 
 // Returns the ids of the devices above a place, from the top down.
 pub fn devices_above(db: State, id: Int) -> List<Int> {
-  claim is_route(db.places, result + [id])
+  claim leads_to(db.places, result + [id], id)
 
-  climb(db, id) else panic("an invariant keeps the network a tree")
+  above = climb(db, id) else panic("an invariant keeps the network a tree")
+  prove every other: List<Int> {
+    if is_route(db.places, other + [id]) { other == above }
+  } by {
+    routes_agree(db.places, other + [id], other.size, above + [id], above.size)
+  }
+
+  above
 }
 
 // The same, followed by the place itself.
 pub fn route_to(db: State, id: Int) -> List<Int> {
-  claim is_route(db.places, result) and result.last() == id
-  claim every upper: Int { result.has(upper) == is_at_or_below(db.places, id, upper) }
+  claim leads_to(db.places, result, id)
 
-  route = devices_above(db, id) + [id]
-  prove every other: List<Int> {
-    if is_route(db.places, other) and other.last() == id { other == route }
-  } by {
-    routes_agree(db.places, other, other.size - 1, route, route.size - 1)
-  }
-
-  route
+  devices_above(db, id) + [id]
 }
 
 // Returns the ids of the devices and rooms below a place, in order.

@@ -1,0 +1,114 @@
+// Carries what's proved of the grouping, which knows only routes and serials, over to the saved
+// rows.
+part of situation
+
+spec fn are_the_live_complaints(db: State, complaints: [grouping.Complaint]) -> Bool {
+  (every complaint in complaints {
+    db.live_room(complaint.serial) == complaint.room
+      and tree.leads_to(db.places, complaint.route + [complaint.room], complaint.room)
+  })
+    and every serial: Int {
+      if db.live_room(serial) is not none {
+        any complaint in complaints { complaint.serial == serial }
+      }
+    }
+}
+
+spec fn are_the_marks(db: State, working: [WorkingReport]) -> Bool {
+  (every report in working {
+    any id: Int {
+      db.last_worked.row(id) == report.serial and tree.leads_to(db.places, report.route, id)
+    }
+  })
+    and every id: Int {
+      if db.last_worked.row(id) is some(mark) {
+        any report in working {
+          report.serial == mark and tree.leads_to(db.places, report.route, id)
+        }
+      }
+    }
+}
+
+proof fn grouping_fits_the_store(
+  db: State,
+  complaints: [grouping.Complaint],
+  working: [WorkingReport],
+  outages: [Outage],
+) {
+  require are_the_live_complaints(db, complaints) and are_the_marks(db, working)
+  require every complaint in complaints {
+    outages.count(outage => outage.complaints.has(complaint)) == 1
+  }
+
+  require every outage in outages {
+    grouping.is_well_blamed(outage, working)
+      and grouping.has_whole_rooms(outage, complaints)
+      and every complaint in outage.complaints { complaints.has(complaint) }
+  }
+
+  claim are_sound(db, outages)
+
+  prove every complaint in complaints {
+    outages.count(outage => has_room(outage, complaint.room)) == 1
+  } by {
+    prove every outage in outages {
+      has_room(outage, complaint.room) == outage.complaints.has(complaint)
+    }
+  }
+
+  prove every outage in outages { is_sound(db, outage) } by {
+    if outage.device is none { unexplained_room_is_last_resort(db, outage.oldest, working) }
+    prove every complaint in outage.complaints {
+      may_be_blamed(db, blamed_place(outage), complaint.room, complaint.serial)
+    } by {
+      if outage.device is some(device) {
+        explaining_device_may_be_blamed(db, device, complaint, working)
+      }
+    }
+  }
+}
+
+proof fn explaining_device_may_be_blamed(
+  db: State,
+  device: [Int],
+  complaint: grouping.Complaint,
+  working: [WorkingReport],
+) {
+  require grouping.explains(device, complaint, working) and are_the_marks(db, working)
+  require tree.leads_to(db.places, complaint.route + [complaint.room], complaint.room)
+  claim may_be_blamed(db, device[device.size - 1], complaint.room, complaint.serial)
+
+  (route, depth) = (complaint.route + [complaint.room], device.size - 1)
+  prove route[depth] == device[depth]
+  prove every report in working {
+    if report.serial > complaint.serial and tree.is_route(db.places, report.route) {
+      not report.route.has(device[depth])
+    }
+  } by {
+    if report.route.find(device[depth]) is some(at) {
+      tree.routes_agree(db.places, route, depth, report.route, at)
+    }
+  }
+}
+
+proof fn unexplained_room_is_last_resort(
+  db: State,
+  complaint: grouping.Complaint,
+  working: [WorkingReport],
+) {
+  require are_the_marks(db, working) and db.live_room(complaint.serial) == complaint.room
+  require tree.leads_to(db.places, complaint.route + [complaint.room], complaint.room)
+  require every device: grouping.Route { not grouping.explains(device, complaint, working) }
+  claim is_last_resort(db, complaint.room)
+
+  prove every place in complaint.route {
+    not may_be_blamed(db, place, complaint.room, complaint.serial) or place == complaint.room
+  } by {
+    prove not grouping.explains(complaint.route, complaint, working)
+    prove any report in working { report.serial > complaint.serial and report.route.has(place) }
+  }
+
+  prove every place: Int {
+    place == complaint.room or not may_be_blamed(db, place, complaint.room, complaint.serial)
+  }
+}

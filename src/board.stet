@@ -1,8 +1,11 @@
 // The board, which everyone shares: the outages, and each place's status for the diagram.
+part proofs/board
+
 import extra/text_order
 import server/backend { Now, User }
 import ./grouping
 import ./network { PlaceKind }
+import ./roles { Role }
 import ./situation { Situation, blamed_place }
 import ./state { State }
 import ./timeline { Post }
@@ -41,11 +44,37 @@ pub data Outage {
 pub data Board { tiles: List<Tile>, outages: List<Outage> }
 
 export query overview(user: User, db: State, now: Now) -> Board {
+  claim succeeds == (user.role >= Role.teacher.rank())
+
+  // Every live complaint's room is listed by exactly one outage.
+  claim if succeeds and db.is_valid() { has_each_complaint_once(db, result.outages) }
+
+  // No outage lists a room without a complaint, blames a device that has worked since one, or
+  // blames a room when a device would do.
+  claim if succeeds {
+    every outage in result.outages { is_fair(db, outage) }
+  }
+
   draw(db, Situation(db, user.role), now)
 }
 
 // The outage with the most rooms down comes first, and the older of two that are the same size.
 pub fn draw(db: State, current: Situation, now: Moment) -> Board {
+  proved require current.follows_from(db)
+  claim if db.is_valid() { has_each_complaint_once(db, result.outages) }
+  claim every outage in result.outages { is_fair(db, outage) }
+
+  tiles = tiles_by_name(db, current, now)
+  outages = current.outages.map(outage => describe(db, current, tiles, outage))
+  proof cards_keep_the_rules(db, current.outages, tiles, outages)
+  Board { outages: outages.sorted_by(outage => (-outage.rooms_down.size, outage.since)), tiles }
+}
+
+fn tiles_by_name(db: State, current: Situation, now: Moment) -> List<Tile> {
+  claim every id, _ in current.places {
+    any tile in result { tile.id == id }
+  }
+
   var tiles = current.places.map((id, place) => Tile {
     id,
     kind: place.kind,
@@ -56,14 +85,14 @@ pub fn draw(db: State, current: Situation, now: Moment) -> Board {
   })
 
   text_order.sort_by(edit tiles, tile => tile.name)
-
-  outages = current.outages.map(outage => describe(db, current, tiles, outage))
-  Board { outages: outages.sorted_by(outage => (-outage.rooms_down.size, outage.since)), tiles }
+  tiles
 }
 
 pub fn link(db: State, id: Int) -> Link { Link { id, name: db.place(id).name } }
 
 fn describe(db: State, current: Situation, tiles: [Tile], outage: grouping.Outage) -> Outage {
+  claim is_card_of(result, outage, tiles)
+
   id = blamed_place(outage)
   (place, since) = (db.place(id), began(db, outage))
   down = Set.of(outage.complaints.map(complaint => complaint.room))
@@ -97,4 +126,28 @@ fn alibi(db: State, current: Situation, outage: grouping.Outage) -> Alibi? {
   through_it = current.working.filter(report => report.route.has(device))
   entry = db.entry(try through_it.map(report => report.serial).max())
   Alibi { device: link(db, device), room: link(db, entry.place), at: entry.at }
+}
+
+// ## What the proofs say of a board
+
+pub spec fn lists(outage: Outage, room: Int) -> Bool {
+  any down in outage.rooms_down { down.id == room }
+}
+
+pub spec fn has_each_complaint_once(db: State, outages: [Outage]) -> Bool {
+  every serial: Int {
+    if db.live_room(serial) is some(room) { outages.count(outage => lists(outage, room)) == 1 }
+  }
+}
+
+pub spec fn is_fair(db: State, outage: Outage) -> Bool {
+  (every down in outage.rooms_down {
+    any serial: Int { db.live_room(serial) == down.id }
+  })
+    and (if lists(outage, outage.id) { situation.is_last_resort(db, outage.id) })
+    and every serial: Int {
+      if db.live_room(serial) is some(room) and lists(outage, room) {
+        situation.may_be_blamed(db, outage.id, room, serial)
+      }
+    }
 }

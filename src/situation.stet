@@ -113,7 +113,7 @@ pub spec fn are_sound(db: State, outages: [Outage]) -> Bool {
 
 pub spec fn is_sound(db: State, outage: Outage) -> Bool {
   outage.complaints.size > 0
-    and (outage.device is not none or is_last_resort(db, outage.oldest.room))
+    and (if has_room(outage, blamed_place(outage)) { is_last_resort(db, blamed_place(outage)) })
     and (every complaint in outage.complaints { db.live_room(complaint.serial) == complaint.room })
     and every serial: Int {
       if db.live_room(serial) is some(room) and has_room(outage, room) {

@@ -60,6 +60,7 @@ proof fn grouping_fits_the_store(
     if outage.device is none { unexplained_room_is_last_resort(db, outage.oldest, working) }
     prove every complaint in outage.complaints {
       may_be_blamed(db, blamed_place(outage), complaint.room, complaint.serial)
+        and (outage.device is none or blamed_place(outage) != complaint.room)
     } by {
       if outage.device is some(device) {
         explaining_device_may_be_blamed(db, device, complaint, working)
@@ -77,9 +78,14 @@ proof fn explaining_device_may_be_blamed(
   require grouping.explains(device, complaint, working) and are_the_marks(db, working)
   require tree.leads_to(db.places, complaint.route + [complaint.room], complaint.room)
   claim may_be_blamed(db, device[device.size - 1], complaint.room, complaint.serial)
+  claim device[device.size - 1] != complaint.room
 
   (route, depth) = (complaint.route + [complaint.room], device.size - 1)
   prove route[depth] == device[depth]
+  if route[depth] == complaint.room {
+    tree.routes_agree(db.places, route, depth, route, route.size - 1)
+  }
+
   prove every report in working {
     if report.serial > complaint.serial and tree.is_route(db.places, report.route) {
       not report.route.has(device[depth])

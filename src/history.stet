@@ -3,6 +3,7 @@ import fields
 import server/backend { User }
 import ./access
 import ./account
+import ./roles { Role }
 import ./state { State }
 
 pub data Repair {
@@ -25,6 +26,8 @@ pub data History { repairs: List<Repair>, total: Int }
 const most_listed = 1_000
 
 export query repairs(user: User, db: State) -> History {
+  claim succeeds == (user.role >= Role.teacher.rank())
+
   serials = access.repair_serials(db, user.role)
   newest = serials.reversed()[..min(most_listed, serials.size)].map(serial => describe(db, serial))
   History { repairs: newest, total: serials.size }

@@ -13,12 +13,16 @@ import server/http
 import server/private_rows
 import server/saved_state
 import ./access
+import ./handbook
 import ./people
 import ./routes
 import ./state { database }
 
 // Only one function can look inside the technicians' notes, and it claims whom it reads them for.
 claim never uses private_rows.read_as except [access.technicians_notes]
+
+// Only these call it, and each claims that it passes the caller's own rank.
+claim never uses access.technicians_notes except [handbook.read, handbook.save]
 
 fn main() {
   system.private_file_modes()  // so that this machine's other users can't read what it saves

@@ -3,6 +3,7 @@ import extra/text_order
 import server/backend { Now, Tx, User }
 import ./access
 import ./board { Link, Status }
+import ./roles { Role }
 import ./situation { Situation, blamed_place }
 import ./state { State }
 import ./timeline { Post }
@@ -24,6 +25,8 @@ pub data RoomCard {
 const news_lasts = 168h
 
 export query mine(user: User, db: State, now: Now) -> List<RoomCard> {
+  claim succeeds == (user.role >= Role.teacher.rank())
+
   current = Situation(db, user.role)
   ids = access.own_rooms(db, user).filter(id => current.places.has(id))
   var cards = ids.map(id => card(db, current, user, id, now))

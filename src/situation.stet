@@ -4,6 +4,7 @@ part proofs/situation
 
 import ./access
 import ./grouping { Outage, WorkingReport }
+import ./roles { Role }
 import ./state { Place, State }
 import ./tree
 
@@ -25,6 +26,7 @@ pub type Situation {
 }
 
 pub fn Situation.new(db: State, rank: Int) -> Situation {
+  claim succeeds == (rank >= Role.teacher.rank())
   claim if succeeds { result.follows_from(db) }
 
   places = access.places(db, rank)

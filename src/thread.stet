@@ -5,6 +5,7 @@ import server/backend { Now, User }
 import ./access
 import ./account
 import ./board { Board, Link, Tile }
+import ./roles { Role }
 import ./rooms { RoomCard }
 import ./situation { Situation }
 import ./state { State }
@@ -29,6 +30,11 @@ pub data Thread {
 const page_size = 40
 
 export query of(user: User, db: State, now: Now, id: Int, before: Int?) -> Thread {
+  claim succeeds == (user.role >= Role.teacher.rank() and db.places.row(id)?.is_removed == false)
+
+  // A repair sends this back, and whatever is reported from now on has a higher serial.
+  claim if succeeds { result.last_serial == db.last_serial() }
+
   _ = access.place(db, user.role, id)
   current = Situation(db, user.role)
   whole = board.draw(db, current, now)

@@ -1,6 +1,6 @@
 import tasks
 import test_tabs { BrowserTab, css }
-import server/scenarios { TestClient, becomes_true, kill, power_loss, start, wait }
+import server/scenarios { TestClient, becomes_true, kill, power_loss, start, stored_rows, wait }
 import ./account { sign_in_by_form, signed_in }
 import ./board { outages, with_status }
 import ./main { play }
@@ -137,6 +137,7 @@ test "a complaint that appears on an open screen stays out of its repair" with t
     tab.click("Add to the list")
     tab.click("Post the repair and close 1 complaint")
     expect outages(ann).is_empty()
+    expect positions_sent() == [1, 3]
   })
 }
 
@@ -188,6 +189,12 @@ fn checklist(tab: BrowserTab) -> List<Text> {
   listed + tab.texts(css(".late li")).map(words => "{words.cut_text(" ann").0}: late")
 }
 
+// Returns the position that each repair was sent with. The page also leaves late complaints out of
+// those that it asks to close, so a wrong position wouldn't show on the board.
+fn positions_sent() -> List<Int> {
+  stored_rows("log").filter_map(row => (try row.value.cut_text(`{"repair":`).1).cut('}').0.to_int())
+}
+
 type Interruption = offline | hidden_tab | crash | power_loss
 
 fn interrupt(tab: BrowserTab, interruption: Interruption) {
@@ -222,6 +229,7 @@ test "a repair's list stays as it was loaded, through a lost connection or a res
     expect checklist(tab) == ["Room 9: ticked", "Room 10: unticked", "Lab: late"]
     tab.click("Post the repair and close 1 complaint")
     expect outages(ann) == ["West (2): Lab, Room 10"]
+    expect positions_sent() == [2]
   })
 }
 
@@ -301,7 +309,7 @@ test "a repair's list starts afresh on going from one place's screen to another'
     expect checklist(tab) == ["Lab: ticked", "Room 9: ticked", "Room 10: late"]
     tab.click("Post the repair and close 2 complaints")
     expect outages(ann) == ["Core (2): Gym, Room 10"]
-    expect deeds(tab)[0] == "tom repaired West"
+    expect deeds(tab)[0] == "tom repaired West" and positions_sent() == [3]
   })
 }
 
@@ -324,5 +332,6 @@ test "Add to the list keeps the technician's ticks, and takes in only what has b
     expect checklist(tab) == ["Lab: ticked", "Room 9: unticked", "Room 10: late"]
     tab.click("Post the repair and close 1 complaint")
     expect outages(ann) == ["West (2): Room 9, Room 10"]
+    expect positions_sent() == [2]
   })
 }

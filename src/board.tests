@@ -4,7 +4,7 @@ import server/scenarios { TestClient, becomes_true, kill, start, wait }
 import ./board
 import ./main { play }
 import ./network {
-  annex, build_school, east, gym, lab, move, office, remove_branch, room_10, room_9,
+  annex, build_school, east, gym, lab, move, new_device, office, remove_branch, room_10, room_9,
 }
 import ./reports { say_down, say_working, teacher }
 
@@ -186,5 +186,18 @@ test "the diagram has each room under its device, and marks the one that's blame
     expect drawn(tab, :working) == ["East", "Gym"]
     expect drawn(tab, :quiet) == ["Core", "Office"]
     expect tab.is_visible("Not ruled out above it: Core.")
+  })
+}
+
+test "the diagram draws a second device at the top, and a branch of any depth" with test_tabs {
+  play(() => {
+    (tom, ann) = (build_school(), teacher("ann"))
+    move(tom, east, none)
+    move(tom, lab, new_device(tom, "Bench", new_device(tom, "Rack", annex)))
+    _ = (say_down(ann, lab), say_down(ann, gym))
+    tab = ann.open_tab("/")
+    expect tab.texts(css(".outage h3")).sorted() == ["Bench", "East"]
+    expect tab.texts(css(".tops > li > .branch > .device b")) == ["Core", "East"]
+    expect drawn(tab, :down) == ["Bench", "Lab", "East", "Gym"]
   })
 }

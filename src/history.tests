@@ -1,5 +1,6 @@
 import test_tabs { css }
 import server/scenarios { wait }
+import ./history
 import ./main { play }
 import ./network { annex, build_school, lab, remove_branch, room_9, west }
 import ./posts { post_repair }
@@ -28,5 +29,16 @@ test "each repair is listed with what it closed, and how long that was down"
       "Annex (removed) | Mar 1, 2027, 10:16 AM |  | tom | 0 | –",
       "West | Mar 1, 2027, 10:15 AM | New power supply | tom | 2 | 1h 15m",
     ]
+  })
+}
+
+test "only the latest 1,000 repairs are listed, but all are counted" with scenarios {
+  set_time_limit(2m)
+  play(() => {
+    tom = build_school()
+    for _ in 0..1_002 { _ = post_repair(tom, west, 0, []) }
+    listed = tom.send(Server.history.repairs())
+    expect listed.total == 1_002
+    expect listed.repairs.map(it => it.serial) == List.filled_by(1_000, at => 1_002 - at)
   })
 }

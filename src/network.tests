@@ -75,6 +75,20 @@ test "a name can't be used twice, and one bad line adds no rooms" {
   })
 }
 
+test "a place can't be renamed to another's name, but can change the case of its own" {
+  play(() => {
+    tom = build_school()
+    was = tom.send(Server.network.branch(lab)).details
+    expect tom.send(Server.network.update(lab, Edit.of(was, Details {
+      ..was,
+      name: "west",
+    }))) fails e and e.message == "There's already a device called West."
+
+    expect tom.send(Server.network.update(lab, Edit.of(was, Details { ..was, name: "LAB" }))).name
+      == "LAB"
+  })
+}
+
 test "a move that would spoil the tree is refused in plain words" {
   play(() => {
     tom = build_school()

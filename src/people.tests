@@ -53,6 +53,43 @@ test "a technician can't give a role, or change their equals or an admin" with s
   })
 }
 
+test "a technician can't change a teacher's role, even to a lower one" with scenarios {
+  play(() => {
+    ((tom, _), (_, ann_id)) = (invited("tom", :technician), invited("ann"))
+    for role in Role.all {
+      expect tom.send(Server.people.set_role(ann_id, role)) fails e and e.kind is :forbidden
+    }
+
+    expect tom.send(Server.people.list()).first_where(it => it.id == ann_id)?.role == :teacher
+  })
+}
+
+test "a technician invites a teacher, and can withdraw that until it's accepted" with scenarios {
+  play(() => {
+    ((tom, _), (_, ann_id)) = (invited("tom", :technician), invited("ann"))
+    since = checkpoint()
+    tom.send(Server.people.invite("bo", "bo@example.com", :teacher))
+    code = mailed_code("bo", since)
+    tom.send(Server.people.withdraw(id_of(tom, "bo")))
+    expect anonymous().send(Server.reset.set_password(code, "a-password")) fails _
+    expect tom.send(Server.people.withdraw(ann_id)) fails e and e.code == "in_use"
+    expect tom.send(Server.people.list()).map(it => it.name).sorted() == ["Admin", "ann", "tom"]
+  })
+}
+
+test "an invitation can't rename a member, or take away their role" with scenarios {
+  play(() => {
+    ((tom, _), _) = (invited("tom", :technician), invited("ann"))
+    signed_in("admin").send(Server.people.invite("tia", "tia@example.com", :technician))
+    before = tom.send(Server.people.list())
+    for name in ["admin", "ann", "tia", "tom"] {
+      expect tom.send(Server.people.invite("Mallory", "{name}@example.com", :teacher)) fails _
+    }
+
+    expect tom.send(Server.people.list()) == before
+  })
+}
+
 test "an admin can disable another, even the first, but not themselves" with scenarios {
   play(() => {
     ((ann, ann_id), first) = (invited("ann", :admin), signed_in("admin"))

@@ -2,7 +2,7 @@ import test_tabs { BrowserTab, css, role }
 import server/scenarios { becomes_true, wait }
 import ./board { outages }
 import ./main { play }
-import ./network { annex, build_school, gym, lab, remove_branch, room_10, room_9, west }
+import ./network { annex, build_school, core, gym, lab, remove_branch, room_10, room_9, west }
 import ./posts { post_repair }
 import ./reports { say_down, say_working, teacher }
 import ./rooms
@@ -78,6 +78,19 @@ test "a card shows a notice for a week, and never an earlier outage's repair" {
     _ = post_repair(tom, annex, 0, [])
     wait(1m)
     _ = say_down(ann, lab)
+    expect ann.send(Server.rooms.mine())[0].news is none
+  })
+}
+
+test "a card shows news from the top of the tree, for as long as its outage lasts" {
+  play(() => {
+    (tom, ann) = (build_school(), teacher("ann"))
+    _ = say_down(ann, lab)
+    wait(1m)
+    tom.send(Server.posts.update(core, "The part is on order"))
+    wait(200h)
+    expect ann.send(Server.rooms.mine())[0].news?.note == "The part is on order"
+    say_working(ann, lab)
     expect ann.send(Server.rooms.mine())[0].news is none
   })
 }

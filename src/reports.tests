@@ -1,4 +1,7 @@
+import calls { Seen }
+import tasks
 import server/scenarios { TestClient }
+import ./board { outages }
 import ./main { play }
 import ./network { build_school, lab, remove_branch, west }
 import ./people { invited }
@@ -39,4 +42,27 @@ test "a branch can't be removed while one of its rooms is down" {
     say_working(tom, lab)
     remove_branch(tom, west)
   })
+}
+
+test "when a removal races with a complaint, one is refused in plain words and the other stands" {
+  play(() => simulate(only: [], () => {
+    (tom, ann) = (build_school(), teacher("ann"))
+    removal = Server.network.remove(Seen.of(tom.send(Server.network.branch(west))))
+    refusals = tasks.map_index(
+      2,
+      i => {
+        if i == 0 { tom.send(removal) } else { _ = say_down(ann, lab) }
+        ""
+      } catch e {
+        e.message
+      },
+    )
+
+    if refusals[0] == "" {
+      expect refusals[1] == "Lab has been removed from the network." and outages(ann).is_empty()
+    } else {
+      expect refusals == ["Lab has an open complaint. Post a repair for it first.", ""]
+      expect outages(ann) == ["Annex (1): Lab"]
+    }
+  }))
 }

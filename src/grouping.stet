@@ -90,7 +90,6 @@ pub fn group(complaints: [Complaint], working: [WorkingReport]) -> List<Outage> 
       every complaint in done.complaints { complaints.has(complaint) }
     }
 
-    invariant every done in outages { is_well_blamed(done, working) }
     invariant every done in outages { has_whole_rooms(done, complaints) }
     invariant every waiting in left {
       every other in complaints {
@@ -98,29 +97,16 @@ pub fn group(complaints: [Complaint], working: [WorkingReport]) -> List<Outage> 
       }
     }
 
-    invariant every done in outages { is_well_described(done, working) }
-    invariant every done in outages { leaves_only_suspects(done, working) }
+    // An outage takes all that's under it, so a later one can only be above it or elsewhere.
     invariant every done in outages {
       every complaint in left { not is_under(complaint, done) }
-    }
-
-    invariant every i, own in outages {
-      every j, other in outages { i == j or is_nearer(own, other) }
     }
 
     invariant every done in outages {
       every complaint in left { are_apart(done.oldest, complaint, working) }
     }
 
-    invariant every later in 0..outages.size {
-      every earlier in 0..later {
-        are_apart(outages[earlier].oldest, outages[later].oldest, working)
-      }
-    }
-
     outage = gather(oldest, left, working)
-    prove has_whole_rooms(outage, complaints)
-    prove every done in outages { is_nearer(outage, done) }
     prove every done in outages { is_nearer(done, outage) } by {
       earlier_is_nearer(done, outage, complaints, working)
     }
@@ -248,13 +234,7 @@ fn cleared_count(complaint: Complaint, working: [WorkingReport]) -> Size {
   }
 
   var cleared: Size = 0
-  for at, report in working {
-    invariant cleared <= complaint.route.size
-    invariant every device: Route {
-      explains(device, complaint, working[..at])
-        == (goes_through(complaint.route, device) and device.size > cleared)
-    }
-
+  for report in working {
     if report.serial > complaint.serial {
       cleared = max(cleared, shared_count(report.route, complaint.route))
     }

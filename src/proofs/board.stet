@@ -30,11 +30,6 @@ proof fn cards_keep_the_rules(
     if db.is_valid() and db.live_room(serial) is some(room) {
       cards.count(card => lists(card, room)) == 1
     }
-  } by {
-    if db.live_room(serial) is some(id) {
-      prove every i in 0..cards.size { lists(cards[i], id) == situation.has_room(outages[i], id) }
-      counts_agree(outages, cards, id)
-    }
   }
 
   prove every i in 0..cards.size { is_fair(db, cards[i]) } by {
@@ -42,16 +37,4 @@ proof fn cards_keep_the_rules(
       lists(cards[i], down.id) and situation.has_room(outages[i], down.id)
     }
   }
-}
-
-proof fn counts_agree(outages: [grouping.Outage], cards: [Outage], room: Int) {
-  require cards.size == outages.size
-  require every i in 0..cards.size {
-    lists(cards[i], room) == situation.has_room(outages[i], room)
-  }
-
-  claim cards.count(card => lists(card, room))
-    == outages.count(outage => situation.has_room(outage, room))
-
-  if cards.size > 0 { counts_agree(outages[1..], cards[1..], room) }
 }

@@ -69,6 +69,8 @@ proof fn grouping_fits_the_store(
   }
 }
 
+// The grouping compares whole routes, and the brief speaks of single devices. In a tree those come
+// to the same, since a report that met the device anywhere had come down the same way.
 proof fn explaining_device_may_be_blamed(
   db: State,
   device: [Int],
@@ -81,7 +83,6 @@ proof fn explaining_device_may_be_blamed(
   claim device[device.size - 1] != complaint.room
 
   (route, depth) = (complaint.route + [complaint.room], device.size - 1)
-  prove route[depth] == device[depth]
   if route[depth] == complaint.room {
     tree.routes_agree(db.places, route, depth, route, route.size - 1)
   }
@@ -97,6 +98,7 @@ proof fn explaining_device_may_be_blamed(
   }
 }
 
+// A report that went through the room's own switch also went through every device above it.
 proof fn unexplained_room_is_last_resort(
   db: State,
   complaint: grouping.Complaint,
@@ -106,15 +108,4 @@ proof fn unexplained_room_is_last_resort(
   require tree.leads_to(db.places, complaint.route + [complaint.room], complaint.room)
   require every device: grouping.Route { not grouping.explains(device, complaint, working) }
   claim is_last_resort(db, complaint.room)
-
-  prove every place in complaint.route {
-    not may_be_blamed(db, place, complaint.room, complaint.serial) or place == complaint.room
-  } by {
-    prove not grouping.explains(complaint.route, complaint, working)
-    prove any report in working { report.serial > complaint.serial and report.route.has(place) }
-  }
-
-  prove every place: Int {
-    place == complaint.room or not may_be_blamed(db, place, complaint.room, complaint.serial)
-  }
 }

@@ -4,6 +4,7 @@
 - **What is blamed when a room's own switch is known to work?** The brief says that every live complaint is in an outage, and also that no such switch is blamed. So the room gets an outage of its own, which points to its cable, socket or access point.
 - **What does a working report show once the tree has been changed?** A move may be a real change of cables, or may correct a mistake in the record. To be safe under both, a report clears the devices that it went through when it was made, and whatever those and its room hang from now. A removed place counts as hanging where it last was. That can leave an outage split until someone says "Still down".
 - **When is a screen "loaded", if it updates itself?** When the technician opened it, or last pressed "Add to the list". A complaint that arrives by itself is shown, but their repair leaves it open.
+- **Should a repair start by ticking a newer complaint in an outage that its device was ruled out for?** The device could explain that complaint alone, but not the older ones that it's grouped with. It's left unticked and marked "seems to have another cause", since closing it wrongly is the worse mistake.
 
 ## Rules that must always hold
 Who may do what:
@@ -34,7 +35,7 @@ The network:
 - A complaint that two outages could explain goes to the lower one, and all of a room's complaints are in the same outage.
 - A person has at most one live complaint about a room. "Still down" replaces it with a newer one, and keeps the time that it began.
 - A working report closes everyone's complaints about that room, and can't be taken back. A withdrawal or a repair clears no device.
-- A repair's list starts with a tick on each complaint that the device would explain. The technician can tick or untick any below it, and the repair is posted even if it closes none.
+- A repair's list starts with a tick on each complaint below the device, unless the device has been ruled out for that complaint's outage. The technician can tick or untick any below it, and the repair is posted even if it closes none.
 - A room shows as working, or as repaired but not confirmed, for a day. Below a device that's blamed, it shows as "May be affected".
 - Outages are listed by how many rooms are down, and then by age.
 - An outage's card shows the latest post on or above it since it began. A room's card shows the latest from the past week or its current outage, but not a repair from before that outage. Threads have them all.

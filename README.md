@@ -14,30 +14,56 @@ Open http://127.0.0.1:8081, sign in with those, and go to Network to record your
     stet accept                       # after a change to the saved types
 
 ## What's proved
-For any complaints and working reports that the grouping is given (src/grouping.stet):
-- No device is blamed for a complaint when a newer report shows a room working through it.
-- Every complaint is in exactly one outage.
-- Each blamed device is the lowest that all of its outage's complaints go through, and a room is only blamed when no device can explain its first complaint.
-- No device could explain the first complaints of two outages, so fewer devices wouldn't do.
+The proofs are about calls that return, so they don't rule out a panic. They take Stet's store on trust, and that sign-in gives each call the right person and rank.
 
-Collecting those reports from the store, and drawing the answer, are only tested.
+**The board that the server sends,** whatever has been saved (src/board.stet and src/situation.stet):
+- A device is only blamed for a complaint from a room below it, and never when a newer report shows a room working through it.
+- Each room with a live complaint is listed by exactly one outage, and no other room is listed. This rests on a live complaint's room being in the network, which is checked at each change.
+- A room is only blamed for itself when it has a complaint that no device can explain.
 
-For every mutation (src/state.stet and src/rules.stet):
-- A repair never closes a complaint that comes after the point in the log that was sent with it. That the page sends the point at which it was loaded is only tested, and so is that a repair closes the complaints it should.
-- A report that a room is down opens a complaint. That's never deleted or reopened, and only a repair, a working report from its room or its own author can close it.
+The rest of each card, such as its counts and its reasons, is only tested. So are the statuses, the room cards and the part of the board that a thread shows.
+
+**The grouping,** which is proved to be given the live complaints and the working reports that were saved (src/grouping.stet):
+- Every complaint is in exactly one outage, and all of a room's complaints are in the same one. A complaint that's below two outages is in the lower.
+- Each blamed device is the lowest that all of its outage's complaints go through. No smaller set of devices could explain the complaints that are blamed on devices.
+- The devices that an outage has ruled out are just those above its first complaint that have worked since. Any lower device on the way to one of its rooms explains that room's complaints. Turning that into a card's words and a repair's ticks is only tested.
+
+**A repair** (src/posts.stet and src/thread.stet):
+- A thread comes with the log's position at the time, and whatever is posted later comes after that.
+- A repair never closes a complaint that comes after the position that was sent with it. Of the others, it closes just those that were ticked, are open and are below it.
+- A technician's repair is only refused if its place isn't in the network, or its position is ahead of the log.
+
+That the page sends back the position at which it was loaded is only tested.
+
+**A report** (src/reports.stet):
+- Anyone who has been let in can report on any room in the network, and withdraw their own live complaint.
+- Saying that a room is down closes its author's earlier complaint about it. Saying that it works closes everyone's. Neither closes any other, and a withdrawal closes only the one.
+
+**Every mutation,** including any that's added later (src/state.stet and src/rules.stet):
+- A repair only closes complaints that are below it, and no later than the position that's saved with it.
+- A report that a room is down opens a complaint, and nothing else does. That's never deleted or reopened, and only a repair, a working report from its room or its own author can close it.
+- A working report is remembered by every device that it went through. Nothing else marks a device as having worked, and no mark is taken back. That last part rests on no mark being ahead of the log, which is checked at each change.
 - Nothing that was posted is changed. People post in their own name once they've been let in, and choose only their own rooms.
 - Only technicians and admins post updates and repairs, or change the network or its notes.
 
-Only one function can open the technicians' notes, and it gives nothing for a teacher's rank or lower. That it's given the caller's real rank is only tested.
+**Who sees and does what:**
+- The board, the threads, the room cards and the list of repairs are refused to anyone who hasn't been let in, and to nobody else, unless a thread's place isn't in the network.
+- Only reading and saving the technicians' notes can open them, and never for a caller who's a teacher or lower (src/main.stet and src/handbook.stet).
+- Changing those notes makes no difference to the five queries that a teacher can call, or to their refusals (src/privacy.stet). That a teacher's mutations give nothing away is only tested, and a new query has to be added to that proof.
+- Only an admin can use the call that sets a role, or invite anyone but a teacher (src/people.stet).
 
 ## What's checked on every change
-The network stays a tree, a live complaint has a room, a repair only closes complaints below it, a working report is remembered by every device that it went through, and a teacher can't rename someone else. A change that breaks one of these isn't saved.
+The network stays a tree, a live complaint's room is in it, no device's mark is ahead of the log, and a teacher can't rename someone else. A change that breaks one of these isn't saved. The first three are also checked of all the rows when a build with new checks starts.
 
 ## What's only tested
-Everything else, including who may read what, the threads, the statuses, the reasons on an outage's card and all of the page. src/situation.tests holds the whole server to a plain model of the brief through random days. Other scenes cover stale screens, races, lost replies and restarts. test/large_school.py runs the built server with 1,200 rooms down.
+Everything else, including who may see an email address, the threads, which rooms see an update, and all of the page.
+- src/situation.tests holds the board, the room cards, the threads and a repair's ticks to a plain model through random days. Those have reports, withdrawals, repairs, restarts and power cuts, in a network with several top devices, whose places are added, moved and removed.
+- src/posts.tests checks a repair's list, and the position that's sent with it, through a lost connection, a restart and a move to another place's screen. It also checks that the list outlasts signing in again.
+- src/access.tests and src/handbook.tests try every route as each role, and look for leaks of an address or a note.
+- Other scenes cover stale screens, races and lost replies. test/large_school.py runs the built server with 1,200 rooms down.
 
 ## Finding your way
-- src/ is the server. Start with state.stet for what's saved, grouping.stet for the idea, and access.stet for who may do what. Outages aren't saved: situation.stet works them out for each query.
+- src/ is the server. Start with state.stet for what's saved, grouping.stet for the idea, and access.stet for who may do what. Outages aren't saved: situation.stet works them out for each query. src/proofs/ has the lemmas.
 - site/ is the page, which starts in site/src/app.stet. It uses Stet's look, data_table, tree_view, combobox, dialog, menus, tabs, toasts and icons.
 - Some of Stet's parts were left out. The diagram doesn't use zoomable, since it rearranges itself to stay readable on a phone, or tree_view, which has one row for each room and no cables. The network's tree isn't `movable` or sortable, since it's in order of name and a slip of the mouse would change what's blamed. It needs no panes, since its two columns stack on a phone.
 

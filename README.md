@@ -42,7 +42,7 @@ That the page sends back the position at which it was loaded is only tested.
 **Every mutation,** including any that's added later (src/state.stet and src/rules.stet):
 - A repair only closes complaints that are below it, and no later than the position that's saved with it.
 - A report that a room is down opens a complaint, and nothing else does. That's never deleted or reopened, and only a repair, a working report from its room or its own author can close it.
-- A working report is remembered by every device that it went through. Nothing else marks a device as having worked, and no mark is taken back. That last part rests on no mark being ahead of the log, which is checked at each change.
+- A working report is remembered by every device that it went through. Nothing else marks a device as having worked, and no mark is taken back. Those two rest on no mark being ahead of the log, which is checked at each change.
 - Nothing that was posted is changed. People post in their own name once they've been let in, and choose only their own rooms.
 - Only technicians and admins post updates and repairs, or change the network or its notes.
 

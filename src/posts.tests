@@ -287,6 +287,30 @@ test "a repair's list stays as it was loaded when the technician has to sign in 
   })
 }
 
+test "a repair's list stays as it was loaded when the screen was reached by Back, while offline"
+    with test_tabs {
+  play(() => {
+    (tom, ann) = (build_school(), teacher("ann"))
+    _ = (say_down(ann, room_9), say_down(ann, room_10))
+    tab = tom.open_tab("/places/{west}")
+    tab.click("One Thread")
+    tab.set_network(:offline)
+    tab.back()
+    tab.click("Repair")
+    tab.click("Room 10, from ann")
+
+    _ = say_down(ann, lab)
+    wait(10m)
+    tab.set_network(:ok)
+    wait(40s)
+    tab.click("Repair")
+    expect checklist(tab) == ["Room 9: ticked", "Room 10: unticked", "Lab: late"]
+    tab.click("Post the repair and close 1 complaint")
+    expect outages(ann) == ["West (2): Lab, Room 10"]
+    expect positions_sent() == [2]
+  })
+}
+
 test "a repair's list starts afresh on going from one place's screen to another's" with test_tabs {
   play(() => {
     (tom, ann) = (build_school(), teacher("ann"))

@@ -8,6 +8,7 @@ import ./network { annex, build_school, core, gym, lab, office, room_10, room_9,
 import ./people { invited }
 import ./posts
 import ./reports { say_down, say_working, teacher }
+import ./roles { Role }
 import ./thread { deeds }
 
 with scenarios
@@ -308,6 +309,68 @@ test "a repair's list stays as it was loaded when the screen was reached by Back
     tab.click("Post the repair and close 1 complaint")
     expect outages(ann) == ["West (2): Lab, Room 10"]
     expect positions_sent() == [2]
+  })
+}
+
+type Happening =
+  | lose_connection
+  | regain_connection
+  | hide_tab
+  | restart
+  | lose_role
+  | look_at_tools
+  | leave_and_go_back
+  | leave_and_go_back_offline
+
+test "whatever happens to an open screen, its repair closes nothing newer than it" with test_tabs {
+  set_time_limit(5m)
+  happenings: List<Happening> = [each(Happening.all), each(Happening.all), :regain_connection]
+  play(() => {
+    (_, ann, admin) = (build_school(), teacher("ann"), signed_in("admin"))
+    (tia, tia_id) = invited("tia", :technician)
+    var newest = say_down(ann, room_9), opened_at = newest
+    tab = tia.open_tab("/places/{west}")
+
+    for happening in happenings {
+      // This replaces her last one about the lab, so the one that's left came after every opening.
+      newest = say_down(ann, lab)
+      wait(1s)
+      match happening {
+        :lose_connection => tab.set_network(:offline)
+        :regain_connection => {
+          tab.set_network(:ok)
+          wait(40s)
+        }
+        :hide_tab => {
+          tab.hide()
+          wait(3s)
+          tab.show()
+        }
+        :restart => {
+          kill()
+          start([])
+        }
+        :lose_role => for role in [Role.teacher, Role.technician] {
+          admin.send(Server.people.set_role(tia_id, role))
+          wait(10s)
+        }
+        :look_at_tools => for tool in ["Repair", "Update"] { tab.click(tool) }
+        :leave_and_go_back | :leave_and_go_back_offline => {
+          tab.set_network(:ok)
+          tab.click("One Thread")
+          if happening is :leave_and_go_back_offline { tab.set_network(:offline) }
+          tab.back()
+          expect becomes_true(10s, () => tab.is_visible("Post the update"))
+          opened_at = newest
+        }
+      }
+    }
+
+    tab.click("Repair")
+    expect checklist(tab) == ["Room 9: ticked", "Lab: late"]
+    tab.click("Post the repair and close 1 complaint")
+    expect outages(ann) == ["Annex (1): Lab"]
+    expect positions_sent() is [position] and position <= opened_at
   })
 }
 

@@ -3,7 +3,7 @@
 ## Open questions
 - **What is blamed when a room's own switch is known to work?** The brief says that every live complaint is in an outage, and also that no such switch is blamed. So the room gets an outage of its own, which points to its cable, socket or access point.
 - **What does a working report show once the tree has been changed?** A move may be a real change of cables, or may correct a mistake in the record. To be safe under both, a report clears the devices that it went through when it was made, and whatever those and its room hang from now. A removed place counts as hanging where it last was. That can leave an outage split until someone says "Still down".
-- **When is a screen "loaded", if it updates itself?** When the technician opened it, or last pressed "Add to the list". A complaint that arrives by itself is shown, but their repair leaves it open.
+- **When is a screen "loaded", if it updates itself?** When the technician opened it, or last pressed "Add to the list". A complaint that arrives by itself is shown, but their repair leaves it open. After Back, it's whatever the screen shows first, which may be as they left it.
 - **Should a repair start by ticking a newer complaint in an outage that its device was ruled out for?** The device could explain that complaint alone, but not the older ones that it's grouped with. It's left unticked and marked "seems to have another cause", since closing it wrongly is the worse mistake.
 
 ## Rules that must always hold

@@ -400,6 +400,23 @@ test "a repair's list starts afresh on going from one place's screen to another'
   })
 }
 
+test "a repair's list starts afresh on following a link back to its screen" with test_tabs {
+  play(() => {
+    (tom, ann) = (build_school(), teacher("ann"))
+    _ = say_down(ann, room_9)
+    tab = tom.open_tab("/places/{west}")
+    tab.click("Repair")
+    tab.click("Room 9, from ann")
+    tab.click("One Thread")
+    _ = say_down(ann, lab)
+    wait(5s)
+
+    tab.click("West: Likely cause")
+    tab.click("Repair")
+    expect checklist(tab) == ["Lab: ticked", "Room 9: ticked"]
+  })
+}
+
 test "Add to the list keeps the technician's ticks, and takes in only what has been shown"
     with test_tabs {
   play(() => {

@@ -1,4 +1,5 @@
 // The forms with which a technician posts an update or a repair.
+import router
 import widgets/tabs
 import widgets/toasts
 import ../../src/posts
@@ -12,16 +13,38 @@ table Tool | title: Str {
 
 // What a repair is to close. The thread keeps up with the server, but this stays as it was when the
 // screen was loaded, until the technician adds to it.
-data Checklist { seen_through: Int = 0, ticked: List<Int> = [] }
+data Checklist { place: Int, seen_through: Int = 0, ticked: List<Int> = [] }
 
 fn Checklist.catch_up(self, shown: Thread) -> Checklist {
   added = shown.complaints.filter(it => it.serial > @seen_through and it.is_explained)
-  Checklist { seen_through: shown.last_serial, ticked: @ticked + added.map(it => it.serial) }
+  Checklist { ..self, seen_through: shown.last_serial, ticked: @ticked + added.map(it => it.serial) }
+}
+
+// This isn't a view's var, since a screen can start over without being opened again, as when the
+// connection returns after Back. It lasts until the technician goes to another screen.
+var held: Checklist? = none
+live shown_path = Text(router.shown_url().cut('#').0.cut('?').0)
+
+task forget_checklist {
+  restart on @shown_path
+
+  @held = none
 }
 
 pub view TechnicianTools(shown: Thread) {
   var tool = Tool.update
-  var checklist = Checklist {}.catch_up(shown)
+  live is_held = @held?.place == shown.place.id
+  live checklist = if @is_held and @held is some(held) {
+    held
+  } else {
+    Checklist { place: shown.place.id }.catch_up(shown)
+  }
+
+  task hold_checklist {
+    run while not @is_held
+
+    @held = @checklist
+  }
 
   <section class="card stack">
     <tabs.Tabs
@@ -36,7 +59,7 @@ pub view TechnicianTools(shown: Thread) {
     <tabs.Panel id="tools">
       match @tool {
         :update => <UpdateForm place={shown.place.id}/>
-        :repair => <RepairForm shown={shown} checklist={edit @checklist}/>
+        :repair => <RepairForm shown={shown} checklist={@checklist} on.change={@held = value}/>
       }
     </tabs.Panel>
   </section>
@@ -57,18 +80,18 @@ view UpdateForm(place: Int) {
   </form>
 }
 
-view RepairForm(shown: Thread, edit checklist: Checklist) {
-  live listed = shown.complaints.filter(it => it.serial <= @checklist.seen_through)
-  live late = shown.complaints.filter(it => it.serial > @checklist.seen_through)
-  live chosen = @listed.map(it => it.serial).filter(serial => @checklist.ticked.has(serial))
+view RepairForm(shown: Thread, checklist: Checklist, on.change: Checklist) {
+  live listed = shown.complaints.filter(it => it.serial <= checklist.seen_through)
+  live late = shown.complaints.filter(it => it.serial > checklist.seen_through)
+  live chosen = @listed.map(it => it.serial).filter(serial => checklist.ticked.has(serial))
 
   fn tick(serial: Int, is_ticked: Bool) {
-    @checklist.ticked.retain(other => other != serial)
-    if is_ticked { @checklist.ticked.push(serial) }
+    others = checklist.ticked.filter(other => other != serial)
+    on.change(Checklist { ..checklist, ticked: if is_ticked { others + [serial] } else { others } })
   }
 
   fn post(note: Note) {
-    closed = await Server.posts.repair(shown.place.id, @checklist.seen_through, @chosen, note)
+    closed = await Server.posts.repair(shown.place.id, checklist.seen_through, @chosen, note)
     toasts.show("The repair was posted, and closed {complaints(closed)}.", kind: :success)
   }
 
@@ -101,7 +124,7 @@ view RepairForm(shown: Thread, edit checklist: Checklist) {
     </label>
     <button class="primary">"Post the repair and close {complaints(@chosen.size)}"</button>
     if not @late.is_empty() {
-      <LateComplaints late={@late} on.add={@checklist = @checklist.catch_up(shown)}/>
+      <LateComplaints late={@late} on.add={on.change(checklist.catch_up(shown))}/>
     }
   </form>
 }

@@ -1,6 +1,8 @@
 import tasks
 import test_tabs { BrowserTab, css }
-import server/scenarios { TestClient, becomes_true, kill, power_loss, start, stored_rows, wait }
+import server/scenarios {
+  TestClient, becomes_true, kill, power_loss, read_file_bytes, start, stored_rows, wait, write_file,
+}
 import ./account { sign_in_by_form, signed_in }
 import ./board { outages, with_status }
 import ./main { play }
@@ -437,5 +439,41 @@ test "Add to the list keeps the technician's ticks, and takes in only what has b
     tab.click("Post the repair and close 1 complaint")
     expect outages(ann) == ["West (2): Room 9, Room 10"]
     expect positions_sent() == [2]
+  })
+}
+
+// ## When a backup is restored under an open screen
+
+const saved_files = ["state.0", "state.1", "state.end", "state.repeats", "state.room"]
+
+fn back_up() -> List<List<u8>?> {
+  kill()
+  backup = saved_files.map(name => read_file_bytes("data/{name}"))
+  start([])
+  backup
+}
+
+fn restore(backup: [List<u8>?]) {
+  kill()
+  for at, name in saved_files {
+    if backup[at] is some(bytes) { write_file("data/{name}", bytes) }
+  }
+
+  start([])
+}
+
+test "a repair doesn't close a new complaint that has a lost one's serial" with test_tabs {
+  play(() => {
+    (tom, ann) = (build_school(), teacher("ann"))
+    backup = back_up()
+    lost = say_down(ann, room_9)
+    tab = tom.open_tab("/places/{west}")
+    tab.click("Repair")
+
+    restore(backup)
+    expect say_down(ann, lab) == lost
+    wait(40s)
+    tab.click(css("button", showing: "Post the repair"))
+    expect outages(ann) == ["Annex (1): Lab"]
   })
 }

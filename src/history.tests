@@ -17,7 +17,7 @@ test "each repair is listed with what it closed, and how long that was down"
     wait(50m)
     chosen = [lab, room_9].map(room => say_down(ann, room))
     wait(25m)
-    _ = tom.send(Server.posts.repair(west, 3, chosen, "New power supply"))
+    _ = post_repair(tom, west, 3, chosen, note: "New power supply")
     tom.send(Server.posts.update(west, "This isn't a repair"))
     wait(1m)
     _ = post_repair(tom, annex, 3, chosen)

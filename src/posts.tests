@@ -20,8 +20,11 @@ pub fn post_repair(
   place: Int,
   seen_through: Int,
   chosen: List<Int>,
+  note: Note = "",
 ) -> Int {
-  technician.send(Server.posts.repair(place, seen_through, chosen, ""))
+  // The time only matters after a restore, so one that's later than any scene will do.
+  seen = Position { serial: seen_through, at: Moment.epoch() + 1_000_000h }
+  technician.send(Server.posts.repair(place, seen, chosen, note))
 }
 
 test "a repair leaves a complaint that came after the screen, even if it's asked to close it" {

@@ -236,7 +236,7 @@ fn Model.check_card(self, shown: board.Board, card: rooms.RoomCard) {
 
 fn Model.check_thread(self, shown: board.Board, found: thread.Thread) {
   id = found.place.id
-  expect found.last_serial == @log.size
+  expect found.position.serial == @log.size
   if found.room is some(card) { @check_card(shown, card) }
 
   // It has the latest 40 entries from the place itself, and from all that's above it or below it.

@@ -5,6 +5,7 @@ import server/backend { Now, User }
 import ./access
 import ./account
 import ./board { Board, Link, Tile }
+import ./log { Position }
 import ./roles { Role }
 import ./rooms { RoomCard }
 import ./situation { Situation }
@@ -22,7 +23,7 @@ pub data Thread {
   room: RoomCard?,  // This is none for a device.
   branch: Board,    // The place and what's below it, with the outages that touch those.
   complaints: List<LiveComplaint>,
-  last_serial: Int,
+  position: Position,
   posts: List<Post>,
   older: Int?,  // What to pass as `before` for the next page, if there is one.
 }
@@ -33,7 +34,7 @@ export query of(user: User, db: State, now: Now, id: Int, before: Int?) -> Threa
   claim succeeds == (user.role >= Role.teacher.rank() and db.places.row(id)?.is_removed == false)
 
   // A repair sends this back, and whatever is reported from now on has a higher serial.
-  claim if succeeds { result.last_serial == db.last_serial() }
+  claim if succeeds { result.position == log.end(db) }
 
   _ = access.place(db, user.role, id)
   current = Situation(db, user.role)
@@ -51,7 +52,7 @@ export query of(user: User, db: State, now: Now, id: Int, before: Int?) -> Threa
     },
     place,
     complaints: live_complaints(db, current, id),
-    last_serial: db.last_serial(),
+    position: log.end(db),
     posts: serials[..min(page_size, serials.size)].map(serial => timeline.post(db, serial)),
     older: if serials.size > page_size { serials[page_size - 1] } else { none },
   }

@@ -72,7 +72,7 @@ def play():
 
     thread = timed("thread/of", id=core, before=None)
     chosen = [complaint["serial"] for complaint in thread["complaints"]]
-    closed = timed("posts/repair", place=core, seen_through=thread["last_serial"], chosen=chosen, note="")
+    closed = timed("posts/repair", place=core, seen=thread["position"], chosen=chosen, note="")
     assert closed == still_down
     assert timed("board/overview")["outages"] == []
 

@@ -2,6 +2,7 @@
 import router
 import widgets/tabs
 import widgets/toasts
+import ../../src/log { Position }
 import ../../src/posts
 import ../../src/reports { Note }
 import ../../src/thread { LiveComplaint, Thread }
@@ -13,11 +14,11 @@ table Tool | title: Str {
 
 // What a repair is to close. The thread keeps up with the server, but this stays as it was when the
 // screen was loaded, until the technician adds to it.
-data Checklist { place: Int, seen_through: Int = 0, ticked: List<Int> = [] }
+data Checklist { place: Int, seen: Position = Position {}, ticked: List<Int> = [] }
 
 fn Checklist.catch_up(self, shown: Thread) -> Checklist {
-  added = shown.complaints.filter(it => it.serial > @seen_through and it.is_explained)
-  Checklist { ..self, seen_through: shown.last_serial, ticked: @ticked + added.map(it => it.serial) }
+  added = shown.complaints.filter(it => it.serial > @seen.serial and it.is_explained)
+  Checklist { ..self, seen: shown.position, ticked: @ticked + added.map(it => it.serial) }
 }
 
 // This isn't a view's var, since a screen can start over without being opened again, as when the
@@ -81,8 +82,8 @@ view UpdateForm(place: Int) {
 }
 
 view RepairForm(shown: Thread, checklist: Checklist, on.change: Checklist) {
-  live listed = shown.complaints.filter(it => it.serial <= checklist.seen_through)
-  live late = shown.complaints.filter(it => it.serial > checklist.seen_through)
+  live listed = shown.complaints.filter(it => it.serial <= checklist.seen.serial)
+  live late = shown.complaints.filter(it => it.serial > checklist.seen.serial)
   live chosen = @listed.map(it => it.serial).filter(serial => checklist.ticked.has(serial))
 
   fn tick(serial: Int, is_ticked: Bool) {
@@ -91,7 +92,7 @@ view RepairForm(shown: Thread, checklist: Checklist, on.change: Checklist) {
   }
 
   fn post(note: Note) {
-    closed = await Server.posts.repair(shown.place.id, checklist.seen_through, @chosen, note)
+    closed = await Server.posts.repair(shown.place.id, checklist.seen, @chosen, note)
     toasts.show("The repair was posted, and closed {complaints(closed)}.", kind: :success)
   }
 

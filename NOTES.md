@@ -36,6 +36,7 @@ The network:
 - A person has at most one live complaint about a room. "Still down" replaces it with a newer one, and keeps the time that it began.
 - A working report closes everyone's complaints about that room, and can't be taken back. A withdrawal or a repair clears no device.
 - A repair's list starts with a tick on each complaint below the device, unless the device has been ruled out for that complaint's outage. The technician can tick or untick any below it, and the repair is posted even if it closes none.
+- After a backup is restored, a repair from a screen that had seen any of the lost posts is refused until that's reloaded.
 - A room shows as working, or as repaired but not confirmed, for a day. Below a device that's blamed, it shows as "May be affected".
 - Outages are listed by how many rooms are down, and then by age.
 - An outage's card shows the latest post on or above it since it began. A room's card shows the latest from the past week or its current outage, but not a repair from before that outage. Threads have them all.

@@ -31,7 +31,7 @@ The rest of each card, such as its counts and its reasons, is only tested. So ar
 **A repair** (src/posts.stet and src/thread.stet):
 - A thread comes with the log's position at the time, and whatever is posted later comes after that.
 - A repair never closes a complaint that comes after the position that was sent with it. Of the others, it closes just those that were ticked, are open and are below it.
-- A technician's repair is only refused if its place isn't in the network, or its position is ahead of the log.
+- A technician's repair is only refused if its place isn't in the network, or its position isn't in the log, as after a backup has been restored.
 
 That the page sends back the position at which it was loaded is only tested.
 

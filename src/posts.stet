@@ -63,7 +63,8 @@ export mutation repair(
   }
 
   _ = access.place(db, tx.role, place)
-  if seen.serial > db.last_serial() {
+  is_reused = db.log.get(seen.serial) is some(entry) and entry.at > seen.at
+  if seen.serial > db.last_serial() or is_reused {
     fail calls.invalid("This screen doesn't match the board. Reload it, and try again.")
   }
 

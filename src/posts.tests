@@ -478,5 +478,11 @@ test "a repair doesn't close a new complaint that has a lost one's serial" with 
     wait(40s)
     tab.click(css("button", showing: "Post the repair"))
     expect outages(ann) == ["Annex (1): Lab"]
+    expect tab.is_visible("This screen doesn't match the board. Reload it, and try again.")
+
+    tab.reload()
+    tab.click("Repair")
+    tab.click("Post the repair and close 1 complaint")
+    expect outages(ann).is_empty()
   })
 }

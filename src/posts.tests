@@ -69,6 +69,22 @@ test "a repaired room waits for someone to confirm it" {
   })
 }
 
+test "neither a repair nor a withdrawal brings back a report from before the outage" {
+  play(() => {
+    (tom, ann) = (build_school(), teacher("ann"))
+    for room in [gym, lab] { say_working(ann, room) }
+    seen = say_down(ann, lab)
+    _ = post_repair(tom, annex, seen, [seen])
+    if each(true, false) { ann.send(Server.reports.withdraw(say_down(ann, lab))) }
+    expect (with_status(ann, :repaired), with_status(ann, :working)) == ("Lab", "East, Gym")
+
+    wait(23h)
+    expect (with_status(ann, :repaired), with_status(ann, :working)) == ("Lab", "East, Gym")
+    wait(1h)
+    expect (with_status(ann, :repaired), with_status(ann, :working)) == ("", "")
+  })
+}
+
 test "when two repairs race with a complaint, the old one is closed once and the new one stays" {
   play(() => simulate(only: [], () => {
     (technicians, ann) = ([build_school(), signed_in("admin")], teacher("ann"))

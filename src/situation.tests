@@ -41,6 +41,7 @@ type Model {
     + [core, west, west, east, annex].map(parent => Node { parent, is_room: true }),
   log: List<Int> = [],  // the place that each entry is about, from serial 1
   live: List<Said> = [],
+  repaired: List<Said> = [],  // the complaints that repairs have closed
   working: List<Said> = [],
   screen: Int = 0,
 }
@@ -148,6 +149,7 @@ fn Model.repair(edit self, tom: TestClient, place: Int, unticked: Pick?) {
   left =
     @live.filter(it => it.serial > @screen or it.serial == spared or not @route(it.room).has(place))
   expect post_repair(tom, place, @screen, chosen) == @live.size - left.size
+  @repaired.extend(@live.filter(it => not left.has(it)))
   @live = left
   _ = @post(place)
 }
@@ -199,11 +201,24 @@ fn Model.check_board(self, shown: board.Board) {
   expect shown.tiles.map(tile => tile.id).sorted() == @places()
   for tile in shown.tiles {
     expect (tile.above + [tile.id]).reversed() == @route(tile.id)
-    blamed = @blamed_above(shown, tile.id)
-    is_down = blamed == tile.id or @live.any(it => it.room == tile.id)
-    expect (tile.status is :down) == is_down
-    expect (tile.status is :at_risk) == (blamed is not none and not is_down)
+    expect tile.status == @status(shown, tile.id)
   }
+}
+
+// A complaint stands against a place until a newer report goes through it, unless it's withdrawn or
+// replaced. No day here is long enough for good news to lapse.
+fn Model.status(self, shown: board.Board, id: Int) -> board.Status {
+  blamed = @blamed_above(shown, id)
+  if blamed == id or @live.any(it => it.room == id) { return :down }
+  if blamed is not none { return :at_risk }
+
+  reports = @working.filter(it => it.through.has(id))
+  standing = (@live + @repaired).filter(complaint => {
+    @route(complaint.room).has(id) and reports.all(report => report.serial < complaint.serial)
+  })
+
+  if standing.any(it => it.room == id) { return :repaired }
+  if standing.is_empty() and not reports.is_empty() { :working } else { :quiet }
 }
 
 fn Model.check_outage(self, outage: board.Outage) {

@@ -37,7 +37,7 @@ The network:
 - A working report closes everyone's complaints about that room, and can't be taken back. A withdrawal or a repair clears no device.
 - A repair's list starts with a tick on each complaint below the device, unless the device has been ruled out for that complaint's outage. The technician can tick or untick any below it, and the repair is posted even if it closes none.
 - After a backup is restored, a repair from a screen that had seen any of the lost posts is refused until that's reloaded.
-- A room shows as working, or as repaired but not confirmed, for a day. Below a device that's blamed, it shows as "May be affected".
+- A room shows as working, or as repaired but not confirmed, for a day. No place shows as working on a report that's older than a complaint at or below it, even a repaired one, unless that was withdrawn. Below a device that's blamed, a place shows as "May be affected".
 - Outages are listed by how many rooms are down, and then by age.
 - An outage's card shows the latest post on or above it since it began. A room's card shows the latest from the past week or its current outage, but not a repair from before that outage. Threads have them all.
 - A thread follows the tree as it is now. A removed place's posts are kept, but only its repairs are still shown.

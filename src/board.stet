@@ -55,7 +55,7 @@ export query overview(user: User, db: State, now: Now) -> Board {
     every outage in result.outages { is_fair(db, outage) }
   }
 
-  draw(db, Situation(db, user.role), now)
+  draw(db, Situation(db, user.role, now), now)
 }
 
 // The outage with the most rooms down comes first, and the older of two that are the same size.

@@ -27,7 +27,7 @@ const news_lasts = 168h
 export query mine(user: User, db: State, now: Now) -> List<RoomCard> {
   claim succeeds == (user.role >= Role.teacher.rank())
 
-  current = Situation(db, user.role)
+  current = Situation(db, user.role, now)
   ids = access.own_rooms(db, user).filter(id => current.places.has(id))
   var cards = ids.map(id => card(db, current, user, id, now))
   text_order.sort_by(edit cards, room => room.name)

@@ -11,7 +11,7 @@ import ./tree
 pub type Status =
   | down      // A room has a live complaint, or a device is blamed for one.
   | at_risk   // It's below a device that's blamed.
-  | repaired  // A repair closed the room's last complaint, and nobody has said that it works.
+  | repaired  // A repair closed a complaint about the room, and nobody has said that it works.
   | working
   | quiet  // There's no recent news.
 
@@ -23,9 +23,10 @@ pub type Situation {
   pub readonly outages: List<Outage>,
   pub readonly working: List<WorkingReport>,
   routes: Map<Int, List<Int>>,
+  repaired: Map<Int, Int>,
 }
 
-pub fn Situation.new(db: State, rank: Int) -> Situation {
+pub fn Situation.new(db: State, rank: Int, now: Moment) -> Situation {
   claim succeeds == (rank >= Role.teacher.rank())
   claim if succeeds { result.follows_from(db) }
 
@@ -34,7 +35,7 @@ pub fn Situation.new(db: State, rank: Int) -> Situation {
   (complaints, working) = (live_complaints(db), working_reports(db))
   outages = grouping.group(complaints, working)
   proof grouping_fits_the_store(db, complaints, working, outages)
-  Situation { places, routes, outages, working }
+  Situation { places, routes, outages, working, repaired: lately_repaired(db, now) }
 }
 
 fn live_complaints(db: State) -> List<grouping.Complaint> {
@@ -56,6 +57,22 @@ fn working_reports(db: State) -> List<WorkingReport> {
   db.last_worked.all()
     .to_list()
     .map(((id, serial)) => { WorkingReport { serial, route: tree.route_to(db, id) } })
+}
+
+// Returns, for each place, the newest complaint at or below it that a recent repair has closed. An
+// older repair doesn't matter, since any report from before its complaints has lapsed too.
+fn lately_repaired(db: State, now: Moment) -> Map<Int, Int> {
+  var newest = Map<Int, Int>()
+  for repair in db.log.all_by(it => it.repairs).reversed() {
+    if now - repair.value().at >= good_news_lasts { break }
+    for (serial, complaint) in db.complaints.all_with_key(it => it.closer, repair.key()).to_list() {
+      for id in tree.route_to(db, complaint.room) {
+        newest[id] = max(serial, newest.get(id) else 0)
+      }
+    }
+  }
+
+  newest
 }
 
 // Returns the device that an outage is blamed on, or else its room.
@@ -83,20 +100,14 @@ pub fn Situation.status(self, db: State, id: Int, now: Moment) -> Status {
   if @outages.any(outage => blamed_place(outage) == id) { return :down }
   if @outages.any(outage => @route(id).has(blamed_place(outage))) { return :at_risk }
 
-  serial = last_good_news(db, id) else return :quiet
-  news = db.entry(serial)
-  is_newest = @complaints_at(id).all(complaint => complaint < serial)
-  if not is_newest or now - news.at >= good_news_lasts { return :quiet }
-  if news.event is :working { :working } else { :repaired }
-}
+  worked = db.last_worked.get(id)
+  if @repaired.get(id) is some(complaint) and complaint > (worked else 0) {
+    return if db.place(id).kind is :room { :repaired } else { :quiet }
+  }
 
-// Returns the serial of a place's last working report, or of a later repair that closed its last
-// complaint.
-fn last_good_news(db: State, id: Int) -> Int? {
-  last_closed = db.complaints.all_by(it => it.closings).under(id).reversed().limit(1).values()
-  repair =
-    last_closed.filter_map(it => it.closed_by).first_where(it => db.entry(it).event is :repair(_))
-  [repair, db.last_worked.get(id)].filter_map(serial => serial).max()
+  serial = worked else return :quiet
+  is_newest = @complaints_at(id).all(complaint => complaint < serial)
+  if is_newest and now - db.entry(serial).at < good_news_lasts { :working } else { :quiet }
 }
 
 // ## What the proofs say of a situation

@@ -70,14 +70,12 @@ pub data Complaint { room: Int, author_id: Text, since: Moment, closed_by: Int? 
 pub data ComplaintIndexes {
   live: store.Index<Int>,  // by room
   closer: store.Index<Int>,
-  closings: store.Index<(Int, Int)>,  // by room, and then by closer
 }
 
 pub ComplaintIndexes is store.Indexes<Int, Complaint> {
   fn add_keys(edit self, _serial: Int, complaint: Complaint) {
     if complaint.closed_by is some(closer) {
       @closer.add(closer)
-      @closings.add((complaint.room, closer))
     } else {
       @live.add(complaint.room)
     }

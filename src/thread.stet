@@ -37,7 +37,7 @@ export query of(user: User, db: State, now: Now, id: Int, before: Int?) -> Threa
   claim if succeeds { result.position == log.end(db) }
 
   _ = access.place(db, user.role, id)
-  current = Situation(db, user.role)
+  current = Situation(db, user.role, now)
   whole = board.draw(db, current, now)
   place = whole.tiles.first_where(tile => tile.id == id) else panic("access has just found it")
 

@@ -141,6 +141,20 @@ test "a technician posts an update, which a teacher below sees but can't answer 
   })
 }
 
+test "a technician can post an update halfway through writing up a repair" with test_tabs {
+  play(() => {
+    tab = build_school().open_tab("/places/{west}")
+    tab.click("Repair")
+    tab.type("What was done?", "Replaced the power supply")
+    tab.click("Update")
+    tab.type("What should teachers know?", "Nearly there")
+    tab.click("Post the update")
+    tab.click("Repair")
+    tab.click("Post the repair and close 0 complaints")
+    expect tab.texts(css(".timeline .note")) == ["Replaced the power supply", "Nearly there"]
+  })
+}
+
 test "a complaint that appears on an open screen stays out of its repair" with test_tabs {
   play(() => {
     (tom, ann) = (build_school(), teacher("ann"))

@@ -52,6 +52,19 @@ test "a complaint is made once whatever the network does, and can be withdrawn" 
   })
 }
 
+test "details that are typed while a slow complaint is on its way can be sent with the next" {
+  play(() => {
+    _ = build_school()
+    tab = teacher("ann").open_tab("/places/{lab}")
+    tab.set_network(:late_reply(1500ms))
+    tab.click("Lab: It's down")
+    tab.type("Details about Lab", "The socket smells of smoke")
+    wait(5s)
+    tab.click("Lab: Still down")
+    expect tab.texts(css(".timeline .note")) == ["The socket smells of smoke"]
+  })
+}
+
 test "a room names the lowest outage above it" {
   play(() => {
     (tom, ann) = (build_school(), teacher("ann"))

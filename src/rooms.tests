@@ -20,6 +20,7 @@ test "a teacher finds her room, complains, follows the repair and confirms it" {
     tab = teacher("ann").open_tab("/")
     tab.type("Which room are you in?", "la")
     tab.click(role(:option, "Lab"))
+    expect tab.value("Add another room") == ""
     expect badges(tab) == ["May be affected"]
     expect advice(tab)[0].starts_with("There's an outage at West, with 1 complaint. Saying")
 
@@ -34,8 +35,10 @@ test "a teacher finds her room, complains, follows the repair and confirms it" {
     _ = post_repair(tom, west, seen + 2, [seen, seen + 1])
     expect becomes_true(5s, () => badges(tab) == ["Repaired, not confirmed"])
     wait(1s)
+    tab.type("Details about Lab", "Thank you")
     tab.click("Lab: It's working")
     expect badges(tab) == ["Working"] and news(tab) == ["Repaired."]
+    expect tab.value("Details about Lab") == ""
   })
 }
 

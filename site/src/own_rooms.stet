@@ -12,8 +12,9 @@ pub view OwnRooms(own: List<RoomCard>, tiles: List<Tile>) {
   live prompt = if own.is_empty() { "Which room are you in?" } else { "Add another room" }
 
   fn add(room: Int) {
+    searched = @typed
     await Server.rooms.set_mine(room, true)
-    @typed = ""
+    if @typed == searched { @typed = "" }
   }
 
   <section class="stack">

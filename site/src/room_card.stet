@@ -48,15 +48,22 @@ view ReportButtons(room: RoomCard) {
   live down_label = if room.own_complaint is none { "It's down" } else { "Still down" }
   var note: Note = ""
 
+  // They may have typed more while it was on its way.
+  fn clear_note(sent: Note) {
+    if @note == sent { @note = "" }
+  }
+
   fn say_down() {
-    _ = await Server.reports.down(room.id, @note)
-    @note = ""
+    sent = @note
+    _ = await Server.reports.down(room.id, sent)
+    clear_note(sent)
     toasts.show("Your complaint about {room.name} is on the board.")
   }
 
   fn say_working() {
-    await Server.reports.working(room.id, @note)
-    @note = ""
+    sent = @note
+    await Server.reports.working(room.id, sent)
+    clear_note(sent)
     toasts.show("Thanks. {room.name} is marked as working.", kind: :success)
   }
 

@@ -58,10 +58,11 @@ pub view TechnicianTools(shown: Thread) {
       view label(it) { {it.title} }
     </tabs.Tabs>
     <tabs.Panel id="tools">
-      match @tool {
-        :update => <UpdateForm place={shown.place.id}/>
-        :repair => <RepairForm shown={shown} checklist={@checklist} on.change={@held = value}/>
-      }
+      // Both are always drawn, so that each keeps what has been typed in it.
+      <div hidden={@tool is not :update}><UpdateForm place={shown.place.id}/></div>
+      <div hidden={@tool is not :repair}>
+        <RepairForm shown={shown} checklist={@checklist} on.change={@held = value}/>
+      </div>
     </tabs.Panel>
   </section>
 }

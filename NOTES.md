@@ -5,6 +5,11 @@
 - **What does a working report show once the tree has been changed?** A move may be a real change of cables, or may correct a mistake in the record. To be safe under both, a report clears the devices that it went through when it was made, and whatever those and its room hang from now. A removed place counts as hanging where it last was. That can leave an outage split until someone says "Still down".
 - **When is a screen "loaded", if it updates itself?** When the technician opened it, or last pressed "Add to the list". A complaint that arrives by itself is shown, but their repair leaves it open. After Back, it's whatever the screen shows first, which may be as they left it.
 - **Should a repair start by ticking a newer complaint in an outage that its device was ruled out for?** The device could explain that complaint alone, but not the older ones that it's grouped with. It's left unticked and marked "seems to have another cause", since closing it wrongly is the worse mistake.
+- **Should a repair's ticks follow reports that its device works again?** If a teacher says so before the technician opens the screen, the device is ruled out and every complaint starts unticked. If they say so afterward, the ticks stay, marked "seems to have another cause".
+- **Should "It's working" close a complaint that its sender hadn't seen?** It does, even if it was pressed first and took 30 seconds to arrive, and it can't be undone. It could carry its screen's position, as a repair does.
+- **Should a forgotten complaint lapse?** None does. If last week's is blamed on its room's own wiring, today's complaints from that room join it, and don't count toward finding a switch that has just failed.
+- **Should a room that never complained go back to "Working" once the outage above it is repaired?** It does, if it was reported as working in the past day, though that was before the outage.
+- **May two people have the same name?** They may, since two teachers can. So a teacher can take a technician's name, and a thread then shows their reports, old and new, under it. They still can't post an update or a repair.
 
 ## Rules that must always hold
 Who may do what:
@@ -23,7 +28,7 @@ Complaints:
 - A repair never closes a complaint made after the technician's screen was loaded.
 - A complaint ends in only four ways: a repair at or above its room, a newer report that its room works, its author withdrawing it, or its author replacing it with a newer one. It never comes back.
 - Teachers in every room below a device see its updates and repairs.
-- Nobody posts in someone else's name, and nothing that was posted is changed or deleted.
+- Nobody posts from someone else's account, and nothing that was posted is changed or deleted.
 
 The network:
 - It's a tree. No device hangs from itself, every room hangs from a device, and nothing hangs from a room.

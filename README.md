@@ -14,14 +14,14 @@ Open http://127.0.0.1:8081, sign in with those, and go to Network to record your
     stet accept                       # after a change to the saved types
 
 ## What's proved
-The proofs are about calls that return, so they don't rule out a panic. They take Stet's store on trust, and that sign-in gives each call the right person and rank.
+The proofs are about calls that return, so they don't rule out a panic. They take Stet's store on trust, and that sign-in gives each call the right person and rank. That each role has the right rank is only tested.
 
 **The board that the server sends,** whatever has been saved (src/board.stet and src/situation.stet):
 - A device is only blamed for a complaint from a room below it, and never when a newer report shows a room working through it.
 - Each room with a live complaint is listed by exactly one outage, and no other room is listed. This rests on a live complaint's room being in the network, which is checked at each change.
 - A room is only blamed for itself when it has a complaint that no device can explain.
 
-The rest of each card, such as its counts and its reasons, is only tested. So are the statuses, the room cards and the part of the board that a thread shows.
+That the board blames the fewest and lowest devices is proved of the grouping, below, and only tested from there to the board. The rest of each card, such as its counts and its reasons, is only tested too. So are the diagram's statuses, the room cards and the part of the board that a thread shows.
 
 **The grouping,** which is proved to be given the live complaints and the working reports that were saved (src/grouping.stet):
 - Every complaint is in exactly one outage, and all of a room's complaints are in the same one. A complaint that's below two outages is in the lower.
@@ -31,7 +31,7 @@ The rest of each card, such as its counts and its reasons, is only tested. So ar
 **A repair** (src/posts.stet and src/thread.stet):
 - A thread comes with the log's position at the time, and whatever is posted later comes after that.
 - A repair never closes a complaint that comes after the position that was sent with it. Of the others, it closes just those that were ticked, are open and are below it.
-- A technician's repair is only refused if its place isn't in the network, or its position isn't in the log, as after a backup has been restored.
+- A technician's repair is refused if its position isn't in the log, as when a restored backup has lost what the screen had seen. Otherwise it's only refused if its place isn't in the network.
 
 That the page sends back the position at which it was loaded is only tested.
 
@@ -43,22 +43,23 @@ That the page sends back the position at which it was loaded is only tested.
 - A repair only closes complaints that are below it, and no later than the position that's saved with it.
 - A report that a room is down opens a complaint, and nothing else does. That's never deleted or reopened, and only a repair, a working report from its room or its own author can close it.
 - A working report is remembered by every device that it went through. Nothing else marks a device as having worked, and no mark is taken back. Those two rest on no mark being ahead of the log, which is checked at each change.
-- Nothing that was posted is changed. People post in their own name once they've been let in, and choose only their own rooms.
+- Nothing that was posted is changed. People post only from their own account, once they've been let in, and choose only their own rooms. The name that's shown on their posts is whatever they choose.
 - Only technicians and admins post updates and repairs, or change the network or its notes.
 
 **Who sees and does what:**
 - The board, the threads, the room cards and the list of repairs are refused to anyone who hasn't been let in, and to nobody else, unless a thread's place isn't in the network.
 - Only reading and saving the technicians' notes can open them, and never for a caller who's a teacher or lower (src/main.stet and src/handbook.stet).
 - Changing those notes makes no difference to the five queries that a teacher can call, or to their refusals (src/privacy.stet). That a teacher's mutations give nothing away is only tested, and a new query has to be added to that proof.
-- Only an admin can use the call that sets a role, or invite anyone but a teacher (src/people.stet).
+- Only an admin can use the call that sets a role, or invite anyone but a teacher (src/people.stet). That letting someone in makes them no more than a teacher is only tested.
 
 ## What's checked on every change
 The network stays a tree, a live complaint's room is in it, no device's mark is ahead of the log, and a teacher can't rename someone else. A change that breaks one of these isn't saved. The first three are also checked of all the rows when a build with new checks starts.
 
 ## What's only tested
 Everything else, including who may see an email address, the threads, which rooms see an update, and all of the page.
-- src/situation.tests holds the board, the room cards, the threads and a repair's ticks to a plain model through random days. Those have reports, withdrawals, repairs, restarts and power cuts, in a network with several top devices, whose places are added, moved and removed.
-- src/posts.tests checks a repair's list, and the position that's sent with it, through a lost connection, a restart and a move to another place's screen. It also checks that the list outlasts signing in again.
+- src/situation.tests holds the board and its statuses, the room cards, the threads and a repair's ticks to a plain model through random days. Those have reports, withdrawals, repairs, restarts and power cuts, in a network with several top devices, whose places are added, moved and removed.
+- src/posts.tests checks a repair's list, and the position that's sent with it, through lost connections, restarts, Back, a change of role, a restored backup and a move to another place's screen. It also checks that the list outlasts signing in again.
+- src/typing.tests checks that what's typed in a report, a post or a note stays until it's sent.
 - src/access.tests and src/handbook.tests try every route as each role, and look for leaks of an address or a note.
 - Other scenes cover stale screens, races and lost replies. test/large_school.py runs the built server with 1,200 rooms down.
 

@@ -1,13 +1,7 @@
 # Notes
 
 ## Open questions
-- **What is blamed when a room's own switch is known to work?** The brief says that every live complaint is in an outage, and also that no such switch is blamed. So the room gets an outage of its own, which points to its cable, socket or access point.
-- **What does a working report show once the tree has been changed?** A move may be a real change of cables, or may correct a mistake in the record. To be safe under both, a report clears the devices that it went through when it was made, and whatever those and its room hang from now. A removed place counts as hanging where it last was. That can leave an outage split until someone says "Still down".
-- **When is a screen "loaded", if it updates itself?** When the technician opened it, or last pressed "Add to the list". A complaint that arrives by itself is shown, but their repair leaves it open. After Back, it's whatever the screen shows first, which may be as they left it.
-- **Should a repair start by ticking a newer complaint in an outage that its device was ruled out for?** The device could explain that complaint alone, but not the older ones that it's grouped with. It's left unticked and marked "seems to have another cause", since closing it wrongly is the worse mistake.
-- **Should a repair's ticks follow reports that its device works again?** If a teacher says so before the technician opens the screen, the device is ruled out and every complaint starts unticked. If they say so afterward, the ticks stay, marked "seems to have another cause".
 - **Should "It's working" close a complaint that its sender hadn't seen?** It does, even if it was pressed first and took 30 seconds to arrive, and it can't be undone. It could carry its screen's position, as a repair does.
-- **Should a forgotten complaint lapse?** None does. If last week's is blamed on its room's own wiring, today's complaints from that room join it, and don't count toward finding a switch that has just failed.
 - **Should a room that never complained go back to "Working" once the outage above it is repaired?** It does, if it was reported as working in the past day, though that was before the outage.
 - **May two people have the same name?** They may, since two teachers can. So a teacher can take a technician's name, and a thread then shows their reports, old and new, under it. They still can't post an update or a repair.
 
@@ -37,10 +31,16 @@ The network:
 ## Other rules that people will notice
 - Of two reports, the newer is the one that reached the server later.
 - A lone complaint is blamed on its room's switch, until a newer report clears that.
+- When a room's own switch is known to work, the room gets an outage of its own, which points to its cable, socket or access point.
 - A complaint that two outages could explain goes to the lower one, and all of a room's complaints are in the same outage.
 - A person has at most one live complaint about a room. "Still down" replaces it with a newer one, and keeps the time that it began.
+- A complaint never lapses. If last week's is blamed on its room's own wiring, today's complaints from that room join it, and don't count toward finding a switch that has just failed.
 - A working report closes everyone's complaints about that room, and can't be taken back. A withdrawal or a repair clears no device.
+- A working report clears the devices that it went through when it was made, and whatever those and its room hang from now. A removed place counts as hanging where it last was. That can leave an outage split until someone says "Still down".
+- A repair's screen counts as loaded when the technician opened it, or last pressed "Add to the list". A complaint that arrives by itself is shown, but their repair leaves it open. After Back, it's whatever the screen shows first, which may be as they left it.
 - A repair's list starts with a tick on each complaint below the device, unless the device has been ruled out for that complaint's outage. The technician can tick or untick any below it, and the repair is posted even if it closes none.
+- Where the device has been ruled out for an outage, all of its complaints are marked "seems to have another cause" and start unticked, even a newer one that the device could explain alone.
+- If a teacher says that a device works again before the technician opens its screen, every complaint starts unticked. If they say so afterward, the ticks stay, marked "seems to have another cause".
 - After a backup is restored, a repair from a screen that had seen any of the lost posts is refused until that's reloaded.
 - A room shows as working, or as repaired but not confirmed, for a day. No place shows as working on a report that's older than a complaint at or below it, even a repaired one, unless that was withdrawn. Below a device that's blamed, a place shows as "May be affected".
 - Outages are listed by how many rooms are down, and then by age.

@@ -1,11 +1,15 @@
 import calls { Seen }
 import tasks
-import server/scenarios { TestClient }
-import ./board { outages }
+import test_tabs { BrowserTab, css }
+import server/scenarios { TestClient, becomes_true, wait }
+import ./board { outages, with_status }
 import ./main { play }
 import ./network { build_school, lab, remove_branch, west }
 import ./people { invited }
 import ./reports
+import ./sample { first_floor, room_101, room_102, sample_school }
+import ./thread { deeds }
+import ./rooms
 
 with scenarios
 
@@ -65,4 +69,65 @@ test "when a removal races with a complaint, one is refused in plain words and t
       expect outages(ann) == ["Annex (1): Lab"]
     }
   }))
+}
+
+// ## When "It's working" is held up on its way
+
+const check_again = "Room 101 has just been reported down. Please check it again."
+
+// The page sends it again after two seconds, and the first try arrives after five.
+fn press_working_slowly(tab: BrowserTab) {
+  tab.set_network(:late_request(5s))
+  tab.click("Room 101: It's working")
+}
+
+test "a late It's working is refused if a complaint overtook it, and can be pressed again"
+    with test_tabs {
+  play(() => {
+    (tom, ann, bo) = sample_school()
+    _ = say_down(ann, room_102)
+    bo.send(Server.rooms.set_mine(room_101, true))
+    tab = bo.open_tab(each("/places/{room_101}", "/"))
+    tab.type("Details about Room 101", "Fine here")
+    press_working_slowly(tab)
+    _ = say_down(ann, room_101)
+    wait(6s)
+
+    expect outages(tom) == ["First floor (2): Room 101, Room 102"]
+    expect deeds(tom.open_tab("/places/{first_floor}"))
+      == ["Ann said Room 101 is down", "Ann said Room 102 is down"]
+    expect tab.is_visible(check_again) and tab.value("Details about Room 101") == "Fine here"
+
+    expect becomes_true(10s, () => tab.texts(css(".room-card .badge")) == ["Down"])
+    tab.click("Room 101: It's working")
+    expect becomes_true(10s, () => tab.texts(css(".room-card .badge")) == ["Working"])
+    expect outages(tom) == ["Room 102 (1): Room 102"]
+    expect tom.send(Server.thread.of(room_101, none)).posts[0].note == "Fine here"
+    expect not tab.is_visible(check_again)
+  })
+}
+
+test "a late It's working is refused if a Still down overtook it" with test_tabs {
+  play(() => {
+    (tom, ann, bo) = sample_school()
+    _ = say_down(ann, room_101)
+    tab = bo.open_tab("/places/{room_101}")
+    press_working_slowly(tab)
+    _ = say_down(ann, room_101)
+    wait(6s)
+    expect outages(tom) == ["First floor (1): Room 101"] and tab.is_visible(check_again)
+  })
+}
+
+test "a late It's working isn't refused for a complaint that has ended, or another room's"
+    with test_tabs {
+  play(() => {
+    (tom, ann, bo) = sample_school()
+    press_working_slowly(bo.open_tab("/places/{room_101}"))
+    ann.send(Server.reports.withdraw(say_down(ann, room_101)))
+    _ = say_down(ann, room_102)
+    wait(6s)
+    expect with_status(tom, :working) == "Core switch, First floor, Main building, Room 101"
+    expect outages(tom) == ["Room 102 (1): Room 102"]
+  })
 }

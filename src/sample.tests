@@ -1,0 +1,19 @@
+import server/scenarios { TestClient }
+import ./people { invited }
+import ./sample
+
+// Some of the ids in the sample school.
+pub const core_switch = 1
+pub const first_floor = 7
+pub const room_101 = 8
+pub const room_102 = 9
+pub const room_103 = 10
+pub const second_floor = 12
+pub const room_201 = 13
+
+// Returns Tom, the technician who loaded it, and the teachers Ann and Bo.
+pub fn sample_school() -> (TestClient, TestClient, TestClient) {
+  (tom, _) = invited("Tom", :technician)
+  tom.send(Server.sample.load())
+  (tom, invited("Ann").0, invited("Bo").0)
+}

@@ -2,9 +2,15 @@
 import server/backend { Tx }
 import ./state { Entry, Event, Note, State }
 
-// How far a screen has read: the newest entry's serial, and when that was posted. The serial alone
-// isn't enough, since after a backup is restored, the lost entries' serials are given out again.
+// An entry that a screen has read: its serial, and when it was posted. The serial alone isn't
+// enough, since after a backup is restored, the lost entries' serials are given out again.
 pub data Position { serial: Int = 0, at: Moment = Moment.epoch() }
+
+pub fn position_of(db: State, serial: Int) -> Position {
+  claim result.serial == serial and db.log.row(serial)?.at == result.at
+
+  Position { serial, at: db.entry(serial).at }
+}
 
 pub fn end(db: State) -> Position {
   claim result.serial == db.last_serial() and is_in(db, result)
@@ -17,6 +23,11 @@ pub fn end(db: State) -> Position {
 pub spec fn is_in(db: State, position: Position) -> Bool {
   position.serial <= db.last_serial()
     and if db.log.row(position.serial) is some(entry) { entry.at <= position.at }
+}
+
+// Whether the entry that has this serial is one that a screen has read.
+pub spec fn is_among(db: State, serial: Int, seen: [Position]) -> Bool {
+  db.log.row(serial) is some(entry) and seen.has(Position { serial, at: entry.at })
 }
 
 // Returns the new entry's serial.

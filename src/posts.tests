@@ -479,14 +479,14 @@ test "Add to the list keeps the technician's ticks, and takes in only what has b
 
 const saved_files = ["state.0", "state.1", "state.end", "state.repeats", "state.room"]
 
-fn back_up() -> List<List<u8>?> {
+pub fn back_up() -> List<List<u8>?> {
   kill()
   backup = saved_files.map(name => read_file_bytes("data/{name}"))
   start([])
   backup
 }
 
-fn restore(backup: [List<u8>?]) {
+pub fn restore(backup: [List<u8>?]) {
   kill()
   for at, name in saved_files {
     if backup[at] is some(bytes) { write_file("data/{name}", bytes) }

@@ -3,7 +3,7 @@
 import calls
 import server/backend { Tx }
 import ./access
-import ./log
+import ./log { Position }
 import ./roles { Role }
 import ./state { Complaint, State }
 import ./tree
@@ -55,8 +55,21 @@ export mutation down(edit db: State, edit tx: Tx, room: Int, note: Note) -> Int 
   serial
 }
 
-export mutation working(edit db: State, edit tx: Tx, room: Int, note: Note) {
-  claim succeeds == may_report(old db, tx.role, room)
+// `seen` has the complaints that were on the room's card when they pressed.
+export mutation working(edit db: State, edit tx: Tx, room: Int, seen: List<Position>, note: Note) {
+  // A complaint that hadn't reached their page is left just as it was.
+  claim every serial: Int {
+    if not log.is_among(old db, serial, seen) {
+      db.complaints.row(serial) == (old db).complaints.row(serial)
+    }
+  }
+
+  // Only a live complaint about this room can stand in its way.
+  claim succeeds
+    == (may_report(old db, tx.role, room) and every serial: Int {
+      if (old db).live_room(serial) == room { log.is_among(old db, serial, seen) }
+    })
+
   claim if succeeds {
     db.log.row(db.last_serial()) is some(entry) and entry.place == room and entry.event is :working
   }

@@ -9,6 +9,7 @@ import ./people { invited }
 import ./reports
 import ./sample { first_floor, room_101, room_102, sample_school }
 import ./thread { deeds }
+import ./posts { back_up, restore }
 import ./rooms
 
 with scenarios
@@ -16,13 +17,22 @@ with scenarios
 pub fn teacher(name: Str) -> TestClient { invited(name).0 }
 
 pub fn say_down(client: TestClient, room: Int) -> Int { client.send(Server.reports.down(room, "")) }
-pub fn say_working(client: TestClient, room: Int) { client.send(Server.reports.working(room, "")) }
+
+// Returns the complaints that a room's card has now.
+pub fn on_card(client: TestClient, room: Int) -> List<Position> {
+  copy (client.send(Server.thread.of(room, none)).room else panic("not a room")).complaints
+}
+
+pub fn say_working(client: TestClient, room: Int) {
+  client.send(Server.reports.working(room, on_card(client, room), ""))
+}
 
 test "only a room that's in the network can be reported on" {
   play(() => {
     (tom, ann) = (build_school(), teacher("ann"))
     expect say_down(ann, west) fails e and e.message == "West isn't a room."
-    expect say_working(ann, 99) fails e and e.message == "There's no such device or room."
+    expect ann.send(Server.reports.working(99, [], "")) fails e
+      and e.message == "There's no such device or room."
     remove_branch(tom, lab)
     expect say_down(ann, lab) fails e and e.message == "Lab has been removed from the network."
   })
@@ -130,4 +140,60 @@ test "a late It's working isn't refused for a complaint that has ended, or anoth
     expect with_status(tom, :working) == "Core switch, First floor, Main building, Room 101"
     expect outages(tom) == ["Room 102 (1): Room 102"]
   })
+}
+
+test "a press that's made offline leaves a complaint that the page had missed" with test_tabs {
+  play(() => {
+    (tom, ann, bo) = sample_school()
+    tab = bo.open_tab("/places/{room_101}")
+    tab.set_network(:offline)
+    _ = say_down(ann, room_101)
+    tab.click("Room 101: It's working")
+    wait(each(3s, 2m))
+    tab.set_network(:ok)
+    wait(40s)
+    expect outages(tom) == ["First floor (1): Room 101"]
+    tab.click("Room 101: It's working")
+    expect outages(tom).is_empty()
+  })
+}
+
+test "a press that was refused stays refused when its first try turns up" with test_tabs {
+  play(() => {
+    (tom, ann, bo) = sample_school()
+    tab = bo.open_tab("/places/{room_101}")
+    press_working_slowly(tab)
+    complaint = say_down(ann, room_101)
+    expect becomes_true(4s, () => tab.is_visible(check_again))
+    ann.send(Server.reports.withdraw(complaint))
+    wait(10s)
+    expect with_status(tom, :working) == ""
+  })
+}
+
+test "after a restore, It's working is only refused for a complaint that's new to its card" {
+  play(() => {
+    (tom, ann, bo) = sample_school()
+    backup = back_up()
+    lost = say_down(ann, room_101)
+    press = Server.reports.working(room_101, on_card(bo, room_101), "")
+    restore(backup)
+    expect say_down(ann, room_101) == lost
+    expect bo.send(press) fails e and e.message == check_again
+    ann.send(Server.reports.withdraw(lost))
+    bo.send(press)
+    expect with_status(tom, :working) == "Core switch, First floor, Main building, Room 101"
+  })
+}
+
+test "when It's working races with a complaint, the complaint is live whichever gets in first" {
+  play(() => simulate(only: [], () => {
+    (tom, ann) = (build_school(), teacher("ann"))
+    press = Server.reports.working(lab, on_card(tom, lab), "")
+    _ = tasks.map_index(2, i => {
+      if i == 0 { _ = tom.post_call(press) } else { _ = say_down(ann, lab) }
+    })
+
+    expect outages(ann) == ["Annex (1): Lab"]
+  }))
 }

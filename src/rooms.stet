@@ -3,6 +3,7 @@ import extra/text_order
 import server/backend { Now, Tx, User }
 import ./access
 import ./board { Link, Status }
+import ./log { Position }
 import ./roles { Role }
 import ./situation { Situation, blamed_place }
 import ./state { State }
@@ -17,6 +18,7 @@ pub data RoomCard {
   status: Status,
   cause: Cause?,
   news: Post?,
+  complaints: List<Position>,  // These are the live ones, which "It's working" sends back.
   own_complaint: Int?,
   is_mine: Bool,
 }
@@ -44,6 +46,15 @@ export mutation set_mine(edit db: State, edit tx: Tx, room: Int, is_mine: Bool) 
 }
 
 pub fn card(db: State, current: Situation, user: User, id: Int, now: Moment) -> RoomCard {
+  // It has all of the room's live complaints, and nothing that could stand for a later one.
+  claim every serial: Int {
+    if db.live_room(serial) == id { log.is_among(db, serial, result.complaints) }
+  }
+
+  claim every shown in result.complaints {
+    db.live_room(shown.serial) == id and db.log.row(shown.serial)?.at == shown.at
+  }
+
   // Where one outage is below another, a room's complaints are always in the lower one.
   above = current.outages.filter(outage => current.route(id).has(blamed_place(outage)))
   outage = above.max_by(it => current.route(blamed_place(it)).size)
@@ -53,6 +64,7 @@ pub fn card(db: State, current: Situation, user: User, id: Int, now: Moment) -> 
   // The last outage's repair would read as if this one were over.
   is_outdated =
     news is some(post) and post.kind is :repair and began is some(start) and post.at < start
+  live = db.live_complaints_in(id)
   RoomCard {
     id,
     name: db.place(id).name,
@@ -62,7 +74,8 @@ pub fn card(db: State, current: Situation, user: User, id: Int, now: Moment) -> 
       complaint_count: it.complaints.size,
     }),
     news: if is_outdated { none } else { news },
-    own_complaint: db.live_complaints_in(id).first_where(it => it.1.author_id == user.id)?.0,
+    complaints: live.map(it => log.position_of(db, it.0)),
+    own_complaint: live.first_where(it => it.1.author_id == user.id)?.0,
     is_mine: access.own_rooms(db, user).has(id),
   }
 }

@@ -3,10 +3,11 @@
 import random
 import server/scenarios { TestClient, kill, power_loss, start }
 import ./board
+import ./log { Position }
 import ./main { play }
 import ./network { annex, build_school, core, east, move, new_device, remove_branch, west }
 import ./posts { post_repair }
-import ./reports { say_down, say_working, teacher }
+import ./reports { on_card, say_down, say_working, teacher }
 import ./rooms
 import ./thread
 
@@ -20,6 +21,8 @@ fn pick(ids: [Int], choice: Pick) -> Int? {
 type Step =
   | down(room: Pick, is_tom: Bool)
   | working(room: Pick)
+  | press_working(room: Pick)  // This one is held up, until it's picked to arrive.
+  | arrive(press: Pick)
   | withdraw(complaint: Pick)
   | load_screen
   | update(place: Pick)
@@ -34,6 +37,7 @@ type Step =
 
 data Node { parent: Int?, is_room: Bool = false, is_removed: Bool = false }
 data Said { serial: Int, room: Int, is_tom: Bool = false, through: List<Int> = [] }
+data Press { room: Int, log_size: Int, card: List<Position> }
 
 type Model {
   // Each place, from id 1, starting with those that `build_school` records.
@@ -43,6 +47,7 @@ type Model {
   live: List<Said> = [],
   repaired: List<Said> = [],  // the complaints that repairs have closed
   working: List<Said> = [],
+  held_up: List<Press> = [],
   screen: Int = 0,
 }
 
@@ -103,9 +108,15 @@ fn Model.play_step(edit self, step: Step, tom: TestClient, ann: TestClient) -> (
     :working(choice) => {
       room = try pick(@rooms(), choice)
       say_working(ann, room)
-      @live.retain(it => it.room != room)
-      serial = @post(room)
-      @working.push(Said { serial, room, through: @route(room) })
+      @accept_working(room)
+    }
+    :press_working(choice) => {
+      room = try pick(@rooms(), choice)
+      @held_up.push(Press { room, log_size: @log.size, card: on_card(ann, room) })
+    }
+    :arrive(choice) => {
+      press = @held_up.remove(try pick(List.filled_by(@held_up.size, at => at), choice))
+      @arrive(ann, press)
     }
     :withdraw(choice) => {
       said = @live.remove(try pick(List.filled_by(@live.size, at => at), choice))
@@ -138,6 +149,24 @@ fn Model.play_step(edit self, step: Step, tom: TestClient, ann: TestClient) -> (
   }
 
   some(())
+}
+
+fn Model.accept_working(edit self, room: Int) {
+  @live.retain(it => it.room != room)
+  serial = @post(room)
+  @working.push(Said { serial, room, through: @route(room) })
+}
+
+fn Model.arrive(edit self, ann: TestClient, press: Press) {
+  call = Server.reports.working(press.room, press.card, "")
+  if not @rooms().has(press.room) {
+    expect ann.send(call) fails e and e.kind is :not_found
+  } else if @live.any(it => it.room == press.room and it.serial > press.log_size) {
+    expect ann.send(call) fails e and e.message.contains("has just been reported down")
+  } else {
+    ann.send(call)
+    @accept_working(press.room)
+  }
 }
 
 fn Model.pick_parent(self, choice: Pick?) -> Int? { pick(@devices(), try choice) }
@@ -338,6 +367,24 @@ test "the board keeps them while the network is rebuilt under old reports" with 
       (_, 0) => :remove(first)
       (_, 1) => if dice.below(2) == 0 { :add_device(second) } else { :add_room(second) }
       else => :move(first, if dice.below(5) == 0 { none } else { second })
+    }
+  }))
+}
+
+test "the board keeps them while It's working is held up behind other reports" with scenarios {
+  set_time_limit(5m)
+  var dice = random.new(each(1..=8))
+  play_day(List.filled_by(80, _ => {
+    choice = Pick(dice.below(60))
+    match dice.below(16) {
+      0..=3 => :down(choice, dice.below(2) == 0)
+      4..=7 => :press_working(choice)
+      8..=10 => :arrive(choice)
+      11 => :working(choice)
+      12 => :withdraw(choice)
+      13 => :load_screen
+      14 => :repair(choice, none)
+      else => :restart(dice.below(2) == 0)
     }
   }))
 }

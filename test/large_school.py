@@ -64,8 +64,9 @@ def play():
     assert [(it["id"], it["complaint_count"]) for it in outages] == [(core, WINGS * FLOORS * ROOMS)]
 
     # With a room working on each floor, every other room has an outage to itself.
+    cards = {card["id"]: card for card in timed("rooms/mine")}
     for rooms in floors:
-        call("reports/working", room=rooms[0], note="")
+        call("reports/working", room=rooms[0], seen=cards[rooms[0]]["complaints"], note="")
     still_down = WINGS * FLOORS * (ROOMS - 1)
     assert len(timed("board/overview")["outages"]) == still_down
     assert len(timed("rooms/mine")) == WINGS * FLOORS * ROOMS

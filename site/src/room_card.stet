@@ -62,7 +62,7 @@ view ReportButtons(room: RoomCard) {
 
   fn say_working() {
     sent = @note
-    await Server.reports.working(room.id, sent)
+    await Server.reports.working(room.id, room.complaints, sent)
     clear_note(sent)
     toasts.show("Thanks. {room.name} is marked as working.", kind: :success)
   }

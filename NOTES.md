@@ -1,7 +1,6 @@
 # Notes
 
 ## Open questions
-- **Should "It's working" close a complaint that its sender hadn't seen?** It does, even if it was pressed first and took 30 seconds to arrive, and it can't be undone. It could carry its screen's position, as a repair does.
 - **Should a room that never complained go back to "Working" once the outage above it is repaired?** It does, if it was reported as working in the past day, though that was before the outage.
 - **May two people have the same name?** They may, since two teachers can. So a teacher can take a technician's name, and a thread then shows their reports, old and new, under it. They still can't post an update or a repair.
 
@@ -20,6 +19,7 @@ Outages:
 
 Complaints:
 - A repair never closes a complaint made after the technician's screen was loaded.
+- "It's working" never closes a complaint that hadn't reached its sender's page when they pressed it.
 - A complaint ends in only four ways: a repair at or above its room, a newer report that its room works, its author withdrawing it, or its author replacing it with a newer one. It never comes back.
 - Teachers in every room below a device see its updates and repairs.
 - Nobody posts from someone else's account, and nothing that was posted is changed or deleted.
@@ -29,12 +29,13 @@ The network:
 - A room that has a live complaint can't be removed.
 
 ## Other rules that people will notice
-- Of two reports, the newer is the one that reached the server later.
+- Of two accepted reports, the newer is the one that reached the server later.
 - A lone complaint is blamed on its room's switch, until a newer report clears that.
 - When a room's own switch is known to work, the room gets an outage of its own, which points to its cable, socket or access point.
 - A complaint that two outages could explain goes to the lower one, and all of a room's complaints are in the same outage.
 - A person has at most one live complaint about a room. "Still down" replaces it with a newer one, and keeps the time that it began.
 - A complaint never lapses. If last week's is blamed on its room's own wiring, today's complaints from that room join it, and don't count toward finding a switch that has just failed.
+- "It's working" is refused if its room has a live complaint that wasn't on the sender's card when they pressed, even a "Still down" or one of their own. Nothing is posted, they're asked to check again, and their typed details stay. Another room's complaint, or one that has ended, never causes that.
 - A working report closes everyone's complaints about that room, and can't be taken back. A withdrawal or a repair clears no device.
 - A working report clears the devices that it went through when it was made, and whatever those and its room hang from now. A removed place counts as hanging where it last was. That can leave an outage split until someone says "Still down".
 - A repair's screen counts as loaded when the technician opened it, or last pressed "Add to the list". A complaint that arrives by itself is shown, but their repair leaves it open. After Back, it's whatever the screen shows first, which may be as they left it.

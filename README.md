@@ -21,7 +21,7 @@ The proofs are about calls that return, so they don't rule out a panic. They tak
 - Each room with a live complaint is listed by exactly one outage, and no other room is listed. This rests on a live complaint's room being in the network, which is checked at each change.
 - A room is only blamed for itself when it has a complaint that no device can explain.
 
-That the board blames the fewest and lowest devices is proved of the grouping, below, and only tested from there to the board. The rest of each card, such as its counts and its reasons, is only tested too. So are the diagram's statuses, the room cards and the part of the board that a thread shows.
+That the board blames the fewest and lowest devices is proved of the grouping, below, and only tested from there to the board. The rest of each card, such as its counts and its reasons, is only tested too. So are the diagram's statuses, the rest of the room cards and the part of the board that a thread shows.
 
 **The grouping,** which is proved to be given the live complaints and the working reports that were saved (src/grouping.stet):
 - Every complaint is in exactly one outage, and all of a room's complaints are in the same one. A complaint that's below two outages is in the lower.
@@ -36,8 +36,11 @@ That the board blames the fewest and lowest devices is proved of the grouping, b
 That the page sends back the position at which it was loaded is only tested.
 
 **A report** (src/reports.stet):
-- Anyone who has been let in can report on any room in the network, and withdraw their own live complaint.
+- Anyone who has been let in can report on any room in the network, and withdraw their own live complaint. The one exception is "It's working", which is refused just when its room has a live complaint that wasn't sent with it.
+- "It's working" never closes a complaint that wasn't sent with it. A room's card has just that room's live complaints, each with its serial and time (src/rooms.stet).
 - Saying that a room is down closes its author's earlier complaint about it. Saying that it works closes everyone's. Neither closes any other, and a withdrawal closes only the one.
+
+That the page sends back the complaints that its card had at the press is only tested.
 
 **Every mutation,** including any that's added later (src/state.stet and src/rules.stet):
 - A repair only closes complaints that are below it, and no later than the position that's saved with it.
@@ -57,7 +60,7 @@ The network stays a tree, a live complaint's room is in it, no device's mark is 
 
 ## What's only tested
 Everything else, including who may see an email address, the threads, which rooms see an update, and all of the page.
-- src/situation.tests holds the board and its statuses, the room cards, the threads and a repair's ticks to a plain model through random days. Those have reports, withdrawals, repairs, restarts and power cuts, in a network with several top devices, whose places are added, moved and removed.
+- src/situation.tests holds the board and its statuses, the room cards, the threads and a repair's ticks to a plain model through random days. Those have reports, presses that are held up, withdrawals, repairs, restarts and power cuts, in a network with several top devices, whose places are added, moved and removed.
 - src/posts.tests checks a repair's list, and the position that's sent with it, through lost connections, restarts, Back, a change of role, a restored backup and a move to another place's screen. It also checks that the list outlasts signing in again.
 - src/typing.tests checks that what's typed in a report, a post or a note stays until it's sent.
 - src/access.tests and src/handbook.tests try every route as each role, and look for leaks of an address or a note.

@@ -85,9 +85,13 @@ export mutation working(edit db: State, edit tx: Tx, room: Int, seen: List<Posit
   }
 
   access.check_room(db, tx.role, room)
+  live = db.live_complaints_in(room)
+  if live.any(it => not seen.has(log.position_of(db, it.0))) {
+    fail calls.invalid("{db.place(room).name} has just been reported down. Please check it again.")
+  }
+
   serial = log.add(edit db, tx, room, :working, note)
   for id in tree.route_to(db, room) { db.last_worked.put(id, serial) }
-  live = db.live_complaints_in(room)
   for done, (earlier, _) in live {
     invariant every other: Int {
       if (old db).complaints.row(other) is some(was) {

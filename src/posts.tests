@@ -4,13 +4,14 @@ import server/scenarios {
   TestClient, becomes_true, kill, power_loss, read_file_bytes, start, stored_rows, wait, write_file,
 }
 import ./account { sign_in_by_form, signed_in }
-import ./board { outages, with_status }
+import ./board { drawn, outages, with_status }
 import ./main { play }
 import ./network { annex, build_school, core, gym, lab, office, room_10, room_9, west }
 import ./people { invited }
 import ./posts
 import ./reports { say_down, say_working, teacher }
 import ./roles { Role }
+import ./sample { core_switch, first_floor, room_101, room_102, room_103, room_201, sample_school }
 import ./thread { deeds }
 
 with scenarios
@@ -82,6 +83,38 @@ test "neither a repair nor a withdrawal brings back a report from before the out
     expect (with_status(ann, :repaired), with_status(ann, :working)) == ("Lab", "East, Gym")
     wait(1h)
     expect (with_status(ann, :repaired), with_status(ann, :working)) == ("", "")
+  })
+}
+
+test "a repair doesn't turn a room green on a report from before the outage" with test_tabs {
+  play(() => {
+    (tom, ann, bo) = sample_school()
+    for room in [room_103, room_201] { say_working(bo, room) }
+    serials = [room_101, room_102].map(room => say_down(ann, room))
+    expect post_repair(tom, first_floor, 4, serials) == 2
+    (tab, card) = (tom.open_tab("/"), bo.open_tab("/places/{room_103}"))
+    expect drawn(tab, :repaired) == ["Room 101", "Room 102"]
+    expect drawn(tab, :working) == ["Second floor", "Room 201"]
+    expect card.texts(css(".room-card .badge")) == ["No recent reports"]
+
+    say_working(ann, room_101)
+    expect with_status(tom, :working)
+      == "Core switch, First floor, Main building, Room 101, Room 201, Second floor"
+    expect with_status(tom, :quiet).contains("Room 103")
+    card.click("Room 103: It's working")
+    expect card.texts(css(".room-card .badge")) == ["Working"]
+  })
+}
+
+test "a room stays green on a report that's newer than all that a repair closed" {
+  play(() => {
+    (tom, ann, bo) = sample_school()
+    complaint = say_down(ann, room_101)
+    say_working(bo, room_103)
+    expect post_repair(tom, first_floor, 2, [complaint]) == 1
+    expect with_status(tom, :working).contains("Room 103")
+    expect post_repair(tom, core_switch, 3, []) == 0
+    expect with_status(tom, :working).contains("Room 103")
   })
 }
 

@@ -55,6 +55,9 @@ export query overview(user: User, db: State, now: Now) -> Board {
     every outage in result.outages { is_fair(db, outage) }
   }
 
+  // Nothing is shown as working on a report from before an outage that was repaired above it.
+  claim if succeeds { shows_no_stale_report(db, result.tiles) }
+
   draw(db, Situation(db, user.role, now), now)
 }
 
@@ -63,6 +66,7 @@ pub fn draw(db: State, current: Situation, now: Moment) -> Board {
   proved require current.follows_from(db)
   claim if db.is_valid() { has_each_complaint_once(db, result.outages) }
   claim every outage in result.outages { is_fair(db, outage) }
+  claim shows_no_stale_report(db, result.tiles)
 
   tiles = tiles_by_name(db, current, now)
   outages = current.outages.map(outage => describe(db, current, tiles, outage))
@@ -71,6 +75,8 @@ pub fn draw(db: State, current: Situation, now: Moment) -> Board {
 }
 
 fn tiles_by_name(db: State, current: Situation, now: Moment) -> List<Tile> {
+  proved require current.follows_from(db)
+  claim shows_no_stale_report(db, result)
   claim every id, _ in current.places {
     any tile in result { tile.id == id }
   }
@@ -137,6 +143,12 @@ pub spec fn lists(outage: Outage, room: Int) -> Bool {
 pub spec fn has_each_complaint_once(db: State, outages: [Outage]) -> Bool {
   every serial: Int {
     if db.live_room(serial) is some(room) { outages.count(outage => lists(outage, room)) == 1 }
+  }
+}
+
+pub spec fn shows_no_stale_report(db: State, tiles: [Tile]) -> Bool {
+  every tile in tiles {
+    if tile.status is :working { situation.has_worked_since_repairs(db, tile.id) }
   }
 }
 

@@ -46,6 +46,9 @@ export mutation set_mine(edit db: State, edit tx: Tx, room: Int, is_mine: Bool) 
 }
 
 pub fn card(db: State, current: Situation, user: User, id: Int, now: Moment) -> RoomCard {
+  proved require current.follows_from(db)
+  claim if result.status is :working { situation.has_worked_since_repairs(db, id) }
+
   // It has all of the room's live complaints, and nothing that could stand for a later one.
   claim every serial: Int {
     if db.live_room(serial) == id { log.is_among(db, serial, result.complaints) }

@@ -96,6 +96,9 @@ fn Situation.complaints_at(self, id: Int) -> List<Int> {
 }
 
 pub fn Situation.status(self, db: State, id: Int, now: Moment) -> Status {
+  proved require @follows_from(db)
+  claim if result is :working { has_worked_since_repairs(db, id) }
+
   if not db.live_complaints_in(id).is_empty() { return :down }
   if @outages.any(outage => blamed_place(outage) == id) { return :down }
   if @outages.any(outage => @route(id).has(blamed_place(outage))) { return :at_risk }
@@ -115,6 +118,22 @@ pub fn Situation.status(self, db: State, id: Int, now: Moment) -> Status {
 pub spec fn Situation.follows_from(self, db: State) -> Bool {
   (every id: Int { @places.has(id) == (db.places.row(id)?.is_removed == false) })
     and are_sound(db, @outages)
+}
+
+// Whether a report has gone through a place since each complaint that was closed by a repair on it
+// or above it.
+pub spec fn has_worked_since_repairs(db: State, id: Int) -> Bool {
+  db.last_worked.row(id) is some(mark) and every serial: Int {
+    if repaired_place(db, serial) is some(place) and tree.is_at_or_below(db.places, id, place) {
+      serial <= mark
+    }
+  }
+}
+
+// The place whose repair closed the complaint that has this serial, if one did.
+spec fn repaired_place(db: State, serial: Int) -> Int? {
+  closer = try db.log.row(try db.complaints.row(serial)?.closed_by)
+  if closer.event is :repair(_) { closer.place } else { none }
 }
 
 // The brief's first two rules, in terms of the saved rows.

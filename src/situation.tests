@@ -37,6 +37,7 @@ type Step =
 
 data Node { parent: Int?, is_room: Bool = false, is_removed: Bool = false }
 data Said { serial: Int, room: Int, is_tom: Bool = false, through: List<Int> = [] }
+data Mended { complaint: Said, place: Int }
 data Press { room: Int, log_size: Int, card: List<Position> }
 
 type Model {
@@ -45,7 +46,7 @@ type Model {
     + [core, west, west, east, annex].map(parent => Node { parent, is_room: true }),
   log: List<Int> = [],  // the place that each entry is about, from serial 1
   live: List<Said> = [],
-  repaired: List<Said> = [],  // the complaints that repairs have closed
+  repaired: List<Mended> = [],  // the complaints that repairs have closed, and what was repaired
   working: List<Said> = [],
   held_up: List<Press> = [],
   screen: Int = 0,
@@ -178,7 +179,9 @@ fn Model.repair(edit self, tom: TestClient, place: Int, unticked: Pick?) {
   left =
     @live.filter(it => it.serial > @screen or it.serial == spared or not @route(it.room).has(place))
   expect post_repair(tom, place, @screen, chosen) == @live.size - left.size
-  @repaired.extend(@live.filter(it => not left.has(it)))
+  @repaired.extend(@live
+    .filter(it => not left.has(it))
+    .map(complaint => Mended { complaint, place }))
   @live = left
   _ = @post(place)
 }
@@ -235,19 +238,22 @@ fn Model.check_board(self, shown: board.Board) {
 }
 
 // A complaint stands against a place until a newer report goes through it, unless it's withdrawn or
-// replaced. No day here is long enough for good news to lapse.
+// replaced. So does one that a repair on it or above it closed. No day here is long enough for good
+// news to lapse.
 fn Model.status(self, shown: board.Board, id: Int) -> board.Status {
   blamed = @blamed_above(shown, id)
   if blamed == id or @live.any(it => it.room == id) { return :down }
   if blamed is not none { return :at_risk }
 
   reports = @working.filter(it => it.through.has(id))
-  standing = (@live + @repaired).filter(complaint => {
+  standing = (@live + @repaired.map(it => it.complaint)).filter(complaint => {
     @route(complaint.room).has(id) and reports.all(report => report.serial < complaint.serial)
   })
 
   if standing.any(it => it.room == id) { return :repaired }
-  if standing.is_empty() and not reports.is_empty() { :working } else { :quiet }
+  above = @repaired.filter(it => @route(id).has(it.place))
+  is_confirmed = reports.any(report => above.all(it => it.complaint.serial < report.serial))
+  if standing.is_empty() and is_confirmed { :working } else { :quiet }
 }
 
 fn Model.check_outage(self, outage: board.Outage) {
@@ -273,6 +279,7 @@ fn Model.check_outage(self, outage: board.Outage) {
 
 fn Model.check_card(self, shown: board.Board, card: rooms.RoomCard) {
   outage = shown.outages.first_where(it => it.id == @blamed_above(shown, card.id))
+  expect card.status == @status(shown, card.id)
   expect card.cause?.place.id == outage?.id
   expect card.cause?.complaint_count == outage?.complaint_count
   expect card.own_complaint == @live.first_where(it => it.room == card.id and not it.is_tom)?.serial
@@ -385,6 +392,24 @@ test "the board keeps them while It's working is held up behind other reports" w
       13 => :load_screen
       14 => :repair(choice, none)
       else => :restart(dice.below(2) == 0)
+    }
+  }))
+}
+
+// A place's own status only shows while nothing above it is blamed, which is rare on a busy day.
+test "the board keeps them when each outage is soon repaired" with scenarios {
+  set_time_limit(5m)
+  var dice = random.new(each(1..=12))
+  play_day(List.filled_by(80, turn => {
+    (first, second) = (Pick(dice.below(60)), Pick(dice.below(60)))
+    match (turn % 8, dice.below(3)) {
+      (0..=2, _) | (4, 0) => :working(first)
+      (3 | 4, _) => :down(first, dice.below(2) == 0)
+      (5, _) => :load_screen
+      (6, _) => :repair(Pick(dice.below(4)), none)  // These are the school's four devices.
+      (_, 0) => :move(first, second)
+      (_, 1) => :withdraw(first)
+      else => :repair(first, second)
     }
   }))
 }

@@ -1,7 +1,7 @@
 # Notes
 
 ## Open questions
-- **Should a room that never complained go back to "Working" once the outage above it is repaired?** It does, if it was reported as working in the past day, though that was before the outage.
+- **Should a room that's moved after a repair still wait for a newer report?** "At or below" goes by the tree as it is now, as the other statuses do. So a room that's moved out from under a repaired switch shows its earlier report as "Working" again, for what's left of that day, and one that's moved under it doesn't.
 - **May two people have the same name?** They may, since two teachers can. So a teacher can take a technician's name, and a thread then shows their reports, old and new, under it. They still can't post an update or a repair.
 
 ## Rules that must always hold
@@ -16,6 +16,7 @@ Outages:
 - A device is never blamed for a complaint when a newer report shows a room working through it.
 - Every live complaint belongs to exactly one outage.
 - Complaints are grouped under as few devices as possible, and each group is under the lowest device that explains it.
+- After a repair, nothing at or below it shows "Working" on a report older than a complaint that it closed.
 
 Complaints:
 - A repair never closes a complaint made after the technician's screen was loaded.
@@ -44,6 +45,7 @@ The network:
 - If a teacher says that a device works again before the technician opens its screen, every complaint starts unticked. If they say so afterward, the ticks stay, marked "seems to have another cause".
 - After a backup is restored, a repair from a screen that had seen any of the lost posts is refused until that's reloaded.
 - A room shows as working, or as repaired but not confirmed, for a day. No place shows as working on a report that's older than a complaint at or below it, even a repaired one, unless that was withdrawn. Below a device that's blamed, a place shows as "May be affected".
+- Where a repair has left a place's report out of date, it shows "No recent reports" until a newer one goes through it. That doesn't change what's blamed, and a repair that closes nothing changes no status.
 - Outages are listed by how many rooms are down, and then by age.
 - An outage's card shows the latest post on or above it since it began. A room's card shows the latest from the past week or its current outage, but not a repair from before that outage. Threads have them all.
 - A thread follows the tree as it is now. A removed place's posts are kept, but only its repairs are still shown.

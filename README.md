@@ -20,8 +20,9 @@ The proofs are about calls that return, so they don't rule out a panic. They tak
 - A device is only blamed for a complaint from a room below it, and never when a newer report shows a room working through it.
 - Each room with a live complaint is listed by exactly one outage, and no other room is listed. This rests on a live complaint's room being in the network, which is checked at each change.
 - A room is only blamed for itself when it has a complaint that no device can explain.
+- No place is shown as working, there or on a room's card, on a report that's older than a complaint which was closed by a repair on it or above it.
 
-That the board blames the fewest and lowest devices is proved of the grouping, below, and only tested from there to the board. The rest of each card, such as its counts and its reasons, is only tested too. So are the diagram's statuses, the rest of the room cards and the part of the board that a thread shows.
+That the board blames the fewest and lowest devices is proved of the grouping, below, and only tested from there to the board. The rest of each card, such as its counts and its reasons, is only tested too. So is all else about a status, including that a place is ever shown as working. So are the rest of the room cards and the part of the board that a thread shows.
 
 **The grouping,** which is proved to be given the live complaints and the working reports that were saved (src/grouping.stet):
 - Every complaint is in exactly one outage, and all of a room's complaints are in the same one. A complaint that's below two outages is in the lower.

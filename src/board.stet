@@ -58,23 +58,23 @@ export query overview(user: User, db: State, now: Now) -> Board {
   // Nothing is shown as working on a report from before an outage that was repaired above it.
   claim if succeeds { shows_no_stale_report(db, result.tiles) }
 
-  draw(db, Situation(db, user.role, now), now)
+  draw(db, Situation(db, user.role, now))
 }
 
 // The outage with the most rooms down comes first, and the older of two that are the same size.
-pub fn draw(db: State, current: Situation, now: Moment) -> Board {
+pub fn draw(db: State, current: Situation) -> Board {
   proved require current.follows_from(db)
   claim if db.is_valid() { has_each_complaint_once(db, result.outages) }
   claim every outage in result.outages { is_fair(db, outage) }
   claim shows_no_stale_report(db, result.tiles)
 
-  tiles = tiles_by_name(db, current, now)
+  tiles = tiles_by_name(db, current)
   outages = current.outages.map(outage => describe(db, current, tiles, outage))
   proof cards_keep_the_rules(db, current.outages, tiles, outages)
   Board { outages: outages.sorted_by(outage => (-outage.rooms_down.size, outage.since)), tiles }
 }
 
-fn tiles_by_name(db: State, current: Situation, now: Moment) -> List<Tile> {
+fn tiles_by_name(db: State, current: Situation) -> List<Tile> {
   proved require current.follows_from(db)
   claim shows_no_stale_report(db, result)
   claim every id, _ in current.places {
@@ -87,7 +87,7 @@ fn tiles_by_name(db: State, current: Situation, now: Moment) -> List<Tile> {
     name: place.name,
     location: place.location,
     above: current.route(id).filter(other => other != id),
-    status: current.status(db, id, now),
+    status: current.status(db, id),
   })
 
   text_order.sort_by(edit tiles, tile => tile.name)

@@ -106,6 +106,26 @@ test "a repair doesn't turn a room green on a report from before the outage" wit
   })
 }
 
+test "nor does it as the hours pass, while newer good news elsewhere lasts its own day" {
+  play(() => {
+    (tom, ann, bo) = sample_school()
+    say_working(bo, room_102)
+    wait(12h)
+    say_working(bo, room_103)
+    seen = say_down(ann, room_101)
+    _ = post_repair(tom, first_floor, seen, [seen])
+    wait(2h)
+    say_working(bo, room_201)
+    for _ in 0..2 {
+      wait(11h)
+      expect with_status(tom, :working) == "Core switch, Main building, Room 201, Second floor"
+    }
+
+    wait(2h)
+    expect with_status(tom, :working) == ""
+  })
+}
+
 test "a room stays green on a report that's newer than all that a repair closed" {
   play(() => {
     (tom, ann, bo) = sample_school()

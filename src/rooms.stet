@@ -71,7 +71,7 @@ pub fn card(db: State, current: Situation, user: User, id: Int, now: Moment) -> 
   RoomCard {
     id,
     name: db.place(id).name,
-    status: current.status(db, id, now),
+    status: current.status(db, id),
     cause: outage.map(it => Cause {
       place: board.link(db, blamed_place(it)),
       complaint_count: it.complaints.size,

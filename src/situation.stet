@@ -24,6 +24,7 @@ pub type Situation {
   pub readonly working: List<WorkingReport>,
   routes: Map<Int, List<Int>>,
   repaired: Map<Int, Int>,
+  good_news: Map<Int, Int>,
 }
 
 pub fn Situation.new(db: State, rank: Int, now: Moment) -> Situation {
@@ -35,7 +36,8 @@ pub fn Situation.new(db: State, rank: Int, now: Moment) -> Situation {
   (complaints, working) = (live_complaints(db), working_reports(db))
   outages = grouping.group(complaints, working)
   proof grouping_fits_the_store(db, complaints, working, outages)
-  Situation { places, routes, outages, working, repaired: lately_repaired(db, now) }
+  repaired = lately_repaired(db, now)
+  Situation { places, routes, outages, working, repaired, good_news: good_news(db, now) }
 }
 
 fn live_complaints(db: State) -> List<grouping.Complaint> {
@@ -75,6 +77,54 @@ fn lately_repaired(db: State, now: Moment) -> Map<Int, Int> {
   newest
 }
 
+// Returns each place's newest working report, unless that has lapsed, or is older than a complaint
+// that was closed by a repair on the place or above it.
+fn good_news(db: State, now: Moment) -> Map<Int, Int> {
+  claim every id, _ in result { has_worked_since_repairs(db, id) }
+
+  recent = db.last_worked.all().to_list().filter(it => now - db.entry(it.1).at < good_news_lasts)
+  var reports = Map<Int, Int>()
+  oldest = recent.map(it => it.1).min() else return reports
+  closed = newest_closed(db, oldest)
+  for (id, serial) in recent {
+    invariant every kept, _ in reports { has_worked_since_repairs(db, kept) }
+
+    if tree.route_to(db, id).all(place => (closed.get(place) else serial) <= serial) {
+      prove db.last_worked.row(id) == serial and serial >= oldest
+      prove has_worked_since_repairs(db, id)
+      reports[id] = serial
+    }
+  }
+
+  reports
+}
+
+// Returns, for each place, the newest complaint after `since` that a repair on it has closed.
+fn newest_closed(db: State, since: Int) -> Map<Int, Int> {
+  claim every serial: Int {
+    if serial > since and repaired_place(db, serial) is some(place) {
+      result.get(place) is some(found) and found >= serial
+    }
+  }
+
+  var newest = Map<Int, Int>()
+  later = db.complaints.all().after(since).to_list()
+  for done, (serial, complaint) in later {
+    invariant every it in later[..done] {
+      if repaired_place(db, it.0) is some(place) {
+        newest.get(place) is some(found) and found >= it.0
+      }
+    }
+
+    closer = db.entry(complaint.closed_by else continue)
+    if closer.event is :repair(_) {
+      newest[closer.place] = max(serial, newest.get(closer.place) else serial)
+    }
+  }
+
+  newest
+}
+
 // Returns the device that an outage is blamed on, or else its room.
 pub fn blamed_place(outage: Outage) -> Int { outage.device?.last() else outage.oldest.room }
 
@@ -95,7 +145,7 @@ fn Situation.complaints_at(self, id: Int) -> List<Int> {
   serials
 }
 
-pub fn Situation.status(self, db: State, id: Int, now: Moment) -> Status {
+pub fn Situation.status(self, db: State, id: Int) -> Status {
   proved require @follows_from(db)
   claim if result is :working { has_worked_since_repairs(db, id) }
 
@@ -103,14 +153,12 @@ pub fn Situation.status(self, db: State, id: Int, now: Moment) -> Status {
   if @outages.any(outage => blamed_place(outage) == id) { return :down }
   if @outages.any(outage => @route(id).has(blamed_place(outage))) { return :at_risk }
 
-  worked = db.last_worked.get(id)
-  if @repaired.get(id) is some(complaint) and complaint > (worked else 0) {
+  if @repaired.get(id) is some(complaint) and complaint > (db.last_worked.get(id) else 0) {
     return if db.place(id).kind is :room { :repaired } else { :quiet }
   }
 
-  serial = worked else return :quiet
-  is_newest = @complaints_at(id).all(complaint => complaint < serial)
-  if is_newest and now - db.entry(serial).at < good_news_lasts { :working } else { :quiet }
+  serial = @good_news.get(id) else return :quiet
+  if @complaints_at(id).all(complaint => complaint < serial) { :working } else { :quiet }
 }
 
 // ## What the proofs say of a situation
@@ -118,6 +166,7 @@ pub fn Situation.status(self, db: State, id: Int, now: Moment) -> Status {
 pub spec fn Situation.follows_from(self, db: State) -> Bool {
   (every id: Int { @places.has(id) == (db.places.row(id)?.is_removed == false) })
     and are_sound(db, @outages)
+    and every id, _ in @good_news { has_worked_since_repairs(db, id) }
 }
 
 // Whether a report has gone through a place since each complaint that was closed by a repair on it

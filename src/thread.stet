@@ -38,7 +38,7 @@ export query of(user: User, db: State, now: Now, id: Int, before: Int?) -> Threa
 
   _ = access.place(db, user.role, id)
   current = Situation(db, user.role, now)
-  whole = board.draw(db, current, now)
+  whole = board.draw(db, current)
   place = whole.tiles.first_where(tile => tile.id == id) else panic("access has just found it")
 
   related = current.route(id) + tree.places_below(db, id)

@@ -1,10 +1,13 @@
 import calls { Edit }
+import random
 import test_tabs { css }
-import server/scenarios { TestClient, checkpoint, wait }
+import server/scenarios { TestClient, anonymous, checkpoint, kill, start, wait }
 import ./account { UserName, joined_as, mailed_code, signed_in }
 import ./main { play }
 import ./people { id_of }
 import ./reports { say_down }
+import ./reset
+import ./roles { Role }
 import ./sample { room_101, sample_school }
 import ./thread { deeds }
 
@@ -92,4 +95,172 @@ test "someone who is set back to waiting keeps their name, and can't take anothe
     tom.send(Server.people.let_in(id_of(tom, "bo")))
     expect own_name(bo) == "Bo"
   })
+}
+
+// ## Any run of changes to accounts, against a plain model of NOTES.md
+
+// Two names are the same if they have the same `letters`, which are worked out by hand.
+table Spelling | typed: Str       | letters: Str {
+  tom          | "Tom"            | "tom"
+  shouted      | " TOM "          | "tom"
+  hidden_gap   | "T\u{200b}om"    | "tom"
+  second       | "Tom 2"          | "tom2"
+  third        | "tom  3"         | "tom3"
+  two_words    | "Zoë Lee"        | "zoëlee"
+  odd_space    | "ZOË\u{a0}\tlee" | "zoëlee"
+  no_space     | "Zoe\u{308}Lee"  | "zoëlee"
+  no_accent    | "Zoe Lee"        | "zoelee"
+  admin        | "admin"          | "admin"
+}
+
+type Mailbox = a | b | c | d | e | f
+
+type Action =
+  | join(Spelling)
+  | invite(Spelling, role: Role, is_accepted: Bool)
+  | rename(Spelling)
+  | let_in
+  | set_role(Role)
+  | set_disabled(Bool)
+  | withdraw
+  | restart
+
+data Account {
+  name: Text,
+  letters: Text,
+  holds_name: Bool = false,
+  is_invited: Bool = false,
+  is_disabled: Bool = false,
+}
+
+type Model { accounts: Map<Text, Account> = Map() }
+
+fn Model.is_taken(self, letters: Str, asker: Str) -> Bool {
+  letters == "admin"
+    or @accounts.any((mailbox, it) => mailbox != asker and it.holds_name and it.letters == letters)
+}
+
+fn Model.let_in(edit self, mailbox: Str, was: Account) {
+  if was.holds_name { return }
+  var now = Account { ..was, holds_name: true }, number = 2
+  while @is_taken(now.letters, mailbox) {
+    now.name = "{was.name.trim()} {number}"
+    now.letters = "{was.letters}{number}"
+    number += 1
+  }
+
+  @accounts[mailbox] = now
+}
+
+fn Model.act(edit self, admin: TestClient, mailbox: Str, action: Action) {
+  found = copy @accounts.get(mailbox)
+  match (action, found) {
+    (:join(spelling), none) => {
+      _ = joined_as(UserName(spelling.typed), mailbox)
+      @accounts[mailbox] = Account { name: spelling.typed, letters: spelling.letters }
+    }
+    (:invite(spelling, role, is_accepted), _) => {
+      if found is some(was) and (was.is_disabled or not was.is_invited) { return }
+      @invite(admin, mailbox, spelling, role, is_accepted)
+    }
+    (:rename(spelling), some(was)) if not was.is_invited and not was.is_disabled => {
+      (client, name) = (signed_in(mailbox), UserName(spelling.typed))
+      if was.holds_name and @is_taken(spelling.letters, mailbox) {
+        expect rename(client, name) fails e and e.message == taken
+      } else {
+        rename(client, name)
+        @accounts[mailbox] = Account { ..was, name, letters: spelling.letters }
+      }
+    }
+    (:let_in, some(was)) => {
+      admin.send(Server.people.let_in(id_of(admin, mailbox)))
+      @let_in(mailbox, was)
+    }
+    (:set_role(role), some(was)) => {
+      admin.send(Server.people.set_role(id_of(admin, mailbox), role))
+      if role is not :waiting { @let_in(mailbox, was) }
+    }
+    (:set_disabled(is_disabled), some(was)) => {
+      admin.send(Server.people.set_disabled(id_of(admin, mailbox), is_disabled))
+      @accounts[mailbox] = Account { ..was, is_disabled }
+    }
+    (:withdraw, some(was)) if was.is_invited => {
+      admin.send(Server.people.withdraw(id_of(admin, mailbox)))
+      _ = @accounts.swap_remove(mailbox)
+    }
+    (:restart, _) => {
+      kill()
+      start([])
+    }
+    else => {}
+  }
+}
+
+fn Model.invite(
+  edit self,
+  admin: TestClient,
+  mailbox: Str,
+  spelling: Spelling,
+  role: Role,
+  is_accepted: Bool,
+) {
+  (name, since) = (UserName(spelling.typed), checkpoint())
+  invitation = Server.people.invite(name, "{mailbox}@example.com", role)
+  if @is_taken(spelling.letters, mailbox) {
+    expect admin.send(invitation) fails e and e.message == taken
+    return
+  }
+
+  admin.send(invitation)
+  code = mailed_code(mailbox, since)
+  if is_accepted {
+    anonymous().send(Server.reset.set_password(code, "a-password"))
+  }
+
+  @accounts[mailbox] = Account {
+    name,
+    letters: spelling.letters,
+    holds_name: true,
+    is_invited: not is_accepted,
+  }
+}
+
+fn play_steps(steps: [(Mailbox, Action)]) {
+  play(() => {
+    admin = signed_in("admin")
+    var model = Model {}
+    for (mailbox, action) in steps {
+      model.act(admin, mailbox.name, action)
+      listed = admin.send(Server.people.list()).map(it => "{it.email}: {it.name}")
+      others = model.accounts.map((owner, it) => "{owner}@example.com: {it.name}")
+      expect listed.sorted() == (others + ["admin@example.com: Admin"]).sorted()
+    }
+  })
+}
+
+test "names stay apart through any changes to accounts" (steps: List<(Mailbox, Action)>) {
+  set_time_limit(5m)
+  play_steps(steps)
+}
+
+// Generated runs are short, and seldom get as far as a third person with the same name.
+test "names stay apart through a long run of them" {
+  set_time_limit(5m)
+  var dice = random.new(each(1..=12))
+  play_steps(List.filled_by(50, _ => {
+    spelling = Spelling.all[dice.below(Spelling.all.size)]
+    role = Role.all[dice.below(Role.all.size)]
+    action: Action = match dice.below(16) {
+      0..=2 => :join(spelling)
+      3 | 4 => :invite(spelling, role, dice.below(2) == 0)
+      5..=8 => :rename(spelling)
+      9 => :let_in
+      10 | 11 => :set_role(role)
+      12 => :set_disabled(dice.below(2) == 0)
+      13 | 14 => :withdraw
+      else => :restart
+    }
+
+    (Mailbox.all[dice.below(Mailbox.all.size)], action)
+  }))
 }

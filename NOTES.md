@@ -2,7 +2,8 @@
 
 ## Open questions
 - **Should a room that's moved after a repair still wait for a newer report?** "At or below" goes by the tree as it is now, as the other statuses do. So a room that's moved out from under a repaired switch shows its earlier report as "Working" again, for what's left of that day, and one that's moved under it doesn't.
-- **May two people have the same name?** They may, since two teachers can. So a teacher can take a technician's name, and a thread then shows their reports, old and new, under it. They still can't post an update or a repair.
+- **Should names that only look alike clash?** They don't. "Tom." or "Tom" with a Cyrillic "о" is a different name from "Tom", and anyone may take it.
+- **In older data, who was once let in and has since been set back to waiting?** That wasn't saved. They hold their name if they had posted or chosen a room, and otherwise count as never let in.
 
 ## Rules that must always hold
 Who may do what:
@@ -11,6 +12,10 @@ Who may do what:
 - A technician also records the network, posts updates and repairs, keeps notes on equipment, and lets teachers in, invites them or disables them.
 - An admin also gives out roles.
 - Only technicians and admins see the notes on equipment, or anyone's email address.
+
+Names:
+- No two people who have been let in or invited share a name, whatever its case or spacing, unless they already did in older data.
+- Someone who has never been let in or invited holds no name, and learns nothing about other people's.
 
 Outages:
 - A device is never blamed for a complaint when a newer report shows a room working through it.
@@ -23,7 +28,7 @@ Complaints:
 - "It's working" never closes a complaint that hadn't reached its sender's page when they pressed it.
 - A complaint ends in only four ways: a repair at or above its room, a newer report that its room works, its author withdrawing it, or its author replacing it with a newer one. It never comes back.
 - Teachers in every room below a device see its updates and repairs.
-- Nobody posts from someone else's account, and nothing that was posted is changed or deleted.
+- Nobody posts in someone else's name, and nothing that was posted is changed or deleted.
 
 The network:
 - It's a tree. No device hangs from itself, every room hangs from a device, and nothing hangs from a room.
@@ -53,3 +58,7 @@ The network:
 - No two devices or rooms share a name, whatever its case. Removing a device removes all that's below it.
 - The sample school can only be loaded into an empty network. Removing its core switch clears it away.
 - The Repairs screen lists the latest 1,000.
+- People keep their name if they're disabled or lose their role. A withdrawn invitation frees its name, and so does a rename.
+- A rename or an invitation that would clash is refused with "That name is taken.", and no mail is sent. Spaces and invisible characters don't count at all, so "Jo Ann" clashes with "Joann". Accents do count.
+- If a newcomer's name is taken when they're let in, by any means, they get it with the lowest free number from 2, as in "Tom 2", shortened to fit 100 characters. So does an admin who's added at start-up.
+- People who share a name in older data may keep it, and change its case or spacing. One who gives it up can't take it back while another has it.

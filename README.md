@@ -47,8 +47,14 @@ That the page sends back the complaints that its card had at the press is only t
 - A repair only closes complaints that are below it, and no later than the position that's saved with it.
 - A report that a room is down opens a complaint, and nothing else does. That's never deleted or reopened, and only a repair, a working report from its room or its own author can close it.
 - A working report is remembered by every device that it went through. Nothing else marks a device as having worked, and no mark is taken back. Those two rest on no mark being ahead of the log, which is checked at each change.
-- Nothing that was posted is changed. People post only from their own account, once they've been let in, and choose only their own rooms. The name that's shown on their posts is whatever they choose.
+- Nothing that was posted is changed. People post only from their own account, once they've been let in, and choose only their own rooms.
+- Nobody who holds a name comes by one that someone else holds. The one exception is while nobody holds any, which is how older data keeps its shared names. That everyone who is let in or invited holds theirs is checked at each change.
 - Only technicians and admins post updates and repairs, or change the network or its notes.
+
+**Names** (src/names.stet):
+- A name that someone chooses, or is invited by, is refused as taken just when another person holds it and they don't. Someone who holds no name is never refused the one that they choose.
+
+Which spellings count as the same name, the number that a newcomer gets, and who holds a name in older data are only tested.
 
 **Who sees and does what:**
 - The board, the threads, the room cards and the list of repairs are refused to anyone who hasn't been let in, and to nobody else, unless a thread's place isn't in the network.
@@ -57,15 +63,17 @@ That the page sends back the complaints that its card had at the press is only t
 - Only an admin can use the call that sets a role, or invite anyone but a teacher (src/people.stet). That letting someone in makes them no more than a teacher is only tested.
 
 ## What's checked on every change
-The network stays a tree, a live complaint's room is in it, no device's mark is ahead of the log, and a teacher can't rename someone else. A change that breaks one of these isn't saved. The first three are also checked of all the rows when a build with new checks starts.
+The network stays a tree, a live complaint's room is in it, no device's mark is ahead of the log, a teacher can't rename someone else, and whoever has been let in or invited holds their name for as long as their account lasts. A change that breaks one of these isn't saved. The first three are also checked of all the rows when a build with new checks starts.
 
 ## What's only tested
 Everything else, including who may see an email address, the threads, which rooms see an update, and all of the page.
 - src/situation.tests holds the board and its statuses, the room cards, the threads and a repair's ticks to a plain model through random days. Those have reports, presses that are held up, withdrawals, repairs, restarts and power cuts, in a network with several top devices, whose places are added, moved and removed.
 - src/posts.tests checks a repair's list, and the position that's sent with it, through lost connections, restarts, Back, a change of role, a restored backup and a move to another place's screen. It also checks that the list outlasts signing in again.
+- src/reports.tests holds up "It's working" behind a complaint, a lost connection and a restored backup.
+- src/names.tests holds everyone's name to a plain model through random changes to accounts, and checks that a stranger can't tell which names are held.
 - src/typing.tests checks that what's typed in a report, a post or a note stays until it's sent.
 - src/access.tests and src/handbook.tests try every route as each role, and look for leaks of an address or a note.
-- Other scenes cover stale screens, races and lost replies. test/large_school.py runs the built server with 1,200 rooms down.
+- Other scenes cover stale screens, races and lost replies. test/large_school.py runs the built server with 1,200 rooms down, and test/older_data.py starts it on data from before names were held.
 
 ## Finding your way
 - src/ is the server. Start with state.stet for what's saved, grouping.stet for the idea, and access.stet for who may do what. Outages aren't saved: situation.stet works them out for each query. src/proofs/ has the lemmas.
@@ -78,6 +86,6 @@ Host it outside the network that it watches, so that teachers can reach it from 
 For a hosting service, run `stet release --verify --target x86_64-linux-gnu` and then `stet deploy docker`, which adds a Dockerfile and out/backup. Ship everything in out/, and give it these settings. `stet doc DEPLOY BACKUPS` has the rest.
 - HOST=0.0.0.0 serves other machines, and PORT is 8080 by default. HOSTS lists the names that people call it by, separated by commas, such as notes.example.com or a router's nas.lan or nas.fritz.box. The server refuses any other, apart from an address or a local name such as localhost.
 - STET_BEHIND_PROXY=https says that a proxy in front of it handles TLS. With no proxy, as on a local network, set it to `none`. Passwords and cookies then travel unencrypted.
-- DATA is the folder that it saves in, which has to be on a disk that lasts. After the first start, set DATA_THERE=1, so that it won't start empty if that disk is missing. Back it up with `out/backup --from FOLDER --to NEW_FOLDER`, and never with cp.
-- ADMIN_EMAIL and ADMIN_PASSWORD add an admin. Use an address that's yours, since its mail can reset the password. If no admin can sign in, a new address adds another.
+- DATA is the folder that it saves in, which has to be on a disk that lasts. After the first start, set DATA_THERE=1, so that it won't start empty if that disk is missing. Back it up with `out/backup --from FOLDER --to NEW_FOLDER`, and never with cp. Take a backup before upgrading from a release in which names could be shared, since that won't open the data afterward.
+- ADMIN_EMAIL and ADMIN_PASSWORD add an admin, who is called Admin, or Admin 2 if that's taken. Use an address that's yours, since its mail can reset the password. If no admin can sign in, a new address adds another.
 - SMTP is the mail relay's HOST:PORT, and SMTP_LOGIN is user:password@HOST if it needs a login. MAIL_FROM is the sender's address, and SITE_URL is where a mail's links lead.

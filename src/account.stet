@@ -4,6 +4,7 @@ import server/backend { Password, Session, Tx, User }
 import ../share/joining { anyone_may_join }
 import ./access
 import ./account_mail
+import ./names
 import ./roles { Role }
 import ./state { database, State }
 
@@ -15,7 +16,7 @@ pub data Me { name: UserName, is_technician: Bool, is_admin: Bool }
 
 export query me(user: User, db: State) -> Me {
   Me {
-    name: db.names.get(user.id) else panic("every account is given a name"),
+    name: names.of(db, user.id),
     is_technician: access.is_technician(user.role),
     is_admin: user.role >= Role.admin.rank(),
   }
@@ -23,8 +24,8 @@ export query me(user: User, db: State) -> Me {
 
 // Their earlier posts show the new name too.
 export mutation rename(edit db: State, edit tx: Tx, change: Edit<UserName>) -> UserName {
-  name = change.over(db.names.get(tx.user_id) else panic("every account is given a name"))
-  db.names.put(tx.user_id, name)
+  name = change.over(names.of(db, tx.user_id))
+  names.choose(edit db, tx.user_id, name)
   name
 }
 
@@ -44,6 +45,7 @@ export mutation join(
   if not anyone_may_join { fail calls.forbidden("You need an invitation to join.") }
   account_mail.check_can_send()
   backend.sign_up_with_code(edit session, email, password, code, database, (draft, user) => {
+    if draft.state.name_holders.has(user.id) { panic("a new account holds no name") }
     draft.state.names.insert(user.id, name)
   })
 }

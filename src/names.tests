@@ -1,10 +1,12 @@
 import calls { Edit }
 import random
+import tasks
 import test_tabs { css }
 import server/scenarios { TestClient, anonymous, checkpoint, kill, start, wait }
+import server/two_worlds
 import ./account { UserName, joined_as, mailed_code, signed_in }
 import ./main { play }
-import ./people { id_of }
+import ./people { id_of, invited }
 import ./reports { say_down }
 import ./reset
 import ./roles { Role }
@@ -95,6 +97,70 @@ test "someone who is set back to waiting keeps their name, and can't take anothe
     tom.send(Server.people.let_in(id_of(tom, "bo")))
     expect own_name(bo) == "Bo"
   })
+}
+
+test "a name is shortened to make room for its number" {
+  play(() => {
+    (admin, long) = (signed_in("admin"), "é".repeat(97) + " ab")
+    for number in 1..=10 {
+      stranger = joined_as(UserName(long), "n{number}")
+      admin.send(Server.people.let_in(id_of(admin, "n{number}")))
+      expect own_name(stranger) == if number == 1 { long } else { "{"é".repeat(97)} {number}" }
+    }
+  })
+}
+
+test "an admin who's added at start-up gets a name that's free" {
+  play(() => {
+    start(["ADMIN_EMAIL=second@example.com"])
+    rename(signed_in("admin"), "Ms Okafor")
+    start(["ADMIN_EMAIL=third@example.com"])
+    names = ["admin", "second", "third"].map(mailbox => own_name(signed_in(mailbox)))
+    expect names == ["Ms Okafor", "Admin 2", "Admin"]
+  })
+}
+
+test "a stranger can't tell which names are held" {
+  set_time_limit(5m)
+  two_worlds.run(play, worlds => {
+    (admin, stranger) = (signed_in("admin"), joined_as("Sam", "sam"))
+    _ = worlds.secretly_either(
+      owner: admin,
+      outsiders: [copy stranger],
+      () => admin.post_call(Server.people.invite("Tom", "new@example.com", :teacher)),
+      () => admin.post_call(Server.people.invite("Tim", "new@example.com", :teacher)),
+    )
+    rename(stranger, "Tom")
+    expect stranger.send(Server.sample.load()) fails _
+  })
+}
+
+test "when a rename, an invitation and a newcomer race for a name, just one gets it" {
+  play(() => simulate(only: [], () => {
+    (admin, (ann, _), _) = (signed_in("admin"), invited("Ann"), joined_as("Cy", "stranger"))
+    stranger_id = id_of(admin, "stranger")
+    refusals = tasks.map_index(
+      3,
+      i => {
+        match i {
+          0 => rename(ann, "Cy")
+          1 => invite(admin, "Cy", "cy")
+          else => admin.send(Server.people.let_in(stranger_id))
+        }
+
+        ""
+      } catch e {
+        e.message
+      },
+    )
+
+    names = admin.send(Server.people.list()).map(it => it.name).filter(it => it.starts_with("Cy"))
+    if refusals == [taken, taken, ""] {
+      expect names == ["Cy"]
+    } else {
+      expect refusals.sorted() == ["", "", taken] and names.sorted() == ["Cy", "Cy 2"]
+    }
+  }))
 }
 
 // ## Any run of changes to accounts, against a plain model of NOTES.md

@@ -9,9 +9,11 @@ import fields
 import server/backend { After, Staff, Tx }
 import server/members
 import server/password_reset
+import server/rules
 import ./account
 import ./account { UserName }
 import ./account_mail
+import ./names
 import ./roles
 import ./roles { Role }
 import ./state { database, State }
@@ -24,8 +26,21 @@ pub fn add_first_admin() {
     "ADMIN_PASSWORD",
     database,
     Role.admin.rank(),
-    (draft, admin) => { draft.state.names.insert(admin.id, "Admin") },
+    (draft, admin) => names.hold_or_number(edit draft.state, admin.id, "Admin"),
   )
+}
+
+// Data from before names were held has no holders. It doesn't say who was once let in and has lost
+// their role, so those are known by having posted or chosen a room.
+pub fn hold_names_in_older_data() {
+  database.change(rules.no_caller(), (db, tx) => {
+    if db.name_holders.size() > 0 { return }
+    authors = Set.of(db.log.all().map(row => row.value().author_id))
+    for member in tx.members.list().items {
+      has_taken_part = authors.has(member.id) or db.own_rooms.count_under(member.id) > 0
+      if names.is_let_in_or_invited(member) or has_taken_part { db.name_holders.put(member.id, ()) }
+    }
+  })
 }
 
 pub data Person {
@@ -70,21 +85,23 @@ Invitation is backend.Change {
     if @role is not :teacher { roles.check_at_least(staff.role, :admin) }
     member = password_reset.invite(edit tx, @email, members.as_staff(staff), database)
     members.set_role(edit tx, member.id, @role.rank(), members.as_staff(staff), database)
-    db.names.put(member.id, @name)
+    names.reserve(edit db, member.id, @name)
   }
 }
 
-// Removes someone who hasn't accepted, which ends their link and frees their address.
+// Removes someone who hasn't accepted, which ends their link and frees their address and name.
 export mutation withdraw(staff: Staff, edit db: State, edit tx: Tx, id: Text) {
   members.withdraw_invitation(edit tx, id, members.as_staff(staff), database)
   db.names.remove(id)
+  db.name_holders.remove(id)
 }
 
 // A screen that's out of date can't use this to demote someone who has since been given a role.
-export mutation let_in(staff: Staff, edit _db: State, edit tx: Tx, id: Text) {
+export mutation let_in(staff: Staff, edit db: State, edit tx: Tx, id: Text) {
   member = tx.members.get(id) else fail calls.not_found("That account has been removed.")
   if roles.with_rank(member.role) is :waiting {
     members.set_role(edit tx, id, Role.teacher.rank(), members.as_staff(staff), database)
+    names.admit(edit db, id)
   }
 }
 
@@ -93,11 +110,12 @@ export query waiting_count(_: Staff) -> Int {
   everyone.count(member => roles.with_rank(member.role) is :waiting and not member.disabled)
 }
 
-export mutation set_role(staff: Staff, edit _db: State, edit tx: Tx, id: Text, role: Role) {
+export mutation set_role(staff: Staff, edit db: State, edit tx: Tx, id: Text, role: Role) {
   claim if succeeds { staff.role >= Role.admin.rank() }
 
   roles.check_at_least(staff.role, :admin)
   members.set_role(edit tx, id, role.rank(), members.as_staff(staff), database)
+  if role is not :waiting { names.admit(edit db, id) }
 }
 
 // For someone who has left. They're signed out and can't sign in, and their rows stay.

@@ -1,8 +1,41 @@
-// The tests behind the rules about reports, which `State.rules` names and enforces. Each looks only
-// at the rows that a change has touched.
+// The tests behind the rules about names and reports, which `State.rules` names and enforces. Each
+// looks only at the rows that a change has touched.
+import server/members { Members }
+import ./names
 import ./roles { Role }
 import ./state { Complaint, Entry, State }
 import ./tree
+
+pub fn names_stay_apart(before: State, after: State) -> Bool {
+  new_names_do = after.names.all_changes(before.names, (id, old_name, new_name) => {
+    is_kept = old_name.map(it => names.key(it)) == new_name.map(it => names.key(it))
+    is_kept or not holds_shared_name(after, id)
+  })
+
+  // Data from before names were held has no holders, and its people keep the names that they have.
+  new_holders_do = before.name_holders.size() == 0
+    or after.name_holders.all_changes(before.name_holders, (id, was, _) => {
+      was is not none or not holds_shared_name(after, id)
+    })
+
+  new_names_do and new_holders_do
+}
+
+fn holds_shared_name(db: State, id: Str) -> Bool {
+  db.name_holders.has(id) and db.names.get(id) is some(name) and names.is_taken(db, id, name)
+}
+
+// A name is held for as long as its account lasts.
+pub fn members_hold_their_names(before: State, after: State, members: Members) -> Bool {
+  newcomers_do = members.new_roles().all(given => {
+    member = members.get(given.id) else return true
+    after.name_holders.has(member.id) or not names.is_let_in_or_invited(member)
+  })
+
+  newcomers_do and after.name_holders.all_changes(before.name_holders, (id, _, held) => {
+    held is not none or members.get(id) is none
+  })
+}
 
 pub fn log_only_grows(before: State, after: State) -> Bool {
   after.log.all_changes(before.log, (serial, old_entry, _) => {

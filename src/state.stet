@@ -5,6 +5,7 @@ import server/members
 import server/private_rows { Private }
 import server/saved_state
 import server/store
+import ./names
 import ./roles { Role }
 import ./rules
 import ./tree
@@ -12,6 +13,13 @@ import ./tree
 // A form shows the message that follows each `where`.
 pub type UserName = Text
   where not it.is_blank() and it.char_count() <= 100, "Enter a name of up to 100 characters."
+
+// This isn't unique, since a stranger may have any name, and older data may have one that's shared.
+pub data NameIndexes { key: store.Index<Text> }
+
+pub NameIndexes is store.Indexes<Text, UserName> {
+  fn add_keys(edit self, _user_id: Text, name: UserName) { @key.add(names.key(name)) }
+}
 
 pub type PlaceName = Text
   where not it.is_blank() and it.char_count() <= 40, "Enter a name of up to 40 characters."
@@ -84,7 +92,10 @@ pub ComplaintIndexes is store.Indexes<Int, Complaint> {
 
 pub type State {
   // By user id. Show these to others, and not email addresses.
-  pub names: store.Table<Text, UserName> = store.Table(),
+  pub names: store.Table<Text, UserName, store.InMemory, NameIndexes> = store.Table(),
+
+  // Everyone who has ever been let in or invited, by user id. Their role may have gone since.
+  pub name_holders: store.Table<Text, ()> = store.Table(),
 
   // Ids and serials both count from 1.
   pub places: store.Table<Int, Place, store.InMemory, PlaceIndexes> = store.Table(),
@@ -175,12 +186,30 @@ pub State is saved_state.Stored {
   // This runs after every change, whichever mutation, job or sign-up made it. If a rule is broken,
   // nothing is saved. state.tests breaks each one on purpose.
   fn rules(before: State, after: State, edit tx: saved_state.Tx) {
-    State { names, places, own_rooms, handbook, log: _, complaints: _, last_worked: _ } = after
+    State {
+      names,
+      places,
+      own_rooms,
+      handbook,
+      name_holders: _,
+      log: _,
+      complaints: _,
+      last_worked: _,
+    } = after
 
     only_own_name = names.all_changes(before.names, (member_id, _, _) => member_id == tx.user_id)
     tx.guard_rule(
       "only a technician can set someone else's name",
       only_own_name or tx.role >= Role.technician.rank(),
+    )
+
+    kept_names =
+      tx.keeps_rule("nobody takes a name that's held", rules.names_stay_apart(before, after))
+    proved require kept_names
+
+    tx.guard_rule(
+      "whoever has been let in or invited holds their name",
+      rules.members_hold_their_names(before, after, tx.members),
     )
 
     only_own_rooms = own_rooms.all_changes(before.own_rooms, (key, _, _) => key.0 == tx.user_id)

@@ -1,5 +1,6 @@
 // These tests break each rule and invariant on purpose. The mutations never do, so nothing else
 // would notice if one were weakened or removed.
+import system
 
 const core = 1
 const wing = 2
@@ -52,6 +53,53 @@ test "only a technician can set someone else's name" {
   expect broken_by("ann", :teacher, db => db.names.put("ann", "Ann")) is none
   expect broken_by("bo", :teacher, db => db.names.put("ann", "Ann")) is not none
   expect broken_by("bo", :technician, db => db.names.put("ann", "Ann")) is none
+}
+
+// Tom and Ann hold their names. A stranger has joined as Tom too.
+fn named_school() -> State {
+  var school = small_school()
+  for id in ["tom", "ann"] {
+    school.names.put(id, UserName(id))
+    school.name_holders.put(id, ())
+  }
+
+  school.names.put("stranger", "Tom")
+  school
+}
+
+test "nobody takes a name that's held, by a rename or by being let in" {
+  (school, rule) = (named_school(), "nobody takes a name that's held")
+  expect broken_after(school, "ann", :teacher, db => db.names.put("ann", "T O M")) == rule
+  expect broken_after(school, "tom", :admin, db => db.name_holders.put("stranger", ())) == rule
+  expect broken_after(school, "ann", :teacher, db => db.names.put("ann", "Amy")) is none
+  expect broken_after(school, "stranger", :waiting, db => db.names.put("stranger", "Ann")) is none
+}
+
+test "whoever has been let in or invited holds their name, while their account lasts"
+    with Fs, Disk, FileInfo, FileControl = system.FakeDisk.new() {
+  rule = "whoever has been let in or invited holds their name"
+  (has_password, role) = (each(true, false), each(Role.waiting, Role.teacher))
+  (held_before, holds) = (each(true, false), each(true, false))
+  var tx = saved_state.fake_tx("tom", Moment.epoch(), Role.admin.rank())
+  id = with saved_state.Store = database.open_in("data", store_options) {
+    password = if has_password {
+      members.hash_password("a-password", database)
+    } else {
+      members.no_password()
+    }
+
+    added = members.add_account(edit tx, "cy@example.com", password, database)
+    members.set_role(edit tx, added.id, role.rank(), members.allowed_by_app(), database)
+    copy added.id
+  }
+
+  var before = named_school(), after = named_school()
+  if held_before { before.name_holders.put(id, ()) }
+  if holds { after.name_holders.put(id, ()) }
+  saved_state.run_rules(before, after, edit tx)
+  is_stranger = has_password and role is :waiting and not held_before
+  expect tx.broken_rule.map(it => "{it.text()}")
+    == if holds or is_stranger { none } else { some(rule) }
 }
 
 test "people choose only their own rooms" {

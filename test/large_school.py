@@ -1,24 +1,10 @@
 #!/usr/bin/env python3
 """Runs the built server with a school far larger than a real one, in which every room is down."""
-import http.cookiejar
-import json
-import os
-import subprocess
 import time
-import urllib.request
-import uuid
+
+from support.server import call, serving, sign_in
 
 WINGS, FLOORS, ROOMS = 10, 6, 20
-cookies = urllib.request.HTTPCookieProcessor(http.cookiejar.CookieJar())
-opener = urllib.request.build_opener(cookies, urllib.request.ProxyHandler({}))
-
-
-def call(export, **arguments):
-    url = os.environ["URL"]
-    headers = {"Content-Type": "application/json", "Idempotency-Key": str(uuid.uuid4()), "Origin": url}
-    request = urllib.request.Request(f"{url}/_calls/{export}", json.dumps(arguments).encode(), headers)
-    with opener.open(request, timeout=30) as reply:
-        return json.loads(reply.read() or "null")
 
 
 def timed(export, **arguments):
@@ -26,15 +12,6 @@ def timed(export, **arguments):
     result = call(export, **arguments)
     print(f"{export}: {(time.monotonic() - start) * 1000:.0f} ms")
     return result
-
-
-def wait_until_serving():
-    for _ in range(300):
-        try:
-            return opener.open(os.environ["URL"] + "/healthz", timeout=5).close()
-        except OSError:
-            time.sleep(0.1)
-    raise SystemExit("the server didn't start")
 
 
 def add_device(name, parent):
@@ -55,7 +32,7 @@ def record_school():
 
 
 def play():
-    call("account/sign_in", email="admin@example.com", password="a-long-password")
+    sign_in("admin")
     core, floors = record_school()
     for rooms in floors:
         for room in rooms:
@@ -78,11 +55,5 @@ def play():
     assert timed("board/overview")["outages"] == []
 
 
-settings = {"ADMIN_EMAIL": "admin@example.com", "ADMIN_PASSWORD": "a-long-password"}
-server = subprocess.Popen([os.environ["PROGRAM"]], env=os.environ | settings, stderr=subprocess.DEVNULL)
-try:
-    wait_until_serving()
+with serving(admin="admin"):
     play()
-finally:
-    server.terminate()
-    server.wait()

@@ -1,0 +1,54 @@
+"""Starts the built server for a script, and calls it as the page would."""
+import contextlib
+import http.cookiejar
+import json
+import os
+import subprocess
+import time
+import urllib.error
+import urllib.request
+import uuid
+
+PASSWORD = "a-long-password"
+cookies = urllib.request.HTTPCookieProcessor(http.cookiejar.CookieJar())
+opener = urllib.request.build_opener(cookies, urllib.request.ProxyHandler({}))
+
+
+def call(export, **arguments):
+    url = os.environ["URL"]
+    headers = {"Content-Type": "application/json", "Idempotency-Key": str(uuid.uuid4()), "Origin": url}
+    request = urllib.request.Request(f"{url}/_calls/{export}", json.dumps(arguments).encode(), headers)
+    with opener.open(request, timeout=30) as reply:
+        return json.loads(reply.read() or "null")
+
+
+def refusal(export, **arguments):
+    try:
+        call(export, **arguments)
+    except urllib.error.HTTPError as reply:
+        return json.loads(reply.read())["message"]
+
+
+def sign_in(mailbox):
+    call("account/sign_in", email=f"{mailbox}@example.com", password=PASSWORD)
+
+
+def wait_until_serving():
+    for _ in range(300):
+        try:
+            return opener.open(os.environ["URL"] + "/healthz", timeout=5).close()
+        except OSError:
+            time.sleep(0.1)
+    raise SystemExit("the server didn't start")
+
+
+@contextlib.contextmanager
+def serving(admin):
+    settings = {"ADMIN_EMAIL": f"{admin}@example.com", "ADMIN_PASSWORD": PASSWORD}
+    server = subprocess.Popen([os.environ["PROGRAM"]], env=os.environ | settings, stderr=subprocess.DEVNULL)
+    try:
+        wait_until_serving()
+        yield
+    finally:
+        server.terminate()
+        server.wait()

@@ -5,7 +5,7 @@ import ./account { joined, signed_in }
 import ./handbook
 import ./main { play }
 import ./network { build_school, lab, west }
-import ./reports { say_down, teacher }
+import ./reports { say_down, say_working, teacher }
 import ./sample
 
 with scenarios
@@ -21,6 +21,8 @@ test "nothing that a teacher reads or does tells them what's in the notes" {
       outsiders: outsiders,
       () => tom.post_call(Server.handbook.save(west, Edit.of("", "The code is 4471"))),
     )
+    say_working(ann, lab)
+    _ = say_down(ann, lab)
     for outsider in outsiders { expect outsider.send(Server.sample.load()) fails _ }
   })
 }

@@ -123,7 +123,7 @@ test "an admin who's added at start-up gets a name that's free" {
 test "a stranger can't tell which names are held" {
   set_time_limit(5m)
   two_worlds.run(play, worlds => {
-    (admin, stranger) = (signed_in("admin"), joined_as("Sam", "sam"))
+    (admin, stranger, _) = (signed_in("admin"), joined_as("Sam", "sam"), invited("Ann"))
     _ = worlds.secretly_either(
       owner: admin,
       outsiders: [copy stranger],

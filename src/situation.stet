@@ -82,16 +82,21 @@ fn lately_repaired(db: State, now: Moment) -> Map<Int, Int> {
 fn good_news(db: State, now: Moment) -> Map<Int, Int> {
   claim every id, _ in result { has_worked_since_repairs(db, id) }
 
-  recent = db.last_worked.all().to_list().filter(it => now - db.entry(it.1).at < good_news_lasts)
-  var reports = Map<Int, Int>()
-  oldest = recent.map(it => it.1).min() else return reports
+  var recent = Map<Int, Int>(), oldest = db.last_serial()
+  for (id, serial) in db.last_worked.all().to_list() {
+    invariant every kept, mark in recent { db.last_worked.row(kept) == mark and mark >= oldest }
+
+    if now - db.entry(serial).at >= good_news_lasts { continue }
+    recent[id] = serial
+    oldest = min(oldest, serial)
+  }
+
   closed = newest_closed(db, oldest)
-  for (id, serial) in recent {
+  var reports = Map<Int, Int>()
+  for id, serial in recent {
     invariant every kept, _ in reports { has_worked_since_repairs(db, kept) }
 
     if tree.route_to(db, id).all(place => (closed.get(place) else serial) <= serial) {
-      prove db.last_worked.row(id) == serial and serial >= oldest
-      prove has_worked_since_repairs(db, id)
       reports[id] = serial
     }
   }

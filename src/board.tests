@@ -171,6 +171,27 @@ test "the board follows the reports, and explains each outage" with test_tabs {
   })
 }
 
+test "an outage's card says just now for a minute, and again for a newer report" with test_tabs {
+  play(() => {
+    (tom, ann) = (build_school(), teacher("ann"))
+    tab = tom.open_tab("/")
+    _ = say_down(ann, gym)
+    say_working(tom, office)
+    alibi = "Core is ruled out: Office was working through it"
+    wait(50s)
+    expect tab.is_visible("Began just now") and tab.is_visible("{alibi} just now.")
+    for _ in 0..20 {
+      wait(1s)
+      expect tab.texts(css(".outage time")).all(it => it == "just now" or it == "1 minute ago")
+    }
+
+    expect tab.is_visible("Began 1 minute ago") and tab.is_visible("{alibi} 1 minute ago.")
+    say_working(tom, office)
+    expect becomes_true(5s, () => tab.is_visible("{alibi} just now."))
+    expect tab.is_visible("Began 1 minute ago")
+  })
+}
+
 test "the diagram has each room under its device, and marks the one that's blamed" with test_tabs {
   play(() => {
     (tom, ann) = (build_school(), teacher("ann"))

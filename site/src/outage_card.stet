@@ -1,8 +1,8 @@
 // One outage, with the reasons for where it's blamed.
 import icons { Icon }
 import locale
-import widgets/relative_time { RelativeTime }
 import ../../src/board { Link, Outage }
+import ./ago { Ago }
 import ./layout { PlaceIcon }
 import ./posts { News }
 
@@ -21,7 +21,7 @@ pub view OutageCard(outage: Outage) {
     </h3>
     <p class="tally">
       <strong>"{@complaints} from {@rooms}"</strong>
-      <span class="muted">"Began " <RelativeTime at={outage.since} is_past={true}/></span>
+      <span class="muted">"Began " <Ago at={outage.since}/></span>
     </p>
     if outage.kind is :device { <p class="down">"Down: {names(outage.rooms_down)}"</p> }
     <Reasons outage={outage}/>
@@ -39,7 +39,7 @@ view Reasons(outage: Outage) {
         <Icon name={icons.shield_check}/>
         <span>
           "{alibi.device.name} is ruled out: {alibi.room.name} was working through it "
-          <RelativeTime at={alibi.at} is_past={true}/>
+          <Ago at={alibi.at}/>
           "."
         </span>
       </li>

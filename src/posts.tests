@@ -528,6 +528,41 @@ test "Add to the list keeps the technician's ticks, and takes in only what has b
   })
 }
 
+test "Tick all and Untick all leave a late complaint out of the list" with test_tabs {
+  play(() => {
+    (tom, ann) = (build_school(), teacher("ann"))
+    _ = say_down(ann, lab)
+    say_working(ann, room_9)
+    _ = say_down(ann, gym)
+    tab = tom.open_tab("/places/{core}")
+    tab.click("Repair")
+    _ = say_down(ann, office)
+    wait(5s)
+    expect checklist(tab) == ["Gym: ticked", "Lab: unticked", "Office: late"]
+    tab.click("Untick all")
+    expect checklist(tab) == ["Gym: unticked", "Lab: unticked", "Office: late"]
+    tab.click("Tick all")
+    expect checklist(tab) == ["Gym: ticked", "Lab: ticked", "Office: late"]
+    tab.click("Post the repair and close 2 complaints")
+    expect outages(ann) == ["Core (1): Office"] and positions_sent() == [3]
+  })
+}
+
+test "Tick all doesn't tick a late complaint that's added afterward" with test_tabs {
+  play(() => {
+    (tom, ann) = (build_school(), teacher("ann"))
+    _ = say_down(ann, gym)
+    tab = tom.open_tab("/places/{core}")
+    tab.click("Repair")
+    _ = say_down(ann, lab)
+    say_working(ann, office)
+    wait(5s)
+    tab.click("Tick all")
+    tab.click("Add to the list")
+    expect checklist(tab) == ["Gym: ticked", "Lab: unticked"]
+  })
+}
+
 // ## When a backup is restored under an open screen
 
 const saved_files = ["state.0", "state.1", "state.end", "state.repeats", "state.room"]

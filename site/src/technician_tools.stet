@@ -92,6 +92,10 @@ view RepairForm(shown: Thread, checklist: Checklist, on.change: Checklist) {
     on.change(Checklist { ..checklist, ticked: if is_ticked { others + [serial] } else { others } })
   }
 
+  fn tick_only(wanted: [LiveComplaint]) {
+    on.change(Checklist { ..checklist, ticked: wanted.map(it => it.serial) })
+  }
+
   fn post(note: Note) {
     closed = await Server.posts.repair(shown.place.id, checklist.seen, @chosen, note)
     toasts.show("The repair was posted, and closed {complaints(closed)}.", kind: :success)
@@ -119,6 +123,10 @@ view RepairForm(shown: Thread, checklist: Checklist, on.change: Checklist) {
           </label>
         }
       </fieldset>
+      <div class="row">
+        <button type="button" class="small" on.click={tick_only(@listed)}>"Tick all"</button>
+        <button type="button" class="small" on.click={tick_only([])}>"Untick all"</button>
+      </div>
     }
     <label>
       "What was done?"

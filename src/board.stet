@@ -41,7 +41,18 @@ pub data Outage {
   news: Post?,  // The latest update or repair, on it or above it, since it began.
 }
 
-pub data Board { tiles: List<Tile>, outages: List<Outage> }
+// An outage that blames nothing, whose rooms are waiting to be checked again.
+pub data Recovery {
+  key id: Int,  // of the device that was blamed
+  name: Text,
+  location: Text,
+  since: Moment,
+  report: Post,  // This is the working report that began it.
+  rooms: List<Link>,
+  news: Post?,
+}
+
+pub data Board { tiles: List<Tile>, outages: List<Outage>, recoveries: List<Recovery> }
 
 export query overview(user: User, db: State, now: Now) -> Board {
   claim succeeds == (user.role >= Role.teacher.rank())
@@ -71,7 +82,12 @@ pub fn draw(db: State, current: Situation) -> Board {
   tiles = tiles_by_name(db, current)
   outages = current.outages.map(outage => describe(db, current, tiles, outage))
   proof cards_keep_the_rules(db, current.outages, tiles, outages)
-  Board { outages: outages.sorted_by(outage => (-outage.rooms_down.size, outage.since)), tiles }
+  recoveries = current.recoveries.map(recovery => describe_recovery(db, current, tiles, recovery))
+  Board {
+    outages: outages.sorted_by(outage => (-outage.rooms_down.size, outage.since)),
+    recoveries: recoveries.sorted_by(recovery => (-recovery.rooms.size, recovery.since)),
+    tiles,
+  }
 }
 
 fn tiles_by_name(db: State, current: Situation) -> List<Tile> {
@@ -101,9 +117,9 @@ fn describe(db: State, current: Situation, tiles: [Tile], outage: grouping.Outag
 
   id = blamed_place(outage)
   (place, since) = (db.place(id), began(db, outage))
-  down = Set.of(outage.complaints.map(complaint => complaint.room))
-  to_check =
-    tiles.filter(tile => tile.kind is :room and tile.above.has(id) and tile.status is not :down)
+  to_check = tiles.filter(
+    tile => tile.kind is :room and tile.above.has(id) and tile.status is not :down | :check_again
+  )
   Outage {
     id,
     kind: place.kind,
@@ -111,7 +127,7 @@ fn describe(db: State, current: Situation, tiles: [Tile], outage: grouping.Outag
     location: place.location,
     since,
     complaint_count: outage.complaints.size,
-    rooms_down: tiles.filter(tile => down.has(tile.id)).map(tile => link(db, tile.id)),
+    rooms_down: rooms_of(db, tiles, outage.complaints),
     rooms_to_check: to_check.map(tile => link(db, tile.id)),
     other_suspects: current.route(id)[outage.cleared..]
       .filter(it => it != id)
@@ -119,6 +135,30 @@ fn describe(db: State, current: Situation, tiles: [Tile], outage: grouping.Outag
     alibi: alibi(db, current, outage),
     news: timeline.latest_news(db, current.route(id), since),
   }
+}
+
+fn describe_recovery(
+  db: State,
+  current: Situation,
+  tiles: [Tile],
+  recovery: situation.Recovery,
+) -> Recovery {
+  place = db.place(recovery.device)
+  Recovery {
+    id: recovery.device,
+    name: place.name,
+    location: place.location,
+    since: recovery.since,
+    report: timeline.post(db, recovery.began_by),
+    rooms: rooms_of(db, tiles, recovery.complaints),
+    news: timeline.latest_news(db, current.route(recovery.device), recovery.since),
+  }
+}
+
+// Returns each of the complaints' rooms once, in the tiles' order.
+fn rooms_of(db: State, tiles: [Tile], complaints: [grouping.Complaint]) -> List<Link> {
+  rooms = Set.of(complaints.map(complaint => complaint.room))
+  tiles.filter(tile => rooms.has(tile.id)).map(tile => link(db, tile.id))
 }
 
 pub fn began(db: State, outage: grouping.Outage) -> Moment {

@@ -12,10 +12,12 @@ with scenarios
 
 fn names(links: [Link]) -> Text { links.map(it => it.name).join(", ") }
 
-// Returns each outage as what's blamed, its number of complaints and their rooms.
+// Returns each outage as what's blamed, its number of complaints and their rooms. The
+// recoveries follow, each with its device and its rooms.
 pub fn outages(client: TestClient) -> List<Text> {
   board = client.send(Server.board.overview())
   board.outages.map(it => "{it.name} ({it.complaint_count}): {names(it.rooms_down)}")
+    + board.recoveries.map(it => "{it.name} (waiting): {names(it.rooms)}")
 }
 
 pub fn with_status(client: TestClient, status: Status) -> Text {

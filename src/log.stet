@@ -37,6 +37,9 @@ pub fn add(edit db: State, tx: Tx, place: Int, event: Event, note: Note = "") ->
   serial
 }
 
+// A room stops waiting when its last complaint ends.
 pub fn close_complaint(edit db: State, serial: Int, closed_by: Int) {
   _ = db.complaints.update(serial, complaint => { complaint.closed_by = closed_by })
+  room = db.complaint(serial).room
+  if db.complaints.count_by(it => it.live, room) == 0 { db.waiting_rooms.remove(room) }
 }

@@ -4,6 +4,7 @@ import unicode
 import extra/text_order
 import server/backend { Staff }
 import ./access
+import ./recovery
 import ./state { Place, State }
 import ./tree
 
@@ -69,6 +70,7 @@ export mutation update(staff: Staff, edit db: State, id: Int, change: Edit<Detai
   check_parent(db, id, saved.kind, details.parent)
   Details { name, location, parent } = details
   db.places.put(id, Place { ..saved, name, location, parent })
+  if parent != saved.parent { recovery.free_moved_rooms(edit db) }
   details
 }
 

@@ -4,7 +4,9 @@ import calls
 import server/backend { Tx }
 import ./access
 import ./log { Position }
+import ./recovery
 import ./roles { Role }
+import ./situation
 import ./state { Complaint, State }
 import ./tree
 
@@ -51,6 +53,7 @@ export mutation down(edit db: State, edit tx: Tx, room: Int, note: Note) -> Int 
   }
 
   db.complaints.insert(serial, Complaint { room, author_id: tx.user_id, since })
+  db.waiting_rooms.remove(room)
   db.own_rooms.put((tx.user_id, room), ())  // so that they see what's done about it
   serial
 }
@@ -90,6 +93,7 @@ export mutation working(edit db: State, edit tx: Tx, room: Int, seen: List<Posit
     fail calls.invalid("{db.place(room).name} has just been reported down. Please check it again.")
   }
 
+  outage = situation.outage_of(db, room)  // before this report rules its device out
   serial = log.add(edit db, tx, room, :working, note)
   for id in tree.route_to(db, room) { db.last_worked.put(id, serial) }
   for done, (earlier, _) in live {
@@ -102,6 +106,8 @@ export mutation working(edit db: State, edit tx: Tx, room: Int, seen: List<Posit
 
     log.close_complaint(edit db, earlier, serial)
   }
+
+  if outage is some(ended) { recovery.start(edit db, ended, room, serial) }
 }
 
 // This is for a complaint that was a mistake. Unlike a working report, it clears no device.

@@ -111,7 +111,7 @@ test "a late It's working is refused if a complaint overtook it, and can be pres
     expect becomes_true(10s, () => tab.texts(css(".room-card .badge")) == ["Down"])
     tab.click("Room 101: It's working")
     expect becomes_true(10s, () => tab.texts(css(".room-card .badge")) == ["Working"])
-    expect outages(tom) == ["Room 102 (1): Room 102"]
+    expect outages(tom) == ["First floor (waiting): Room 102"]
     expect tom.send(Server.thread.of(room_101, none)).posts[0].note == "Fine here"
     expect not tab.is_visible(check_again)
   })

@@ -9,7 +9,7 @@ import ./situation { Situation, blamed_place }
 import ./state { State }
 import ./timeline { Post }
 
-// The outage that a room is in, or is below.
+// The outage or recovery that a room is in, or else the outage that it's below.
 pub data Cause { place: Link, complaint_count: Int }
 
 pub data RoomCard {
@@ -58,10 +58,8 @@ pub fn card(db: State, current: Situation, user: User, id: Int, now: Moment) -> 
     db.live_room(shown.serial) == id and db.log.row(shown.serial)?.at == shown.at
   }
 
-  // Where one outage is below another, a room's complaints are always in the lower one.
-  above = current.outages.filter(outage => current.route(id).has(blamed_place(outage)))
-  outage = above.max_by(it => current.route(blamed_place(it)).size)
-  began = outage.map(it => board.began(db, it))
+  found = cause_of(db, current, id)
+  began = found?.1
   news = timeline.latest_news(db, current.route(id), min(now - news_lasts, began else now))
 
   // The last outage's repair would read as if this one were over.
@@ -72,13 +70,26 @@ pub fn card(db: State, current: Situation, user: User, id: Int, now: Moment) -> 
     id,
     name: db.place(id).name,
     status: current.status(db, id),
-    cause: outage.map(it => Cause {
-      place: board.link(db, blamed_place(it)),
-      complaint_count: it.complaints.size,
-    }),
+    cause: found?.0,
     news: if is_outdated { none } else { news },
     complaints: live.map(it => log.position_of(db, it.0)),
     own_complaint: live.first_where(it => it.1.author_id == user.id)?.0,
     is_mine: access.own_rooms(db, user).has(id),
   }
+}
+
+// Also returns when it began.
+fn cause_of(db: State, current: Situation, id: Int) -> (Cause, Moment)? {
+  if db.waiting_rooms.get(id) is some(wait) {
+    recovery = current.recoveries.first_where(it => it.device == wait.device)
+      else panic("a waiting room is in a recovery")
+    place = board.link(db, wait.device)
+    return (Cause { place, complaint_count: recovery.complaints.size }, recovery.since)
+  }
+
+  // Where one outage is below another, a room's complaints are always in the lower one.
+  above = current.outages.filter(outage => current.route(id).has(blamed_place(outage)))
+  outage = try above.max_by(it => current.route(blamed_place(it)).size)
+  place = board.link(db, blamed_place(outage))
+  (Cause { place, complaint_count: outage.complaints.size }, board.began(db, outage))
 }

@@ -4,12 +4,18 @@ import ./sample
 
 // Some of the ids in the sample school.
 pub const core_switch = 1
+pub const main_building = 4
+pub const library = 5
 pub const first_floor = 7
 pub const room_101 = 8
 pub const room_102 = 9
 pub const room_103 = 10
+pub const room_104 = 11
 pub const second_floor = 12
 pub const room_201 = 13
+pub const room_202 = 14
+pub const science_wing = 17
+pub const biology = 18
 
 // Returns Tom, the technician who loaded it, and the teachers Ann and Bo.
 pub fn sample_school() -> (TestClient, TestClient, TestClient) {

@@ -1,5 +1,5 @@
 // How the network stands now. Outages aren't saved, but are worked out from the reports each time,
-// so they can't fall behind.
+// so they can't fall behind. Only which rooms are waiting in a recovery is.
 part proofs/situation
 
 import ./access
@@ -9,18 +9,29 @@ import ./state { Place, State }
 import ./tree
 
 pub type Status =
-  | down      // A room has a live complaint, or a device is blamed for one.
-  | at_risk   // It's below a device that's blamed.
-  | repaired  // A repair closed a complaint about the room, and nobody has said that it works.
+  | down         // A room has a live complaint, or a device is blamed for one.
+  | check_again  // A room's live complaints are waiting, in a recovery.
+  | at_risk      // It's below a device that's blamed.
+  | repaired     // A repair closed a complaint about the room, and nobody has said that it works.
   | working
   | quiet  // There's no recent news.
 
 // After this long, good news is no longer shown as current. The grouping doesn't forget it.
 const good_news_lasts = 24h
 
+// An outage that blames nothing. `began_by` is the serial of the working report that began it, and
+// `since` is the time of that or of its oldest complaint.
+pub data Recovery {
+  device: Int,
+  began_by: Int,
+  since: Moment,
+  complaints: List<grouping.Complaint>,
+}
+
 pub type Situation {
   pub readonly places: Map<Int, Place>,
   pub readonly outages: List<Outage>,
+  pub readonly recoveries: List<Recovery>,
   pub readonly working: List<WorkingReport>,
   routes: Map<Int, List<Int>>,
   repaired: Map<Int, Int>,
@@ -33,23 +44,71 @@ pub fn Situation.new(db: State, rank: Int, now: Moment) -> Situation {
 
   places = access.places(db, rank)
   routes = Map.of(places.keys(), id => (id, tree.route_to(db, id)))
-  (complaints, working) = (live_complaints(db), working_reports(db))
-  outages = grouping.group(complaints, working)
-  proof grouping_fits_the_store(db, complaints, working, outages)
-  repaired = lately_repaired(db, now)
-  Situation { places, routes, outages, working, repaired, good_news: good_news(db, now) }
+  working = working_reports(db)
+  Situation {
+    places,
+    routes,
+    outages: blame(db, working),
+    recoveries: recoveries(db),
+    working,
+    repaired: lately_repaired(db, now),
+    good_news: good_news(db, now),
+  }
 }
 
-fn live_complaints(db: State) -> List<grouping.Complaint> {
-  claim are_the_live_complaints(db, result) and grouping.rooms_have_one_route(result)
+// Returns the outage that a room's complaints are in, unless it has none or they're waiting.
+pub fn outage_of(db: State, room: Int) -> Outage? {
+  claim if result is some(outage) { is_sound(db, outage) and has_room(outage, room) }
 
-  db.complaints.all_by(it => it.live).to_list().map(((serial, complaint)) => {
-    grouping.Complaint {
-      serial,
-      room: complaint.room,
-      route: tree.devices_above(db, complaint.room),
+  if db.waiting_rooms.has(room) or db.live_complaints_in(room).is_empty() { return none }
+  copy blame(db, working_reports(db))
+    .first_where(outage => outage.complaints.any(it => it.room == room))
+}
+
+fn blame(db: State, working: [WorkingReport]) -> List<Outage> {
+  proved require are_the_marks(db, working)
+  claim are_sound(db, result)
+
+  complaints = down_complaints(db)
+  outages = grouping.group(complaints, working)
+  proof grouping_fits_the_store(db, complaints, working, outages)
+  outages
+}
+
+fn down_complaints(db: State) -> List<grouping.Complaint> {
+  claim are_the_down_complaints(db, result) and grouping.rooms_have_one_route(result)
+
+  db.complaints
+    .all_by(it => it.live)
+    .to_list()
+    .filter(((_, complaint)) => not db.waiting_rooms.has(complaint.room))
+    .map(((serial, complaint)) => with_route(db, serial, complaint.room))
+}
+
+fn with_route(db: State, serial: Int, room: Int) -> grouping.Complaint {
+  grouping.Complaint { serial, room, route: tree.devices_above(db, room) }
+}
+
+fn recoveries(db: State) -> List<Recovery> {
+  var found = List<Recovery>()
+  for device in Set.of(db.waiting_rooms.all().values().map(wait => wait.device)) {
+    found.push(recovery_at(db, device))
+  }
+
+  found
+}
+
+fn recovery_at(db: State, device: Int) -> Recovery {
+  began_by = db.recovery_report(device) else panic("a room is waiting there")
+  var complaints = List<grouping.Complaint>(), since = db.entry(began_by).at
+  for room in db.waiting_rooms.all_with_key(it => it.device, device).keys() {
+    for (serial, complaint) in db.live_complaints_in(room) {
+      complaints.push(with_route(db, serial, room))
+      since = min(since, complaint.since)
     }
-  })
+  }
+
+  Recovery { device, began_by, since, complaints }
 }
 
 // This includes the places that have been removed, since their reports still count.
@@ -138,22 +197,21 @@ pub fn Situation.route(self, id: Int) -> read List<Int> {
   @routes.get(id) else panic("every place has a route")
 }
 
-// Returns the serials of the live complaints in a room, or in all the rooms below a device.
-fn Situation.complaints_at(self, id: Int) -> List<Int> {
-  var serials = List<Int>()
-  for outage in @outages {
-    for complaint in outage.complaints {
-      if complaint.room == id or complaint.route.has(id) { serials.push(complaint.serial) }
-    }
-  }
+// Whether a room, or any room below a device, has a live complaint that's newer than `report`.
+fn Situation.has_complaint_since(self, id: Int, report: Int) -> Bool {
+  @outages.any(outage => has_newer(outage.complaints, id, report))
+    or @recoveries.any(recovery => has_newer(recovery.complaints, id, report))
+}
 
-  serials
+fn has_newer(complaints: [grouping.Complaint], id: Int, report: Int) -> Bool {
+  complaints.any(it => it.serial > report and (it.room == id or it.route.has(id)))
 }
 
 pub fn Situation.status(self, db: State, id: Int) -> Status {
   proved require @follows_from(db)
   claim if result is :working { has_worked_since_repairs(db, id) }
 
+  if db.waiting_rooms.has(id) { return :check_again }
   if not db.live_complaints_in(id).is_empty() { return :down }
   if @outages.any(outage => blamed_place(outage) == id) { return :down }
   if @outages.any(outage => @route(id).has(blamed_place(outage))) { return :at_risk }
@@ -163,7 +221,7 @@ pub fn Situation.status(self, db: State, id: Int) -> Status {
   }
 
   serial = @good_news.get(id) else return :quiet
-  if @complaints_at(id).all(complaint => complaint < serial) { :working } else { :quiet }
+  if @has_complaint_since(id, serial) { :quiet } else { :working }
 }
 
 // ## What the proofs say of a situation
@@ -193,14 +251,14 @@ spec fn repaired_place(db: State, serial: Int) -> Int? {
 // The brief's first two rules, in terms of the saved rows.
 pub spec fn are_sound(db: State, outages: [Outage]) -> Bool {
   (every serial: Int {
-    if db.live_room(serial) is some(room) { outages.count(outage => has_room(outage, room)) == 1 }
+    if db.down_room(serial) is some(room) { outages.count(outage => has_room(outage, room)) == 1 }
   }) and every outage in outages { is_sound(db, outage) }
 }
 
 pub spec fn is_sound(db: State, outage: Outage) -> Bool {
   outage.complaints.size > 0
     and (if has_room(outage, blamed_place(outage)) { is_last_resort(db, blamed_place(outage)) })
-    and (every complaint in outage.complaints { db.live_room(complaint.serial) == complaint.room })
+    and (every complaint in outage.complaints { db.down_room(complaint.serial) == complaint.room })
     and every serial: Int {
       if db.live_room(serial) is some(room) and has_room(outage, room) {
         may_be_blamed(db, blamed_place(outage), room, serial)

@@ -21,7 +21,8 @@ fn pick(ids: [Int], choice: Pick) -> Int? {
 type Step =
   | down(room: Pick, is_tom: Bool)
   | working(room: Pick)
-  | press_working(room: Pick)  // This one is held up, until it's picked to arrive.
+  | come_back(complaint: Pick)  // This says that a complaint's room works.
+  | press_working(room: Pick)   // This one is held up, until it's picked to arrive.
   | arrive(press: Pick)
   | withdraw(complaint: Pick)
   | load_screen
@@ -36,7 +37,15 @@ type Step =
 // ## The model
 
 data Node { parent: Int?, is_room: Bool = false, is_removed: Bool = false }
-data Said { serial: Int, room: Int, is_tom: Bool = false, through: List<Int> = [] }
+
+data Said {
+  serial: Int,
+  room: Int,
+  is_tom: Bool = false,
+  through: List<Int> = [],
+  waits_at: Int? = none,
+}
+
 data Mended { complaint: Said, place: Int }
 data Press { room: Int, log_size: Int, card: List<Position> }
 
@@ -48,6 +57,7 @@ type Model {
   live: List<Said> = [],
   repaired: List<Mended> = [],  // the complaints that repairs have closed, and what was repaired
   working: List<Said> = [],
+  began_by: Map<Int, Int> = Map(),  // the report that began each device's latest recovery
   held_up: List<Press> = [],
   screen: Int = 0,
 }
@@ -66,6 +76,9 @@ fn Model.route(self, id: Int) -> List<Int> {
   route
 }
 
+fn Model.down(self) -> List<Said> { @live.filter(it => it.waits_at is none) }
+fn Model.waiting_at(self, device: Int) -> List<Said> { @live.filter(it => it.waits_at == device) }
+
 fn Model.has_worked_since(self, device: Int, serial: Int) -> Bool {
   @working.any(it => it.serial > serial and it.through.any(id => @route(id).has(device)))
 }
@@ -80,8 +93,8 @@ const most_devices = 8
 // A room that has to have an outage of its own needs no device for its newer complaints either.
 fn Model.fewest_devices(self) -> Int {
   devices = @devices()
-  unexplained = @live.filter(it => not devices.any(device => @explains(device, it)))
-  explained = @live.filter(it => not unexplained.any(other => other.room == it.room))
+  unexplained = @down().filter(it => not devices.any(device => @explains(device, it)))
+  explained = @down().filter(it => not unexplained.any(other => other.room == it.room))
   suspects = explained.map(it => devices.filter(device => @explains(device, it)))
   var sets: List<List<Int>> = [[]]
   for device in devices { sets = sets + sets.map(set => set + [device]) }
@@ -104,12 +117,17 @@ fn Model.play_step(edit self, step: Step, tom: TestClient, ann: TestClient) -> (
       serial = @post(room)
       expect say_down(if is_tom { tom } else { ann }, room) == serial
       @live.retain(it => it.room != room or it.is_tom != is_tom)
+      for edit said in @live {
+        if said.room == room { said.waits_at = none }
+      }
+
       @live.push(Said { serial, room, is_tom })
     }
-    :working(choice) => {
-      room = try pick(@rooms(), choice)
+    :working(choice) | :come_back(choice) => {
+      room = try pick(if step is :working(_) { @rooms() } else { @live.map(it => it.room) }, choice)
+      before = ann.send(Server.board.overview())
       say_working(ann, room)
-      @accept_working(room)
+      @accept_working(before, room)
     }
     :press_working(choice) => {
       room = try pick(@rooms(), choice)
@@ -152,10 +170,18 @@ fn Model.play_step(edit self, step: Step, tom: TestClient, ann: TestClient) -> (
   some(())
 }
 
-fn Model.accept_working(edit self, room: Int) {
+// The model doesn't choose what to blame, so it goes by the board, which it has just checked.
+fn Model.accept_working(edit self, before: board.Board, room: Int) {
   @live.retain(it => it.room != room)
   serial = @post(room)
   @working.push(Said { serial, room, through: @route(room) })
+
+  outage = before.outages.first_where(it => ids(it.rooms_down).has(room)) else return
+  if outage.kind is :room { return }
+  if @waiting_at(outage.id).is_empty() { @began_by[outage.id] = serial }
+  for edit said in @live {
+    if ids(outage.rooms_down).has(said.room) { said.waits_at = outage.id }
+  }
 }
 
 fn Model.arrive(edit self, ann: TestClient, press: Press) {
@@ -165,8 +191,9 @@ fn Model.arrive(edit self, ann: TestClient, press: Press) {
   } else if @live.any(it => it.room == press.room and it.serial > press.log_size) {
     expect ann.send(call) fails e and e.message.contains("has just been reported down")
   } else {
+    before = ann.send(Server.board.overview())
     ann.send(call)
-    @accept_working(press.room)
+    @accept_working(before, press.room)
   }
 }
 
@@ -194,6 +221,11 @@ fn Model.move(edit self, tom: TestClient, id: Int, to: Int?) {
 
   move(tom, id, to)
   @nodes[id - 1].parent = to
+  for at in 0..@live.size {
+    if @live[at].waits_at is some(device) and not @route(@live[at].room).has(device) {
+      @live[at].waits_at = none
+    }
+  }
 }
 
 fn Model.remove(edit self, tom: TestClient, id: Int) {
@@ -222,8 +254,23 @@ fn Model.blamed_above(self, shown: board.Board, id: Int) -> Int? {
 fn Model.check_board(self, shown: board.Board) {
   for complaint in @live {
     own = shown.outages.filter(outage => ids(outage.rooms_down).has(complaint.room))
-    expect own.size == 1 and own[0].id == @blamed_above(shown, complaint.room)
+    recoveries = shown.recoveries.filter(recovery => ids(recovery.rooms).has(complaint.room))
+    if complaint.waits_at is some(device) {
+      expect own.is_empty() and recoveries.map(it => it.id) == [device]
+    } else {
+      expect own.size == 1 and own[0].id == @blamed_above(shown, complaint.room)
+      expect recoveries.is_empty()
+    }
   }
+
+  for recovery in shown.recoveries {
+    own = @waiting_at(recovery.id)
+    expect own.size > 0 and recovery.report.serial == @began_by.get(recovery.id)
+    expect ids(recovery.rooms) == @rooms().filter(room => own.any(it => it.room == room))
+  }
+
+  recovery_order = shown.recoveries.map(recovery => (-recovery.rooms.size, recovery.since))
+  expect recovery_order == recovery_order.sorted()
 
   expect shown.outages.count(outage => outage.kind is :device) == @fewest_devices()
   for outage in shown.outages { @check_outage(outage) }
@@ -242,6 +289,7 @@ fn Model.check_board(self, shown: board.Board) {
 // news to lapse.
 fn Model.status(self, shown: board.Board, id: Int) -> board.Status {
   blamed = @blamed_above(shown, id)
+  if @live.any(it => it.room == id and it.waits_at is not none) { return :check_again }
   if blamed == id or @live.any(it => it.room == id) { return :down }
   if blamed is not none { return :at_risk }
 
@@ -280,8 +328,14 @@ fn Model.check_outage(self, outage: board.Outage) {
 fn Model.check_card(self, shown: board.Board, card: rooms.RoomCard) {
   outage = shown.outages.first_where(it => it.id == @blamed_above(shown, card.id))
   expect card.status == @status(shown, card.id)
-  expect card.cause?.place.id == outage?.id
-  expect card.cause?.complaint_count == outage?.complaint_count
+  if @live.first_where(it => it.room == card.id)?.waits_at is some(device) {
+    expect card.cause?.place.id == device
+    expect card.cause?.complaint_count == @waiting_at(device).size
+  } else {
+    expect card.cause?.place.id == outage?.id
+    expect card.cause?.complaint_count == outage?.complaint_count
+  }
+
   expect card.own_complaint == @live.first_where(it => it.room == card.id and not it.is_tom)?.serial
 }
 
@@ -307,6 +361,12 @@ fn Model.check_thread(self, shown: board.Board, found: thread.Thread) {
       expect listed.is_explained == is_suspect
     }
   }
+
+  for listed in found.complaints {
+    expect listed.is_explained or @down().any(it => it.serial == listed.serial)
+  }
+
+  expect found.branch.recoveries == shown.recoveries.filter(recovery => related.has(recovery.id))
 }
 
 // Every day begins with a second device at the top, which has a room.
@@ -410,6 +470,25 @@ test "the board keeps them when each outage is soon repaired" with scenarios {
       (_, 0) => :move(first, second)
       (_, 1) => :withdraw(first)
       else => :repair(first, second)
+    }
+  }))
+}
+
+// Here most working reports come from a room that's down, so recoveries start, grow and break up.
+test "the board keeps them while outages come back room by room" with scenarios {
+  set_time_limit(5m)
+  var dice = random.new(each(1..=12))
+  play_day(List.filled_by(100, _ => {
+    (first, second) = (Pick(dice.below(60)), Pick(dice.below(60)))
+    match dice.below(24) {
+      0..=10 => :down(first, dice.below(2) == 0)
+      11..=14 => :come_back(first)
+      15 => :withdraw(first)
+      16 => :load_screen
+      17 => :repair(first, second)
+      18 | 19 => :add_room(first)
+      20..=22 => :move(first, second)
+      else => :restart(dice.below(2) == 0)
     }
   }))
 }

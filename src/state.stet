@@ -90,6 +90,16 @@ pub ComplaintIndexes is store.Indexes<Int, Complaint> {
   }
 }
 
+// A room's live complaints all wait together, in the recovery at `device`. The serials are those of
+// working reports: the one that began that recovery, and the one that added this room to it.
+pub data Wait { device: Int, began_by: Int, joined_by: Int }
+
+pub data WaitIndexes { device: store.Index<Int> }
+
+pub WaitIndexes is store.Indexes<Int, Wait> {
+  fn add_keys(edit self, _room: Int, wait: Wait) { @device.add(wait.device) }
+}
+
 pub type State {
   // By user id. Show these to others, and not email addresses.
   pub names: store.Table<Text, UserName, store.InMemory, NameIndexes> = store.Table(),
@@ -103,6 +113,9 @@ pub type State {
 
   // By the serial of the report that opened each.
   pub complaints: store.Table<Int, Complaint, store.InMemory, ComplaintIndexes> = store.Table(),
+
+  // By room. A recovery is no more than the rooms that wait at one device.
+  pub waiting_rooms: store.Table<Int, Wait, store.InMemory, WaitIndexes> = store.Table(),
 
   // For each place, the serial of the newest report of a room working in it or through it.
   pub last_worked: store.Table<Int, Int> = store.Table(),
@@ -146,10 +159,21 @@ pub fn State.live_complaints_in(self, room: Int) -> List<(Int, Complaint)> {
   @complaints.all_with_key(it => it.live, room).to_list()
 }
 
+// Returns the serial of the report that began a device's recovery, if it has one.
+pub fn State.recovery_report(self, device: Int) -> Int? {
+  @waiting_rooms.all_with_key(it => it.device, device).limit(1).values().first()?.began_by
+}
+
 // The room of the complaint that has this serial, if there's one and it's live.
 pub spec fn State.live_room(self, serial: Int) -> Int? {
   complaint = try @complaints.row(serial)
   if complaint.closed_by is none { complaint.room } else { none }
+}
+
+// The same, unless it's waiting, and so plays no part in what's blamed.
+pub spec fn State.down_room(self, serial: Int) -> Int? {
+  room = try @live_room(serial)
+  if @waiting_rooms.row(room) is none { room } else { none }
 }
 
 // What `invariants` shows of all the saved rows, for the proofs that need it.
@@ -194,6 +218,7 @@ pub State is saved_state.Stored {
       name_holders: _,
       log: _,
       complaints: _,
+      waiting_rooms: _,
       last_worked: _,
     } = after
 

@@ -14,7 +14,8 @@ import ./timeline { Post }
 import ./tree
 
 // `is_explained` says whether a fault in this place would account for the complaint's whole outage,
-// or for the part of it that's below here. A repair starts with those ticked.
+// or for the part of it that's below here. It's always true of a waiting complaint. A repair starts
+// with those ticked.
 pub data LiveComplaint { key serial: Int, room: Text, author: Text, is_explained: Bool }
 
 pub data Thread {
@@ -49,6 +50,7 @@ export query of(user: User, db: State, now: Now, id: Int, before: Int?) -> Threa
     branch: Board {
       tiles: whole.tiles.filter(tile => tile.id == id or tile.above.has(id)),
       outages: whole.outages.filter(outage => related.has(outage.id)),
+      recoveries: whole.recoveries.filter(recovery => related.has(recovery.id)),
     },
     place,
     complaints: live_complaints(db, current, id),
@@ -63,15 +65,22 @@ fn live_complaints(db: State, current: Situation, id: Int) -> List<LiveComplaint
   for outage in current.outages {
     for complaint in outage.complaints {
       depth = current.route(complaint.room).find(id) else continue
-      found.push(LiveComplaint {
-        serial: complaint.serial,
-        room: db.place(complaint.room).name,
-        author: account.name_of(db, db.complaint(complaint.serial).author_id),
-        is_explained: depth >= outage.cleared,
-      })
+      found.push(describe(db, complaint.serial, depth >= outage.cleared))
+    }
+  }
+
+  for recovery in current.recoveries {
+    for complaint in recovery.complaints {
+      if current.route(complaint.room).has(id) { found.push(describe(db, complaint.serial, true)) }
     }
   }
 
   text_order.sort_by(edit found, complaint => complaint.room)
   found
+}
+
+fn describe(db: State, serial: Int, is_explained: Bool) -> LiveComplaint {
+  complaint = db.complaint(serial)
+  (room, author) = (db.place(complaint.room).name, account.name_of(db, complaint.author_id))
+  LiveComplaint { serial, room, author, is_explained }
 }

@@ -40,19 +40,23 @@ def play():
     outages = timed("board/overview")["outages"]
     assert [(it["id"], it["complaint_count"]) for it in outages] == [(core, WINGS * FLOORS * ROOMS)]
 
-    # With a room working on each floor, every other room has an outage to itself.
+    # The first room that works makes all the others wait.
     cards = {card["id"]: card for card in timed("rooms/mine")}
     for rooms in floors:
-        call("reports/working", room=rooms[0], seen=cards[rooms[0]]["complaints"], note="")
+        send = timed if rooms is floors[0] else call
+        send("reports/working", room=rooms[0], seen=cards[rooms[0]]["complaints"], note="")
     still_down = WINGS * FLOORS * (ROOMS - 1)
-    assert len(timed("board/overview")["outages"]) == still_down
+    board = timed("board/overview")
+    assert board["outages"] == []
+    assert [(it["id"], len(it["rooms"])) for it in board["recoveries"]] == [(core, still_down)]
     assert len(timed("rooms/mine")) == WINGS * FLOORS * ROOMS
 
     thread = timed("thread/of", id=core, before=None)
     chosen = [complaint["serial"] for complaint in thread["complaints"]]
     closed = timed("posts/repair", place=core, seen=thread["position"], chosen=chosen, note="")
     assert closed == still_down
-    assert timed("board/overview")["outages"] == []
+    board = timed("board/overview")
+    assert board["outages"] == board["recoveries"] == []
 
 
 with serving(admin="admin"):

@@ -44,6 +44,7 @@ with serving(admin="new"):
         "di": "Di", "ed": "Ed", "flo": "Flo", "gus": "Tom",
     }
     assert [outage["name"] for outage in call("board/overview")["outages"]] == ["Room 102"]
+    assert call("board/overview")["recoveries"] == []
     for name in ["Admin", "Tom", "Bo", "Cy", "Di", "Ed"]:
         assert rename(name) == TAKEN, name
     assert rename("Flo") is None

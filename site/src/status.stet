@@ -4,17 +4,19 @@ import ../../src/board { Status }
 import ../../src/network { PlaceKind }
 
 pub table status_words(status: Status, kind: PlaceKind) -> Str {
-  :down     | :device => "Likely cause"
-  :down     | :room   => "Down"
-  :at_risk  | _       => "May be affected"
-  :repaired | _       => "Repaired, not confirmed"
-  :working  | _       => "Working"
-  :quiet    | _       => "No recent reports"
+  :down        | :device => "Likely cause"
+  :down        | :room   => "Down"
+  :check_again | _       => "Check again"
+  :at_risk     | _       => "May be affected"
+  :repaired    | _       => "Repaired, not confirmed"
+  :working     | _       => "Working"
+  :quiet       | _       => "No recent reports"
 }
 
 pub view StatusIcon(status: Status) {
   match status {
     :down => <Icon name={icons.wifi_off}/>
+    :check_again => <Icon name={icons.refresh_cw}/>
     :at_risk => <Icon name={icons.circle_question_mark}/>
     :repaired => <Icon name={icons.wrench}/>
     :working => <Icon name={icons.check}/>

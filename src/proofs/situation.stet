@@ -2,13 +2,13 @@
 // rows.
 part of situation
 
-spec fn are_the_live_complaints(db: State, complaints: [grouping.Complaint]) -> Bool {
+spec fn are_the_down_complaints(db: State, complaints: [grouping.Complaint]) -> Bool {
   (every complaint in complaints {
-    db.live_room(complaint.serial) == complaint.room
+    db.down_room(complaint.serial) == complaint.room
       and tree.leads_to(db.places, complaint.route + [complaint.room], complaint.room)
   })
     and every serial: Int {
-      if db.live_room(serial) is not none {
+      if db.down_room(serial) is not none {
         any complaint in complaints { complaint.serial == serial }
       }
     }
@@ -35,7 +35,7 @@ proof fn grouping_fits_the_store(
   working: [WorkingReport],
   outages: [Outage],
 ) {
-  require are_the_live_complaints(db, complaints) and are_the_marks(db, working)
+  require are_the_down_complaints(db, complaints) and are_the_marks(db, working)
   require every complaint in complaints {
     outages.count(outage => outage.complaints.has(complaint)) == 1
   }

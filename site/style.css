@@ -1,6 +1,6 @@
 @import "stet/look";
 
-/* Red, amber and green say how a room is doing, so everything else is the blue of a patch cable. */
+/* Red, amber, teal and green say how a room is doing, so everything else is the blue of a patch cable. */
 @palette { color: #2456c9; gray: cool }
 
 @media (width >= 56rem) {
@@ -17,8 +17,11 @@
 .pitch svg { box-sizing: content-box; width: 2rem; height: 2rem; padding: 0.75rem; border-radius: 1rem; background: var(--primary); color: var(--primary-foreground) }
 .pitch strong { font-size: 1.6rem; letter-spacing: -0.02em }
 
+:root { --calm: light-dark(#0e6674, #7dd3e0); --calm-soft: light-dark(#e0f3f6, #12343b) }
+
 /* Each status has an ink and a paper, which whatever shows it can use. */
 [data-status=down] { --tone: var(--destructive); --tone-soft: var(--destructive-soft) }
+[data-status=check_again] { --tone: var(--calm); --tone-soft: var(--calm-soft) }
 [data-status=at_risk] { --tone: var(--warning); --tone-soft: var(--warning-soft) }
 [data-status=repaired] { --tone: var(--primary-text); --tone-soft: var(--selected) }
 [data-status=working] { --tone: var(--success); --tone-soft: var(--success-soft) }

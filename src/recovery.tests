@@ -1,13 +1,16 @@
 import tasks
+import test_tabs { BrowserTab, css }
 import server/scenarios { TestClient, kill, wait }
-import ./board { outages, with_status }
+import ./board { drawn, outages, with_status }
 import ./main { play }
 import ./network { move }
+import ./posts
 import ./posts { post_repair }
 import ./reports { on_card, say_down, say_working }
 import ./sample {
-  biology, core_switch, first_floor, library, main_building, room_101, room_102, room_103, room_104,
-  room_201, room_202, sample_school, science_wing, second_floor,
+  all_rooms, art_studio, lab_a, sample_gym, biology, core_switch, first_floor, library,
+  main_building, room_101, room_102, room_103, room_104, room_201, room_202, sample_school,
+  science_wing, second_floor,
 }
 
 with scenarios
@@ -104,4 +107,154 @@ test "when two rooms come back as a third is reported down, that one only waits 
 
     expect outages(tom) == expected
   }))
+}
+
+// ## Through the page
+
+fn cards(tab: BrowserTab) -> List<Text> { tab.texts(css(".outage h3 a")) }
+fn headline(tab: BrowserTab) -> Text { tab.texts(css("h1")).join("") }
+fn waiting(tab: BrowserTab) -> List<Text> { tab.texts(css(".recovery .waiting")) }
+
+test "a whole school that comes back stays one outage, until its repair" with test_tabs {
+  play(() => {
+    (tom, ann, bo) = sample_school()
+    say_all_down(ann, all_rooms(ann))
+    say_working(bo, room_101)
+    tab = tom.open_tab("/")
+    expect headline(tab) == "1 outage, 19 rooms to check again"
+    expect cards(tab) == ["Checking again: Core switch"]
+    expect drawn(tab, :down).is_empty() and drawn(tab, :at_risk).is_empty()
+    expect drawn(tab, :check_again).size == 19 and tab.is_visible("Room 102: Check again")
+    expect tab.texts(css(".key[data-status=check_again]")) == ["Check again"]
+    expect tab.is_visible("Bo said Room 101 was working again just now.")
+
+    wait(5m)
+    for room in [room_201, biology, lab_a, art_studio] { say_working(bo, room) }
+    wait(5s)
+    expect cards(tab) == ["Checking again: Core switch"]
+      and tab.is_visible("15 rooms to check again")
+    expect waiting(tab) == ["Waiting: Cafeteria, Chemistry, Gym, Lab B, Library, and 10 more"]
+    expect tab.is_visible("Bo said Room 101 was working again 5 minutes ago.")
+
+    tab.click("Checking again: Core switch")
+    tab.click("Repair")
+    expect not tab.screen().contains("another cause")
+    tab.click("Post the repair and close 15 complaints")
+    tab.click("One Thread")
+    expect headline(tab) == "No outages" and drawn(tab, :repaired).size == 15
+    expect tab.texts(css(".room[data-status=working]")).sorted()
+      == ["Art studio", "Biology", "Lab A", "Room 101", "Room 201"]
+  })
+}
+
+test "rooms that are still down are blamed again, and come before the recovery" with test_tabs {
+  play(() => {
+    (tom, ann, bo) = sample_school()
+    say_all_down(ann, [room_101, room_102, room_201, room_202])
+    say_working(bo, room_101)
+    tab = ann.open_tab("/")
+    expect tab.texts(css("[aria-label='Room 102'] .badge")) == ["Check again"]
+    expect tab.texts(css("[aria-label='Room 102'] .advice"))
+      == ["The network may be back at Main building. Does it work here now?"]
+    expect tab.attribute(css("[aria-label='Room 102'] .advice a"), "href")
+      == "/places/{main_building}"
+
+    for room in ["Room 201", "Room 202"] { tab.click("{room}: Still down") }
+    expect headline(tab) == "2 outages, 2 rooms down, 1 to check again"
+    expect tab.texts(css(".tally strong")) == ["2 complaints from 2 rooms", "1 room to check again"]
+    expect waiting(tab) == ["Waiting: Room 102"]
+    both: List<Text> = ["Second floor", "Checking again: Main building"]
+    expect cards(tab) == both
+    for place in [core_switch, main_building, second_floor, room_201] {
+      expect cards(tom.open_tab("/places/{place}")) == both
+    }
+
+    for place in [first_floor, room_102] {
+      expect cards(tom.open_tab("/places/{place}")) == ["Checking again: Main building"]
+    }
+
+    expect tom.open_tab("/places/{science_wing}").is_visible("No outage touches this device.")
+    tab.click("Room 102: It's working")
+    expect cards(tab) == ["Second floor"] and headline(tab) == "1 outage, 2 rooms down"
+  })
+}
+
+test "a device can be blamed beside its recovery, which those complaints then join" with test_tabs {
+  play(() => {
+    (tom, ann, bo) = sample_school()
+    say_all_down(ann, [room_101, room_102, room_201, biology])
+    say_working(bo, room_101)
+    say_all_down(ann, [room_201, biology])
+    expect outages(tom) == ["Core switch (2): Biology, Room 201", "Core switch (waiting): Room 102"]
+    tab = tom.open_tab("/places/{core_switch}")
+    expect cards(tab) == ["Core switch", "Checking again: Core switch"]
+    expect drawn(tab, :check_again) == ["Room 102"]
+
+    say_working(bo, room_201)
+    wait(5s)
+    expect cards(tab) == ["Checking again: Core switch"]
+    expect waiting(tab) == ["Waiting: Biology and Room 102"]
+    say_working(bo, room_102)
+    wait(5s)
+    expect waiting(tab) == ["Waiting: Biology"]
+    expect tab.is_visible("Bo said Room 101 was working again just now.")
+  })
+}
+
+test "a repair starts with what's waiting ticked, and Tick all adds the rest of its list"
+    with test_tabs {
+  play(() => {
+    (tom, ann, bo) = sample_school()
+    _ = say_down(ann, room_104)
+    say_working(bo, room_103)
+    say_all_down(ann, [room_201, biology])
+    say_working(bo, biology)
+    expect outages(tom) == ["Room 104 (1): Room 104", "Core switch (waiting): Room 201"]
+    expect with_status(tom, :down) == "Room 104"
+
+    tab = tom.open_tab("/places/{core_switch}")
+    tab.click("Repair")
+    expect tab.texts(css(".checklist label"))
+      == ["Room 104 Ann · seems to have another cause", "Room 201 Ann"]
+    expect tab.is_checked("Room 201, from Ann") and not tab.is_checked("Room 104, from Ann")
+    _ = say_down(bo, sample_gym)
+    wait(5s)
+    tab.click("Tick all")
+    tab.click("Post the repair and close 2 complaints")
+    expect tab.is_visible("The repair was posted, and closed 2 complaints.")
+    expect outages(tom) == ["Arts and sports (1): Gym"]
+  })
+}
+
+test "a recovery and its rooms keep the outage's latest update, and none from before"
+    with test_tabs {
+  play(() => {
+    (tom, ann, bo) = sample_school()
+    _ = post_repair(tom, first_floor, 0, [], "Last week's")
+    wait(1m)
+    say_all_down(ann, [room_101, room_102])
+    is_updated = each(true, false)
+    if is_updated { tom.send(Server.posts.update(core_switch, "On my way")) }
+    wait(1m)
+    say_working(bo, room_101)
+    wait(each(0s, 200h))
+    tab = ann.open_tab("/places/{room_102}")
+    for card in [css(".recovery .news .note"), css(".room-card .news .note")] {
+      expect tab.texts(card).join("") == if is_updated { "On my way" } else { "" }
+    }
+  })
+}
+
+test "a room that may be affected says that its report won't start a recovery" with test_tabs {
+  play(() => {
+    (_, ann, bo) = sample_school()
+    say_all_down(ann, [room_101, room_102])
+    (unreported, down) = (bo.open_tab("/places/{room_103}"), bo.open_tab("/places/{room_101}"))
+    expect unreported.screen().contains("saying that it works only narrows the fault down")
+    expect down.count(css(".limit")) == 0
+    down.click("Room 101: It's working")
+    wait(5s)
+    expect unreported.texts(css(".room-card .badge")) == ["No recent reports"]
+    expect unreported.count(css(".limit")) == 0
+  })
 }

@@ -1,4 +1,5 @@
 import server/scenarios { TestClient }
+import ./board
 import ./people { invited }
 import ./sample
 
@@ -16,10 +17,17 @@ pub const room_201 = 13
 pub const room_202 = 14
 pub const science_wing = 17
 pub const biology = 18
+pub const lab_a = 22
+pub const art_studio = 25
+pub const sample_gym = 27
 
 // Returns Tom, the technician who loaded it, and the teachers Ann and Bo.
 pub fn sample_school() -> (TestClient, TestClient, TestClient) {
   (tom, _) = invited("Tom", :technician)
   tom.send(Server.sample.load())
   (tom, invited("Ann").0, invited("Bo").0)
+}
+
+pub fn all_rooms(client: TestClient) -> List<Int> {
+  client.send(Server.board.overview()).tiles.filter(it => it.kind is :room).map(it => it.id)
 }

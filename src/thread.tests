@@ -45,7 +45,7 @@ test "a device's thread tells the story of its branch, with the newest first" {
     ]
     expect tab.texts(css(".timeline li:has(.badge) .deed")) == ["ann said Lab is still down"]
     expect tab.texts(css(".timeline small")) == ["Closed 1 complaint"]
-    expect tab.texts(css(".diagram .room[data-status=check_again]")) == ["Lab"]
+    expect tab.texts(css(".outage h3")) == ["Checking again: Core"]
     expect tab.texts(css(".diagram .room")) == ["Room 9", "Room 10", "Lab"]
   })
 }

@@ -5,7 +5,7 @@ import ../../src/board { Board }
 import ../../src/rooms
 import ./diagram { Diagram }
 import ./layout { Shell }
-import ./outage_card { OutageCard }
+import ./outage_card { OutageCard, RecoveryCard }
 import ./own_rooms { OwnRooms }
 
 view BoardScreen() at "/" in Shell {
@@ -35,19 +35,28 @@ view BoardScreen() at "/" in Shell {
 }
 
 fn headline(overview: Board) -> Text {
-  if overview.outages.is_empty() { return "No outages" }
-  rooms = overview.outages.sum(outage => outage.rooms_down.size).with_noun("room", "rooms")
-  "{overview.outages.size.with_noun("outage", "outages")}, {rooms} down"
+  count = overview.outages.size + overview.recoveries.size
+  if count == 0 { return "No outages" }
+  outages = count.with_noun("outage", "outages")
+  down = overview.outages.sum(outage => outage.rooms_down.size)
+  waiting = overview.recoveries.sum(recovery => recovery.rooms.size)
+  if down == 0 {
+    return "{outages}, {waiting.with_noun("room", "rooms")} to check again"
+  }
+
+  to_check: Text = if waiting == 0 { "" } else { ", {waiting} to check again" }
+  "{outages}, {down.with_noun("room", "rooms")} down{to_check}"
 }
 
 view Outages(overview: Board) {
   <section class="stack">
     <h1>{headline(overview)}</h1>
-    if overview.outages.is_empty() {
+    if overview.outages.is_empty() and overview.recoveries.is_empty() {
       <p class="alert success"><Icon name={icons.circle_check}/>"Nobody has an open complaint."</p>
     } else {
       <div class="outages">
         for outage in overview.outages { <OutageCard outage={outage}/> }
+        for recovery in overview.recoveries { <RecoveryCard recovery={recovery}/> }
       </div>
     }
   </section>

@@ -13,3 +13,7 @@ p { margin: 0 }
 .reasons:empty { display: none }
 .reasons li { display: flex; gap: 0.5rem }
 .reasons :global(svg) { flex: none; margin-top: 0.15em }
+
+/* Nothing is known to be broken here, so it has none of an outage's red. */
+.recovery { border-inline-start-color: var(--calm) }
+.recovery h3 :global(svg), .recovery .tally strong { color: var(--calm) }

@@ -1,7 +1,7 @@
-// One outage, with the reasons for where it's blamed.
+// One outage, with the reasons for where it's blamed, or one recovery.
 import icons { Icon }
 import locale
-import ../../src/board { Link, Outage }
+import ../../src/board { Link, Outage, Recovery }
 import ./ago { Ago }
 import ./layout { PlaceIcon }
 import ./posts { News }
@@ -26,6 +26,32 @@ pub view OutageCard(outage: Outage) {
     if outage.kind is :device { <p class="down">"Down: {names(outage.rooms_down)}"</p> }
     <Reasons outage={outage}/>
     if outage.news is some(post) { <News post={post}/> }
+  </article>
+}
+
+pub view RecoveryCard(recovery: Recovery) {
+  live report = recovery.report
+  live rooms = recovery.rooms.size.with_noun("room", "rooms")
+
+  <article class="card outage recovery">
+    <h3>
+      <Icon name={icons.refresh_cw}/>
+      <a href="/places/{recovery.id}">"Checking again: {recovery.name}"</a>
+      if not recovery.location.is_blank() { <small class="muted">{recovery.location}</small> }
+    </h3>
+    <p class="tally"><strong>"{@rooms} to check again"</strong></p>
+    <p class="waiting">"Waiting: {names(recovery.rooms)}"</p>
+    <ul class="reasons">
+      <li>
+        <Icon name={icons.check}/>
+        <span>
+          "{@report.author} said {@report.place.name} was working again "
+          <Ago at={@report.at}/>
+          "."
+        </span>
+      </li>
+    </ul>
+    if recovery.news is some(post) { <News post={post}/> }
   </article>
 }
 

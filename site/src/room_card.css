@@ -6,6 +6,7 @@ h3 a { color: inherit; text-decoration: none }
 .pin { margin-inline-start: auto }
 .pin[aria-pressed=true] :global(svg) { fill: currentColor }
 .advice { margin: 0 }
+.limit { margin: 0; font-size: 0.82rem }
 input { width: 100% }
 
 /* These are pressed in a hurry, often on a phone. */

@@ -22,6 +22,13 @@ pub view Room(room: RoomCard) {
       </button>
     </header>
     <p class="advice"><Advice room={room}/></p>
+    if room.status is :at_risk {
+      <p class="limit muted">
+        "Nobody has reported this room down, so saying that it works only narrows the fault down. "
+        "If the network is back, say so for a room that's down, and the others will be asked to "
+        "check again."
+      </p>
+    }
     if room.news is some(post) { <News post={post}/> }
     <ReportButtons room={room}/>
   </article>
@@ -29,7 +36,11 @@ pub view Room(room: RoomCard) {
 
 view Advice(room: RoomCard) {
   if room.cause is some(cause) {
-    if cause.place.id == room.id {
+    if room.status is :check_again {
+      "The network may be back at "
+      <a href="/places/{cause.place.id}">{cause.place.name}</a>
+      ". Does it work here now?"
+    } else if cause.place.id == room.id {
       "Its switch has worked since, so the fault is probably in this room's own wiring."
     } else {
       if room.status is :down { "It's part of the outage at " } else { "There's an outage at " }

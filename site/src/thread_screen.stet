@@ -5,7 +5,7 @@ import ../../src/thread { Thread }
 import ./diagram { Diagram }
 import ./handbook_card { HandbookCard }
 import ./layout { PlaceIcon, Shell }
-import ./outage_card { OutageCard }
+import ./outage_card { OutageCard, RecoveryCard }
 import ./posts { Timeline }
 import ./room_card { Room }
 import ./status { StatusBadge }
@@ -15,6 +15,10 @@ view ThreadScreen(id: Int, before: Int? = none) at "/places/{id}" in Shell {
   live shown = await Server.thread.of(id, before)
   live me = await Server.account.me()
   live outages = @shown.branch.outages
+  live recoveries = @shown.branch.recoveries
+
+  // A device's own cards are above the tools, except that a recovery follows every other outage.
+  live first_recovery: Int? = if @outages.all(outage => outage.id == id) { id } else { none }
 
   <title>"{@shown.place.name} · One Thread"</title>
   <main class="board">
@@ -22,12 +26,15 @@ view ThreadScreen(id: Int, before: Int? = none) at "/places/{id}" in Shell {
     <div class="stack">
       if @shown.room is some(room) {
         <Room room={room}/>
-      } else if @outages.is_empty() {
+      } else if @outages.is_empty() and @recoveries.is_empty() {
         <p class="alert success">
           <Icon name={icons.circle_check}/>"No outage touches this device."
         </p>
       } else {
         for outage in @outages if outage.id == id { <OutageCard outage={outage}/> }
+        for recovery in @recoveries if recovery.id == @first_recovery {
+          <RecoveryCard recovery={recovery}/>
+        }
       }
       if @me.is_technician {
         <TechnicianTools shown={@shown}/>
@@ -35,6 +42,9 @@ view ThreadScreen(id: Int, before: Int? = none) at "/places/{id}" in Shell {
       }
       if @shown.room is none {
         for outage in @outages if outage.id != id { <OutageCard outage={outage}/> }
+        for recovery in @recoveries if recovery.id != @first_recovery {
+          <RecoveryCard recovery={recovery}/>
+        }
       }
     </div>
     <div class="stack">
@@ -42,6 +52,7 @@ view ThreadScreen(id: Int, before: Int? = none) at "/places/{id}" in Shell {
         <Diagram board={@shown.branch} top={id}/>
       } else {
         for outage in @outages { <OutageCard outage={outage}/> }
+        for recovery in @recoveries { <RecoveryCard recovery={recovery}/> }
       }
       <Posts shown={@shown} is_first_page={before is none}/>
     </div>

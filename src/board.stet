@@ -4,6 +4,7 @@ part proofs/board
 import extra/text_order
 import server/backend { Now, User }
 import ./grouping
+import ./log { Position }
 import ./network { PlaceKind }
 import ./roles { Role }
 import ./situation { Situation, blamed_place }
@@ -50,6 +51,7 @@ pub data Recovery {
   report: Post,  // This is the working report that began it.
   rooms: List<Link>,
   news: Post?,
+  position: Position,  // "Stop waiting" sends this back.
 }
 
 pub data Board { tiles: List<Tile>, outages: List<Outage>, recoveries: List<Recovery> }
@@ -152,6 +154,7 @@ fn describe_recovery(
     report: timeline.post(db, recovery.began_by),
     rooms: rooms_of(db, tiles, recovery.complaints),
     news: timeline.latest_news(db, current.route(recovery.device), recovery.since),
+    position: log.end(db),
   }
 }
 

@@ -1,4 +1,5 @@
 // The log, which is all that anyone has reported or posted.
+import calls
 import server/backend { Tx }
 import ./state { Entry, Event, Note, State }
 
@@ -23,6 +24,16 @@ pub fn end(db: State) -> Position {
 pub spec fn is_in(db: State, position: Position) -> Bool {
   position.serial <= db.last_serial()
     and if db.log.row(position.serial) is some(entry) { entry.at <= position.at }
+}
+
+// Refuses a screen that had read entries which a restored backup has lost.
+pub fn check_is_in(db: State, seen: Position) {
+  claim succeeds == is_in(db, seen)
+
+  is_reused = db.log.get(seen.serial) is some(entry) and entry.at > seen.at
+  if seen.serial > db.last_serial() or is_reused {
+    fail calls.invalid("This screen doesn't match the board. Reload it, and try again.")
+  }
 }
 
 // Whether the entry that has this serial is one that a screen has read.

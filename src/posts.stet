@@ -63,11 +63,7 @@ export mutation repair(
   }
 
   _ = access.place(db, tx.role, place)
-  is_reused = db.log.get(seen.serial) is some(entry) and entry.at > seen.at
-  if seen.serial > db.last_serial() or is_reused {
-    fail calls.invalid("This screen doesn't match the board. Reload it, and try again.")
-  }
-
+  log.check_is_in(db, seen)
   repair_serial = log.add(edit db, tx, place, :repair(seen.serial), note)
   for serial in chosen {
     complaint = db.complaints.get(serial) else continue

@@ -1,6 +1,10 @@
 // A recovery keeps an outage together once one of its rooms works again. The others wait at the
 // device that was blamed, where that report would otherwise split them up.
+import calls
+import server/backend { Staff, Tx }
+import ./access
 import ./grouping { Outage }
+import ./log { Position }
 import ./state { State, Wait }
 import ./tree
 
@@ -12,6 +16,21 @@ pub fn start(edit db: State, outage: Outage, room: Int, report: Int) {
     if complaint.room == room { continue }
     db.waiting_rooms.put(complaint.room, Wait { device, began_by, joined_by: report })
   }
+}
+
+// `seen` is the end of the log when the recovery's card was drawn. A room that has waited since
+// then has had no new complaint, so the card showed all of its complaints.
+export mutation stop_waiting(_: Staff, edit db: State, edit tx: Tx, device: Int, seen: Position) {
+  _ = access.place(db, tx.role, device)
+  log.check_is_in(db, seen)
+  waiting = db.waiting_rooms.all_with_key(it => it.device, device).to_list()
+  shown = waiting.filter(((_, wait)) => wait.joined_by <= seen.serial)
+  if shown.is_empty() {
+    fail calls.invalid("Those rooms have already stopped waiting.")
+  }
+
+  _ = log.add(edit db, tx, device, :stop_waiting(seen.serial))
+  for (room, _) in shown { db.waiting_rooms.remove(room) }
 }
 
 // Frees the rooms that a move has taken out from below their recovery's device.

@@ -4,14 +4,15 @@ import server/scenarios { TestClient, kill, wait }
 import ./board { drawn, outages, with_status }
 import ./main { play }
 import ./network { move }
-import ./posts
-import ./posts { post_repair }
+import ./posts { back_up, post_repair, restore }
+import ./recovery
 import ./reports { on_card, say_down, say_working }
 import ./sample {
   all_rooms, art_studio, lab_a, sample_gym, biology, core_switch, first_floor, library,
   main_building, room_101, room_102, room_103, room_104, room_201, room_202, sample_school,
   science_wing, second_floor,
 }
+import ./thread { deeds }
 
 with scenarios
 
@@ -256,5 +257,71 @@ test "a room that may be affected says that its report won't start a recovery" w
     wait(5s)
     expect unreported.texts(css(".room-card .badge")) == ["No recent reports"]
     expect unreported.count(css(".limit")) == 0
+  })
+}
+
+// ## Stop waiting
+
+fn stop_call(client: TestClient) -> calls.ExportCall<()> {
+  card = copy client.send(Server.board.overview()).recoveries[0]
+  Server.recovery.stop_waiting(card.id, card.position)
+}
+
+test "only a technician can stop waiting, which groups the rooms again and says who did it"
+    with test_tabs {
+  play(() => {
+    (tom, ann, bo) = sample_school()
+    say_all_down(ann, [room_101, room_102, room_103, room_201, room_202])
+    say_working(bo, room_101)
+    move(tom, room_103, science_wing)
+    expect outages(tom)
+      == ["Science wing (1): Room 103", "Main building (waiting): Room 102, Room 201, Room 202"]
+
+    address: Text =
+      each("/", "/places/{main_building}", "/places/{core_switch}", "/places/{room_102}")
+    (anns, toms, call) = (ann.open_tab(address), tom.open_tab(address), stop_call(ann))
+    expect waiting(anns).size == 1 and not anns.is_visible("Stop waiting")
+    expect ann.send(call) fails e and e.kind is :forbidden
+    toms.click("Stop waiting")
+    expect outages(tom) == [
+      "Second floor (2): Room 201, Room 202",
+      "Room 102 (1): Room 102",
+      "Science wing (1): Room 103",
+    ]
+    expect tom.send(call) fails e and e.message == "Those rooms have already stopped waiting."
+    expect deeds(ann.open_tab("/places/{main_building}"))[..2]
+      == ["Tom stopped waiting at Main building", "Bo said Room 101 is working"]
+  })
+}
+
+test "a late Stop waiting leaves the rooms that joined, or started again, after it was pressed"
+    with test_tabs {
+  play(() => {
+    (tom, ann, bo) = sample_school()
+    say_all_down(ann, [room_101, room_102, room_103])
+    say_working(bo, room_101)
+    tab = tom.open_tab("/")
+    tab.set_network(:late_request(5s))
+    tab.click("Stop waiting")
+    say_all_down(ann, [room_101, room_104])
+    _ = say_down(ann, room_103)
+    say_working(bo, room_101)
+    wait(6s)
+    expect outages(tom) == ["Room 102 (1): Room 102", "First floor (waiting): Room 103, Room 104"]
+  })
+}
+
+test "after a restore, Stop waiting is refused from a card that had seen what was lost" {
+  play(() => {
+    (tom, ann, bo) = sample_school()
+    backup = back_up()
+    say_all_down(ann, [room_101, room_102])
+    say_working(bo, room_101)
+    call = stop_call(tom)
+    restore(backup)
+    say_all_down(ann, [room_101, room_103])
+    say_working(bo, room_101)
+    expect tom.send(call) fails e and e.message.contains("Reload it")
+    expect outages(tom) == ["First floor (waiting): Room 103"]
   })
 }

@@ -9,6 +9,7 @@ import ./history
 import ./network
 import ./people
 import ./posts
+import ./recovery
 import ./reports
 import ./reset
 import ./rooms
@@ -31,6 +32,7 @@ pub fn add(edit router: backend.Router) {
   network.add_routes(edit router)
   people.add_routes(edit router)
   posts.add_routes(edit router)
+  recovery.add_routes(edit router)
   reports.add_routes(edit router)
   reset.add_routes(edit router)
   rooms.add_routes(edit router)

@@ -46,7 +46,12 @@ pub fn log_only_grows(before: State, after: State) -> Bool {
 pub fn authors_are_allowed(before: State, after: State, user_id: Str, rank: Int) -> Bool {
   after.log.all_changes(before.log, (_, _, added) => {
     entry = added else return true
-    least: Role = if entry.event is :update | :repair(_) { :technician } else { :teacher }
+    least: Role = if entry.event is :update | :repair(_) | :stop_waiting(_) {
+      :technician
+    } else {
+      :teacher
+    }
+
     entry.author_id == user_id and rank >= least.rank()
   })
 }
@@ -88,7 +93,7 @@ fn may_close(entry: Entry, complaint: Complaint) -> Bool {
     :working => entry.place == complaint.room
     :down | :withdrawal => entry.place == complaint.room and entry.author_id == complaint.author_id
     :repair(_) => true  // The next two rules limit this.
-    :update => false
+    :update | :stop_waiting(_) => false
   }
 }
 

@@ -10,6 +10,7 @@ import ./posts { post_repair }
 import ./reports { on_card, say_down, say_working, teacher }
 import ./rooms
 import ./thread
+import ./recovery
 
 // Chooses among the rooms, devices or complaints that there are when its step is played.
 type Pick = Int where 0 <= it < 60
@@ -26,6 +27,7 @@ type Step =
   | arrive(press: Pick)
   | withdraw(complaint: Pick)
   | load_screen
+  | stop_waiting(card: Pick)  // This is pressed on a card from when the screen was loaded.
   | update(place: Pick)
   | repair(place: Pick, unticked: Pick?)
   | add_device(parent: Pick?)
@@ -60,6 +62,8 @@ type Model {
   began_by: Map<Int, Int> = Map(),  // the report that began each device's latest recovery
   held_up: List<Press> = [],
   screen: Int = 0,
+  cards: List<board.Recovery> = [],  // the recoveries on that screen
+  on_cards: List<Int> = [],          // the complaints on those that have been waiting ever since
 }
 
 fn Model.places(self) -> List<Int> {
@@ -142,7 +146,15 @@ fn Model.play_step(edit self, step: Step, tom: TestClient, ann: TestClient) -> (
       (if said.is_tom { tom } else { ann }).send(Server.reports.withdraw(said.serial))
       _ = @post(said.room)
     }
-    :load_screen => @screen = @log.size
+    :load_screen => {
+      @screen = @log.size
+      @cards = tom.send(Server.board.overview()).recoveries
+      @on_cards = @live.filter(it => it.waits_at is not none).map(it => it.serial)
+    }
+    :stop_waiting(choice) => {
+      card = copy @cards[try pick(List.filled_by(@cards.size, at => at), choice)]
+      @stop_waiting(tom, card)
+    }
     :update(choice) => {
       place = try pick(@places(), choice)
       tom.send(Server.posts.update(place, "On my way"))
@@ -167,6 +179,8 @@ fn Model.play_step(edit self, step: Step, tom: TestClient, ann: TestClient) -> (
     }
   }
 
+  waiting = @live.filter(it => it.waits_at is not none).map(it => it.serial)
+  @on_cards.retain(serial => waiting.has(serial))
   some(())
 }
 
@@ -194,6 +208,22 @@ fn Model.arrive(edit self, ann: TestClient, press: Press) {
     before = ann.send(Server.board.overview())
     ann.send(call)
     @accept_working(before, press.room)
+  }
+}
+
+fn Model.stop_waiting(edit self, tom: TestClient, card: board.Recovery) {
+  call = Server.recovery.stop_waiting(card.id, card.position)
+  freed = @waiting_at(card.id).map(it => it.serial).filter(serial => @on_cards.has(serial))
+  if freed.is_empty() {
+    expect tom.send(call) fails e
+      and e.kind == if @places().has(card.id) { :invalid } else { :not_found }
+    return
+  }
+
+  tom.send(call)
+  _ = @post(card.id)
+  for edit said in @live {
+    if freed.has(said.serial) { said.waits_at = none }
   }
 }
 
@@ -480,14 +510,15 @@ test "the board keeps them while outages come back room by room" with scenarios 
   var dice = random.new(each(1..=12))
   play_day(List.filled_by(100, _ => {
     (first, second) = (Pick(dice.below(60)), Pick(dice.below(60)))
-    match dice.below(24) {
+    match dice.below(28) {
       0..=10 => :down(first, dice.below(2) == 0)
       11..=14 => :come_back(first)
       15 => :withdraw(first)
-      16 => :load_screen
-      17 => :repair(first, second)
+      16 | 17 => :repair(first, second)
       18 | 19 => :add_room(first)
       20..=22 => :move(first, second)
+      23 | 24 => :load_screen
+      25 | 26 => :stop_waiting(first)
       else => :restart(dice.below(2) == 0)
     }
   }))

@@ -50,8 +50,15 @@ pub PlaceIndexes is store.Indexes<Int, Place> {
 
 pub type Note = Text where it.char_count() <= 1_000, "Keep it to 1,000 characters."
 
-// A repair has the log's last serial when the technician's screen was loaded.
-pub type Event = down | working | withdrawal | update | repair(seen_through: Int)
+// A repair has the log's last serial when the technician's screen was loaded, and "Stop waiting"
+// has the last when the recovery's card was drawn.
+pub type Event =
+  | down
+  | working
+  | withdrawal
+  | update
+  | repair(seen_through: Int)
+  | stop_waiting(seen_through: Int)
 
 // Something that was reported or posted about a place. Its key in the log is its serial, which
 // counts from 1, so a higher one is newer.

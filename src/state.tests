@@ -272,8 +272,8 @@ test "a working report has to mark its whole route" {
   expect broken_by("bo", :teacher, db => db.last_worked.put(core, 1)) is not none
 }
 
-test "only a technician posts an update or a repair" {
-  event: Event = each(:update, :repair(1))
+test "only a technician posts an update or a repair, or stops waiting" {
+  event: Event = each(:update, :repair(1), :stop_waiting(1))
   expect broken_by("tom", :technician, db => post(edit db, "tom", wing, event)) is none
   expect broken_by("ann", :teacher, db => post(edit db, "ann", wing, event))
     == "people post in their own name, and within their role"
@@ -289,4 +289,9 @@ test "a repair only closes a complaint that's below it, and older than its scree
     == "a repair never closes a complaint made after its screen was loaded"
   expect broken_by_closing(hall, :repair(1)) == "a repair only closes complaints below it"
   expect broken_by_closing(wing, :update) == "a complaint ends once, and for a proper reason"
+}
+
+test "Stop waiting closes no complaint" {
+  expect broken_by_closing(wing, :stop_waiting(1))
+    == "a complaint ends once, and for a proper reason"
 }

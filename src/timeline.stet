@@ -3,7 +3,7 @@ import ./account
 import ./board { Link }
 import ./state { State }
 
-pub type PostKind = down | still_down | working | withdrawal | update | repair
+pub type PostKind = down | still_down | working | withdrawal | update | repair | stop_waiting
 
 pub data Post {
   key serial: Int,
@@ -27,6 +27,7 @@ pub fn post(db: State, serial: Int) -> Post {
       :withdrawal => :withdrawal
       :update => :update
       :repair(_) => :repair
+      :stop_waiting(_) => :stop_waiting
     },
     place: board.link(db, entry.place),
     author: account.name_of(db, entry.author_id),

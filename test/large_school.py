@@ -51,6 +51,16 @@ def play():
     assert [(it["id"], len(it["rooms"])) for it in board["recoveries"]] == [(core, still_down)]
     assert len(timed("rooms/mine")) == WINGS * FLOORS * ROOMS
 
+    timed("thread/of", id=core, before=None)
+    was = call("network/branch", id=floors[0][0])["details"]
+    timed("network/update", id=floors[0][0], change={"was": was, "now": was | {"parent": core + 1}})
+    call("network/update", id=floors[0][0], change={"was": was | {"parent": core + 1}, "now": was})
+
+    # With a room working on each floor, every other room then has an outage to itself.
+    timed("recovery/stop_waiting", device=core, seen=board["recoveries"][0]["position"])
+    assert len(timed("board/overview")["outages"]) == still_down
+    assert len(timed("rooms/mine")) == WINGS * FLOORS * ROOMS
+
     thread = timed("thread/of", id=core, before=None)
     chosen = [complaint["serial"] for complaint in thread["complaints"]]
     closed = timed("posts/repair", place=core, seen=thread["position"], chosen=chosen, note="")

@@ -20,11 +20,11 @@ view BoardScreen() at "/" in Shell {
     <main class="board">
       // A technician has come to see what's broken, and a teacher to report on a room.
       <div class="stack">
-        if @me.is_technician { <Outages overview={@overview}/> }
+        if @me.is_technician { <Outages overview={@overview} is_technician={true}/> }
         <OwnRooms own={@own} tiles={@overview.tiles}/>
       </div>
       <div class="stack">
-        if not @me.is_technician { <Outages overview={@overview}/> }
+        if not @me.is_technician { <Outages overview={@overview} is_technician={false}/> }
         <section class="stack">
           <h2>"The network"</h2>
           <Diagram board={@overview}/>
@@ -48,7 +48,7 @@ fn headline(overview: Board) -> Text {
   "{outages}, {down.with_noun("room", "rooms")} down{to_check}"
 }
 
-view Outages(overview: Board) {
+view Outages(overview: Board, is_technician: Bool) {
   <section class="stack">
     <h1>{headline(overview)}</h1>
     if overview.outages.is_empty() and overview.recoveries.is_empty() {
@@ -56,7 +56,9 @@ view Outages(overview: Board) {
     } else {
       <div class="outages">
         for outage in overview.outages { <OutageCard outage={outage}/> }
-        for recovery in overview.recoveries { <RecoveryCard recovery={recovery}/> }
+        for recovery in overview.recoveries {
+          <RecoveryCard recovery={recovery} is_technician={is_technician}/>
+        }
       </div>
     }
   </section>

@@ -17,3 +17,6 @@ p { margin: 0 }
 /* Nothing is known to be broken here, so it has none of an outage's red. */
 .recovery { border-inline-start-color: var(--calm) }
 .recovery h3 :global(svg), .recovery .tally strong { color: var(--calm) }
+
+/* The heading's link covers the card, so this has to be above it. */
+.stop { position: relative; justify-self: start }

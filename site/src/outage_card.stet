@@ -2,6 +2,7 @@
 import icons { Icon }
 import locale
 import ../../src/board { Link, Outage, Recovery }
+import ../../src/recovery
 import ./ago { Ago }
 import ./layout { PlaceIcon }
 import ./posts { News }
@@ -29,7 +30,7 @@ pub view OutageCard(outage: Outage) {
   </article>
 }
 
-pub view RecoveryCard(recovery: Recovery) {
+pub view RecoveryCard(recovery: Recovery, is_technician: Bool) {
   live report = recovery.report
   live rooms = recovery.rooms.size.with_noun("room", "rooms")
 
@@ -52,6 +53,15 @@ pub view RecoveryCard(recovery: Recovery) {
       </li>
     </ul>
     if recovery.news is some(post) { <News post={post}/> }
+    if is_technician {
+      <button
+        class="small stop"
+        title="Count these rooms as down again, and work out what to blame"
+        on.click={await Server.recovery.stop_waiting(recovery.id, recovery.position)}
+      >
+        "Stop waiting"
+      </button>
+    }
   </article>
 }
 

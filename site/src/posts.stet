@@ -4,12 +4,13 @@ import widgets/relative_time { RelativeTime }
 import ../../src/timeline { Post, PostKind }
 
 table deed(kind: PostKind) -> (Str, Str) {
-  :down       => ("said ", " is down")
-  :still_down => ("said ", " is still down")
-  :working    => ("said ", " is working")
-  :withdrawal => ("withdrew a complaint about ", "")
-  :update     => ("posted an update on ", "")
-  :repair     => ("repaired ", "")
+  :down         => ("said ", " is down")
+  :still_down   => ("said ", " is still down")
+  :working      => ("said ", " is working")
+  :withdrawal   => ("withdrew a complaint about ", "")
+  :update       => ("posted an update on ", "")
+  :repair       => ("repaired ", "")
+  :stop_waiting => ("stopped waiting at ", "")
 }
 
 pub view Timeline(posts: List<Post>) {
@@ -67,5 +68,6 @@ view PostIcon(kind: PostKind) {
     :withdrawal => <Icon name={icons.undo_2}/>
     :update => <Icon name={icons.megaphone}/>
     :repair => <Icon name={icons.wrench}/>
+    :stop_waiting => <Icon name={icons.circle_stop}/>
   }
 }

@@ -33,7 +33,7 @@ view ThreadScreen(id: Int, before: Int? = none) at "/places/{id}" in Shell {
       } else {
         for outage in @outages if outage.id == id { <OutageCard outage={outage}/> }
         for recovery in @recoveries if recovery.id == @first_recovery {
-          <RecoveryCard recovery={recovery}/>
+          <RecoveryCard recovery={recovery} is_technician={@me.is_technician}/>
         }
       }
       if @me.is_technician {
@@ -43,7 +43,7 @@ view ThreadScreen(id: Int, before: Int? = none) at "/places/{id}" in Shell {
       if @shown.room is none {
         for outage in @outages if outage.id != id { <OutageCard outage={outage}/> }
         for recovery in @recoveries if recovery.id != @first_recovery {
-          <RecoveryCard recovery={recovery}/>
+          <RecoveryCard recovery={recovery} is_technician={@me.is_technician}/>
         }
       }
     </div>
@@ -52,7 +52,9 @@ view ThreadScreen(id: Int, before: Int? = none) at "/places/{id}" in Shell {
         <Diagram board={@shown.branch} top={id}/>
       } else {
         for outage in @outages { <OutageCard outage={outage}/> }
-        for recovery in @recoveries { <RecoveryCard recovery={recovery}/> }
+        for recovery in @recoveries {
+          <RecoveryCard recovery={recovery} is_technician={@me.is_technician}/>
+        }
       }
       <Posts shown={@shown} is_first_page={before is none}/>
     </div>

@@ -56,7 +56,7 @@ The network:
 - "Stop waiting" frees the rooms that have been waiting there since before the card was drawn, and the device's thread says who pressed it. A room that has stopped and started again since then goes on waiting. If it would free none, it's refused and nothing is posted.
 - A waiting room shows "Check again", even below a device that's blamed. A recovery makes nothing "Likely cause" or "May be affected". The headline counts it as an outage, and its rooms apart from those that are down.
 - A recovery's card is wherever an outage at its device would be, after the other outages. It gives the report that began it, its rooms, and the latest post on or above it since that report or its oldest complaint.
-- For each report that starts complaints waiting, each of their authors gets one mail, with a link to each of their own rooms among those. The report's sender gets none. Nor does anyone who's disabled or not let in, either then or when it's sent. While mail isn't set up, none is kept for later.
+- For each report that starts complaints waiting, each of their authors gets one mail, with a link to each of their own rooms among those. The report's sender gets none. Nor does anyone who's disabled or not let in, either then or when it's sent. While mail isn't set up, none is kept for later. A mail that the relay takes without confirming is sent again, under the same Message-ID.
 - A repair's screen counts as loaded when the technician opened it, or last pressed "Add to the list". A complaint that arrives by itself is shown, but their repair leaves it open. After Back, it's whatever the screen shows first, which may be as they left it.
 - A repair's list starts with a tick on each complaint below the device, unless the device has been ruled out for that complaint's outage. A waiting complaint always starts ticked, and is never marked "seems to have another cause". The technician can tick or untick any below it, and the repair is posted even if it closes none. "Tick all" and "Untick all" leave out those that came late.
 - Where the device has been ruled out for an outage, all of its complaints are marked "seems to have another cause" and start unticked, even a newer one that the device could explain alone.

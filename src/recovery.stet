@@ -5,17 +5,20 @@ import server/backend { Staff, Tx }
 import ./access
 import ./grouping { Outage }
 import ./log { Position }
+import ./recovery_mail
 import ./state { State, Wait }
 import ./tree
 
 // `report` says that `room` works, and `outage` is the one that the room was in until then.
-pub fn start(edit db: State, outage: Outage, room: Int, report: Int) {
+pub fn start(edit db: State, edit tx: Tx, outage: Outage, room: Int, report: Int) {
   device = outage.device?.last() else return
   began_by = db.recovery_report(device) else report
-  for complaint in outage.complaints {
-    if complaint.room == room { continue }
+  others = outage.complaints.filter(complaint => complaint.room != room)
+  for complaint in others {
     db.waiting_rooms.put(complaint.room, Wait { device, began_by, joined_by: report })
   }
+
+  recovery_mail.ask_authors(db, edit tx, room, others.map(complaint => complaint.serial))
 }
 
 // `seen` is the end of the log when the recovery's card was drawn. A room that has waited since

@@ -107,7 +107,7 @@ export mutation working(edit db: State, edit tx: Tx, room: Int, seen: List<Posit
     log.close_complaint(edit db, earlier, serial)
   }
 
-  if outage is some(ended) { recovery.start(edit db, ended, room, serial) }
+  if outage is some(ended) { recovery.start(edit db, edit tx, ended, room, serial) }
 }
 
 // This is for a complaint that was a mistake. Unlike a working report, it clears no device.

@@ -10,6 +10,7 @@ import ./network
 import ./people
 import ./posts
 import ./recovery
+import ./recovery_mail
 import ./reports
 import ./reset
 import ./rooms
@@ -41,6 +42,7 @@ pub fn add(edit router: backend.Router) {
   backend.add_sign_out(edit router, database)
   router.background(() => account_mail.send_codes(database))
   router.background(() => account_mail.send_links(database))
+  router.background(() => recovery_mail.send_requests())
 }
 
 // Says who sent each request.

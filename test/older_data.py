@@ -58,3 +58,13 @@ with serving(admin="new"):
 with serving(admin="new"):
     sign_in("ann")
     assert [rename(name) for name in ["tom", "TOM", "Ann", "tom"]] == [None, None, None, TAKEN]
+
+    rooms = {tile["name"]: tile["id"] for tile in call("board/overview")["tiles"]}
+    for name in ["Room 201", "Room 202"]:
+        call("reports/down", room=rooms[name], note="")
+
+    # Mail isn't set up here, and a report that would ask Ann to check again is still accepted.
+    sign_in("new")
+    card = call("thread/of", id=rooms["Room 201"], before=None)["room"]
+    call("reports/working", room=card["id"], seen=card["complaints"], note="")
+    assert [recovery["name"] for recovery in call("board/overview")["recoveries"]] == ["Second floor"]

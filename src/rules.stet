@@ -113,6 +113,48 @@ pub fn repairs_stay_in_their_branch(before: State, after: State) -> Bool {
   })
 }
 
+pub fn waiting_starts_properly(before: State, after: State) -> Bool {
+  after.waiting_rooms.all_changes(before.waiting_rooms, (room, _, added) => {
+    wait = added else return true
+    report = after.log.get(wait.joined_by) else return false
+    is_new_entry(before, after, wait.joined_by)
+      and report.event is :working
+      and report.place != room
+      and is_down_below(before, report.place, wait.device)
+      and is_down_below(before, room, wait.device)
+  })
+}
+
+fn is_down_below(db: State, room: Int, device: Int) -> Bool {
+  not db.waiting_rooms.has(room)
+    and not db.live_complaints_in(room).is_empty()
+    and tree.route_to(db, room).has(device)
+}
+
+pub fn down_reports_end_waiting(before: State, after: State) -> Bool {
+  after.log.all_changes(before.log, (_, _, added) => {
+    entry = added else return true
+    entry.event is not :down or not after.waiting_rooms.has(entry.place)
+  })
+}
+
+pub fn waiting_ends_properly(before: State, after: State) -> Bool {
+  after.waiting_rooms.all_changes(before.waiting_rooms, (room, was, kept) => {
+    wait = was else return true
+    if kept is not none or not may_wait(after, room, wait.device) { return true }
+    entry = after.log.get(after.last_serial()) else return false
+    is_new_entry(before, after, after.last_serial()) and match entry.event {
+      :down => entry.place == room
+      :stop_waiting(seen_through) => entry.place == wait.device and wait.joined_by <= seen_through
+      else => false
+    }
+  })
+}
+
+fn may_wait(db: State, room: Int, device: Int) -> Bool {
+  db.complaints.count_by(it => it.live, room) > 0 and tree.devices_above(db, room).has(device)
+}
+
 // The grouping only reads `last_worked`, so a report that was missing there would be ignored.
 pub fn working_reports_are_remembered(before: State, after: State) -> Bool {
   after.log.all_changes(before.log, (serial, _, added) => {
@@ -151,6 +193,23 @@ pub fn live_complaints_have_rooms(before: State, after: State) -> Bool {
   new_ones_do and after.places.all_changes(before.places, (id, _, _) => {
     is_room(after, id) or after.complaints.count_by(it => it.live, id) == 0
   })
+}
+
+pub fn waiting_rooms_may_wait(before: State, after: State) -> Bool {
+  after.waiting_rooms.all_changes(before.waiting_rooms, (room, _, _) => waits_rightly(after, room))
+    and after.complaints.all_changes(before.complaints, (_, was, _) => {
+      waits_rightly(after, was?.room else return true)
+    })
+    and after.places.all_changes(before.places, (id, was, changed) => {
+      was is none
+        or was?.parent == changed?.parent
+        or (tree.places_below(after, id) + [id]).all(room => waits_rightly(after, room))
+    })
+}
+
+fn waits_rightly(db: State, room: Int) -> Bool {
+  wait = db.waiting_rooms.get(room) else return true
+  may_wait(db, room, wait.device)
 }
 
 fn is_room(db: State, id: Int) -> Bool {

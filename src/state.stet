@@ -296,6 +296,23 @@ pub State is saved_state.Stored {
     )
     proved require kept_branches
 
+    kept_starts = tx.keeps_rule(
+      "a room only starts waiting when another below the device goes from down to working",
+      rules.waiting_starts_properly(before, after),
+    )
+    proved require kept_starts
+
+    kept_down_rooms = tx.keeps_rule(
+      "a room that's reported down stops waiting",
+      rules.down_reports_end_waiting(before, after),
+    )
+    proved require kept_down_rooms
+
+    tx.guard_rule(
+      "a room only stops waiting for a proper reason",
+      rules.waiting_ends_properly(before, after),
+    )
+
     kept_working = tx.keeps_rule(
       "a working report is remembered by every device that it went through",
       rules.working_reports_are_remembered(before, after),
@@ -313,10 +330,15 @@ pub State is saved_state.Stored {
   }
 
   fn invariants(before: State, after: State, edit checks: saved_state.Checks) {
-    checks.guard_rule("the network is a tree", tree.stays_a_tree(before, after))
+    is_tree = tree.stays_a_tree(before, after)
+    checks.guard_rule("the network is a tree", is_tree)
     checks.guard_rule(
       "a live complaint has a room",
       rules.live_complaints_have_rooms(before, after),
+    )
+    checks.guard_rule(
+      "a waiting room has a live complaint, and is below its device",
+      not is_tree or rules.waiting_rooms_may_wait(before, after),  // A loop would keep it walking.
     )
     checks.guard_rule("no mark is ahead of the log", rules.marks_are_in_the_log(before, after))
     proved require if before.is_valid() and checks.have_passed() { after.is_valid() }

@@ -295,3 +295,86 @@ test "Stop waiting closes no complaint" {
   expect broken_by_closing(wing, :stop_waiting(1))
     == "a complaint ends once, and for a proper reason"
 }
+
+// ## Recoveries
+
+// Bo has said that the hall is down too.
+fn down_school() -> State {
+  var school = small_school()
+  post(edit school, "bo", hall, :down)
+  school.complaints.insert(2, complaint_by("bo", hall))
+  school
+}
+
+fn hall_comes_back(edit db: State) {
+  hall_works(edit db)
+  db.complaints.put(2, Complaint { ..complaint_by("bo", hall), closed_by: 3 })
+}
+
+const at_core = Wait { device: core, began_by: 3, joined_by: 3 }
+
+// The hall has come back, and the lab is waiting at the core.
+fn recovering_school() -> State {
+  var school = down_school()
+  hall_comes_back(edit school)
+  school.waiting_rooms.put(lab, at_core)
+  school
+}
+
+test "a room only starts waiting when another below the device goes from down to working" {
+  rule = "a room only starts waiting when another below the device goes from down to working"
+  (room, wait) = each(
+    (lab, at_core),
+    (hall, at_core),
+    (lab, Wait { ..at_core, device: wing }),
+    (lab, Wait { ..at_core, joined_by: 2 }),
+  )
+  expect broken_after(down_school(), "bo", :teacher, db => {
+    hall_comes_back(edit db)
+    db.waiting_rooms.put(room, wait)
+  }) == if (room, wait) == (lab, at_core) { none } else { some(rule) }
+
+  // Here the hall had no complaint.
+  expect broken_by("bo", :teacher, db => {
+    hall_works(edit db)
+    db.waiting_rooms.put(lab, Wait { device: core, began_by: 2, joined_by: 2 })
+  }) == rule
+}
+
+test "a room that's reported down stops waiting" {
+  is_freed = each(true, false)
+  expect broken_after(recovering_school(), "bo", :teacher, db => {
+    post(edit db, "bo", lab, :down)
+    db.complaints.insert(4, complaint_by("bo", lab))
+    if is_freed { db.waiting_rooms.remove(lab) }
+  }) == if is_freed { none } else { some("a room that's reported down stops waiting") }
+}
+
+test "Stop waiting only frees a room at its device that its card had, and nothing else posted does" {
+  (place, event, is_allowed): (Int, Event?, Bool) = each(
+    (core, :stop_waiting(3), true),
+    (core, :stop_waiting(2), false),
+    (wing, :stop_waiting(3), false),
+    (core, :update, false),
+    (core, none, false),
+  )
+  expect broken_after(recovering_school(), "tom", :technician, db => {
+    if event is some(posted) { post(edit db, "tom", place, posted) }
+    db.waiting_rooms.remove(lab)
+  }) == if is_allowed { none } else { some("a room only stops waiting for a proper reason") }
+}
+
+test "a room can't go on waiting once its complaints have ended, or it has been moved away" {
+  (is_moved, is_freed) = (each(true, false), each(true, false))
+  rule = "a waiting room has a live complaint, and is below its device"
+  expect broken_after(recovering_school(), "ann", :technician, db => {
+    if is_moved {
+      change(edit db, wing, it => { it.parent = none })
+    } else {
+      post(edit db, "ann", lab, :withdrawal)
+      db.complaints.put(1, Complaint { ..complaint_by("ann", lab), closed_by: 4 })
+    }
+
+    if is_freed { db.waiting_rooms.remove(lab) }
+  }) == if is_freed { none } else { some(rule) }
+}

@@ -59,13 +59,20 @@ pub data Board { tiles: List<Tile>, outages: List<Outage>, recoveries: List<Reco
 export query overview(user: User, db: State, now: Now) -> Board {
   claim succeeds == (user.role >= Role.teacher.rank())
 
-  // Every live complaint's room is listed by exactly one outage.
-  claim if succeeds and db.is_valid() { has_each_complaint_once(db, result.outages) }
+  // Every live complaint's room is listed by exactly one outage or recovery.
+  claim if succeeds and db.is_valid() {
+    has_each_complaint_once(db, result.outages, result.recoveries)
+  }
 
-  // No outage lists a room without a complaint, blames a device that has worked since one, or
-  // blames a room when a device would do.
+  // No outage lists a room that's waiting or has no complaint, blames a device that has worked
+  // since one, or blames a room when a device would do.
   claim if succeeds {
     every outage in result.outages { is_fair(db, outage) }
+  }
+
+  // A recovery only lists rooms that have a complaint, and are waiting at its device.
+  claim if succeeds {
+    every recovery in result.recoveries { is_current(db, recovery) }
   }
 
   // Nothing is shown as working on a report from before an outage that was repaired above it.
@@ -77,7 +84,11 @@ export query overview(user: User, db: State, now: Now) -> Board {
 // The outage with the most rooms down comes first, and the older of two that are the same size.
 pub fn draw(db: State, current: Situation) -> Board {
   proved require current.follows_from(db)
-  claim if db.is_valid() { has_each_complaint_once(db, result.outages) }
+  claim if db.is_valid() {
+    has_each_complaint_once(db, result.outages, result.recoveries)
+  }
+
+  claim every recovery in result.recoveries { is_current(db, recovery) }
   claim every outage in result.outages { is_fair(db, outage) }
   claim shows_no_stale_report(db, result.tiles)
 
@@ -85,6 +96,7 @@ pub fn draw(db: State, current: Situation) -> Board {
   outages = current.outages.map(outage => describe(db, current, tiles, outage))
   proof cards_keep_the_rules(db, current.outages, tiles, outages)
   recoveries = current.recoveries.map(recovery => describe_recovery(db, current, tiles, recovery))
+  proof recovery_cards_keep_the_rules(db, current.recoveries, tiles, recoveries)
   Board {
     outages: outages.sorted_by(outage => (-outage.rooms_down.size, outage.since)),
     recoveries: recoveries.sorted_by(recovery => (-recovery.rooms.size, recovery.since)),
@@ -145,6 +157,8 @@ fn describe_recovery(
   tiles: [Tile],
   recovery: situation.Recovery,
 ) -> Recovery {
+  claim is_recovery_card_of(result, recovery, tiles) and result.position.serial == db.last_serial()
+
   place = db.place(recovery.device)
   Recovery {
     id: recovery.device,
@@ -183,9 +197,25 @@ pub spec fn lists(outage: Outage, room: Int) -> Bool {
   any down in outage.rooms_down { down.id == room }
 }
 
-pub spec fn has_each_complaint_once(db: State, outages: [Outage]) -> Bool {
+pub spec fn waits_for(recovery: Recovery, room: Int) -> Bool {
+  any waiting in recovery.rooms { waiting.id == room }
+}
+
+pub spec fn has_each_complaint_once(db: State, outages: [Outage], recoveries: [Recovery]) -> Bool {
   every serial: Int {
-    if db.live_room(serial) is some(room) { outages.count(outage => lists(outage, room)) == 1 }
+    if db.live_room(serial) is some(room) {
+      outages.count(outage => lists(outage, room))
+          + recoveries.count(recovery => waits_for(recovery, room))
+        == 1
+    }
+  }
+}
+
+// It also has the position that "Stop waiting" goes by.
+pub spec fn is_current(db: State, recovery: Recovery) -> Bool {
+  recovery.position.serial == db.last_serial() and every waiting in recovery.rooms {
+    db.waiting_rooms.row(waiting.id)?.device == recovery.id
+      and any serial: Int { db.live_room(serial) == waiting.id }
   }
 }
 
@@ -197,7 +227,7 @@ pub spec fn shows_no_stale_report(db: State, tiles: [Tile]) -> Bool {
 
 pub spec fn is_fair(db: State, outage: Outage) -> Bool {
   (every down in outage.rooms_down {
-    any serial: Int { db.live_room(serial) == down.id }
+    any serial: Int { db.down_room(serial) == down.id }
   })
     and (if lists(outage, outage.id) { situation.is_last_resort(db, outage.id) })
     and every serial: Int {

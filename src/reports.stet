@@ -87,6 +87,19 @@ export mutation working(edit db: State, edit tx: Tx, room: Int, seen: List<Posit
     }
   }
 
+  // It frees no other room, and only makes one wait at a device that could be blamed for them both.
+  claim if succeeds {
+    every other: Int {
+      db.waiting_rooms.row(other) == (old db).waiting_rooms.row(other)
+        or match db.waiting_rooms.row(other) {
+          none => other == room
+          some(wait) => other != room
+            and wait.joined_by == db.last_serial()
+            and were_down_together(old db, room, other, wait.device)
+        }
+    }
+  }
+
   access.check_room(db, tx.role, room)
   live = db.live_complaints_in(room)
   if live.any(it => not seen.has(log.position_of(db, it.0))) {
@@ -95,6 +108,7 @@ export mutation working(edit db: State, edit tx: Tx, room: Int, seen: List<Posit
 
   outage = situation.outage_of(db, room)  // before this report rules its device out
   serial = log.add(edit db, tx, room, :working, note)
+  if outage is some(ended) { recovery.start(edit db, edit tx, ended, room, serial) }
   for id in tree.route_to(db, room) { db.last_worked.put(id, serial) }
   for done, (earlier, _) in live {
     invariant every other: Int {
@@ -106,8 +120,6 @@ export mutation working(edit db: State, edit tx: Tx, room: Int, seen: List<Posit
 
     log.close_complaint(edit db, earlier, serial)
   }
-
-  if outage is some(ended) { recovery.start(edit db, edit tx, ended, room, serial) }
 }
 
 // This is for a complaint that was a mistake. Unlike a working report, it clears no device.
@@ -132,6 +144,14 @@ spec fn may_report(db: State, rank: Int, room: Int) -> Bool {
     and db.places.row(room) is some(place)
     and place.kind is :room
     and not place.is_removed
+}
+
+spec fn were_down_together(db: State, room: Int, other: Int, device: Int) -> Bool {
+  db.is_down_below(room, device) and db.is_down_below(other, device) and every serial: Int {
+    if db.live_room(serial) is some(own) and (own == room or own == other) {
+      situation.may_be_blamed(db, device, own, serial)
+    }
+  }
 }
 
 // A complaint that had already ended stays as it was.

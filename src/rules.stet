@@ -126,6 +126,8 @@ pub fn waiting_starts_properly(before: State, after: State) -> Bool {
 }
 
 fn is_down_below(db: State, room: Int, device: Int) -> Bool {
+  claim result == db.is_down_below(room, device)
+
   not db.waiting_rooms.has(room)
     and not db.live_complaints_in(room).is_empty()
     and tree.route_to(db, room).has(device)

@@ -5,7 +5,7 @@ part proofs/situation
 import ./access
 import ./grouping { Outage, WorkingReport }
 import ./roles { Role }
-import ./state { Place, State }
+import ./state { Complaint, Place, State }
 import ./tree
 
 pub type Status =
@@ -59,6 +59,11 @@ pub fn Situation.new(db: State, rank: Int, now: Moment) -> Situation {
 // Returns the outage that a room's complaints are in, unless it has none or they're waiting.
 pub fn outage_of(db: State, room: Int) -> Outage? {
   claim if result is some(outage) { is_sound(db, outage) and has_room(outage, room) }
+  claim if result is some(outage) {
+    every own: Int {
+      if has_room(outage, own) { db.is_down_below(own, blamed_place(outage)) }
+    }
+  }
 
   if db.waiting_rooms.has(room) or db.live_complaints_in(room).is_empty() { return none }
   copy blame(db, working_reports(db))
@@ -86,10 +91,15 @@ fn down_complaints(db: State) -> List<grouping.Complaint> {
 }
 
 fn with_route(db: State, serial: Int, room: Int) -> grouping.Complaint {
+  claim (result.serial, result.room) == (serial, room)
+  claim tree.leads_to(db.places, result.route + [room], room)
+
   grouping.Complaint { serial, room, route: tree.devices_above(db, room) }
 }
 
 fn recoveries(db: State) -> List<Recovery> {
+  claim are_the_recoveries(db, result)
+
   var found = List<Recovery>()
   for device in Set.of(db.waiting_rooms.all().values().map(wait => wait.device)) {
     found.push(recovery_at(db, device))
@@ -99,16 +109,45 @@ fn recoveries(db: State) -> List<Recovery> {
 }
 
 fn recovery_at(db: State, device: Int) -> Recovery {
+  claim result.device == device and has_its_rooms(db, result)
+
   began_by = db.recovery_report(device) else panic("a room is waiting there")
-  var complaints = List<grouping.Complaint>(), since = db.entry(began_by).at
-  for room in db.waiting_rooms.all_with_key(it => it.device, device).keys() {
-    for (serial, complaint) in db.live_complaints_in(room) {
-      complaints.push(with_route(db, serial, room))
-      since = min(since, complaint.since)
+  live = waiting_complaints(db, device)
+  complaints = live.map(((serial, complaint)) => with_route(db, serial, complaint.room))
+  oldest = live.map(it => it.1.since).min() else panic("a waiting room has a live complaint")
+  since = min(oldest, db.entry(began_by).at)
+  Recovery { device, began_by, since, complaints }
+}
+
+fn waiting_complaints(db: State, device: Int) -> List<(Int, Complaint)> {
+  claim every (serial, complaint) in result {
+    db.live_room(serial) == complaint.room
+      and db.waiting_rooms.row(complaint.room)?.device == device
+  }
+
+  claim every serial: Int {
+    if db.live_room(serial) is some(room) and db.waiting_rooms.row(room)?.device == device {
+      any it in result { it.0 == serial }
     }
   }
 
-  Recovery { device, began_by, since, complaints }
+  var found = List<(Int, Complaint)>()
+  rooms = db.waiting_rooms.all_with_key(it => it.device, device).keys()
+  for done, room in rooms {
+    invariant every (serial, complaint) in found {
+      db.live_room(serial) == complaint.room and rooms.has(complaint.room)
+    }
+
+    invariant every serial: Int {
+      if db.live_room(serial) is some(own) and rooms[..done].has(own) {
+        any it in found { it.0 == serial }
+      }
+    }
+
+    found.extend(db.live_complaints_in(room))
+  }
+
+  found
 }
 
 // This includes the places that have been removed, since their reports still count.
@@ -229,6 +268,7 @@ pub fn Situation.status(self, db: State, id: Int) -> Status {
 pub spec fn Situation.follows_from(self, db: State) -> Bool {
   (every id: Int { @places.has(id) == (db.places.row(id)?.is_removed == false) })
     and are_sound(db, @outages)
+    and are_the_recoveries(db, @recoveries)
     and every id, _ in @good_news { has_worked_since_repairs(db, id) }
 }
 
@@ -268,6 +308,33 @@ pub spec fn is_sound(db: State, outage: Outage) -> Bool {
 
 pub spec fn has_room(outage: Outage, room: Int) -> Bool {
   any complaint in outage.complaints { complaint.room == room }
+}
+
+// Each waiting room's device has one recovery.
+pub spec fn are_the_recoveries(db: State, recoveries: [Recovery]) -> Bool {
+  (every room: Int {
+    if db.waiting_rooms.row(room) is some(wait) {
+      recoveries.count(it => it.device == wait.device) == 1
+    }
+  }) and every recovery in recoveries { has_its_rooms(db, recovery) }
+}
+
+// It has just the rooms that are waiting at its device with a live complaint.
+pub spec fn has_its_rooms(db: State, recovery: Recovery) -> Bool {
+  (every complaint in recovery.complaints {
+    db.live_room(complaint.serial) == complaint.room
+      and db.waiting_rooms.row(complaint.room)?.device == recovery.device
+  })
+    and every serial: Int {
+      if db.live_room(serial) is some(room)
+          and db.waiting_rooms.row(room)?.device == recovery.device {
+        waits_for(recovery, room)
+      }
+    }
+}
+
+pub spec fn waits_for(recovery: Recovery, room: Int) -> Bool {
+  any complaint in recovery.complaints { complaint.room == room }
 }
 
 // A complaint may be blamed on its own room, or on a device above it that no newer report has gone

@@ -183,6 +183,10 @@ pub spec fn State.down_room(self, serial: Int) -> Int? {
   if @waiting_rooms.row(room) is none { room } else { none }
 }
 
+pub spec fn State.is_down_below(self, room: Int, device: Int) -> Bool {
+  tree.is_at_or_below(@places, room, device) and any serial: Int { @down_room(serial) == room }
+}
+
 // What `invariants` shows of all the saved rows, for the proofs that need it.
 pub spec fn State.is_valid(self) -> Bool {
   (every id: Int {

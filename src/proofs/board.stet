@@ -23,11 +23,17 @@ proof fn cards_keep_the_rules(
 
   require cards.size == outages.size
     and every i in 0..cards.size { is_card_of(cards[i], outages[i], tiles) }
-  claim if db.is_valid() { has_each_complaint_once(db, cards) }
+  claim every serial: Int {
+    if db.is_valid() and db.live_room(serial) is some(room) {
+      cards.count(card => lists(card, room))
+        == (if db.waiting_rooms.row(room) is none { 1 } else { 0 })
+    }
+  }
+
   claim every card in cards { is_fair(db, card) }
 
   prove every serial: Int {
-    if db.is_valid() and db.live_room(serial) is some(room) {
+    if db.is_valid() and db.down_room(serial) is some(room) {
       cards.count(card => lists(card, room)) == 1
     }
   }
@@ -35,6 +41,47 @@ proof fn cards_keep_the_rules(
   prove every i in 0..cards.size { is_fair(db, cards[i]) } by {
     prove every down in cards[i].rooms_down {
       lists(cards[i], down.id) and situation.has_room(outages[i], down.id)
+    }
+  }
+}
+
+spec fn is_recovery_card_of(card: Recovery, recovery: situation.Recovery, tiles: [Tile]) -> Bool {
+  card.id == recovery.device and every room: Int {
+    waits_for(card, room)
+      == (situation.waits_for(recovery, room) and any tile in tiles { tile.id == room })
+  }
+}
+
+proof fn recovery_cards_keep_the_rules(
+  db: State,
+  recoveries: [situation.Recovery],
+  tiles: [Tile],
+  cards: [Recovery],
+) {
+  require situation.are_the_recoveries(db, recoveries)
+  require every id: Int {
+    if db.places.row(id)?.is_removed == false {
+      any tile in tiles { tile.id == id }
+    }
+  }
+
+  require cards.size == recoveries.size and every i in 0..cards.size {
+    is_recovery_card_of(cards[i], recoveries[i], tiles)
+      and cards[i].position.serial == db.last_serial()
+  }
+
+  claim every serial: Int {
+    if db.is_valid() and db.live_room(serial) is some(room) {
+      cards.count(card => waits_for(card, room))
+        == (if db.waiting_rooms.row(room) is none { 0 } else { 1 })
+    }
+  }
+
+  claim every card in cards { is_current(db, card) }
+
+  prove every i in 0..cards.size { is_current(db, cards[i]) } by {
+    prove every waiting in cards[i].rooms {
+      waits_for(cards[i], waiting.id) and situation.waits_for(recoveries[i], waiting.id)
     }
   }
 }

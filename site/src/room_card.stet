@@ -24,7 +24,7 @@ pub view Room(room: RoomCard) {
     <p class="advice"><Advice room={room}/></p>
     if room.status is :at_risk {
       <p class="limit muted">
-        "Nobody has reported this room down, so saying that it works only narrows the fault down. "
+        "This room has no open complaint, so saying that it works only narrows the fault down. "
         "If the network is back, say so for a room that's down, and the others will be asked to "
         "check again."
       </p>

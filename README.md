@@ -2,6 +2,8 @@
 
 A school's network trouble board. Teachers say that a room is down or working, and the board gathers their complaints under the fewest and lowest switches that explain them. It marks those on a diagram, and says what ruled out the others and which rooms to check next. Technicians record the network, and post updates and repairs that every room below a device sees. [NOTES.md](NOTES.md) has the rules, and the open questions.
 
+When a room that was down works again, the rest of its device's outage stays together as a *recovery*. Those rooms show "Check again", their teachers get a mail, and the repair starts with them ticked. **Only a report from a room that's down starts one.** "It's working" from a room with no open complaint narrows the fault down instead, which can split the outage and asks nobody to look. So when the network is back, say so first for a room that was reported down.
+
 ## Starting it
 It needs Stet, and Node 22.15 or later.
 
@@ -18,13 +20,13 @@ The proofs are about calls that return, so they don't rule out a panic. They tak
 
 **The board that the server sends,** whatever has been saved (src/board.stet and src/situation.stet):
 - A device is only blamed for a complaint from a room below it, and never when a newer report shows a room working through it.
-- Each room with a live complaint is listed by exactly one outage, and no other room is listed. This rests on a live complaint's room being in the network, which is checked at each change.
+- Each room with a live complaint is listed by exactly one outage or recovery, and no other room is listed. A waiting room is in the recovery at its device, and nothing is blamed for it. This rests on a live complaint's room being in the network, which is checked at each change.
 - A room is only blamed for itself when it has a complaint that no device can explain.
 - No place is shown as working, there or on a room's card, on a report that's older than a complaint which was closed by a repair on it or above it.
 
 That the board blames the fewest and lowest devices is proved of the grouping, below, and only tested from there to the board. The rest of each card, such as its counts and its reasons, is only tested too. So is all else about a status, including that a place is ever shown as working. So are the rest of the room cards and the part of the board that a thread shows.
 
-**The grouping,** which is proved to be given the live complaints and the working reports that were saved (src/grouping.stet):
+**The grouping,** which is proved to be given the live complaints that aren't waiting, and the working reports that were saved (src/grouping.stet):
 - Every complaint is in exactly one outage, and all of a room's complaints are in the same one. A complaint that's below two outages is in the lower.
 - Each blamed device is the lowest that all of its outage's complaints go through. No smaller set of devices could explain the complaints that are blamed on devices.
 - The devices that an outage has ruled out are just those above its first complaint that have worked since. Any lower device on the way to one of its rooms explains that room's complaints. Turning that into a card's words and a repair's ticks is only tested.
@@ -43,13 +45,20 @@ That the page sends back the position at which it was loaded is only tested.
 
 That the page sends back the complaints that its card had at the press is only tested.
 
+**A recovery** (src/recovery.stet and src/reports.stet):
+- "It's working" only makes another room wait at a device that could be blamed for all of both rooms' complaints, and it frees no room but its own.
+- "Stop waiting" frees just the rooms that were waiting at its device by the position that was sent with it, and closes no complaint. A technician's is only refused if it would free none, or its place or position isn't there. A recovery's card has the log's last serial.
+
+That a report starts a recovery whenever it should, with just the rooms of the outage that the board showed, is only tested. So are the mail, and that the page sends back its card's position.
+
 **Every mutation,** including any that's added later (src/state.stet and src/rules.stet):
 - A repair only closes complaints that are below it, and no later than the position that's saved with it.
 - A report that a room is down opens a complaint, and nothing else does. That's never deleted or reopened, and only a repair, a working report from its room or its own author can close it.
+- A room that's down only starts waiting with a new report that another works, which was down below the same device. A report that a room is down ends its waiting.
 - A working report is remembered by every device that it went through. Nothing else marks a device as having worked, and no mark is taken back. Those two rest on no mark being ahead of the log, which is checked at each change.
 - Nothing that was posted is changed. People post only from their own account, once they've been let in, and choose only their own rooms.
 - Nobody who holds a name comes by one that someone else holds. The one exception is while nobody holds any, which is how older data keeps its shared names. That everyone who is let in or invited holds theirs is checked at each change.
-- Only technicians and admins post updates and repairs, or change the network or its notes.
+- Only technicians and admins post updates, repairs and "Stop waiting", or change the network or its notes.
 
 **Names** (src/names.stet):
 - A name that someone chooses, or is invited by, is refused as taken just when another person holds it and they don't. Someone who holds no name is never refused the one that they choose.
@@ -63,22 +72,23 @@ Which spellings count as the same name, the number that a newcomer gets, and who
 - Only an admin can use the call that sets a role, or invite anyone but a teacher (src/people.stet). That letting someone in makes them no more than a teacher is only tested.
 
 ## What's checked on every change
-The network stays a tree, a live complaint's room is in it, no device's mark is ahead of the log, a teacher can't rename someone else, and whoever has been let in or invited holds their name for as long as their account lasts. A change that breaks one of these isn't saved. The first three are also checked of all the rows when a build with new checks starts.
+The network stays a tree, a live complaint's room is in it, no device's mark is ahead of the log, a waiting room has a live complaint and is below its device, a room only stops waiting for one of the reasons in NOTES.md, a teacher can't rename someone else, and whoever has been let in or invited holds their name for as long as their account lasts. A change that breaks one of these isn't saved. The first four are also checked of all the rows when a build with new checks starts.
 
 ## What's only tested
 Everything else, including who may see an email address, the threads, which rooms see an update, and all of the page.
-- src/situation.tests holds the board and its statuses, the room cards, the threads and a repair's ticks to a plain model through random days. Those have reports, presses that are held up, withdrawals, repairs, restarts and power cuts, in a network with several top devices, whose places are added, moved and removed.
+- src/situation.tests holds the board and its statuses, the room cards, the threads and a repair's ticks to a plain model through random days. Those have reports, presses that are held up, recoveries, "Stop waiting" from old cards, withdrawals, repairs, restarts and power cuts, in a network with several top devices, whose places are added, moved and removed.
 - src/posts.tests checks a repair's list, and the position that's sent with it, through lost connections, restarts, Back, a change of role, a restored backup and a move to another place's screen. It also checks that the list outlasts signing in again.
 - src/reports.tests holds up "It's working" behind a complaint, a lost connection and a restored backup.
+- src/recovery.tests follows recoveries through the page, a race, a late "Stop waiting" and a restored backup. src/recovery_mail.tests checks who is mailed what, with a relay that's down or stalls.
 - src/names.tests holds everyone's name to a plain model through random changes to accounts, and checks that a stranger can't tell which names are held.
 - src/typing.tests checks that what's typed in a report, a post or a note stays until it's sent.
 - src/access.tests and src/handbook.tests try every route as each role, and look for leaks of an address or a note.
-- Other scenes cover stale screens, races and lost replies. test/large_school.py runs the built server with 1,200 rooms down, and test/older_data.py starts it on data from before names were held.
+- Other scenes cover stale screens, races and lost replies. test/large_school.py runs the built server with 1,200 rooms down and then waiting, and test/older_data.py starts it on data from before names were held, with no mail set up.
 
 ## Finding your way
-- src/ is the server. Start with state.stet for what's saved, grouping.stet for the idea, and access.stet for who may do what. Outages aren't saved: situation.stet works them out for each query. src/proofs/ has the lemmas.
-- site/ is the page, which starts in site/src/app.stet. It uses Stet's look, data_table, tree_view, combobox, dialog, menus, tabs, toasts and icons.
-- Some of Stet's parts were left out. The diagram doesn't use zoomable, since it rearranges itself to stay readable on a phone, or tree_view, which has one row for each room and no cables. The network's tree isn't `movable` or sortable, since it's in order of name and a slip of the mouse would change what's blamed. It needs no panes, since its two columns stack on a phone.
+- src/ is the server. Start with state.stet for what's saved, grouping.stet for the idea, and access.stet for who may do what. Outages aren't saved: situation.stet works them out for each query, and recovery.stet saves which rooms are waiting. src/proofs/ has the lemmas.
+- site/ is the page, which starts in site/src/app.stet. It uses Stet's look, data_table, tree_view, combobox, dialog, menus, tabs, toasts, relative_time and icons.
+- Some of Stet's parts were left out. The diagram doesn't use zoomable, since it rearranges itself to stay readable on a phone, or tree_view, which has one row for each room and no cables. The network's tree isn't `movable` or sortable, since it's in order of name and a slip of the mouse would change what's blamed. It needs no panes, since its two columns stack on a phone. An outage's card only uses relative_time after the first minute, for which that says "now" and not "just now".
 
 ## Putting it online
 Host it outside the network that it watches, so that teachers can reach it from their phones when that's down. Stet's pages are experimental.
@@ -86,6 +96,6 @@ Host it outside the network that it watches, so that teachers can reach it from 
 For a hosting service, run `stet release --verify --target x86_64-linux-gnu` and then `stet deploy docker`, which adds a Dockerfile and out/backup. Ship everything in out/, and give it these settings. `stet doc DEPLOY BACKUPS` has the rest.
 - HOST=0.0.0.0 serves other machines, and PORT is 8080 by default. HOSTS lists the names that people call it by, separated by commas, such as notes.example.com or a router's nas.lan or nas.fritz.box. The server refuses any other, apart from an address or a local name such as localhost.
 - STET_BEHIND_PROXY=https says that a proxy in front of it handles TLS. With no proxy, as on a local network, set it to `none`. Passwords and cookies then travel unencrypted.
-- DATA is the folder that it saves in, which has to be on a disk that lasts. After the first start, set DATA_THERE=1, so that it won't start empty if that disk is missing. Back it up with `out/backup --from FOLDER --to NEW_FOLDER`, and never with cp. Take a backup before upgrading from a release in which names could be shared, since that won't open the data afterward.
+- DATA is the folder that it saves in, which has to be on a disk that lasts. After the first start, set DATA_THERE=1, so that it won't start empty if that disk is missing. Back it up with `out/backup --from FOLDER --to NEW_FOLDER`, and never with cp. Take a backup before upgrading from a release that had no recoveries, since that won't open the data afterward.
 - ADMIN_EMAIL and ADMIN_PASSWORD add an admin, who is called Admin, or Admin 2 if that's taken. Use an address that's yours, since its mail can reset the password. If no admin can sign in, a new address adds another.
-- SMTP is the mail relay's HOST:PORT, and SMTP_LOGIN is user:password@HOST if it needs a login. MAIL_FROM is the sender's address, and SITE_URL is where a mail's links lead.
+- SMTP is the mail relay's HOST:PORT, and SMTP_LOGIN is user:password@HOST if it needs a login. MAIL_FROM is the sender's address, and SITE_URL is where a mail's links lead. Without those, recoveries still work, but nobody is mailed.

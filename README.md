@@ -54,7 +54,7 @@ That a report starts a recovery whenever it should, with just the rooms of the o
 **Every mutation,** including any that's added later (src/state.stet and src/rules.stet):
 - A repair only closes complaints that are below it, and no later than the position that's saved with it.
 - A report that a room is down opens a complaint, and nothing else does. That's never deleted or reopened, and only a repair, a working report from its room or its own author can close it.
-- A room that's down only starts waiting with a new report that another works, which was down below the same device. A report that a room is down ends its waiting.
+- A room only starts waiting with a new report that another works, when both were down below that device. A report that a room is down ends its waiting.
 - A working report is remembered by every device that it went through. Nothing else marks a device as having worked, and no mark is taken back. Those two rest on no mark being ahead of the log, which is checked at each change.
 - Nothing that was posted is changed. People post only from their own account, once they've been let in, and choose only their own rooms.
 - Nobody who holds a name comes by one that someone else holds. The one exception is while nobody holds any, which is how older data keeps its shared names. That everyone who is let in or invited holds theirs is checked at each change.

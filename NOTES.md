@@ -1,8 +1,7 @@
 # Notes
 
 ## Open questions
-- **Should a mail that's held up be dropped once its rooms have stopped waiting?** It isn't. If the relay is down, the mail is tried for three days, and arrives as it was written, even after a repair.
-- **During a recovery, should a room that never complained show "Working" on a report from before the outage?** It does, for what's left of that report's day, since a recovery makes nothing "May be affected". A repair above it then takes that away.
+- **Should "Mark repaired" also close the complaints that appeared on its card while the board was open?** It doesn't, since SPEC.md says that a repair never closes a complaint made after the screen was loaded. The card says how many will stay open, and has a button to include them. So a technician who keeps the board open all day needs two presses for each new outage.
 
 ## Rules that must always hold
 Who may do what:
@@ -10,6 +9,7 @@ Who may do what:
 - A teacher sees the board, the diagram and every thread. They say that any room is down or working, withdraw their own complaints, and choose their own rooms.
 - A technician also records the network, posts updates and repairs, stops a recovery's waiting, keeps notes on equipment, and lets teachers in, invites them or disables them.
 - An admin also gives out roles.
+- Only a technician or an admin can mark a card repaired.
 - Only technicians and admins see the notes on equipment, or anyone's email address.
 
 Names:
@@ -29,7 +29,8 @@ Recoveries:
 - A mail shows nobody else's address, and never holds up a report.
 
 Complaints:
-- A repair never closes a complaint made after the technician's screen was loaded.
+- A repair never closes a complaint made after the technician's screen was loaded. That includes "Mark repaired" on the board.
+- Marking one card repaired leaves every other card's complaints open.
 - "It's working" never closes a complaint that hadn't reached its sender's page when they pressed it.
 - A complaint ends in only four ways: a repair at or above its room, a newer report that its room works, its author withdrawing it, or its author replacing it with a newer one. It never comes back.
 - Teachers in every room below a device see its updates and repairs.
@@ -55,10 +56,15 @@ The network:
 - A complaint stops waiting when it ends. All of a room's stop when anyone says that it's down, even if they withdraw that, when a move takes it out from below the device, even if it's moved back, or by "Stop waiting".
 - "Stop waiting" frees the rooms that have been waiting there since before the card was drawn, and the device's thread says who pressed it. A room that has stopped and started again since then goes on waiting. If it would free none, it's refused and nothing is posted.
 - A waiting room shows "Check again", even below a device that's blamed. A recovery makes nothing "Likely cause" or "May be affected". The headline counts it as an outage, and its rooms apart from those that are down.
+- During a recovery, a room that never complained may show "Working" on a report from before the outage, for what's left of that report's day.
 - A recovery's card is wherever an outage at its device would be, after the other outages. It gives the report that began it, its rooms, and the latest post on or above it since that report or its oldest complaint.
 - For each report that starts complaints waiting, each of their authors gets one mail, with a link to each of their own rooms among those. The report's sender gets none. Nor does anyone who's disabled or not let in, either then or when it's sent. While mail isn't set up, none is kept for later. A mail that the relay takes without confirming is sent again, under the same Message-ID.
+- A mail that's held up is dropped if none of its rooms is waiting when it's next tried, even if they've only been reported down again. If any is, in whichever recovery, it goes as written.
 - A repair's screen counts as loaded when the technician opened it, or last pressed "Add to the list". A complaint that arrives by itself is shown, but their repair leaves it open. After Back, it's whatever the screen shows first, which may be as they left it.
-- A repair's list starts with a tick on each complaint below the device, unless the device has been ruled out for that complaint's outage. A waiting complaint always starts ticked, and is never marked "seems to have another cause". The technician can tick or untick any below it, and the repair is posted even if it closes none. "Tick all" and "Untick all" leave out those that came late.
+- Each card on the board has "Mark repaired", and no card on a place's screen does. It posts an ordinary repair on the card's device or room, with no note, and a toast says how many complaints that closed. A double press posts one.
+- A card's complaints are those that it showed at the press, even if a report regroups them while that's on its way. If they've all ended by then, the repair is still posted, and closes none.
+- The board counts as loaded when the technician opened it, as a repair's screen does. A card says how many of its complaints came later and will stay open, even a "Still down". "Include them" counts as loading that card again, and no other. While all of a card's complaints came later, its "Mark repaired" is disabled.
+- A repair's list is shown whole, however long it is. It starts with a tick on each complaint below the device, unless the device has been ruled out for that complaint's outage. A waiting complaint always starts ticked, and is never marked "seems to have another cause". The technician can tick or untick any below it, and the repair is posted even if it closes none. "Tick all" and "Untick all" leave out those that came late.
 - Where the device has been ruled out for an outage, all of its complaints are marked "seems to have another cause" and start unticked, even a newer one that the device could explain alone.
 - If a report rules a device out without starting a recovery before the technician opens its screen, every complaint of that outage starts unticked. If it comes afterward, the ticks stay, marked "seems to have another cause".
 - After a backup is restored, a repair or "Stop waiting" from a screen that had seen any of the lost posts is refused until that's reloaded.

@@ -262,7 +262,7 @@ test "a room that may be affected says that its report won't start a recovery" w
 
 // ## Stop waiting
 
-fn stop_call(client: TestClient) -> calls.ExportCall<()> {
+pub fn stop_call(client: TestClient) -> calls.ExportCall<()> {
   card = copy client.send(Server.board.overview()).recoveries[0]
   Server.recovery.stop_waiting(card.id, card.position)
 }

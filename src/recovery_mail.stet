@@ -56,8 +56,10 @@ pub fn send_requests() {
   })
 }
 
-// If this fails, it's called again later, by when they may have been disabled.
+// If this fails, it's called again later, by when their rooms may have stopped waiting, or they may
+// have been disabled.
 fn send(mailer: Mailer, site_url: Href, job: jobs.Job<Request>) {
+  if not has_waiting_room(database.state(), job.value) { return }
   author = database.members().get(job.value.author_id) else return
   if not may_be_asked(author) { return }
   address =
@@ -72,6 +74,10 @@ fn send(mailer: Mailer, site_url: Href, job: jobs.Job<Request>) {
   with mail.Transport = mailer.relay {
     jobs.require_sent(mail.try_send(job.idempotency_key, message))
   }
+}
+
+fn has_waiting_room(db: State, request: Request) -> Bool {
+  request.rooms.any(room => db.waiting_rooms.has(room.id))
 }
 
 fn request_text(site_url: Href, request: Request) -> Text {

@@ -5,7 +5,8 @@ import ./board { outages }
 import ./main { play }
 import ./network
 import ./people { id_of, invited }
-import ./recovery { say_all_down }
+import ./posts { post_repair }
+import ./recovery { say_all_down, stop_call }
 import ./reports { say_down, say_working }
 import ./sample {
   all_rooms, art_studio, biology, first_floor, lab_a, library, room_101, room_102, room_103,
@@ -142,6 +143,44 @@ test "a mail that's held up outlasts a restart, unless its author is shut out me
     start([])
     wait(15m)
     expect mails_to("bo", since) == [[room_103]] and mail_count(since) == 1
+  })
+}
+
+test "a mail that's held up is dropped once none of its own rooms is waiting" {
+  play(() => {
+    (tom, ann, bo) = sample_school()
+    set_peer("smtp", :down)
+    say_all_down(bo, [biology, lab_a])
+    say_working(tom, biology)  // Bo's other room goes on waiting.
+    serials = [room_101, room_102, room_103].map(room => say_down(ann, room))
+    say_working(bo, room_101)
+    wait(1m)
+    match each("repaired", "working", "still down", "stopped") {
+      "repaired" => _ = post_repair(tom, first_floor, serials[2], serials)
+      "working" => for room in [room_102, room_103] { say_working(bo, room) }
+      "still down" => say_all_down(ann, [room_102, room_103])
+      else => tom.send(stop_call(tom))
+    }
+
+    since = checkpoint()
+    set_peer("smtp", :ok)
+    wait(15m)
+    expect mails_to("bo", since) == [[lab_a]] and mail_count(since) == 1
+  })
+}
+
+test "a mail that's held up goes as written while any of its rooms is waiting" {
+  play(() => {
+    (_, ann, bo) = sample_school()
+    say_all_down(ann, [room_101, room_102, room_103])
+    set_peer("smtp", :down)
+    say_working(bo, room_101)
+    wait(1m)
+    say_working(bo, each(room_102, room_103))
+    since = checkpoint()
+    set_peer("smtp", :ok)
+    wait(15m)
+    expect mails_to("ann", since) == [[room_102, room_103]] and mail_count(since) == 1
   })
 }
 

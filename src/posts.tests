@@ -11,7 +11,9 @@ import ./people { invited }
 import ./posts
 import ./reports { say_down, say_working, teacher }
 import ./roles { Role }
-import ./sample { core_switch, first_floor, room_101, room_102, room_103, room_201, sample_school }
+import ./sample {
+  all_rooms, core_switch, first_floor, room_101, room_102, room_103, room_201, sample_school,
+}
 import ./thread { deeds }
 
 with scenarios
@@ -263,6 +265,23 @@ test "a repair starts with the complaints that it explains, and the technician d
     tab.click("Post the repair and close 2 complaints")
     expect outages(ann) == ["East (1): Gym"]
     expect tab.texts(css(".timeline small")) == ["Closed 2 complaints"]
+  })
+}
+
+test "a repair's list shows all of a whole school's complaints, on a phone and a wide screen"
+    with test_tabs {
+  play(() => {
+    (tom, ann, _) = sample_school()
+    for room in all_rooms(ann) { _ = say_down(ann, room) }
+    tab = tom.open_tab("/places/{core_switch}")
+    tab.resize(each(390, 1440), 800)
+    tab.click("Repair")
+    expect tab.is_visible("Post the repair and close 20 complaints")
+    (list, rows) =
+      (tab.bounding_box(css(".checklist")), tab.bounding_boxes(css(".checklist label")))
+    expect rows.size == 20
+    expect rows.all(row => list.y <= row.y and row.y + row.height <= list.y + list.height)
+    expect list.y + list.height <= tab.bounding_box("Tick all").y
   })
 }
 

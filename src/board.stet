@@ -35,6 +35,7 @@ pub data Outage {
   location: Text,
   since: Moment,
   complaint_count: Int,
+  complaints: List<Int>,  // "Mark repaired" sends these serials back.
   rooms_down: List<Link>,
   rooms_to_check: List<Link>,  // These are below the device, and have no live complaint.
   other_suspects: List<Link>,  // These are above it, and would explain the same complaints.
@@ -49,12 +50,18 @@ pub data Recovery {
   location: Text,
   since: Moment,
   report: Post,  // This is the working report that began it.
+  complaints: List<Int>,
   rooms: List<Link>,
   news: Post?,
   position: Position,  // "Stop waiting" sends this back.
 }
 
-pub data Board { tiles: List<Tile>, outages: List<Outage>, recoveries: List<Recovery> }
+pub data Board {
+  tiles: List<Tile>,
+  outages: List<Outage>,
+  recoveries: List<Recovery>,
+  position: Position,  // "Mark repaired" sends back the one that the board was loaded with.
+}
 
 export query overview(user: User, db: State, now: Now) -> Board {
   claim succeeds == (user.role >= Role.teacher.rank())
@@ -101,6 +108,7 @@ pub fn draw(db: State, current: Situation) -> Board {
     outages: outages.sorted_by(outage => (-outage.rooms_down.size, outage.since)),
     recoveries: recoveries.sorted_by(recovery => (-recovery.rooms.size, recovery.since)),
     tiles,
+    position: log.end(db),
   }
 }
 
@@ -141,6 +149,7 @@ fn describe(db: State, current: Situation, tiles: [Tile], outage: grouping.Outag
     location: place.location,
     since,
     complaint_count: outage.complaints.size,
+    complaints: outage.complaints.map(complaint => complaint.serial),
     rooms_down: rooms_of(db, tiles, outage.complaints),
     rooms_to_check: to_check.map(tile => link(db, tile.id)),
     other_suspects: current.route(id)[outage.cleared..]
@@ -166,6 +175,7 @@ fn describe_recovery(
     location: place.location,
     since: recovery.since,
     report: timeline.post(db, recovery.began_by),
+    complaints: recovery.complaints.map(complaint => complaint.serial),
     rooms: rooms_of(db, tiles, recovery.complaints),
     news: timeline.latest_news(db, current.route(recovery.device), recovery.since),
     position: log.end(db),

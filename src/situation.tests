@@ -27,7 +27,8 @@ type Step =
   | arrive(press: Pick)
   | withdraw(complaint: Pick)
   | load_screen
-  | stop_waiting(card: Pick)  // This is pressed on a card from when the screen was loaded.
+  | stop_waiting(card: Pick)   // This is pressed on a card from when the screen was loaded.
+  | mark_repaired(card: Pick)  // So is this.
   | update(place: Pick)
   | repair(place: Pick, unticked: Pick?)
   | add_device(parent: Pick?)
@@ -49,6 +50,7 @@ data Said {
 }
 
 data Mended { complaint: Said, place: Int }
+data Card { place: Int, complaints: List<Int> }
 data Press { room: Int, log_size: Int, card: List<Position> }
 
 type Model {
@@ -64,6 +66,7 @@ type Model {
   screen: Int = 0,
   cards: List<board.Recovery> = [],  // the recoveries on that screen
   on_cards: List<Int> = [],          // the complaints on those that have been waiting ever since
+  repairable: List<Card> = [],       // every card on that screen
 }
 
 fn Model.places(self) -> List<Int> {
@@ -148,12 +151,19 @@ fn Model.play_step(edit self, step: Step, tom: TestClient, ann: TestClient) -> (
     }
     :load_screen => {
       @screen = @log.size
-      @cards = tom.send(Server.board.overview()).recoveries
+      shown = tom.send(Server.board.overview())
+      @cards = shown.recoveries
+      @repairable = shown.outages.map(it => Card { place: it.id, complaints: it.complaints })
+        + shown.recoveries.map(it => Card { place: it.id, complaints: it.complaints })
       @on_cards = @live.filter(it => it.waits_at is not none).map(it => it.serial)
     }
     :stop_waiting(choice) => {
       card = copy @cards[try pick(List.filled_by(@cards.size, at => at), choice)]
       @stop_waiting(tom, card)
+    }
+    :mark_repaired(choice) => {
+      card = copy @repairable[try pick(List.filled_by(@repairable.size, at => at), choice)]
+      @mark_repaired(tom, card)
     }
     :update(choice) => {
       place = try pick(@places(), choice)
@@ -235,6 +245,28 @@ fn Model.repair(edit self, tom: TestClient, place: Int, unticked: Pick?) {
   chosen = List.filled_by(@log.size + 2, serial => serial).filter(serial => serial != spared)
   left =
     @live.filter(it => it.serial > @screen or it.serial == spared or not @route(it.room).has(place))
+  @close_all_but(left, tom, place, chosen)
+}
+
+// `check_board` has held the card's complaints to the model. Some may have ended or moved since.
+fn Model.mark_repaired(edit self, tom: TestClient, card: Card) {
+  if not @places().has(card.place) {
+    expect post_repair(tom, card.place, @screen, card.complaints) fails e and e.kind is :not_found
+    return
+  }
+
+  left =
+    @live.filter(it => not card.complaints.has(it.serial) or not @route(it.room).has(card.place))
+  @close_all_but(left, tom, card.place, card.complaints)
+}
+
+fn Model.close_all_but(
+  edit self,
+  left: List<Said>,
+  tom: TestClient,
+  place: Int,
+  chosen: List<Int>,
+) {
   expect post_repair(tom, place, @screen, chosen) == @live.size - left.size
   @repaired.extend(@live
     .filter(it => not left.has(it))
@@ -282,6 +314,7 @@ fn Model.blamed_above(self, shown: board.Board, id: Int) -> Int? {
 }
 
 fn Model.check_board(self, shown: board.Board) {
+  expect shown.position.serial == @log.size
   for complaint in @live {
     own = shown.outages.filter(outage => ids(outage.rooms_down).has(complaint.room))
     recoveries = shown.recoveries.filter(recovery => ids(recovery.rooms).has(complaint.room))
@@ -296,6 +329,7 @@ fn Model.check_board(self, shown: board.Board) {
   for recovery in shown.recoveries {
     own = @waiting_at(recovery.id)
     expect own.size > 0 and recovery.report.serial == @began_by.get(recovery.id)
+    expect recovery.complaints.sorted() == own.map(it => it.serial)
     expect ids(recovery.rooms) == @rooms().filter(room => own.any(it => it.room == room))
   }
 
@@ -337,6 +371,7 @@ fn Model.status(self, shown: board.Board, id: Int) -> board.Status {
 fn Model.check_outage(self, outage: board.Outage) {
   own = @complaints_in(outage)
   expect outage.complaint_count == own.size and own.size > 0
+  expect outage.complaints.sorted() == own.map(it => it.serial)
   expect ids(outage.rooms_down) == @rooms().filter(room => own.any(it => it.room == room))
   expect ids(outage.rooms_to_check)
     == @rooms().filter(room => @route(room).has(outage.id) and @live.all(it => it.room != room))
@@ -520,6 +555,24 @@ test "the board keeps them while outages come back room by room" with scenarios 
       23 | 24 => :load_screen
       25 | 26 => :stop_waiting(first)
       else => :restart(dice.below(2) == 0)
+    }
+  }))
+}
+
+// Working reports split the outages here, so that several cards are often below one device.
+test "the board keeps them while cards are marked repaired" with scenarios {
+  set_time_limit(5m)
+  var dice = random.new(each(1..=8))
+  play_day(List.filled_by(100, _ => {
+    (first, second) = (Pick(dice.below(60)), Pick(dice.below(60)))
+    match dice.below(24) {
+      0..=9 => :down(first, dice.below(2) == 0)
+      10 | 11 => :working(first)
+      12 | 13 => :come_back(first)
+      14 => :move(first, second)
+      15 => :remove(first)
+      16..=19 => :load_screen
+      else => :mark_repaired(first)
     }
   }))
 }

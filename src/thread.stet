@@ -51,6 +51,7 @@ export query of(user: User, db: State, now: Now, id: Int, before: Int?) -> Threa
       tiles: whole.tiles.filter(tile => tile.id == id or tile.above.has(id)),
       outages: whole.outages.filter(outage => related.has(outage.id)),
       recoveries: whole.recoveries.filter(recovery => related.has(recovery.id)),
+      position: whole.position,
     },
     place,
     complaints: live_complaints(db, current, id),

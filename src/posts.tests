@@ -299,7 +299,7 @@ fn checklist(tab: BrowserTab) -> List<Text> {
 
 // Returns the position that each repair was sent with. The page also leaves late complaints out of
 // those that it asks to close, so a wrong position wouldn't show on the board.
-fn positions_sent() -> List<Int> {
+pub fn positions_sent() -> List<Int> {
   stored_rows("log").filter_map(row => (try row.value.cut_text(`{"repair":`).1).cut('}').0.to_int())
 }
 

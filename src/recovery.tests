@@ -112,8 +112,8 @@ test "when two rooms come back as a third is reported down, that one only waits 
 
 // ## Through the page
 
-fn cards(tab: BrowserTab) -> List<Text> { tab.texts(css(".outage h3 a")) }
-fn headline(tab: BrowserTab) -> Text { tab.texts(css("h1")).join("") }
+pub fn cards(tab: BrowserTab) -> List<Text> { tab.texts(css(".outage h3 a")) }
+pub fn headline(tab: BrowserTab) -> Text { tab.texts(css("h1")).join("") }
 fn waiting(tab: BrowserTab) -> List<Text> { tab.texts(css(".recovery .waiting")) }
 
 test "a whole school that comes back stays one outage, until its repair" with test_tabs {

@@ -16,7 +16,7 @@ import ./sample {
 with scenarios
 
 // Returns the rooms that each mail to someone links to. Every link has to be a room's.
-fn mails_to(name: Str, since: Checkpoint) -> List<List<Int>> {
+pub fn mails_to(name: Str, since: Checkpoint) -> List<List<Int>> {
   wait(10s)
   since.outgoing_calls("MAIL {name}@example.com").map(sent => {
     links = sent.body.lines().filter(line => line.contains("://"))
@@ -26,7 +26,7 @@ fn mails_to(name: Str, since: Checkpoint) -> List<List<Int>> {
   })
 }
 
-fn mail_count(since: Checkpoint) -> Int {
+pub fn mail_count(since: Checkpoint) -> Int {
   wait(10s)
   since.outgoing_calls("MAIL ").size
 }

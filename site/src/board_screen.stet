@@ -2,16 +2,35 @@
 import icons { Icon }
 import ../../src/account
 import ../../src/board { Board }
+import ../../src/log { Position }
 import ../../src/rooms
 import ./diagram { Diagram }
 import ./layout { Shell }
 import ./outage_card { OutageCard, RecoveryCard }
 import ./own_rooms { OwnRooms }
+import ./technician_tools
+
+// The end of the log when the board was opened. As with a repair's list, this lasts until they go
+// to another screen, even if this one starts over.
+var held: Position? = none
+
+task forget_position {
+  restart on technician_tools.shown_path
+
+  @held = none
+}
 
 view BoardScreen() at "/" in Shell {
   live overview = await Server.board.overview()
   live own = await Server.rooms.mine()
   live me = await Server.account.me()
+  live loaded = @held else @overview.position
+
+  task hold_position {
+    run while @held is none
+
+    @held = @loaded
+  }
 
   <title>"{headline(@overview)} · One Thread"</title>
   if @overview.tiles.is_empty() {
@@ -20,7 +39,7 @@ view BoardScreen() at "/" in Shell {
     <main class="board">
       // A technician has come to see what's broken, and a teacher to report on a room.
       <div class="stack">
-        if @me.is_technician { <Outages overview={@overview} is_technician={true}/> }
+        if @me.is_technician { <Outages overview={@overview} is_technician={true} loaded={@loaded}/> }
         <OwnRooms own={@own} tiles={@overview.tiles}/>
       </div>
       <div class="stack">
@@ -48,16 +67,16 @@ fn headline(overview: Board) -> Text {
   "{outages}, {down.with_noun("room", "rooms")} down{to_check}"
 }
 
-view Outages(overview: Board, is_technician: Bool) {
+view Outages(overview: Board, is_technician: Bool, loaded: Position? = none) {
   <section class="stack">
     <h1>{headline(overview)}</h1>
     if overview.outages.is_empty() and overview.recoveries.is_empty() {
       <p class="alert success"><Icon name={icons.circle_check}/>"Nobody has an open complaint."</p>
     } else {
       <div class="outages">
-        for outage in overview.outages { <OutageCard outage={outage}/> }
+        for outage in overview.outages { <OutageCard outage={outage} loaded={loaded}/> }
         for recovery in overview.recoveries {
-          <RecoveryCard recovery={recovery} is_technician={is_technician}/>
+          <RecoveryCard recovery={recovery} is_technician={is_technician} loaded={loaded}/>
         }
       </div>
     }

@@ -19,4 +19,4 @@ p { margin: 0 }
 .recovery h3 :global(svg), .recovery .tally strong { color: var(--calm) }
 
 /* The heading's link covers the card, so this has to be above it. */
-.stop { position: relative; justify-self: start }
+footer { position: relative; display: flex; flex-wrap: wrap; gap: 0.75rem }

@@ -2,15 +2,18 @@
 import icons { Icon }
 import locale
 import ../../src/board { Link, Outage, Recovery }
+import ../../src/log { Position }
 import ../../src/recovery
 import ./ago { Ago }
 import ./layout { PlaceIcon }
+import ./mark_repaired { MarkRepaired }
 import ./posts { News }
 
 // More names than this are cut short, since the diagram has them all.
 const most_names = 6
 
-pub view OutageCard(outage: Outage) {
+// A card has "Mark repaired" if it's given `loaded`, as it is on a technician's board.
+pub view OutageCard(outage: Outage, loaded: Position? = none) {
   live complaints = outage.complaint_count.with_noun("complaint", "complaints")
   live rooms = outage.rooms_down.size.with_noun("room", "rooms")
 
@@ -27,10 +30,15 @@ pub view OutageCard(outage: Outage) {
     if outage.kind is :device { <p class="down">"Down: {names(outage.rooms_down)}"</p> }
     <Reasons outage={outage}/>
     if outage.news is some(post) { <News post={post}/> }
+    if loaded is some(position) {
+      <footer>
+        <MarkRepaired place={outage.id} complaints={outage.complaints} loaded={position}/>
+      </footer>
+    }
   </article>
 }
 
-pub view RecoveryCard(recovery: Recovery, is_technician: Bool) {
+pub view RecoveryCard(recovery: Recovery, is_technician: Bool, loaded: Position? = none) {
   live report = recovery.report
   live rooms = recovery.rooms.size.with_noun("room", "rooms")
 
@@ -54,13 +62,18 @@ pub view RecoveryCard(recovery: Recovery, is_technician: Bool) {
     </ul>
     if recovery.news is some(post) { <News post={post}/> }
     if is_technician {
-      <button
-        class="small stop"
-        title="Count these rooms as down again, and work out what to blame"
-        on.click={await Server.recovery.stop_waiting(recovery.id, recovery.position)}
-      >
-        "Stop waiting"
-      </button>
+      <footer>
+        <button
+          class="small"
+          title="Count these rooms as down again, and work out what to blame"
+          on.click={await Server.recovery.stop_waiting(recovery.id, recovery.position)}
+        >
+          "Stop waiting"
+        </button>
+        if loaded is some(position) {
+          <MarkRepaired place={recovery.id} complaints={recovery.complaints} loaded={position}/>
+        }
+      </footer>
     }
   </article>
 }

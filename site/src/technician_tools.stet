@@ -24,7 +24,7 @@ fn Checklist.catch_up(self, shown: Thread) -> Checklist {
 // This isn't a view's var, since a screen can start over without being opened again, as when the
 // connection returns after Back. It lasts until the technician goes to another screen.
 var held: Checklist? = none
-live shown_path = Text(router.shown_url().cut('#').0.cut('?').0)
+pub live shown_path = Text(router.shown_url().cut('#').0.cut('?').0)
 
 task forget_checklist {
   restart on @shown_path
@@ -96,15 +96,10 @@ view RepairForm(shown: Thread, checklist: Checklist, on.change: Checklist) {
     on.change(Checklist { ..checklist, ticked: wanted.map(it => it.serial) })
   }
 
-  fn post(note: Note) {
-    closed = await Server.posts.repair(shown.place.id, checklist.seen, @chosen, note)
-    toasts.show("The repair was posted, and closed {complaints(closed)}.", kind: :success)
-  }
-
   // allow(unchecked-edit): a repair is only ever added, and its one named field starts blank.
   <form
     on.submit={
-      await post(form)
+      await post_repair(shown.place.id, checklist.seen, @chosen, form)
       form.reset()
     }
   >
@@ -137,6 +132,11 @@ view RepairForm(shown: Thread, checklist: Checklist, on.change: Checklist) {
       <LateComplaints late={@late} on.add={on.change(checklist.catch_up(shown))}/>
     }
   </form>
+}
+
+pub fn post_repair(place: Int, seen: Position, chosen: List<Int>, note: Note) {
+  closed = await Server.posts.repair(place, seen, chosen, note)
+  toasts.show("The repair was posted, and closed {complaints(closed)}.", kind: :success)
 }
 
 view ComplaintWords(complaint: LiveComplaint) {

@@ -1,0 +1,174 @@
+// "Mark repaired", on the board's cards. It posts through `posts.repair`, as the form does.
+import test_tabs { BrowserTab, css, in_row }
+import server/scenarios { TestClient, checkpoint, set_peer, wait }
+import ./account { signed_in }
+import ./board { drawn, outages }
+import ./history
+import ./main { play }
+import ./posts { positions_sent }
+import ./recovery { cards, headline, say_all_down }
+import ./recovery_mail { mail_count, mails_to }
+import ./reports { say_down, say_working }
+import ./sample {
+  all_rooms, biology, core_switch, first_floor, library, room_101, room_102, room_103, room_104,
+  room_201, sample_school,
+}
+import ./thread { deeds }
+
+with scenarios, test_tabs
+
+fn button_on(card: Str) -> Text { in_row(card, "Mark repaired") }
+
+fn says_it_closed(tab: BrowserTab, complaints: Str) -> Bool {
+  tab.is_visible("The repair was posted, and closed {complaints}.")
+}
+
+// Returns each repair as who made it, where, and how many complaints it closed. The newest is
+// first.
+fn repairs(client: TestClient) -> List<Text> {
+  listed = client.send(Server.history.repairs()).repairs
+  expect listed.all(it => it.note == "")
+  listed.map(it => "{it.technician} on {it.place} ({it.complaints})")
+}
+
+test "a double press posts one repair like any other, and the technician stays on the board" {
+  play(() => {
+    (tom, ann, bo) = sample_school()
+    say_all_down(ann, [room_101, room_102])
+    _ = say_down(bo, room_101)
+    tab = tom.open_tab("/")
+    tab.double_click(button_on("First floor"))
+    expect tab.address() == "/" and headline(tab) == "No outages"
+    expect says_it_closed(tab, "3 complaints")
+    expect drawn(tab, :repaired) == ["Room 101", "Room 102"]
+
+    anns = ann.open_tab("/")
+    expect anns.texts(css(".room-card .badge")) == List.filled(2, "Repaired, not confirmed")
+    expect anns.texts(css(".room-card .news .note")) == List.filled(2, "Repaired.")
+    expect repairs(ann) == ["Tom on First floor (3)"]
+    expect deeds(ann.open_tab("/places/{room_103}")) == ["Tom repaired First floor"]
+  })
+}
+
+test "a double press posts one repair on a poor connection, and spares the card that moves up" {
+  play(() => {
+    (tom, ann, bo) = sample_school()
+    say_all_down(ann, [room_101, room_201])
+    say_working(bo, library)
+    tab = tom.open_tab("/")
+    tab.set_network(each(:ok, :late_request(5s), :lost_request(1), :lost_reply(1)))
+    tab.double_click(button_on("First floor"))
+    wait(45s)
+    expect repairs(tom) == ["Tom on First floor (1)"] and cards(tab) == ["Second floor"]
+  })
+}
+
+test "a teacher can't mark a card repaired, and an admin can" {
+  play(() => {
+    (_, ann, bo) = sample_school()
+    say_all_down(ann, [room_101, room_201])
+    say_working(bo, library)
+    anns = ann.open_tab("/")
+    expect cards(anns) == ["First floor", "Second floor"] and not anns.is_visible("Mark repaired")
+    shown = ann.send(Server.board.overview())
+    call = Server.posts.repair(first_floor, shown.position, shown.outages[0].complaints, "")
+    expect ann.send(call) fails e and e.kind is :forbidden
+
+    tab = signed_in("admin").open_tab("/")
+    tab.click(button_on("First floor"))
+    expect says_it_closed(tab, "1 complaint") and cards(tab) == ["Second floor"]
+    expect repairs(ann) == ["Admin on First floor (1)"]
+  })
+}
+
+test "a room's own outage outlasts a repair above it, and has its own button" {
+  play(() => {
+    (tom, ann, bo) = sample_school()
+    _ = say_down(ann, room_104)
+    say_working(bo, room_103)
+    say_all_down(ann, [room_201, biology])
+    tab = tom.open_tab("/")
+    tab.click(button_on("Core switch"))
+    expect says_it_closed(tab, "2 complaints")
+    expect cards(tab) == ["Room 104"] and tab.is_visible("Room 104: Down")
+
+    tab.click(button_on("Room 104"))
+    expect says_it_closed(tab, "1 complaint") and headline(tab) == "No outages"
+    expect repairs(tom) == ["Tom on Room 104 (1)", "Tom on Core switch (2)"]
+  })
+}
+
+test "a device's outage and its recovery are marked repaired apart" {
+  (card, closed, left) = each(
+    ("Core switch", "2 complaints", "1 outage, 1 room to check again"),
+    ("Checking again: Core switch", "1 complaint", "1 outage, 2 rooms down"),
+  )
+
+  play(() => {
+    (tom, ann, bo) = sample_school()
+    say_all_down(ann, [room_101, room_102, room_201, biology])
+    say_working(bo, room_101)
+    anns = ann.open_tab("/")
+    for room in ["Room 201", "Biology"] { anns.click("{room}: Still down") }
+    expect cards(anns).size == 2 and not anns.is_visible("Mark repaired")
+
+    tab = tom.open_tab("/")
+    tab.click(button_on(card))
+    expect says_it_closed(tab, closed) and headline(tab) == left
+  })
+}
+
+test "marking a recovery repaired drops the mail that was held up" {
+  play(() => {
+    (tom, ann, bo) = sample_school()
+    set_peer("smtp", :down)
+    say_all_down(ann, [room_101, room_102, room_103])
+    say_working(bo, room_101)
+    tab = tom.open_tab("/")
+    tab.click(button_on("Checking again: First floor"))
+    expect says_it_closed(tab, "2 complaints")
+
+    since = checkpoint()
+    set_peer("smtp", :ok)
+    wait(15m)
+    expect mail_count(since) == 0
+  })
+}
+
+test "no card on a place's own screen has the button" {
+  play(() => {
+    (tom, ann, bo) = sample_school()
+    say_all_down(ann, all_rooms(ann))
+    if each(false, true) { say_working(bo, room_101) }
+    for place in [core_switch, first_floor, room_102] {
+      tab = tom.open_tab("/places/{place}")
+      expect cards(tab).size == 1 and not tab.is_visible("Mark repaired")
+    }
+  })
+}
+
+// ## Complaints that come after the board was opened
+
+test "a complaint that appears on an open board stays out of its card's repair" {
+  play(() => {
+    (tom, ann, _) = sample_school()
+    say_all_down(ann, [room_101, room_102])
+    tab = tom.open_tab("/")
+    _ = say_down(ann, room_103)
+    wait(5s)
+    expect tab.is_visible("3 complaints from 3 rooms")
+    tab.click("Mark repaired")
+    expect says_it_closed(tab, "2 complaints") and positions_sent() == [2]
+    expect outages(tom) == ["First floor (1): Room 103"] and tab.is_disabled("Mark repaired")
+
+    // Opening the board again takes it in.
+    if each(true, false) {
+      tab.reload()
+    } else {
+      for link in ["Repairs", "Board"] { tab.click(link) }
+    }
+
+    tab.click("Mark repaired")
+    expect headline(tab) == "No outages" and positions_sent() == [2, 4]
+  })
+}

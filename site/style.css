@@ -42,6 +42,11 @@
 .place-heading nav a { color: inherit }
 .board .place-heading h1 { display: flex; align-items: center; gap: 0.5rem; font-size: 1.6rem; overflow-wrap: anywhere }
 
+/* Complaints that came after a screen was loaded, on a repair's form or on a card. */
+.late { display: grid; width: 100%; justify-items: start; gap: 0.5rem; padding: 0.75rem; border-radius: var(--radius); background: var(--warning-soft) }
+.late p { margin: 0; color: var(--warning); font-weight: 500 }
+.late ul { margin: 0; padding-inline-start: 1.1rem }
+
 td.wrapped { min-width: 14rem; white-space: normal; overflow-wrap: anywhere }
 
 .workbench { display: grid; grid-template-columns: minmax(0, 1fr) minmax(0, 1fr); gap: 1.5rem; align-items: start }

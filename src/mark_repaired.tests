@@ -1,14 +1,17 @@
 // "Mark repaired", on the board's cards. It posts through `posts.repair`, as the form does.
+import tasks
 import test_tabs { BrowserTab, css, in_row }
-import server/scenarios { TestClient, checkpoint, set_peer, wait }
+import server/scenarios { TestClient, checkpoint, kill, set_peer, start, wait }
 import ./account { signed_in }
 import ./board { drawn, outages }
 import ./history
 import ./main { play }
-import ./posts { positions_sent }
+import ./people { invited }
+import ./posts { back_up, positions_sent, restore }
 import ./recovery { cards, headline, say_all_down }
 import ./recovery_mail { mail_count, mails_to }
 import ./reports { say_down, say_working }
+import ./roles { Role }
 import ./sample {
   all_rooms, biology, core_switch, first_floor, library, room_101, room_102, room_103, room_104,
   room_201, sample_school,
@@ -149,6 +152,10 @@ test "no card on a place's own screen has the button" {
 
 // ## Complaints that come after the board was opened
 
+const stays_open = "came in after you opened the board, and will stay open."
+
+fn late_notices(tab: BrowserTab) -> List<Text> { tab.texts(css(".outage .late p")) }
+
 test "a complaint that appears on an open board stays out of its card's repair" {
   play(() => {
     (tom, ann, _) = sample_school()
@@ -157,6 +164,7 @@ test "a complaint that appears on an open board stays out of its card's repair" 
     _ = say_down(ann, room_103)
     wait(5s)
     expect tab.is_visible("3 complaints from 3 rooms")
+    expect late_notices(tab) == ["1 complaint {stays_open}"]
     tab.click("Mark repaired")
     expect says_it_closed(tab, "2 complaints") and positions_sent() == [2]
     expect outages(tom) == ["First floor (1): Room 103"] and tab.is_disabled("Mark repaired")
@@ -171,4 +179,123 @@ test "a complaint that appears on an open board stays out of its card's repair" 
     tab.click("Mark repaired")
     expect headline(tab) == "No outages" and positions_sent() == [2, 4]
   })
+}
+
+test "including a card's late complaints takes in no other card's, and none that come later" {
+  play(() => {
+    (tom, ann, bo) = sample_school()
+    tab = tom.open_tab("/")
+    say_all_down(ann, [room_101, room_102, room_201])
+    say_working(bo, library)
+    wait(5s)
+    expect late_notices(tab) == ["2 complaints {stays_open}", "1 complaint {stays_open}"]
+    expect cards(tab).all(card => tab.is_disabled(button_on(card)))
+
+    tab.click("Include them")
+    expect late_notices(tab) == ["1 complaint {stays_open}"]
+    expect tab.is_disabled(button_on("Second floor"))
+    _ = say_down(ann, room_102)  // This is a "Still down".
+    wait(5s)
+    tab.click(button_on("First floor"))
+    expect says_it_closed(tab, "1 complaint") and positions_sent() == [4]
+    expect outages(tom).sorted() == ["First floor (1): Room 102", "Second floor (1): Room 201"]
+  })
+}
+
+test "a late complaint stays out of a recovery's repair too" {
+  play(() => {
+    (tom, ann, bo) = sample_school()
+    say_all_down(ann, [room_101, room_102])
+    tab = tom.open_tab("/")
+    _ = say_down(ann, room_103)
+    say_working(bo, room_101)
+    wait(5s)
+    expect late_notices(tab) == ["1 complaint {stays_open}"]
+    tab.click("Mark repaired")
+    expect outages(tom) == ["First floor (waiting): Room 103"]
+    tab.click("Include it")
+    tab.click("Mark repaired")
+    expect headline(tab) == "No outages"
+  })
+}
+
+test "whatever happens to an open board, it closes nothing newer than it" {
+  play(() => {
+    ((_, ann, _), (tia, tia_id)) = (sample_school(), invited("Tia", :technician))
+    _ = say_down(ann, room_101)
+    tab = tia.open_tab("/")
+    match each("offline", "hidden", "restart", "demoted", "back") {
+      "offline" => tab.set_network(:offline)
+      "hidden" => tab.hide()
+      "restart" => {
+        kill()
+        start([])
+      }
+      "demoted" => signed_in("admin").send(Server.people.set_role(tia_id, Role.teacher))
+      else => {
+        tab.click("Repairs")
+        tab.set_network(:offline)
+        tab.back()
+      }
+    }
+
+    _ = say_down(ann, room_102)
+    wait(2m)
+    signed_in("admin").send(Server.people.set_role(tia_id, Role.technician))
+    tab.set_network(:ok)
+    tab.show()
+    wait(40s)
+    expect late_notices(tab) == ["1 complaint {stays_open}"]
+    tab.click("Mark repaired")
+    expect outages(ann) == ["First floor (1): Room 102"] and positions_sent() == [1]
+  })
+}
+
+test "a press that's overtaken closes just what its card showed, wherever that has gone" {
+  play(() => {
+    (tom, ann, bo) = sample_school()
+    say_all_down(ann, [room_101, room_102, room_103])
+    tab = tom.open_tab("/")
+    tab.set_network(:late_request(5s))
+    tab.click("Mark repaired")
+    say_all_down(ann, [room_103, room_201])
+    is_recovery = each(false, true)
+    if is_recovery { say_working(bo, room_201) }
+    wait(10s)
+    expect repairs(tom) == ["Tom on First floor (2)"]
+    left = if is_recovery { "(waiting): Room 103" } else { "(2): Room 103, Room 201" }
+    expect outages(tom) == ["Main building {left}"]
+  })
+}
+
+test "after a restore, a board that had seen what was lost can't mark a card repaired" {
+  play(() => {
+    (tom, ann, _) = sample_school()
+    backup = back_up()
+    lost = say_down(ann, room_101)
+    tab = tom.open_tab("/")
+    restore(backup)
+    expect say_down(ann, room_102) == lost
+    wait(40s)
+    tab.click("Mark repaired")
+    expect tab.is_visible("This screen doesn't match the board. Reload it, and try again.")
+    expect outages(tom) == ["First floor (1): Room 102"]
+  })
+}
+
+test "when two technicians mark one card as a complaint comes, only that card's are closed, once" {
+  play(() => simulate(only: [], () => {
+    ((tom, ann, bo), admin) = (sample_school(), signed_in("admin"))
+    _ = say_down(ann, room_104)
+    say_working(bo, room_103)
+    say_all_down(ann, [room_201, biology])
+    shown = tom.send(Server.board.overview())
+    call = Server.posts.repair(core_switch, shown.position, shown.outages[0].complaints, "")
+    results = tasks.map_index(3, i => {
+      if i == 2 { say_down(bo, room_201) } else { [copy tom, copy admin][i].send(call) }
+    })
+
+    expect results[..2].sorted() == [0, 2]
+    expect outages(tom) == ["Room 104 (1): Room 104", "Second floor (1): Room 201"]
+  }))
 }

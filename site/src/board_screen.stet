@@ -6,6 +6,7 @@ import ../../src/log { Position }
 import ../../src/rooms
 import ./diagram { Diagram }
 import ./layout { Shell }
+import ./mark_repaired { Positions }
 import ./outage_card { OutageCard, RecoveryCard }
 import ./own_rooms { OwnRooms }
 import ./technician_tools
@@ -24,12 +25,12 @@ view BoardScreen() at "/" in Shell {
   live overview = await Server.board.overview()
   live own = await Server.rooms.mine()
   live me = await Server.account.me()
-  live loaded = @held else @overview.position
+  live positions = Positions { loaded: @held else @overview.position, drawn: @overview.position }
 
   task hold_position {
     run while @held is none
 
-    @held = @loaded
+    @held = @positions.loaded
   }
 
   <title>"{headline(@overview)} · One Thread"</title>
@@ -39,7 +40,7 @@ view BoardScreen() at "/" in Shell {
     <main class="board">
       // A technician has come to see what's broken, and a teacher to report on a room.
       <div class="stack">
-        if @me.is_technician { <Outages overview={@overview} is_technician={true} loaded={@loaded}/> }
+        if @me.is_technician { <Outages overview={@overview} is_technician={true} positions={@positions}/> }
         <OwnRooms own={@own} tiles={@overview.tiles}/>
       </div>
       <div class="stack">
@@ -67,16 +68,16 @@ fn headline(overview: Board) -> Text {
   "{outages}, {down.with_noun("room", "rooms")} down{to_check}"
 }
 
-view Outages(overview: Board, is_technician: Bool, loaded: Position? = none) {
+view Outages(overview: Board, is_technician: Bool, positions: Positions? = none) {
   <section class="stack">
     <h1>{headline(overview)}</h1>
     if overview.outages.is_empty() and overview.recoveries.is_empty() {
       <p class="alert success"><Icon name={icons.circle_check}/>"Nobody has an open complaint."</p>
     } else {
       <div class="outages">
-        for outage in overview.outages { <OutageCard outage={outage} loaded={loaded}/> }
+        for outage in overview.outages { <OutageCard outage={outage} positions={positions}/> }
         for recovery in overview.recoveries {
-          <RecoveryCard recovery={recovery} is_technician={is_technician} loaded={loaded}/>
+          <RecoveryCard recovery={recovery} is_technician={is_technician} positions={positions}/>
         }
       </div>
     }

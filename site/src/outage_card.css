@@ -19,4 +19,4 @@ p { margin: 0 }
 .recovery h3 :global(svg), .recovery .tally strong { color: var(--calm) }
 
 /* The heading's link covers the card, so this has to be above it. */
-footer { position: relative; display: flex; flex-wrap: wrap; gap: 0.75rem }
+footer { position: relative; gap: 0.75rem; margin: 0.25rem 0 0 }

@@ -2,18 +2,17 @@
 import icons { Icon }
 import locale
 import ../../src/board { Link, Outage, Recovery }
-import ../../src/log { Position }
 import ../../src/recovery
 import ./ago { Ago }
 import ./layout { PlaceIcon }
-import ./mark_repaired { MarkRepaired }
+import ./mark_repaired { MarkRepaired, Positions }
 import ./posts { News }
 
 // More names than this are cut short, since the diagram has them all.
 const most_names = 6
 
-// A card has "Mark repaired" if it's given `loaded`, as it is on a technician's board.
-pub view OutageCard(outage: Outage, loaded: Position? = none) {
+// A card has "Mark repaired" if it's given `positions`, as it is on a technician's board.
+pub view OutageCard(outage: Outage, positions: Positions? = none) {
   live complaints = outage.complaint_count.with_noun("complaint", "complaints")
   live rooms = outage.rooms_down.size.with_noun("room", "rooms")
 
@@ -30,15 +29,15 @@ pub view OutageCard(outage: Outage, loaded: Position? = none) {
     if outage.kind is :device { <p class="down">"Down: {names(outage.rooms_down)}"</p> }
     <Reasons outage={outage}/>
     if outage.news is some(post) { <News post={post}/> }
-    if loaded is some(position) {
+    if positions is some(it) {
       <footer>
-        <MarkRepaired place={outage.id} complaints={outage.complaints} loaded={position}/>
+        <MarkRepaired place={outage.id} complaints={outage.complaints} positions={it}/>
       </footer>
     }
   </article>
 }
 
-pub view RecoveryCard(recovery: Recovery, is_technician: Bool, loaded: Position? = none) {
+pub view RecoveryCard(recovery: Recovery, is_technician: Bool, positions: Positions? = none) {
   live report = recovery.report
   live rooms = recovery.rooms.size.with_noun("room", "rooms")
 
@@ -70,8 +69,8 @@ pub view RecoveryCard(recovery: Recovery, is_technician: Bool, loaded: Position?
         >
           "Stop waiting"
         </button>
-        if loaded is some(position) {
-          <MarkRepaired place={recovery.id} complaints={recovery.complaints} loaded={position}/>
+        if positions is some(it) {
+          <MarkRepaired place={recovery.id} complaints={recovery.complaints} positions={it}/>
         }
       </footer>
     }

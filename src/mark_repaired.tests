@@ -20,6 +20,8 @@ import ./thread { deeds }
 
 with scenarios, test_tabs
 
+const pause = 1500ms  // before the buttons can be pressed again
+
 fn button_on(card: Str) -> Text { in_row(card, "Mark repaired") }
 
 fn says_it_closed(tab: BrowserTab, complaints: Str) -> Bool {
@@ -66,6 +68,34 @@ test "a double press posts one repair on a poor connection, and spares the card 
   })
 }
 
+// The page's own guard misses a slow second tap, and two clicks that the browser counts apart.
+test "a second press in the same spot doesn't mark the card that has moved there" {
+  (is_finger, gap) = (each(true, false), each(100ms, 700ms))
+  play(() => {
+    (tom, ann, bo) = sample_school()
+    say_all_down(ann, [room_101, room_201])
+    say_working(bo, library)
+    tab = tom.open_tab("/")
+    tab.resize(390, 800)
+    spot = tab.bounding_box(button_on("First floor"))
+    for _ in 0..2 {
+      if is_finger {
+        tab.finger_down(css(".shell"), spot.x + 20.0, spot.y + 10.0)
+        tab.finger_up()
+      } else {
+        tab.point_at(css(".shell"), spot.x + 20.0, spot.y + 10.0)
+        tab.pointer_down()
+        tab.pointer_up()
+      }
+
+      wait(gap)
+    }
+
+    expect tab.address() == "/" and repairs(tom) == ["Tom on First floor (1)"]
+    expect tab.bounding_box(button_on("Second floor")).overlaps(spot)
+  })
+}
+
 test "a teacher can't mark a card repaired, and an admin can" {
   play(() => {
     (_, ann, bo) = sample_school()
@@ -95,6 +125,7 @@ test "a room's own outage outlasts a repair above it, and has its own button" {
     expect says_it_closed(tab, "2 complaints")
     expect cards(tab) == ["Room 104"] and tab.is_visible("Room 104: Down")
 
+    wait(pause)
     tab.click(button_on("Room 104"))
     expect says_it_closed(tab, "1 complaint") and headline(tab) == "No outages"
     expect repairs(tom) == ["Tom on Room 104 (1)", "Tom on Core switch (2)"]
@@ -167,6 +198,7 @@ test "a complaint that appears on an open board stays out of its card's repair" 
     expect late_notices(tab) == ["1 complaint {stays_open}"]
     tab.click("Mark repaired")
     expect says_it_closed(tab, "2 complaints") and positions_sent() == [2]
+    wait(pause)
     expect outages(tom) == ["First floor (1): Room 103"] and tab.is_disabled("Mark repaired")
 
     // Opening the board again takes it in.
@@ -213,6 +245,7 @@ test "a late complaint stays out of a recovery's repair too" {
     expect late_notices(tab) == ["1 complaint {stays_open}"]
     tab.click("Mark repaired")
     expect outages(tom) == ["First floor (waiting): Room 103"]
+    wait(pause)
     tab.click("Include it")
     tab.click("Mark repaired")
     expect headline(tab) == "No outages"

@@ -6,6 +6,14 @@ import ./technician_tools { post_repair }
 // The end of the log when the board was opened, and as it's drawn now.
 pub data Positions { loaded: Position, drawn: Position }
 
+// When a card goes, the next one's button may move under the finger that pressed. So they all rest
+// for a moment, or a slow double press would close that card's complaints too.
+action rest_buttons() {
+  restart if running
+
+  await sleep(1500ms)
+}
+
 // The card keeps up with the server, so it may have complaints from after the board was opened. A
 // repair leaves those open until the technician includes them.
 pub view MarkRepaired(place: Int, complaints: List<Int>, positions: Positions) {
@@ -16,8 +24,11 @@ pub view MarkRepaired(place: Int, complaints: List<Int>, positions: Positions) {
 
   <button
     class="small"
-    disabled={@chosen.is_empty()}
-    on.click={await post_repair(place, @seen, @chosen, "")}
+    disabled={@chosen.is_empty() or rest_buttons.running}
+    on.click={
+      await post_repair(place, @seen, @chosen, "")
+      rest_buttons()
+    }
   >
     <Icon name={icons.wrench}/>
     "Mark repaired"

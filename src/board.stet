@@ -82,6 +82,17 @@ export query overview(user: User, db: State, now: Now) -> Board {
     every recovery in result.recoveries { is_current(db, recovery) }
   }
 
+  // "Mark repaired" sends back just the live complaints of its card's rooms.
+  claim if succeeds and db.is_valid() {
+    have_their_own_complaints(db, result.outages, result.recoveries)
+  }
+
+  // So none of them is another card's, and a repair closes only those that it's sent.
+  claim if succeeds and db.is_valid() { share_no_complaint(result.outages, result.recoveries) }
+
+  // Whatever is reported from now on has a higher serial.
+  claim if succeeds { result.position == log.end(db) }
+
   // Nothing is shown as working on a report from before an outage that was repaired above it.
   claim if succeeds { shows_no_stale_report(db, result.tiles) }
 
@@ -93,8 +104,10 @@ pub fn draw(db: State, current: Situation) -> Board {
   proved require current.follows_from(db)
   claim if db.is_valid() {
     has_each_complaint_once(db, result.outages, result.recoveries)
+      and have_their_own_complaints(db, result.outages, result.recoveries)
   }
 
+  claim result.position == log.end(db)
   claim every recovery in result.recoveries { is_current(db, recovery) }
   claim every outage in result.outages { is_fair(db, outage) }
   claim shows_no_stale_report(db, result.tiles)
@@ -218,6 +231,29 @@ pub spec fn has_each_complaint_once(db: State, outages: [Outage], recoveries: [R
           + recoveries.count(recovery => waits_for(recovery, room))
         == 1
     }
+  }
+}
+
+pub spec fn have_their_own_complaints(
+  db: State,
+  outages: [Outage],
+  recoveries: [Recovery],
+) -> Bool {
+  (every outage in outages { are_live_in(db, outage.complaints, outage.rooms_down) })
+    and every recovery in recoveries { are_live_in(db, recovery.complaints, recovery.rooms) }
+}
+
+pub spec fn are_live_in(db: State, serials: [Int], rooms: [Link]) -> Bool {
+  every serial: Int {
+    serials.has(serial) == any room in rooms { db.live_room(serial) == room.id }
+  }
+}
+
+pub spec fn share_no_complaint(outages: [Outage], recoveries: [Recovery]) -> Bool {
+  every serial: Int {
+    outages.count(it => it.complaints.has(serial))
+        + recoveries.count(it => it.complaints.has(serial))
+      <= 1
   }
 }
 

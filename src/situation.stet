@@ -302,6 +302,7 @@ pub spec fn is_sound(db: State, outage: Outage) -> Bool {
     and every serial: Int {
       if db.live_room(serial) is some(room) and has_room(outage, room) {
         may_be_blamed(db, blamed_place(outage), room, serial)
+          and has_serial(outage.complaints, serial)
       }
     }
 }
@@ -328,9 +329,13 @@ pub spec fn has_its_rooms(db: State, recovery: Recovery) -> Bool {
     and every serial: Int {
       if db.live_room(serial) is some(room)
           and db.waiting_rooms.row(room)?.device == recovery.device {
-        waits_for(recovery, room)
+        waits_for(recovery, room) and has_serial(recovery.complaints, serial)
       }
     }
+}
+
+pub spec fn has_serial(complaints: [grouping.Complaint], serial: Int) -> Bool {
+  any complaint in complaints { complaint.serial == serial }
 }
 
 pub spec fn waits_for(recovery: Recovery, room: Int) -> Bool {

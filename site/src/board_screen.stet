@@ -40,7 +40,9 @@ view BoardScreen() at "/" in Shell {
     <main class="board">
       // A technician has come to see what's broken, and a teacher to report on a room.
       <div class="stack">
-        if @me.is_technician { <Outages overview={@overview} is_technician={true} positions={@positions}/> }
+        if @me.is_technician {
+          <Outages overview={@overview} is_technician={true} positions={@positions}/>
+        }
         <OwnRooms own={@own} tiles={@overview.tiles}/>
       </div>
       <div class="stack">

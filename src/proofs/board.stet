@@ -1,11 +1,19 @@
 // Carries what's proved of a situation's outages over to the cards that are sent to the page.
 part of board
 
-spec fn is_card_of(card: Outage, outage: grouping.Outage, tiles: [Tile]) -> Bool {
-  card.id == blamed_place(outage) and every room: Int {
-    lists(card, room)
-      == (situation.has_room(outage, room) and any tile in tiles { tile.id == room })
+spec fn has_serials(serials: [Int], complaints: [grouping.Complaint]) -> Bool {
+  every serial: Int {
+    serials.has(serial) == situation.has_serial(complaints, serial)
   }
+}
+
+spec fn is_card_of(card: Outage, outage: grouping.Outage, tiles: [Tile]) -> Bool {
+  card.id == blamed_place(outage)
+    and has_serials(card.complaints, outage.complaints)
+    and every room: Int {
+      lists(card, room)
+        == (situation.has_room(outage, room) and any tile in tiles { tile.id == room })
+    }
 }
 
 proof fn cards_keep_the_rules(
@@ -31,6 +39,9 @@ proof fn cards_keep_the_rules(
   }
 
   claim every card in cards { is_fair(db, card) }
+  claim if db.is_valid() {
+    every card in cards { are_live_in(db, card.complaints, card.rooms_down) }
+  }
 
   prove every serial: Int {
     if db.is_valid() and db.down_room(serial) is some(room) {
@@ -46,10 +57,12 @@ proof fn cards_keep_the_rules(
 }
 
 spec fn is_recovery_card_of(card: Recovery, recovery: situation.Recovery, tiles: [Tile]) -> Bool {
-  card.id == recovery.device and every room: Int {
-    waits_for(card, room)
-      == (situation.waits_for(recovery, room) and any tile in tiles { tile.id == room })
-  }
+  card.id == recovery.device
+    and has_serials(card.complaints, recovery.complaints)
+    and every room: Int {
+      waits_for(card, room)
+        == (situation.waits_for(recovery, room) and any tile in tiles { tile.id == room })
+    }
 }
 
 proof fn recovery_cards_keep_the_rules(
@@ -78,6 +91,9 @@ proof fn recovery_cards_keep_the_rules(
   }
 
   claim every card in cards { is_current(db, card) }
+  claim if db.is_valid() {
+    every card in cards { are_live_in(db, card.complaints, card.rooms) }
+  }
 
   prove every i in 0..cards.size { is_current(db, cards[i]) } by {
     prove every waiting in cards[i].rooms {

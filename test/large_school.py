@@ -68,6 +68,15 @@ def play():
     board = timed("board/overview")
     assert board["outages"] == board["recoveries"] == []
 
+    # The school goes down again, and this time its card is marked repaired.
+    for rooms in floors:
+        for room in rooms:
+            call("reports/down", room=room, note="")
+    board = timed("board/overview")
+    [card] = board["outages"]
+    closed = timed("posts/repair", place=card["id"], seen=board["position"], chosen=card["complaints"], note="")
+    assert closed == WINGS * FLOORS * ROOMS and timed("board/overview")["outages"] == []
+
 
 with serving(admin="admin"):
     play()

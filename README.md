@@ -4,6 +4,8 @@ A school's network trouble board. Teachers say that a room is down or working, a
 
 When a room that was down works again, the rest of its device's outage stays together as a *recovery*. Those rooms show "Check again", their teachers get a mail, and the repair starts with them ticked. **Only a report from a room that's down starts one.** "It's working" from a room with no open complaint narrows the fault down instead, which can split the outage and asks nobody to look. So when the network is back, say so first for a room that was reported down.
 
+A technician who has nothing to write can press "Mark repaired" on the board, which posts a repair for that card's complaints alone. Like any repair, it leaves open those that came after the screen was opened. The card says so, and offers to include them.
+
 ## Starting it
 It needs Stet, and Node 22.15 or later.
 
@@ -21,6 +23,7 @@ The proofs are about calls that return, so they don't rule out a panic. They tak
 **The board that the server sends,** whatever has been saved (src/board.stet and src/situation.stet):
 - A device is only blamed for a complaint from a room below it, and never when a newer report shows a room working through it.
 - Each room with a live complaint is listed by exactly one outage or recovery, and no other room is listed. A waiting room is in the recovery at its device, and nothing is blamed for it. This rests on a live complaint's room being in the network, which is checked at each change.
+- Each card comes with just the live complaints of its own rooms, and no two cards share one. That rests on the same check. The board comes with the log's position at the time.
 - A room is only blamed for itself when it has a complaint that no device can explain.
 - No place is shown as working, there or on a room's card, on a report that's older than a complaint which was closed by a repair on it or above it.
 
@@ -36,7 +39,7 @@ That the board blames the fewest and lowest devices is proved of the grouping, b
 - A repair never closes a complaint that comes after the position that was sent with it. Of the others, it closes just those that were ticked, are open and are below it.
 - A technician's repair is refused if its position isn't in the log, as when a restored backup has lost what the screen had seen. Otherwise it's only refused if its place isn't in the network.
 
-That the page sends back the position at which it was loaded is only tested.
+"Mark repaired" is that same call, so it closes no complaint that another card had when it was pressed. That rests on the page sending its own card's complaints, which is only tested. So is that the form and the board send back the position at which they were loaded.
 
 **A report** (src/reports.stet):
 - Anyone who has been let in can report on any room in the network, and withdraw their own live complaint. The one exception is "It's working", which is refused just when its room has a live complaint that wasn't sent with it.
@@ -76,10 +79,11 @@ The network stays a tree, a live complaint's room is in it, no device's mark is 
 
 ## What's only tested
 Everything else, including who may see an email address, the threads, which rooms see an update, and all of the page.
-- src/situation.tests holds the board and its statuses, the room cards, the threads and a repair's ticks to a plain model through random days. Those have reports, presses that are held up, recoveries, "Stop waiting" from old cards, withdrawals, repairs, restarts and power cuts, in a network with several top devices, whose places are added, moved and removed.
+- src/situation.tests holds the board and its statuses, the room cards, the threads and a repair's ticks to a plain model through random days. Those have reports, presses that are held up, recoveries, "Stop waiting" and "Mark repaired" from old cards, withdrawals, repairs, restarts and power cuts, in a network with several top devices, whose places are added, moved and removed.
 - src/posts.tests checks a repair's list, and the position that's sent with it, through lost connections, restarts, Back, a change of role, a restored backup and a move to another place's screen. It also checks that the list outlasts signing in again.
+- src/mark_repaired.tests presses the board's button twice, late, as each role and in a race, and checks what it leaves open through a lost connection, Back and a restored backup.
 - src/reports.tests holds up "It's working" behind a complaint, a lost connection and a restored backup.
-- src/recovery.tests follows recoveries through the page, a race, a late "Stop waiting" and a restored backup. src/recovery_mail.tests checks who is mailed what, with a relay that's down or stalls.
+- src/recovery.tests follows recoveries through the page, a race, a late "Stop waiting" and a restored backup. src/recovery_mail.tests checks who is mailed what, and which mail is dropped, with a relay that's down or stalls.
 - src/names.tests holds everyone's name to a plain model through random changes to accounts, and checks that a stranger can't tell which names are held.
 - src/typing.tests checks that what's typed in a report, a post or a note stays until it's sent.
 - src/access.tests and src/handbook.tests try every route as each role, and look for leaks of an address or a note.

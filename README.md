@@ -18,64 +18,69 @@ Open http://127.0.0.1:8081, sign in with those, and go to Network to record your
     stet accept                       # after a change to the saved types
 
 ## What's proved
-The proofs are about calls that return, so they don't rule out a panic. They take Stet's store on trust, and that sign-in gives each call the right person and rank. That each role has the right rank is only tested.
+These limits apply to all of the rules below:
+- The proofs are about the server's calls, and don't rule out a panic. They take Stet's store on trust, and that sign-in gives each call the right person and role. That the roles are ranked in the right order is only tested.
+- **Nothing about the page is proved.** The server numbers each report and post as it arrives, so "newer" means that it arrived later. A screen comes with its *position*, which is the latest of those numbers. That the page sends back the right position, and just the complaints that were ticked or on the card, is only tested.
+- Some proofs rest on two of the checks in the next section: that a live complaint's room is in the network, and that no device is recorded as working by a report that doesn't exist yet.
 
-**The board that the server sends,** whatever has been saved (src/board.stet and src/situation.stet):
+**The board** (src/board.stet and src/situation.stet):
 - A device is only blamed for a complaint from a room below it, and never when a newer report shows a room working through it.
-- Each room with a live complaint is listed by exactly one outage or recovery, and no other room is listed. A waiting room is in the recovery at its device, and nothing is blamed for it. This rests on a live complaint's room being in the network, which is checked at each change.
-- Each card comes with just the live complaints of its own rooms, and no two cards share one. That rests on the same check. The board comes with the log's position at the time.
 - A room is only blamed for itself when it has a complaint that no device can explain.
-- No place is shown as working, there or on a room's card, on a report that's older than a complaint which was closed by a repair on it or above it.
+- Each room with a live complaint is listed by exactly one outage or recovery, and no other room is listed. A waiting room is in the recovery at its device, and nothing is blamed for it.
+- Each card comes with just the live complaints of its own rooms, and no two cards share one.
+- After a repair, nothing at or below it shows "Working" on a report that's older than a complaint which it closed. That goes for a room's card too.
 
-That the board blames the fewest and lowest devices is proved of the grouping, below, and only tested from there to the board. The rest of each card, such as its counts and its reasons, is only tested too. So is all else about a status, including that a place is ever shown as working. So are the rest of the room cards and the part of the board that a thread shows.
+All else about a status is only tested, including that a place is ever shown as working. So are a card's counts, reasons and news, and the part of the board that a thread shows.
 
-**The grouping,** which is proved to be given the live complaints that aren't waiting, and the working reports that were saved (src/grouping.stet):
+**The grouping** of the live complaints that aren't waiting (src/grouping.stet):
 - Every complaint is in exactly one outage, and all of a room's complaints are in the same one. A complaint that's below two outages is in the lower.
 - Each blamed device is the lowest that all of its outage's complaints go through. No smaller set of devices could explain the complaints that are blamed on devices.
-- The devices that an outage has ruled out are just those above its first complaint that have worked since. Any lower device on the way to one of its rooms explains that room's complaints. Turning that into a card's words and a repair's ticks is only tested.
+- An outage rules out just the devices above its oldest complaint that have worked since. Any lower device on the way to one of its rooms could explain that room's complaints.
 
-**A repair** (src/posts.stet and src/thread.stet):
-- A thread comes with the log's position at the time, and whatever is posted later comes after that.
-- A repair never closes a complaint that comes after the position that was sent with it. Of the others, it closes just those that were ticked, are open and are below it.
-- A technician's repair is refused if its position isn't in the log, as when a restored backup has lost what the screen had seen. Otherwise it's only refused if its place isn't in the network.
+The grouping is proved to be given those complaints and the saved working reports. That the board then shows those same fewest and lowest devices is only tested, and so is which complaints a repair starts with ticked.
 
-"Mark repaired" is that same call, so it closes no complaint that another card had when it was pressed. That rests on the page sending its own card's complaints, which is only tested. So is that the form and the board send back the position at which they were loaded.
+**A repair,** from the form or by "Mark repaired" (src/posts.stet and src/thread.stet):
+- The board and each thread come with the current position, so whatever is reported afterward is newer.
+- A repair never closes a complaint that's newer than the position sent with it. Of the others, it closes just those that were sent with it, are open and are below it. So when it's sent one card's complaints, it closes none that another card on that board had.
+- A technician's repair is refused if the server doesn't have its position, as when a restored backup has lost what the screen had seen. Otherwise it's only refused if its place isn't in the network.
 
-**A report** (src/reports.stet):
+**A report** (src/reports.stet and src/rooms.stet):
 - Anyone who has been let in can report on any room in the network, and withdraw their own live complaint. The one exception is "It's working", which is refused just when its room has a live complaint that wasn't sent with it.
-- "It's working" never closes a complaint that wasn't sent with it. A room's card has just that room's live complaints, each with its serial and time (src/rooms.stet).
+- A room's card comes with just that room's live complaints, and "It's working" never closes one that wasn't sent with it.
 - Saying that a room is down closes its author's earlier complaint about it. Saying that it works closes everyone's. Neither closes any other, and a withdrawal closes only the one.
 
-That the page sends back the complaints that its card had at the press is only tested.
-
 **A recovery** (src/recovery.stet and src/reports.stet):
-- "It's working" only makes another room wait at a device that could be blamed for all of both rooms' complaints, and it frees no room but its own.
-- "Stop waiting" frees just the rooms that were waiting at its device by the position that was sent with it, and closes no complaint. A technician's is only refused if it would free none, or its place or position isn't there. A recovery's card has the log's last serial.
+- "It's working" only makes another room wait at a device that could be blamed for all of both rooms' complaints. It ends no room's waiting but its own.
+- A recovery's card comes with the current position. "Stop waiting" frees just the rooms that were already waiting at its device at the position sent with it, and closes no complaint.
+- A technician's "Stop waiting" is only refused if it would free no room, or the server doesn't have its place or position.
 
-That a report starts a recovery whenever it should, with just the rooms of the outage that the board showed, is only tested. So are the mail, and that the page sends back its card's position.
+That a report starts a recovery whenever it should, with just the rooms of the outage that the board showed, is only tested. So is the mail.
 
-**Every mutation,** including any that's added later (src/state.stet and src/rules.stet):
-- A repair only closes complaints that are below it, and no later than the position that's saved with it.
-- A report that a room is down opens a complaint, and nothing else does. That's never deleted or reopened, and only a repair, a working report from its room or its own author can close it.
-- A room only starts waiting with a new report that another works, when both were down below that device. A report that a room is down ends its waiting.
-- A working report is remembered by every device that it went through. Nothing else marks a device as having worked, and no mark is taken back. Those two rest on no mark being ahead of the log, which is checked at each change.
-- Nothing that was posted is changed. People post only from their own account, once they've been let in, and choose only their own rooms.
-- Nobody who holds a name comes by one that someone else holds. The one exception is while nobody holds any, which is how older data keeps its shared names. That everyone who is let in or invited holds theirs is checked at each change.
+**Every change to the data,** including any that's added later (src/state.stet and src/rules.stet):
 - Only technicians and admins post updates, repairs and "Stop waiting", or change the network or its notes.
+- People post only from their own account, once they've been let in, and choose only their own rooms.
+- Nothing that was posted is changed, though it's shown with its author's and its place's current names.
+- A report that a room is down opens a complaint, and nothing else does. A complaint is never deleted or reopened, and only a repair, a working report from its room or its own author can close it.
+- A repair only closes complaints that are below it, and no newer than the position that's saved with it.
+- A room only starts waiting with a new report that another works, when both were down below that device. A report that a room is down ends its waiting.
+- A working report is recorded for every device that it went through. Nothing else records a device as having worked, and that's never taken back.
 
-**Names** (src/names.stet):
+**Names** (src/names.stet and src/rules.stet). People *hold* their name once they've been let in or invited, which is checked at each change.
+- No change gives someone who holds a name one that another person holds. The exception is the upgrade of older data, whose people keep the names that they shared.
 - A name that someone chooses, or is invited by, is refused as taken just when another person holds it and they don't. Someone who holds no name is never refused the one that they choose.
 
-Which spellings count as the same name, the number that a newcomer gets, and who holds a name in older data are only tested.
+Which spellings count as the same name is only tested, and **two names can still look exactly alike.** The number that a newcomer gets, and who holds a name in older data, are only tested too.
 
-**Who sees and does what:**
+**Who sees and does what** (src/handbook.stet, src/privacy.stet and src/people.stet):
 - The board, the threads, the room cards and the list of repairs are refused to anyone who hasn't been let in, and to nobody else, unless a thread's place isn't in the network.
-- Only reading and saving the technicians' notes can open them, and never for a caller who's a teacher or lower (src/main.stet and src/handbook.stet).
-- Changing those notes makes no difference to the five queries that a teacher can call, or to their refusals (src/privacy.stet). That a teacher's mutations give nothing away is only tested, and a new query has to be added to that proof.
-- Only an admin can use the call that sets a role, or invite anyone but a teacher (src/people.stet). That letting someone in makes them no more than a teacher is only tested.
+- The technicians' notes are only opened by the calls that read and save them, and never for a teacher or a newcomer.
+- Those notes make no difference to the five queries that a teacher can call, or to their refusals. A new query has to be added to that proof. That the replies to a teacher's changes give nothing away is only tested.
+- Only an admin can use the call that sets a role, or invite anyone but a teacher.
+
+Who may let someone in or disable them is only tested, and so is that letting someone in makes them no more than a teacher.
 
 ## What's checked on every change
-The network stays a tree, a live complaint's room is in it, no device's mark is ahead of the log, a waiting room has a live complaint and is below its device, a room only stops waiting for one of the reasons in NOTES.md, a teacher can't rename someone else, and whoever has been let in or invited holds their name for as long as their account lasts. A change that breaks one of these isn't saved. The first four are also checked of all the rows when a build with new checks starts.
+The network stays a tree, a live complaint's room is in it, no device is recorded as working by a report that doesn't exist yet, a waiting room has a live complaint and is below its device, a room only stops waiting for one of the reasons in NOTES.md, a teacher can't rename someone else, and whoever has been let in or invited holds their name for as long as their account lasts. A change that breaks one of these isn't saved. The first four are also checked of all the rows when a build with new checks starts.
 
 ## What's only tested
 Everything else, including who may see an email address, the threads, which rooms see an update, and all of the page.

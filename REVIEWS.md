@@ -39,3 +39,37 @@ I saw each of these. All but the last two are what NOTES.md says should happen.
 - **Anyone can pass for Tom with a look-alike name.** U+202E followed by "moT" is accepted, and is drawn as "Tom".
 - **Rooms can look alike too.** "Room 101" can be added again with two spaces, a no-break space or a trailing U+200B, as a pasted list might have.
 - **Without mail, nobody can join or be invited.** Both are refused with "This site can't send email yet." README.md's part on putting it online only says that nobody is mailed.
+
+## 2027-01-09, again, at 3edfaea
+I found two more bugs, and no way to break SPEC.md's three rules. The code hasn't changed since the review above, and I didn't try its bugs again. Each example starts from the same fresh sample school.
+
+With the built server and Chromium, I tried:
+- a complaint that arrives after the server has drawn the board or a repair's screen, but before the script has loaded on a slow connection. The repair left it open
+- a repair's list through a password change and a sign-in in another tab, and Back to the technicians' notes after a demotion
+- double presses on the teachers' buttons and on "Stop waiting", and Enter twice on "Mark repaired"
+- the Network screen while another technician adds, renames, moves or removes what's being edited, and odd lists of rooms
+- invitations whose sender or invitee is disabled or given another role, two admins disabling each other, and an ADMIN_EMAIL that's already a member's
+- 60 requests to join, 80 invitations and 30 sign-ins at once from one address
+- a mail's link while signed out, and People and Repairs on a phone
+
+On a simulated clock, I tried a board left open as "Working" lapses, an expired invitation, and a relay that's down for days. I restored backups by putting back a stopped server's files. I couldn't try README.md's `out/backup`, since this toolchain lacks the tool that writes it.
+
+### Bugs, worst first
+**1. A teacher's slow double press on "It's working" reports the next room as working too, and closes someone else's complaint.**
+- Input: Ann has Rooms 101, 102 and 201 in her rooms. Bo says that Room 201 and Biology are down. Ann opens the board, and presses Room 102's "It's working" twice in the same spot, 0.6 or 1.2 s apart. It happens by mouse at 1,300 × 800 and by touch at 412 × 915, with no scrolling. It didn't with an ordinary double click, or with taps 0.3 s apart.
+- Right answer: only Room 102 is reported. That leaves two outages, Second floor and Science wing, as a single press does. Ann never chose Room 201, and a working report can't be taken back.
+- What it did: it also posted "Ann said Room 201 is working". That closed Bo's complaint, and Second floor's outage left the board while the room was still down.
+- Two other buttons do the like, at 0.7 s on a phone. If Ann has Rooms 101 and 102, two taps on Room 101's pin take both out of her rooms. If she says that Rooms 101 to 103 are down and Bo says that Room 101 works, two taps on "Stop waiting" take Tom off the board to Room 102's screen.
+
+**2. After a backup is restored, "Withdraw your complaint" can withdraw one about another room.** This is rare, since it needs a page that has been offline since before the restore.
+- Input: take a backup. Ann says that Room 101 is down, and her phone goes offline with the board open. Restore the backup. From another device, Ann says that Room 201 is down. On the phone she presses "Wrong room? Withdraw your complaint" on Room 101's card, and it then comes back online.
+- Right answer: it's refused, as a repair or "Stop waiting" from such a screen is, and Room 201 stays down. She only withdrew a complaint about Room 101.
+- What it did: it posted "Ann withdrew a complaint about Room 201", with no message, and the board had no outages.
+
+### For the owner to decide
+I saw each of these, and none is in the list above.
+- **Moving a room off a dead switch moves the blame to a good one.** Ann says that Room 101 is down, and Bo says so of Rooms 102 and 103. Tom plugs Room 101 into Science wing to get it going, and records that. The board now blames Core switch, and not First floor. When Ann says that Room 101 works, nothing is blamed, and Bo is mailed that the network may be back. Should a complaint follow its room to a switch that it never went through?
+- **A disabled admin can get back in by an invitation that they sent.** Admin Al invites a second address of his as an admin, and is then disabled. The link still works, and the new account can disable the admin who disabled him. The invitation is listed at People, but not who sent it. Should disabling someone end their invitations?
+- **A held-up mail is given up after three days, even if its room is still waiting.** It was sent when the relay came back after 70 hours, and never after 74. That may be wanted, but the ticket and NOTES.md say that it goes as written.
+- **A new outage can show the last one's update.** Tom posts "On my way. Back by 10:30." on First floor, and that outage ends by "It's working", with no repair. When Room 101 goes down three days later, its card shows those words, with their age. NOTES.md allows that.
+- **A list of rooms that hasn't been added yet is lost by a click in the Network screen's tree.** There's no notice, and Back doesn't restore it. Unsaved notes for technicians are quoted in a notice after Back.

@@ -1,8 +1,5 @@
 # Notes
 
-## Open questions
-- **Should "Mark repaired" also close the complaints that appeared on its card while the board was open?** It doesn't, since SPEC.md says that a repair never closes a complaint made after the screen was loaded. The card says how many will stay open, and has a button to include them. So a technician who keeps the board open all day needs two presses for each new outage.
-
 ## Rules that must always hold
 Who may do what:
 - A visitor sees nothing. Nor does someone who has joined, until a technician lets them in.
@@ -63,7 +60,7 @@ The network:
 - A repair's screen counts as loaded when the technician opened it, or last pressed "Add to the list". A complaint that arrives by itself is shown, but their repair leaves it open. After Back, it's whatever the screen shows first, which may be as they left it.
 - Each card on the board has "Mark repaired", and no card on a place's screen does. It posts an ordinary repair on the card's device or room, with no note, and a toast says how many complaints that closed. A double press posts one, and every card's button is disabled for a second and a half afterward, since the next may have moved under the finger.
 - A card's complaints are those that it showed at the press, even if a report regroups them while that's on its way. If they've all ended by then, the repair is still posted, and closes none.
-- The board counts as loaded when the technician opened it, as a repair's screen does. A card says how many of its complaints came later and will stay open, even a "Still down". "Include it" or "Include them" counts as loading that card again, and no other. While all of a card's complaints came later, its "Mark repaired" is disabled.
+- The board counts as loaded when the technician opened it, as a repair's screen does. "Mark repaired" leaves later complaints open until they're included, even a "Still down", and the card says how many there are. "Include it" or "Include them" counts as loading that card again, and no other. While all of a card's complaints came later, its "Mark repaired" is disabled.
 - A repair's list is shown whole, however long it is. It starts with a tick on each complaint below the device, unless the device has been ruled out for that complaint's outage. A waiting complaint always starts ticked, and is never marked "seems to have another cause". The technician can tick or untick any below it, and the repair is posted even if it closes none. "Tick all" and "Untick all" leave out those that came late.
 - Where the device has been ruled out for an outage, all of its complaints are marked "seems to have another cause" and start unticked, even a newer one that the device could explain alone.
 - If a report rules a device out without starting a recovery before the technician opens its screen, every complaint of that outage starts unticked. If it comes afterward, the ticks stay, marked "seems to have another cause".

@@ -5,6 +5,7 @@ import ./sample
 
 // Some of the ids in the sample school.
 pub const core_switch = 1
+pub const main_office = 2
 pub const main_building = 4
 pub const library = 5
 pub const first_floor = 7

@@ -33,11 +33,16 @@ Complaints:
 - Teachers in every room below a device see its updates and repairs.
 - Nobody posts in someone else's name, and nothing that was posted is changed or deleted.
 
+Presses:
+- A double press does only what its first press does.
+
 The network:
 - It's a tree. No device hangs from itself, every room hangs from a device, and nothing hangs from a room.
 - A room that has a live complaint can't be removed.
 
 ## Other rules that people will notice
+- On every screen, after a press on a button that posts or saves anything, or on "Include it" or "Include them", another press within 32 pixels of it in the next second and a half does nothing, whatever is there by then. Presses elsewhere, scrolling and typing are unaffected, and a press that did nothing doesn't make the wait longer.
+- Those buttons include signing in and out, picking a room or a menu's item, "Remove from the network" and its confirmation. A key that presses a button counts as a press on the whole of it, but Enter in a field is typing.
 - Of two accepted reports, the newer is the one that reached the server later.
 - A lone complaint is blamed on its room's switch, until a newer report clears that.
 - When a room's own switch is known to work, the room gets an outage of its own, which points to its cable, socket or access point.
@@ -58,7 +63,7 @@ The network:
 - For each report that starts complaints waiting, each of their authors gets one mail, with a link to each of their own rooms among those. The report's sender gets none. Nor does anyone who's disabled or not let in, either then or when it's sent. While mail isn't set up, none is kept for later. A mail that the relay takes without confirming is sent again, under the same Message-ID.
 - A mail that's held up is dropped if none of its rooms is waiting when it's next tried, even if they've only been reported down again. If any is, in whichever recovery, it goes as written.
 - A repair's screen counts as loaded when the technician opened it, or last pressed "Add to the list". A complaint that arrives by itself is shown, but their repair leaves it open. After Back, it's whatever the screen shows first, which may be as they left it.
-- Each card on the board has "Mark repaired", and no card on a place's screen does. It posts an ordinary repair on the card's device or room, with no note, and a toast says how many complaints that closed. A double press posts one, and every card's button is disabled for a second and a half afterward, since the next may have moved under the finger.
+- Each card on the board has "Mark repaired", and no card on a place's screen does. It posts an ordinary repair on the card's device or room, with no note, and a toast says how many complaints that closed.
 - A card's complaints are those that it showed at the press, even if a report regroups them while that's on its way. If they've all ended by then, the repair is still posted, and closes none.
 - The board counts as loaded when the technician opened it, as a repair's screen does. "Mark repaired" leaves later complaints open until they're included, even a "Still down", and the card says how many there are. "Include it" or "Include them" counts as loading that card again, and no other. While all of a card's complaints came later, its "Mark repaired" is disabled.
 - A repair's list is shown whole, however long it is. It starts with a tick on each complaint below the device, unless the device has been ruled out for that complaint's outage. A waiting complaint always starts ticked, and is never marked "seems to have another cause". The technician can tick or untick any below it, and the repair is posted even if it closes none. "Tick all" and "Untick all" leave out those that came late.

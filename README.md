@@ -20,7 +20,7 @@ Open http://127.0.0.1:8081, sign in with those, and go to Network to record your
 ## What's proved
 These limits apply to all of the rules below:
 - The proofs are about the server's calls, and don't rule out a panic. They take Stet's store on trust, and that sign-in gives each call the right person and role. That the roles are ranked in the right order is only tested.
-- **Nothing about the page is proved.** The server numbers each report and post as it arrives, so "newer" means that it arrived later. A screen comes with its *position*, which is the latest of those numbers. That the page sends back the right position, and just the complaints that were ticked or on the card, is only tested.
+- **Only one thing about the page is proved,** under "Double presses". The server numbers each report and post as it arrives, so "newer" means that it arrived later. A screen comes with its *position*, which is the latest of those numbers. That the page sends back the right position, and just the complaints that were ticked or on the card, is only tested.
 - Some proofs rest on two of the checks in the next section: that a live complaint's room is in the network, and that no device is recorded as working by a report that doesn't exist yet.
 
 **The board** (src/board.stet and src/situation.stet):
@@ -79,14 +79,17 @@ Which spellings count as the same name is only tested, and **two names can still
 
 Who may let someone in or disable them is only tested, and so is that letting someone in makes them no more than a teacher.
 
+**Double presses** (site/src/app.stet): the page never saves anything or signs out without first calling the guard against a second press. That the guard works, and that "Include them" calls it, is only tested.
+
 ## What's checked on every change
 The network stays a tree, a live complaint's room is in it, no device is recorded as working by a report that doesn't exist yet, a waiting room has a live complaint and is below its device, a room only stops waiting for one of the reasons in NOTES.md, a teacher can't rename someone else, and whoever has been let in or invited holds their name for as long as their account lasts. A change that breaks one of these isn't saved. The first four are also checked of all the rows when a build with new checks starts.
 
 ## What's only tested
-Everything else, including who may see an email address, the threads, which rooms see an update, and all of the page.
+Everything else, including who may see an email address, the threads, which rooms see an update, and the rest of the page.
 - src/situation.tests holds the board and its statuses, the room cards, the threads and a repair's ticks to a plain model through random days. Those have reports, presses that are held up, recoveries, "Stop waiting" and "Mark repaired" from old cards, withdrawals, repairs, restarts and power cuts, in a network with several top devices, whose places are added, moved and removed.
 - src/posts.tests checks a repair's list, and the position that's sent with it, through lost connections, restarts, Back, a change of role, a restored backup and a move to another place's screen. It also checks that the list outlasts signing in again.
 - src/mark_repaired.tests presses the board's button twice, late, as each role and in a race, and checks what it leaves open through a lost connection, Back and a restored backup.
+- src/double_press.tests presses one spot twice, by mouse, touch and key, after each kind of button that saves.
 - src/reports.tests holds up "It's working" behind a complaint, a lost connection and a restored backup.
 - src/recovery.tests follows recoveries through the page, a race, a late "Stop waiting" and a restored backup. src/recovery_mail.tests checks who is mailed what, and which mail is dropped, with a relay that's down or stalls.
 - src/names.tests holds everyone's name to a plain model through random changes to accounts, and checks that a stranger can't tell which names are held.

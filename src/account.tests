@@ -3,6 +3,7 @@ import test_tabs { BrowserTab, open_tab }
 import server/scenarios {
   Checkpoint, Reply, TestClient, anonymous, as_user, becomes_true, checkpoint, last_as_reply,
 }
+import ./double_press { pause }
 import ./main { play }
 import ./people { invited }
 
@@ -65,6 +66,7 @@ test "signing in takes the right password, which its owner can change" with scen
     (_, tab) = (joined("ann"), open_tab("/"))
     sign_in_by_form(tab, "ann", "a-wrong-one")
     expect tab.is_visible("Those details don't match an account.")
+    pause()
     sign_in_by_form(tab, "ann", "a-password")
     tab.visit("/account")
     tab.type("Current password", "a-password")
@@ -91,6 +93,7 @@ test "the first admin can take a name that teachers will know" with scenarios, t
     tab.type("Your name", " ")
     tab.click("Change name")
     expect tab.is_visible("Enter a name of up to 100 characters.")
+    pause()
     tab.type("Your name", "Ms Okafor")
     tab.click("Change name")
     expect signed_in("admin").send(Server.account.me()).name == "Ms Okafor"

@@ -18,6 +18,9 @@ import ./thread
 
 with scenarios, test_tabs
 
+// Waits until the last press's spot can be pressed again.
+pub fn pause() { wait(1500ms) }
+
 table Device   | width: Int | height: Int | is_touched: Bool {
   desktop      | 1_300      | 800         | false
   small_phone  | 390        | 800         | true
@@ -36,18 +39,21 @@ fn open_on(device: Device, client: TestClient, address: Str) -> BrowserTab {
 }
 
 fn Spot.of(tab: BrowserTab, device: Device, target: Str) -> Spot {
-  tab.hover(target)  // This scrolls to it.
+  // Hovering scrolls to it, but may leave it behind the bar at the foot of a phone's screen.
+  tab.hover(target)
+  if tab.bounding_box(target).y > F64(device.height - 100) { tab.scroll_by(target, 0.0, 100.0) }
   box = tab.bounding_box(target)
   Spot { tab, device, x: box.x + box.width / 2.0, y: box.y + box.height / 2.0 }
 }
 
 fn Spot.press(self) {
-  page = @tab.bounding_box(css("html"))
+  front = css(if @tab.count(css("dialog[open]")) > 0 { "dialog[open]" } else { "html" })
+  box = @tab.bounding_box(front)
   if @device.is_touched {
-    @tab.finger_down(css("html"), @x - page.x, @y - page.y)
+    @tab.finger_down(front, @x - box.x, @y - box.y)
     @tab.finger_up()
   } else {
-    @tab.point_at(css("html"), @x - page.x, @y - page.y)
+    @tab.point_at(front, @x - box.x, @y - box.y)
     @tab.pointer_down()
     @tab.pointer_up()
   }
@@ -180,8 +186,9 @@ table Button   | address: Str | opener: Str               | field: Str          
 }
 
 // Returns what a press could change: the screen, the focus and the saved rows.
-fn snapshot(tab: BrowserTab) -> (Text, List<Text>, List<StoredRow>) {
-  (tab.screen(), tab.texts(css(":focus")), stored_rows())
+fn snapshot(tab: BrowserTab) -> (Text, Text?, List<StoredRow>) {
+  focused: Text? = if tab.count(css(":focus")) > 0 { tab.name_of(css(":focus")) } else { none }
+  (tab.screen(), focused, stored_rows())
 }
 
 test "after any button that saves, a second press changes nothing" {

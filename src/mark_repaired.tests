@@ -4,6 +4,7 @@ import test_tabs { BrowserTab, css, in_row }
 import server/scenarios { TestClient, checkpoint, kill, set_peer, start, wait }
 import ./account { signed_in }
 import ./board { drawn, outages }
+import ./double_press { pause }
 import ./history
 import ./main { play }
 import ./people { invited }
@@ -19,8 +20,6 @@ import ./sample {
 import ./thread { deeds }
 
 with scenarios, test_tabs
-
-const pause = 1500ms  // before the buttons can be pressed again
 
 fn button_on(card: Str) -> Text { in_row(card, "Mark repaired") }
 
@@ -125,7 +124,7 @@ test "a room's own outage outlasts a repair above it, and has its own button" {
     expect says_it_closed(tab, "2 complaints")
     expect cards(tab) == ["Room 104"] and tab.is_visible("Room 104: Down")
 
-    wait(pause)
+    pause()
     tab.click(button_on("Room 104"))
     expect says_it_closed(tab, "1 complaint") and headline(tab) == "No outages"
     expect repairs(tom) == ["Tom on Room 104 (1)", "Tom on Core switch (2)"]
@@ -198,7 +197,7 @@ test "a complaint that appears on an open board stays out of its card's repair" 
     expect late_notices(tab) == ["1 complaint {stays_open}"]
     tab.click("Mark repaired")
     expect says_it_closed(tab, "2 complaints") and positions_sent() == [2]
-    wait(pause)
+    pause()
     expect outages(tom) == ["First floor (1): Room 103"] and tab.is_disabled("Mark repaired")
 
     // Opening the board again takes it in.
@@ -245,7 +244,7 @@ test "a late complaint stays out of a recovery's repair too" {
     expect late_notices(tab) == ["1 complaint {stays_open}"]
     tab.click("Mark repaired")
     expect outages(tom) == ["First floor (waiting): Room 103"]
-    wait(pause)
+    pause()
     tab.click("Include it")
     tab.click("Mark repaired")
     expect headline(tab) == "No outages"

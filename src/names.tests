@@ -5,6 +5,7 @@ import test_tabs { css }
 import server/scenarios { TestClient, anonymous, checkpoint, kill, start, wait }
 import server/two_worlds
 import ./account { UserName, joined_as, mailed_code, signed_in }
+import ./double_press { pause }
 import ./main { play }
 import ./people { id_of, invited }
 import ./reports { say_down }
@@ -38,6 +39,7 @@ test "a teacher can't take a technician's name, but can change the case of her o
     expect deeds(tom.open_tab("/places/{room_101}")) == ["Ann said Room 101 is down"]
     expect tab.is_visible(taken) and tab.value("Your name") == " tom "
 
+    pause()
     tab.type("Your name", "ANN")
     tab.click("Change name")
     expect tab.texts(css(".own-name")) == ["ANN"] and not tab.is_visible(taken)

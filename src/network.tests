@@ -2,6 +2,7 @@ import tasks
 import test_tabs { BrowserTab, css, role }
 import server/scenarios { TestClient }
 import ./account { signed_in }
+import ./double_press { pause }
 import ./main { play }
 import ./network
 import ./people { invited }
@@ -148,6 +149,7 @@ test "a technician records a network, moves a room and removes a branch" with te
     tab.click("Add the device")
     tab.click("Add a device below it")
     tab.type("Name", "Wing")
+    pause()
     tab.click("Add the device")
     tab.type("Rooms to connect to it", "Room 10\n\nRoom 9\nLab")
     tab.click("Add the rooms")
@@ -156,6 +158,7 @@ test "a technician records a network, moves a room and removes a branch" with te
 
     tab.click(role(:treeitem, "Lab"))
     tab.type("Connected to", "Core")
+    pause()
     tab.click("Save")
     expect outline(tab) == ["1 Core", "2 Lab", "2 Wing", "3 Room 9", "3 Room 10"]
 

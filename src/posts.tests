@@ -5,6 +5,7 @@ import server/scenarios {
 }
 import ./account { sign_in_by_form, signed_in }
 import ./board { drawn, outages, with_status }
+import ./double_press { pause }
 import ./main { play }
 import ./network { annex, build_school, core, gym, lab, office, room_10, room_9, west }
 import ./people { invited }
@@ -617,6 +618,7 @@ test "a repair doesn't close a new complaint that has a lost one's serial" with 
     expect outages(ann) == ["Annex (1): Lab"]
     expect tab.is_visible("This screen doesn't match the board. Reload it, and try again.")
 
+    pause()
     tab.reload()
     tab.click("Repair")
     tab.click("Post the repair and close 1 complaint")

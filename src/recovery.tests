@@ -2,6 +2,7 @@ import tasks
 import test_tabs { BrowserTab, css }
 import server/scenarios { TestClient, kill, wait }
 import ./board { drawn, outages, with_status }
+import ./double_press { pause }
 import ./main { play }
 import ./network { move }
 import ./posts { back_up, post_repair, restore }
@@ -160,7 +161,9 @@ test "rooms that are still down are blamed again, and come before the recovery" 
     expect tab.attribute(css("[aria-label='Room 102'] .advice a"), "href")
       == "/places/{main_building}"
 
-    for room in ["Room 201", "Room 202"] { tab.click("{room}: Still down") }
+    tab.click("Room 201: Still down")
+    pause()
+    tab.click("Room 202: Still down")
     expect headline(tab) == "2 outages, 2 rooms down, 1 to check again"
     expect tab.texts(css(".tally strong")) == ["2 complaints from 2 rooms", "1 room to check again"]
     expect waiting(tab) == ["Waiting: Room 102"]

@@ -1,6 +1,7 @@
 import test_tabs { open_tab }
 import server/scenarios { anonymous, checkpoint }
 import ./account { joined, mailed_code, sign_in_by_form }
+import ./double_press { pause }
 import ./main { play }
 
 test "a mailed link replaces a forgotten password, and works once" with scenarios, test_tabs {
@@ -13,7 +14,9 @@ test "a mailed link replaces a forgotten password, and works once" with scenario
 
     tab.visit("/reset#{code}")
     tab.type("Password", "another-password")
+    pause()
     tab.click("Set password")
+    pause()
     tab.click("Sign in with it")
     sign_in_by_form(tab, "ann", "another-password")
     expect tab.is_visible("Sign out")

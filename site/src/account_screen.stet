@@ -2,6 +2,7 @@
 import editing { Draft }
 import widgets/toasts
 import ../../src/account { UserName }
+import ./double_press
 import ./layout { Field, Shell }
 
 view AccountScreen() at "/account" in Shell {
@@ -23,6 +24,7 @@ view NameForm(name: UserName) {
     edits={edit @draft}
     key={1}
     on.submit={
+      double_press.guard()
       await Server.account.rename(form)
       toasts.show("Your name has been changed.", kind: :success)
     }
@@ -39,6 +41,7 @@ view PasswordForm() {
     class="card"
     on.submit={
       @is_changed = false
+      double_press.guard()
       await Server.account.change_password(form)
       form.reset()
       @is_changed = true

@@ -4,6 +4,7 @@ import site
 import ./layout { Doorway, Layout }
 import ./account_screen
 import ./board_screen
+import ./double_press
 import ./history_screen
 import ./network_screen
 import ./people_screen
@@ -12,6 +13,10 @@ import ./sign_in { SignInForm }
 import ./thread_screen
 
 const config = site.Config {}
+
+// Every handler that saves or signs out first guards its spot against a second press.
+claim before Server.mutations() { double_press.guard called }
+claim before Server.sign_out(_) { double_press.guard called }
 
 // This takes a screen's place if there's no such address, or if a query that the screen awaits is
 // refused.
@@ -37,6 +42,13 @@ view WaitingCard() {
   <div class="card stack">
     <h1>"You're nearly in"</h1>
     <p>"Ask one of your school's technicians to let you in. The board will then open here."</p>
-    <button on.click={Server.sign_out("/")}>"Sign out"</button>
+    <button
+      on.click={
+        double_press.guard()
+        Server.sign_out("/")
+      }
+    >
+      "Sign out"
+    </button>
   </div>
 }

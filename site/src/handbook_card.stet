@@ -3,6 +3,7 @@ import editing { Draft }
 import icons { Icon }
 import ../../src/handbook
 import ../../src/reports { Note }
+import ./double_press
 
 pub view HandbookCard(place: Int) {
   live saved = Server.handbook.read(place)
@@ -38,6 +39,7 @@ view NotesForm(place: Int, notes: Note, on.close) {
     edits={edit @draft}
     key={place}
     on.submit={
+      double_press.guard()
       await Server.handbook.save(place, form)
       on.close()
     }

@@ -6,6 +6,7 @@ import widgets/toasts
 import ../../src/account
 import ../../src/network { PlaceKind }
 import ../../src/people
+import ./double_press
 import ./sign_in { SignInAgain }
 
 // Goes around every screen.
@@ -65,7 +66,15 @@ pub view Shell(children: view()) in Layout {
       </nav>
       <div class="row">
         <a class="own-name" href="/account">{@me.name}</a>
-        <button class="ghost small" on.click={Server.sign_out("/")}>"Sign out"</button>
+        <button
+          class="ghost small"
+          on.click={
+            double_press.guard()
+            Server.sign_out("/")
+          }
+        >
+          "Sign out"
+        </button>
       </div>
     </header>
     children()

@@ -1,18 +1,11 @@
 // The button with which a technician posts a repair from a card on the board.
 import icons { Icon }
 import ../../src/log { Position }
+import ./double_press
 import ./technician_tools { post_repair }
 
 // The end of the log when the board was opened, and as it's drawn now.
 pub data Positions { loaded: Position, drawn: Position }
-
-// When a card goes, the next one's button may move under the finger that pressed. So they all rest
-// for a moment, or a slow double press would close that card's complaints too.
-action rest_buttons() {
-  restart if running
-
-  await sleep(1500ms)
-}
 
 // The card keeps up with the server, so it may have complaints from after the board was opened. A
 // repair leaves those open until the technician includes them.
@@ -24,11 +17,8 @@ pub view MarkRepaired(place: Int, complaints: List<Int>, positions: Positions) {
 
   <button
     class="small"
-    disabled={@chosen.is_empty() or rest_buttons.running}
-    on.click={
-      await post_repair(place, @seen, @chosen, "")
-      rest_buttons()
-    }
+    disabled={@chosen.is_empty()}
+    on.click={await post_repair(place, @seen, @chosen, "")}
   >
     <Icon name={icons.wrench}/>
     "Mark repaired"
@@ -39,7 +29,13 @@ pub view MarkRepaired(place: Int, complaints: List<Int>, positions: Positions) {
         {@late_count.with_noun("complaint", "complaints")}
         " came in after you opened the board, and will stay open."
       </p>
-      <button class="small" on.click={@included = positions.drawn}>
+      <button
+        class="small"
+        on.click={
+          double_press.guard()
+          @included = positions.drawn
+        }
+      >
         if @late_count == 1 { "Include it" } else { "Include them" }
       </button>
     </div>

@@ -5,6 +5,7 @@ import router
 import widgets/dialog
 import widgets/toasts
 import ../../src/network { Branch, Details, ListedPlace }
+import ./double_press
 import ./layout { Field, PlaceIcon }
 
 pub view NewDeviceForm(places: List<ListedPlace>, parent: Int?) {
@@ -12,6 +13,7 @@ pub view NewDeviceForm(places: List<ListedPlace>, parent: Int?) {
   <form
     class="card"
     on.submit={
+      double_press.guard()
       id = await Server.network.add_device(form)
       router.push("/network/{id}")
     }
@@ -36,6 +38,7 @@ pub view PlaceForm(branch: Branch, places: List<ListedPlace>) {
     edits={edit @draft}
     key={branch.id}
     on.submit={
+      double_press.guard()
       await Server.network.update(branch.id, form)
       toasts.show("Saved", kind: :success)
     }
@@ -64,6 +67,7 @@ pub view NewRoomsForm(device: Int) {
   <form
     class="card"
     on.submit={
+      double_press.guard()
       await Server.network.add_rooms(device, form)
       form.reset()
     }
@@ -83,7 +87,9 @@ pub view RemoveButton(branch: Branch) {
     below = branch.below.size.with_noun("device or room", "devices and rooms")
     detail = if branch.below.is_empty() { "" } else { "That also removes the {below} below it." }
     question = "Remove {branch.details.name}?"
+    double_press.guard()  // so that a second press doesn't answer the question
     if await dialog.confirm(question, detail: detail, accept: "Remove", is_destructive: true) {
+      double_press.guard()
       await Server.network.remove(@decision.seen)
       router.push("/network")
     }

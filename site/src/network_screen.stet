@@ -5,6 +5,7 @@ import extra/tree_view
 import extra/viewers/trees
 import ../../src/network { ListedPlace }
 import ../../src/sample
+import ./double_press
 import ./layout { PlaceIcon, Shell }
 import ./network_forms { NewDeviceForm, NewRoomsForm, PlaceForm, RemoveButton }
 
@@ -31,7 +32,14 @@ view SampleOffer() {
   <div class="empty">
     <Icon name={icons.network}/>
     <p>"Start with the switch that everything else hangs from, or look around first."</p>
-    <button on.click={await Server.sample.load()}>"Load a sample school"</button>
+    <button
+      on.click={
+        double_press.guard()
+        await Server.sample.load()
+      }
+    >
+      "Load a sample school"
+    </button>
   </div>
 }
 

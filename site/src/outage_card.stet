@@ -4,6 +4,7 @@ import locale
 import ../../src/board { Link, Outage, Recovery }
 import ../../src/recovery
 import ./ago { Ago }
+import ./double_press
 import ./layout { PlaceIcon }
 import ./mark_repaired { MarkRepaired, Positions }
 import ./posts { News }
@@ -65,7 +66,10 @@ pub view RecoveryCard(recovery: Recovery, is_technician: Bool, positions: Positi
         <button
           class="small"
           title="Count these rooms as down again, and work out what to blame"
-          on.click={await Server.recovery.stop_waiting(recovery.id, recovery.position)}
+          on.click={
+            double_press.guard()
+            await Server.recovery.stop_waiting(recovery.id, recovery.position)
+          }
         >
           "Stop waiting"
         </button>

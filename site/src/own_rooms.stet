@@ -3,6 +3,7 @@ import text_search
 import widgets/combobox
 import ../../src/board { Tile }
 import ../../src/rooms { RoomCard }
+import ./double_press
 import ./room_card { Room }
 
 pub view OwnRooms(own: List<RoomCard>, tiles: List<Tile>) {
@@ -13,6 +14,7 @@ pub view OwnRooms(own: List<RoomCard>, tiles: List<Tile>) {
 
   fn add(room: Int) {
     searched = @typed
+    double_press.guard()
     await Server.rooms.set_mine(room, true)
     if @typed == searched { @typed = "" }
   }

@@ -6,6 +6,7 @@ import widgets/menus
 import ../../src/account
 import ../../src/people { Person }
 import ../../src/roles { Role }
+import ./double_press
 import ./layout { Field, Shell }
 
 const roles_to_give: List<Role> = [:teacher, :technician, :admin]
@@ -40,7 +41,13 @@ view PeopleScreen() at "/people" in Shell {
 view Newcomer(person: Person) {
   <li>
     <div>{person.name} <small>{person.email}</small></div>
-    <button aria-label="Let {person.email} in" on.click={await Server.people.let_in(person.id)}>
+    <button
+      aria-label="Let {person.email} in"
+      on.click={
+        double_press.guard()
+        await Server.people.let_in(person.id)
+      }
+    >
       "Let in as a teacher"
     </button>
   </li>
@@ -78,15 +85,30 @@ view PersonMenu(person: Person, is_admin: Bool) {
   <menus.Menu class="ghost icon small" aria-label="Change {person.email}">
     view label() { <Icon name={icons.ellipsis}/> }
     for role in roles_to_give if is_admin and role != person.role {
-      <menus.MenuItem on.click={await Server.people.set_role(person.id, role)}>
+      <menus.MenuItem
+        on.click={
+          double_press.guard()
+          await Server.people.set_role(person.id, role)
+        }
+      >
         "Make {role.name}"
       </menus.MenuItem>
     }
-    <menus.MenuItem on.click={await Server.people.set_disabled(person.id, not person.is_disabled)}>
+    <menus.MenuItem
+      on.click={
+        double_press.guard()
+        await Server.people.set_disabled(person.id, not person.is_disabled)
+      }
+    >
       if person.is_disabled { "Enable" } else { "Disable" }
     </menus.MenuItem>
     if person.is_invited {
-      <menus.MenuItem on.click={await Server.people.withdraw(person.id)}>
+      <menus.MenuItem
+        on.click={
+          double_press.guard()
+          await Server.people.withdraw(person.id)
+        }
+      >
         "Withdraw the invitation"
       </menus.MenuItem>
     }
@@ -97,6 +119,7 @@ view InviteDialog(is_admin: Bool, on.close) {
   <dialog.Dialog aria-label="Invitation" on.close={on.close()}>
     <form
       on.submit={
+        double_press.guard()
         await Server.people.invite(form)
         on.close()
       }

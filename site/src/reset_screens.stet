@@ -1,6 +1,7 @@
 // A form that asks for a link by email, and the form that a reset link or an invitation opens.
 import router
 import ../../src/reset
+import ./double_press
 import ./layout { Doorway, Field, Layout }
 
 view ForgotPassword() at "/forgot-password" in Layout {
@@ -13,6 +14,7 @@ view ForgotPassword() at "/forgot-password" in Layout {
       class="card"
       on.submit={
         @is_sent = false
+        double_press.guard()
         await Server.reset.send_link(form)
         @is_sent = true
       }
@@ -39,11 +41,21 @@ view ChoosePassword() at "/reset" in Layout {
     if @is_set and router.fragment().is_empty() {
       <p role="status">"Your password has been set."</p>
       // Someone else may be signed in on this browser.
-      <button class="primary" autofocus on.click={Server.sign_out("/")}>"Sign in with it"</button>
+      <button
+        class="primary"
+        autofocus
+        on.click={
+          double_press.guard()
+          Server.sign_out("/")
+        }
+      >
+        "Sign in with it"
+      </button>
     } else {
       <form
         class="card"
         on.submit={
+          double_press.guard()
           await Server.reset.set_password(router.fragment(), form)
           @is_set = true
           router.replace("/reset")

@@ -3,6 +3,7 @@ import icons { Icon }
 import widgets/toasts
 import ../../src/reports { Note }
 import ../../src/rooms { RoomCard }
+import ./double_press
 import ./posts { News }
 import ./status { StatusBadge }
 
@@ -16,7 +17,10 @@ pub view Room(room: RoomCard) {
         aria-label="Keep {room.name} in your rooms"
         title={if room.is_mine { "Take it out of your rooms" } else { "Add it to your rooms" }}
         aria-pressed={room.is_mine}
-        on.click={await Server.rooms.set_mine(room.id, not room.is_mine)}
+        on.click={
+          double_press.guard()
+          await Server.rooms.set_mine(room.id, not room.is_mine)
+        }
       >
         <Icon name={icons.pin}/>
       </button>
@@ -66,6 +70,7 @@ view ReportButtons(room: RoomCard) {
 
   fn say_down() {
     sent = @note
+    double_press.guard()
     _ = await Server.reports.down(room.id, sent)
     clear_note(sent)
     toasts.show("Your complaint about {room.name} is on the board.")
@@ -73,6 +78,7 @@ view ReportButtons(room: RoomCard) {
 
   fn say_working() {
     sent = @note
+    double_press.guard()
     await Server.reports.working(room.id, room.complaints, sent)
     clear_note(sent)
     toasts.show("Thanks. {room.name} is marked as working.", kind: :success)
@@ -105,7 +111,13 @@ view ReportButtons(room: RoomCard) {
     </button>
   </div>
   if room.own_complaint is some(serial) {
-    <button class="link withdraw" on.click={await Server.reports.withdraw(serial)}>
+    <button
+      class="link withdraw"
+      on.click={
+        double_press.guard()
+        await Server.reports.withdraw(serial)
+      }
+    >
       "Wrong room? Withdraw your complaint"
     </button>
   }

@@ -6,6 +6,7 @@ import ../../src/log { Position }
 import ../../src/posts
 import ../../src/reports { Note }
 import ../../src/thread { LiveComplaint, Thread }
+import ./double_press
 
 table Tool | title: Str {
   update   | "Update"
@@ -70,6 +71,7 @@ pub view TechnicianTools(shown: Thread) {
 view UpdateForm(place: Int) {
   <form
     on.submit={
+      double_press.guard()
       await Server.posts.update(place, form)
       form.reset()
     }
@@ -135,6 +137,7 @@ view RepairForm(shown: Thread, checklist: Checklist, on.change: Checklist) {
 }
 
 pub fn post_repair(place: Int, seen: Position, chosen: List<Int>, note: Note) {
+  double_press.guard()
   closed = await Server.posts.repair(place, seen, chosen, note)
   toasts.show("The repair was posted, and closed {complaints(closed)}.", kind: :success)
 }

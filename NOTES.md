@@ -76,6 +76,7 @@ The network:
 - Outages are listed by how many rooms are down, and then by age. Recoveries follow, by how many rooms are waiting and then by age.
 - On an outage's card, its beginning and a working report are "just now" for their first minute.
 - An outage's card shows the latest post on or above it since it began. A room's card shows the latest from the past week or its current outage, but not a repair from before that outage. Threads have them all.
+- On a card that has a live complaint, waiting or not, a repair reads "A repair was posted, but this is still open.", and not "Repaired." Below that, the card keeps its latest update, within the same time limit, if every later repair on or above the card was on a device above that update's place. It never falls back on an older update.
 - A thread follows the tree as it is now. A removed place's posts are kept, but only its repairs are still shown.
 - Complaining about a room adds it to your rooms.
 - No two devices or rooms share a name, whatever its case. Removing a device removes all that's below it.

@@ -89,6 +89,7 @@ Everything else, including who may see an email address, the threads, which room
 - src/situation.tests holds the board and its statuses, the room cards, the threads and a repair's ticks to a plain model through random days. Those have reports, presses that are held up, recoveries, "Stop waiting" and "Mark repaired" from old cards, withdrawals, repairs, restarts and power cuts, in a network with several top devices, whose places are added, moved and removed.
 - src/posts.tests checks a repair's list, and the position that's sent with it, through lost connections, restarts, Back, a change of role, a restored backup and a move to another place's screen. It also checks that the list outlasts signing in again.
 - src/mark_repaired.tests presses the board's button twice, late, as each role and in a race, and checks what it leaves open through a lost connection, Back and a restored backup.
+- src/news.tests holds the updates and repairs that each card shows, and their words, to a plain model through random days.
 - src/double_press.tests presses one spot twice, by mouse, touch and key, after each kind of button that saves.
 - src/reports.tests holds up "It's working" behind a complaint, a lost connection and a restored backup.
 - src/recovery.tests follows recoveries through the page, a race, a late "Stop waiting" and a restored backup. src/recovery_mail.tests checks who is mailed what, and which mail is dropped, with a relay that's down or stalls.

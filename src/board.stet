@@ -40,7 +40,8 @@ pub data Outage {
   rooms_to_check: List<Link>,  // These are below the device, and have no live complaint.
   other_suspects: List<Link>,  // These are above it, and would explain the same complaints.
   alibi: Alibi?,
-  news: Post?,  // The latest update or repair, on it or above it, since it began.
+  news: Post?,         // The latest update or repair, on it or above it, since it began.
+  kept_update: Post?,  // An update that's still shown after repairs further up.
 }
 
 // An outage that blames nothing, whose rooms are waiting to be checked again.
@@ -53,6 +54,7 @@ pub data Recovery {
   complaints: List<Int>,
   rooms: List<Link>,
   news: Post?,
+  kept_update: Post?,
   position: Position,  // "Stop waiting" sends this back.
 }
 
@@ -170,6 +172,7 @@ fn describe(db: State, current: Situation, tiles: [Tile], outage: grouping.Outag
       .map(it => link(db, it)),
     alibi: alibi(db, current, outage),
     news: timeline.latest_news(db, current.route(id), since),
+    kept_update: timeline.kept_update(db, current.route(id), since),
   }
 }
 
@@ -191,6 +194,7 @@ fn describe_recovery(
     complaints: recovery.complaints.map(complaint => complaint.serial),
     rooms: rooms_of(db, tiles, recovery.complaints),
     news: timeline.latest_news(db, current.route(recovery.device), recovery.since),
+    kept_update: timeline.kept_update(db, current.route(recovery.device), recovery.since),
     position: log.end(db),
   }
 }

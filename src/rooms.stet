@@ -18,6 +18,7 @@ pub data RoomCard {
   status: Status,
   cause: Cause?,
   news: Post?,
+  kept_update: Post?,          // This is none unless the room has a live complaint.
   complaints: List<Position>,  // These are the live ones, which "It's working" sends back.
   own_complaint: Int?,
   is_mine: Bool,
@@ -60,7 +61,8 @@ pub fn card(db: State, current: Situation, user: User, id: Int, now: Moment) -> 
 
   found = cause_of(db, current, id)
   began = found?.1
-  news = timeline.latest_news(db, current.route(id), min(now - news_lasts, began else now))
+  since = min(now - news_lasts, began else now)
+  news = timeline.latest_news(db, current.route(id), since)
 
   // The last outage's repair would read as if this one were over.
   is_outdated =
@@ -72,6 +74,11 @@ pub fn card(db: State, current: Situation, user: User, id: Int, now: Moment) -> 
     status: current.status(db, id),
     cause: found?.0,
     news: if is_outdated { none } else { news },
+    kept_update: if live.is_empty() {
+      none
+    } else {
+      timeline.kept_update(db, current.route(id), since)
+    },
     complaints: live.map(it => log.position_of(db, it.0)),
     own_complaint: live.first_where(it => it.1.author_id == user.id)?.0,
     is_mine: access.own_rooms(db, user).has(id),

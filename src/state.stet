@@ -67,6 +67,7 @@ pub data Entry { place: Int, event: Event, note: Note = "", author_id: Text, at:
 pub data EntryIndexes {
   place: store.Index<Int>,
   news: store.Index<Int>,     // by place, for technicians' posts alone
+  updates: store.Index<Int>,  // by place
   repairs: store.Index<Int>,  // by serial
 }
 
@@ -74,6 +75,7 @@ pub EntryIndexes is store.Indexes<Int, Entry> {
   fn add_keys(edit self, serial: Int, entry: Entry) {
     @place.add(entry.place)
     if entry.event is :update | :repair(_) { @news.add(entry.place) }
+    if entry.event is :update { @updates.add(entry.place) }
     if entry.event is :repair(_) { @repairs.add(serial) }
   }
 }

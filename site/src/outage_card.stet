@@ -29,7 +29,7 @@ pub view OutageCard(outage: Outage, positions: Positions? = none) {
     </p>
     if outage.kind is :device { <p class="down">"Down: {names(outage.rooms_down)}"</p> }
     <Reasons outage={outage}/>
-    if outage.news is some(post) { <News post={post}/> }
+    <News latest={outage.news} kept_update={outage.kept_update} has_complaint={true}/>
     if positions is some(it) {
       <footer>
         <MarkRepaired place={outage.id} complaints={outage.complaints} positions={it}/>
@@ -60,7 +60,7 @@ pub view RecoveryCard(recovery: Recovery, is_technician: Bool, positions: Positi
         </span>
       </li>
     </ul>
-    if recovery.news is some(post) { <News post={post}/> }
+    <News latest={recovery.news} kept_update={recovery.kept_update} has_complaint={true}/>
     if is_technician {
       <footer>
         <button

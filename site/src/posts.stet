@@ -45,13 +45,24 @@ view PostRow(post: Post) {
   </li>
 }
 
-// A technician's latest word, for a card.
-pub view News(post: Post) {
+// The technicians' latest word, for a card.
+pub view News(latest: Post?, kept_update: Post?, has_complaint: Bool) {
+  if latest is some(post) { <NewsItem post={post} has_complaint={has_complaint}/> }
+  if kept_update is some(post) { <NewsItem post={post} has_complaint={has_complaint}/> }
+}
+
+view NewsItem(post: Post, has_complaint: Bool) {
+  live verdict = if has_complaint {
+    "A repair was posted, but this is still open."
+  } else {
+    "Repaired."
+  }
+
   <div class="news">
     <PostIcon kind={post.kind}/>
     <div>
       <p class="note">
-        if post.kind is :repair { "Repaired. {post.note}" } else { {post.note} }
+        if post.kind is :repair { "{@verdict} {post.note}" } else { {post.note} }
       </p>
       <small class="muted">
         "{post.author} on {post.place.name}, "

@@ -33,7 +33,11 @@ pub view Room(room: RoomCard) {
         "check again."
       </p>
     }
-    if room.news is some(post) { <News post={post}/> }
+    <News
+      latest={room.news}
+      kept_update={room.kept_update}
+      has_complaint={not room.complaints.is_empty()}
+    />
     <ReportButtons room={room}/>
   </article>
 }

@@ -6,6 +6,7 @@ Who may do what:
 - A teacher sees the board, the diagram and every thread. They say that any room is down or working, withdraw their own complaints, and choose their own rooms.
 - A technician also records the network, posts updates and repairs, stops a recovery's waiting, keeps notes on equipment, and lets teachers in, invites them or disables them.
 - An admin also gives out roles.
+- No invitation outlasts its sender's right to send it, apart from those in older data.
 - Only a technician or an admin can mark a card repaired.
 - Only technicians and admins see the notes on equipment, or anyone's email address.
 
@@ -82,6 +83,8 @@ The network:
 - No two devices or rooms share a name, whatever its case. Removing a device removes all that's below it.
 - The sample school can only be loaded into an empty network. Removing its core switch clears it away.
 - The Repairs screen lists the latest 1,000.
+- Disabling someone withdraws the invitations that they sent and nobody has accepted. Setting their role withdraws those that it couldn't send. Undoing either brings none back.
+- An invitation is from whoever sent it last, and for the role that its invitee has now. An admin who changes that role doesn't become its sender, and doesn't end it. One in older data has no sender until it's sent again.
 - People keep their name if they're disabled or lose their role. A withdrawn invitation frees its name, and so does a rename.
 - A rename or an invitation that would clash is refused with "That name is taken.", and no mail is sent. Spaces and invisible characters don't count at all, so "Jo Ann" clashes with "Joann". Accents do count.
 - Names that only look alike don't clash. "Tom." or "Tom" with a Cyrillic "о" is a different name from "Tom", and anyone may take it.

@@ -11,7 +11,7 @@ It needs Stet, and Node 22.15 or later.
 
     ADMIN_EMAIL=you@example.com ADMIN_PASSWORD=a-long-password stet run --watch
 
-Open http://127.0.0.1:8081, sign in with those, and go to Network to record your switches or load a sample school. Anyone can create an account, and then waits until a technician or an admin lets them in at People. `stet run` prints the mail that it would send. Admins give roles, and any admin can demote or disable another.
+Open http://127.0.0.1:8081, sign in with those, and go to Network to record your switches or load a sample school. Anyone can create an account, and then waits until a technician or an admin lets them in at People. `stet run` prints the mail that it would send. Admins give roles, and any admin can demote or disable another, which also withdraws the invitations that they could no longer send.
 
     stet prove --thorough
     stet test --thorough --scripts    # also needs Python 3 and Chromium
@@ -82,7 +82,7 @@ Who may let someone in or disable them is only tested, and so is that letting so
 **Double presses** (site/src/app.stet): the page never saves anything or signs out without first calling the guard against a second press. That the guard works, and that "Include them" calls it, is only tested.
 
 ## What's checked on every change
-The network stays a tree, a live complaint's room is in it, no device is recorded as working by a report that doesn't exist yet, a waiting room has a live complaint and is below its device, a room only stops waiting for one of the reasons in NOTES.md, a teacher can't rename someone else, and whoever has been let in or invited holds their name for as long as their account lasts. A change that breaks one of these isn't saved. The first four are also checked of all the rows when a build with new checks starts.
+The network stays a tree, a live complaint's room is in it, no device is recorded as working by a report that doesn't exist yet, a waiting room has a live complaint and is below its device, a room only stops waiting for one of the reasons in NOTES.md, a teacher can't rename someone else, whoever has been let in or invited holds their name for as long as their account lasts, and no invitation outlasts its recorded sender's right to send it. A change that breaks one of these isn't saved. The first four are also checked of all the rows when a build with new checks starts.
 
 ## What's only tested
 Everything else, including who may see an email address, the threads, which rooms see an update, and the rest of the page.
@@ -94,6 +94,7 @@ Everything else, including who may see an email address, the threads, which room
 - src/reports.tests holds up "It's working" behind a complaint, a lost connection and a restored backup.
 - src/recovery.tests follows recoveries through the page, a race, a late "Stop waiting" and a restored backup. src/recovery_mail.tests checks who is mailed what, and which mail is dropped, with a relay that's down or stalls.
 - src/names.tests holds everyone's name to a plain model through random changes to accounts, and checks that a stranger can't tell which names are held.
+- src/invitations.tests holds invitations to a plain model while their senders are disabled or given other roles, which is what checks that the right sender is recorded.
 - src/typing.tests checks that what's typed in a report, a post or a note stays until it's sent.
 - src/access.tests and src/handbook.tests try every route as each role, and look for leaks of an address or a note.
 - Other scenes cover stale screens, races and lost replies. test/large_school.py runs the built server with 1,200 rooms down and then waiting, and test/older_data.py starts it on data from before names were held, with no mail set up.
@@ -109,6 +110,6 @@ Host it outside the network that it watches, so that teachers can reach it from 
 For a hosting service, run `stet release --verify --target x86_64-linux-gnu` and then `stet deploy docker`, which adds a Dockerfile and out/backup. Ship everything in out/, and give it these settings. `stet doc DEPLOY BACKUPS` has the rest.
 - HOST=0.0.0.0 serves other machines, and PORT is 8080 by default. HOSTS lists the names that people call it by, separated by commas, such as notes.example.com or a router's nas.lan or nas.fritz.box. The server refuses any other, apart from an address or a local name such as localhost.
 - STET_BEHIND_PROXY=https says that a proxy in front of it handles TLS. With no proxy, as on a local network, set it to `none`. Passwords and cookies then travel unencrypted.
-- DATA is the folder that it saves in, which has to be on a disk that lasts. After the first start, set DATA_THERE=1, so that it won't start empty if that disk is missing. Back it up with `out/backup --from FOLDER --to NEW_FOLDER`, and never with cp. Take a backup before upgrading from a release that had no recoveries, since that won't open the data afterward.
+- DATA is the folder that it saves in, which has to be on a disk that lasts. After the first start, set DATA_THERE=1, so that it won't start empty if that disk is missing. Back it up with `out/backup --from FOLDER --to NEW_FOLDER`, and never with cp. Take a backup before upgrading from a release that had no recoveries, or didn't record who sent an invitation, since that won't open the data afterward.
 - ADMIN_EMAIL and ADMIN_PASSWORD add an admin, who is called Admin, or Admin 2 if that's taken. Use an address that's yours, since its mail can reset the password. If no admin can sign in, a new address adds another.
 - SMTP is the mail relay's HOST:PORT, and SMTP_LOGIN is user:password@HOST if it needs a login. MAIL_FROM is the sender's address, and SITE_URL is where a mail's links lead. Without those, recoveries still work, but nobody is mailed.

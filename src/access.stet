@@ -3,6 +3,7 @@
 // only for technicians takes `Staff`.
 import calls
 import server/backend { Tx, User }
+import server/members { Member }
 import server/private_rows
 import ./roles { Role }
 import ./state { Complaint, Note, Place, State }
@@ -13,6 +14,11 @@ pub fn check_let_in(rank: Int) {
   if rank < Role.teacher.rank() {
     fail calls.forbidden("A technician has to let you in first.").with_code("waiting")
   }
+}
+
+pub fn may_invite(sender: Member, role: Role) -> Bool {
+  least: Role = if role is :teacher { :technician } else { :admin }
+  not sender.disabled and sender.role >= least.rank()
 }
 
 // Returns every device and room that hasn't been removed, by id.

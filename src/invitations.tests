@@ -143,7 +143,8 @@ fn Model.act(edit self, admin: TestClient, mailbox: Mailbox, action: Action) {
     // Disabling an invitee has its own effect on their link, so this leaves them as they are.
     (:set_disabled(is_disabled), some(was)) if was.invitation is none => {
       admin.send(Server.people.set_disabled(id_of(admin, mailbox.name), is_disabled))
-      @change(mailbox, Account { ..was, is_disabled })
+      now = Account { ..was, is_disabled }
+      if is_disabled { @change(mailbox, now) } else { @accounts[mailbox] = now }
     }
     (:withdraw, some(was)) if was.invitation is not none => {
       admin.send(Server.people.withdraw(id_of(admin, mailbox.name)))

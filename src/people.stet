@@ -10,6 +10,7 @@ import server/backend { After, Staff, Tx }
 import server/members
 import server/password_reset
 import server/rules
+import ./access
 import ./account
 import ./account { UserName }
 import ./account_mail
@@ -86,6 +87,7 @@ Invitation is backend.Change {
     member = password_reset.invite(edit tx, @email, members.as_staff(staff), database)
     members.set_role(edit tx, member.id, @role.rank(), members.as_staff(staff), database)
     names.reserve(edit db, member.id, @name)
+    db.invitations.put(member.id, state.Invitation { sender_id: staff.id })
   }
 }
 
@@ -94,6 +96,18 @@ export mutation withdraw(staff: Staff, edit db: State, edit tx: Tx, id: Text) {
   members.withdraw_invitation(edit tx, id, members.as_staff(staff), database)
   db.names.remove(id)
   db.name_holders.remove(id)
+  db.invitations.remove(id)
+}
+
+// Withdraws the invitations that someone has sent, and couldn't send now.
+fn withdraw_lapsed(staff: Staff, edit db: State, edit tx: Tx, sender_id: Text) {
+  sender = tx.members.get(sender_id) else panic("their account has just been changed")
+  for id in db.invitations.all_with_key(it => it.sender, sender_id).keys() {
+    invitee = tx.members.get(id) else continue
+    if invitee.invited and not access.may_invite(sender, roles.with_rank(invitee.role)) {
+      withdraw(staff, edit db, edit tx, id)
+    }
+  }
 }
 
 // A screen that's out of date can't use this to demote someone who has since been given a role.
@@ -116,18 +130,20 @@ export mutation set_role(staff: Staff, edit db: State, edit tx: Tx, id: Text, ro
   roles.check_at_least(staff.role, :admin)
   members.set_role(edit tx, id, role.rank(), members.as_staff(staff), database)
   if role is not :waiting { names.admit(edit db, id) }
+  withdraw_lapsed(staff, edit db, edit tx, id)
 }
 
-// For someone who has left. They're signed out and can't sign in, and their rows stay.
+// For someone who has left. They're signed out and can't sign in, and their posts stay.
 export mutation set_disabled(
   staff: Staff,
-  edit _db: State,
+  edit db: State,
   edit tx: Tx,
   id: Text,
   is_disabled: Bool,
 ) {
   if is_disabled {
     members.disable(edit tx, id, members.as_staff(staff), database)
+    withdraw_lapsed(staff, edit db, edit tx, id)
   } else {
     members.enable(edit tx, id, members.as_staff(staff), database)
   }

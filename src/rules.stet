@@ -1,6 +1,7 @@
-// The tests behind the rules about names and reports, which `State.rules` names and enforces. Each
-// looks only at the rows that a change has touched.
+// The tests behind the rules about people and reports, which `State.rules` names and enforces. Each
+// looks only at the rows that a change has touched, unless it says otherwise.
 import server/members { Members }
+import ./access
 import ./names
 import ./roles { Role }
 import ./state { Complaint, Entry, State }
@@ -34,6 +35,18 @@ pub fn members_hold_their_names(before: State, after: State, members: Members) -
 
   newcomers_do and after.name_holders.all_changes(before.name_holders, (id, _, held) => {
     held is not none or members.get(id) is none
+  })
+}
+
+// This looks at every invitation, since a change doesn't say whom it has disabled. An admin may have
+// given the invitee another role, which only counts against the sender when their own is set.
+pub fn invitations_have_fit_senders(after: State, members: Members) -> Bool {
+  after.invitations.all().to_list().all(((id, invitation)) => {
+    invitee = members.get(id) else return true
+    sender = members.get(invitation.sender_id) else return not invitee.invited
+    has_new_role = members.new_roles().any(given => given.id == sender.id)
+    role: Role = if has_new_role { roles.with_rank(invitee.role) } else { :teacher }
+    not invitee.invited or access.may_invite(sender, role)
   })
 }
 

@@ -21,6 +21,16 @@ pub NameIndexes is store.Indexes<Text, UserName> {
   fn add_keys(edit self, _user_id: Text, name: UserName) { @key.add(names.key(name)) }
 }
 
+pub data Invitation { sender_id: Text }  // of whoever sent it last
+
+pub data InvitationIndexes { sender: store.Index<Text> }
+
+pub InvitationIndexes is store.Indexes<Text, Invitation> {
+  fn add_keys(edit self, _user_id: Text, invitation: Invitation) {
+    @sender.add(invitation.sender_id)
+  }
+}
+
 pub type PlaceName = Text
   where not it.is_blank() and it.char_count() <= 40, "Enter a name of up to 40 characters."
 
@@ -115,6 +125,9 @@ pub type State {
 
   // Everyone who has ever been let in or invited, by user id. Their role may have gone since.
   pub name_holders: store.Table<Text, ()> = store.Table(),
+
+  // Those that haven't been accepted, by the invitee's user id. Older data has no row for its own.
+  pub invitations: store.Table<Text, Invitation, store.InMemory, InvitationIndexes> = store.Table(),
 
   // Ids and serials both count from 1.
   pub places: store.Table<Int, Place, store.InMemory, PlaceIndexes> = store.Table(),
@@ -229,6 +242,7 @@ pub State is saved_state.Stored {
       own_rooms,
       handbook,
       name_holders: _,
+      invitations: _,
       log: _,
       complaints: _,
       waiting_rooms: _,
@@ -248,6 +262,11 @@ pub State is saved_state.Stored {
     tx.guard_rule(
       "whoever has been let in or invited holds their name",
       rules.members_hold_their_names(before, after, tx.members),
+    )
+
+    tx.guard_rule(
+      "no invitation outlasts its sender's right to send it",
+      rules.invitations_have_fit_senders(after, tx.members),
     )
 
     only_own_rooms = own_rooms.all_changes(before.own_rooms, (key, _, _) => key.0 == tx.user_id)

@@ -102,6 +102,37 @@ test "whoever has been let in or invited holds their name, while their account l
     == if holds or is_stranger { none } else { some(rule) }
 }
 
+test "no invitation outlasts its sender's right to send it"
+    with Fs, Disk, FileInfo, FileControl = system.FakeDisk.new() {
+  (sender_role, is_disabled, invited_as, is_allowed) = each(
+    (Role.admin, false, Role.admin, true),
+    (Role.admin, true, Role.teacher, false),
+    (Role.technician, false, Role.teacher, true),
+    (Role.technician, false, Role.technician, false),
+    (Role.teacher, false, Role.teacher, false),
+  )
+  var tx = saved_state.fake_tx("tom", Moment.epoch(), Role.admin.rank()), after = named_school()
+  with saved_state.Store = database.open_in("data", store_options) {
+    password = members.hash_password("a-password", database)
+    al = members.add_account(edit tx, "al@example.com", password, database)
+    cy = members.add_account(edit tx, "cy@example.com", members.no_password(), database)
+    for (id, role) in [(copy al.id, sender_role), (copy cy.id, invited_as)] {
+      members.set_role(edit tx, id, role.rank(), members.allowed_by_app(), database)
+      after.name_holders.put(id, ())
+    }
+
+    if is_disabled {
+      members.disable(edit tx, al.id, members.allowed_by_app(), database)
+    }
+
+    after.invitations.put(cy.id, Invitation { sender_id: al.id })
+  }
+
+  saved_state.run_rules(named_school(), after, edit tx)
+  expect tx.broken_rule.map(it => "{it.text()}")
+    == if is_allowed { none } else { some("no invitation outlasts its sender's right to send it") }
+}
+
 test "people choose only their own rooms" {
   expect broken_by("ann", :teacher, db => db.own_rooms.put(("ann", lab), ())) is none
   expect broken_by("bo", :admin, db => db.own_rooms.put(("ann", lab), ()))

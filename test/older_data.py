@@ -54,6 +54,11 @@ with serving(admin="new"):
             call("people/set_role", id=person["id"], role="teacher")
     assert [names()[it] for it in ["ann", "bo", "flo", "gus"]] == ["tom", "Bo", "Flo 2", "Tom 2"]
 
+    # Nothing says who invited Cy, so that outlasts the only admin who could have.
+    [admin] = [person for person in call("people/list") if person["email"].startswith("admin")]
+    call("people/set_disabled", id=admin["id"], is_disabled=True)
+    assert names()["cy"] == "Cy"
+
 # Ann may keep the name that she shares, but can't come back to it.
 with serving(admin="new"):
     sign_in("ann")

@@ -7,7 +7,7 @@ import ./main { play }
 import ./network { build_school, lab, remove_branch, west }
 import ./people { invited }
 import ./reports
-import ./sample { first_floor, room_101, room_102, sample_school }
+import ./sample { first_floor, room_101, room_102, room_201, sample_school }
 import ./thread { deeds }
 import ./posts { back_up, restore }
 import ./rooms
@@ -196,4 +196,30 @@ test "when It's working races with a complaint, the complaint is live whichever 
 
     expect outages(ann) == ["Annex (1): Lab"]
   }))
+}
+
+// ## When a withdrawal comes from before a restore
+
+test "after a restore, a withdrawal doesn't close a new complaint that has a lost one's serial"
+    with test_tabs {
+  play(() => {
+    (tom, ann, _) = sample_school()
+    backup = back_up()
+    lost = say_down(ann, room_101)
+    phone = ann.open_tab("/")
+    phone.set_network(:offline)
+    restore(backup)
+    expect say_down(ann, room_201) == lost
+    phone.click("Wrong room? Withdraw your complaint")
+    wait(each(0s, 10s))
+    phone.set_network(:ok)
+    wait(40s)
+    expect outages(tom) == ["Second floor (1): Room 201"]
+    expect deeds(tom.open_tab("/places/{room_201}")) == ["Ann said Room 201 is down"]
+    expect phone.is_visible("That complaint is no longer on the board.")
+
+    expect phone.texts(css(".room-card h3")) == ["Room 201"]
+    phone.click("Wrong room? Withdraw your complaint")
+    expect outages(tom).is_empty()
+  })
 }

@@ -223,3 +223,40 @@ test "after a restore, a withdrawal doesn't close a new complaint that has a los
     expect outages(tom).is_empty()
   })
 }
+
+type SomeRoom = Int where room_101 <= it <= room_102
+data Complaining { room: SomeRoom, is_ann: Bool }
+
+// Returns the serials of the complaints.
+fn complain(ann: TestClient, bo: TestClient, all: [Complaining]) -> List<Int> {
+  all.map(it => say_down(if it.is_ann { ann } else { bo }, it.room))
+}
+
+fn live_serials(client: TestClient) -> List<Int> {
+  client.send(Server.board.overview()).outages.flat_map(it => it.complaints).sorted()
+}
+
+test "a withdrawal closes the complaint that its card showed or none, whatever a restore loses" (
+  kept: List<Complaining>,
+  lost: List<Complaining>,
+  later: List<Complaining>,
+) {
+  set_time_limit(5m)
+  play(() => {
+    (_, ann, bo) = sample_school()
+    _ = complain(ann, bo, kept)
+    backup = back_up()
+    lost_serials = complain(ann, bo, lost)
+    cards = ann.send(Server.rooms.mine())
+    anns = ann.send(Server.thread.of(first_floor, none)).complaints.filter(it => it.author == "Ann")
+    restore(backup)
+    _ = complain(ann, bo, later)
+    for card in cards {
+      (before, own) = (live_serials(ann), anns.first_where(it => it.room == card.name)?.serial)
+      is_open = own is some(serial) and before.has(serial) and not lost_serials.has(serial)
+      is_refused = ann.send(Server.reports.withdraw(card.own_complaint else continue)) fails _
+      expect is_refused == not is_open
+      expect live_serials(ann) == before.filter(serial => is_refused or serial != own)
+    }
+  })
+}

@@ -30,6 +30,7 @@ Complaints:
 - A repair never closes a complaint made after the technician's screen was loaded. That includes "Mark repaired" on the board.
 - Marking one card repaired leaves every other card's complaints open.
 - "It's working" never closes a complaint that hadn't reached its sender's page when they pressed it.
+- A withdrawal only ever closes the complaint that its sender's card showed.
 - A complaint ends in only four ways: a repair at or above its room, a newer report that its room works, its author withdrawing it, or its author replacing it with a newer one. It never comes back.
 - Teachers in every room below a device see its updates and repairs.
 - Nobody posts in someone else's name, and nothing that was posted is changed or deleted.
@@ -70,7 +71,7 @@ The network:
 - A repair's list is shown whole, however long it is. It starts with a tick on each complaint below the device, unless the device has been ruled out for that complaint's outage. A waiting complaint always starts ticked, and is never marked "seems to have another cause". The technician can tick or untick any below it, and the repair is posted even if it closes none. "Tick all" and "Untick all" leave out those that came late.
 - Where the device has been ruled out for an outage, all of its complaints are marked "seems to have another cause" and start unticked, even a newer one that the device could explain alone.
 - If a report rules a device out without starting a recovery before the technician opens its screen, every complaint of that outage starts unticked. If it comes afterward, the ticks stay, marked "seems to have another cause".
-- After a backup is restored, a repair or "Stop waiting" from a screen that had seen any of the lost posts is refused until that's reloaded.
+- After a backup is restored, a repair or "Stop waiting" from a screen that had seen any of the lost posts is refused until that's reloaded. Withdrawing a complaint that was lost is refused too, and nothing is posted.
 - A room shows as working, or as repaired but not confirmed, for a day. No place shows as working on a report that's older than a complaint at or below it, even a repaired or a waiting one, unless that was withdrawn. Below a device that's blamed, a place shows as "May be affected".
 - Where a repair has left a place's report out of date, it shows "No recent reports" until a newer one goes through it. That doesn't change what's blamed, and a repair that closes nothing changes no status.
 - "At or below" a repair goes by the tree as it is now. So a room that's moved out from under a repaired switch shows its earlier report as "Working" again, for what's left of that day, and one that's moved under it doesn't.

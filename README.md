@@ -47,7 +47,8 @@ The grouping is proved to be given those complaints and the saved working report
 **A report** (src/reports.stet and src/rooms.stet):
 - Anyone who has been let in can report on any room in the network, and withdraw their own live complaint. The one exception is "It's working", which is refused just when its room has a live complaint that wasn't sent with it.
 - A room's card comes with just that room's live complaints, and "It's working" never closes one that wasn't sent with it.
-- Saying that a room is down closes its author's earlier complaint about it. Saying that it works closes everyone's. Neither closes any other, and a withdrawal closes only the one.
+- Saying that a room is down closes its author's earlier complaint about it. Saying that it works closes everyone's. Neither closes any other.
+- A withdrawal closes no complaint but the one whose number and time were sent with it, so it can't close another that got that number after a restore. That the card offers its reader's own, and the page sends that, is only tested.
 
 **A recovery** (src/recovery.stet and src/reports.stet):
 - "It's working" only makes another room wait at a device that could be blamed for all of both rooms' complaints. It ends no room's waiting but its own.
@@ -91,7 +92,7 @@ Everything else, including who may see an email address, the threads, which room
 - src/mark_repaired.tests presses the board's button twice, late, as each role and in a race, and checks what it leaves open through a lost connection, Back and a restored backup.
 - src/news.tests holds the updates and repairs that each card shows, and their words, to a plain model through random days.
 - src/double_press.tests presses one spot twice, by mouse, touch and key, after each kind of button that saves.
-- src/reports.tests holds up "It's working" behind a complaint, a lost connection and a restored backup.
+- src/reports.tests holds up "It's working" behind a complaint, a lost connection and a restored backup, and withdraws from cards that were drawn before a restore.
 - src/recovery.tests follows recoveries through the page, a race, a late "Stop waiting" and a restored backup. src/recovery_mail.tests checks who is mailed what, and which mail is dropped, with a relay that's down or stalls.
 - src/names.tests holds everyone's name to a plain model through random changes to accounts, and checks that a stranger can't tell which names are held.
 - src/invitations.tests holds invitations to a plain model while their senders are disabled or given other roles, which is what checks that the right sender is recorded.

@@ -5,6 +5,7 @@ import calls
 import server/backend { Tx, User }
 import server/members { Member }
 import server/private_rows
+import ./log { Position }
 import ./roles { Role }
 import ./state { Complaint, Note, Place, State }
 
@@ -50,9 +51,14 @@ pub fn check_room(db: State, rank: Int, id: Int) {
   if found.kind is not :room { fail calls.invalid("{found.name} isn't a room.") }
 }
 
-pub fn own_complaint(db: State, tx: Tx, serial: Int) -> Complaint {
+pub fn own_complaint(db: State, tx: Tx, shown: Position) -> Complaint {
   check_let_in(tx.role)
-  complaint = db.complaints.get(serial) else fail calls.not_found("There's no such complaint.")
+  is_same_entry = db.log.get(shown.serial)?.at == shown.at
+  if not is_same_entry or not db.complaints.has(shown.serial) {
+    fail calls.not_found("That complaint is no longer on the board.")
+  }
+
+  complaint = db.complaint(shown.serial)
   if complaint.author_id != tx.user_id { fail calls.forbidden("That isn't your complaint.") }
   complaint
 }

@@ -6,7 +6,7 @@ import ./main { play }
 import ./network {
   annex, build_school, east, gym, lab, move, new_device, office, remove_branch, room_10, room_9,
 }
-import ./reports { say_down, say_working, teacher }
+import ./reports { say_down, say_working, take_back, teacher }
 
 with scenarios
 
@@ -73,7 +73,7 @@ test "a withdrawn complaint leaves the board, and clears no device" {
   play(() => {
     (tom, ann) = (build_school(), teacher("ann"))
     _ = say_down(tom, room_9)
-    ann.send(Server.reports.withdraw(say_down(ann, room_10)))
+    take_back(ann, say_down(ann, room_10))
     expect outages(ann) == ["West (1): Room 9"]
   })
 }

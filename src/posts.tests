@@ -10,7 +10,7 @@ import ./main { play }
 import ./network { annex, build_school, core, gym, lab, office, room_10, room_9, west }
 import ./people { invited }
 import ./posts
-import ./reports { say_down, say_working, teacher }
+import ./reports { say_down, say_working, take_back, teacher }
 import ./roles { Role }
 import ./sample {
   all_rooms, core_switch, first_floor, room_101, room_102, room_103, room_201, sample_school,
@@ -79,7 +79,7 @@ test "neither a repair nor a withdrawal brings back a report from before the out
     for room in [gym, lab] { say_working(ann, room) }
     seen = say_down(ann, lab)
     _ = post_repair(tom, annex, seen, [seen])
-    if each(true, false) { ann.send(Server.reports.withdraw(say_down(ann, lab))) }
+    if each(true, false) { take_back(ann, say_down(ann, lab)) }
     expect (with_status(ann, :repaired), with_status(ann, :working)) == ("Lab", "East, Gym")
 
     wait(23h)

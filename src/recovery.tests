@@ -7,7 +7,7 @@ import ./main { play }
 import ./network { move }
 import ./posts { back_up, post_repair, restore }
 import ./recovery
-import ./reports { on_card, say_down, say_working }
+import ./reports { on_card, say_down, say_working, take_back }
 import ./sample {
   all_rooms, art_studio, lab_a, sample_gym, biology, core_switch, first_floor, library,
   main_building, room_101, room_102, room_103, room_104, room_201, room_202, sample_school,
@@ -39,7 +39,7 @@ test "a room that's reported down stops waiting, even if that's withdrawn, and a
     say_working(bo, room_101)
     complaint = say_down(bo, room_102)
     expect outages(tom) == ["Room 102 (2): Room 102", "First floor (waiting): Room 103"]
-    bo.send(Server.reports.withdraw(complaint))
+    take_back(bo, complaint)
     kill()
     scenarios.start([])
     wait(each(0s, 200h))
@@ -53,10 +53,10 @@ test "a room waits until the last of its complaints ends" {
     (tom, ann, bo) = sample_school()
     (_, anns, bos) = (say_down(ann, room_101), say_down(ann, room_102), say_down(bo, room_102))
     say_working(bo, room_101)
-    ann.send(Server.reports.withdraw(anns))
+    take_back(ann, anns)
     expect outages(tom) == ["First floor (waiting): Room 102"]
     match each("withdrawn", "repaired", "working") {
-      "withdrawn" => bo.send(Server.reports.withdraw(bos))
+      "withdrawn" => take_back(bo, bos)
       "repaired" => _ = post_repair(tom, first_floor, bos, [bos])
       else => say_working(ann, room_102)
     }

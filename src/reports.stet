@@ -123,19 +123,28 @@ export mutation working(edit db: State, edit tx: Tx, room: Int, seen: List<Posit
 }
 
 // This is for a complaint that was a mistake. Unlike a working report, it clears no device.
-export mutation withdraw(edit db: State, edit tx: Tx, serial: Int) {
+export mutation withdraw(edit db: State, edit tx: Tx, shown: Position) {
+  // Any complaint but the one that their card showed is left just as it was.
+  claim every serial: Int {
+    if not log.is_among(old db, serial, [shown]) {
+      db.complaints.row(serial) == (old db).complaints.row(serial)
+    }
+  }
+
   claim succeeds
     == (tx.role >= Role.teacher.rank()
-      and (old db).complaints.row(serial) is some(own)
+      and log.is_among(old db, shown.serial, [shown])
+      and (old db).complaints.row(shown.serial) is some(own)
       and own.author_id == tx.user_id
       and own.closed_by is none)
-  claim if succeeds { db.complaints.row(serial)?.closed_by == db.last_serial() }
-  claim db.complaints.differs_only_at((old db).complaints, serial)
+  claim if succeeds {
+    db.complaints.row(shown.serial)?.closed_by == db.last_serial()
+  }
 
-  complaint = access.own_complaint(db, tx, serial)
+  complaint = access.own_complaint(db, tx, shown)
   if complaint.closed_by is not none { fail calls.invalid("That complaint is no longer open.") }
   withdrawal = log.add(edit db, tx, complaint.room, :withdrawal)
-  log.close_complaint(edit db, serial, withdrawal)
+  log.close_complaint(edit db, shown.serial, withdrawal)
 }
 
 // Anyone who has been let in may report on any room that's in the network.

@@ -27,6 +27,16 @@ pub fn say_working(client: TestClient, room: Int) {
   client.send(Server.reports.working(room, on_card(client, room), ""))
 }
 
+// This needs the complaint's room to be among their own, as it is after they've made it.
+pub fn take_back(client: TestClient, serial: Int) {
+  shown = client.send(Server.rooms.mine()).filter_map(card => card.own_complaint)
+  client.send(
+    Server.reports.withdraw(
+      shown.first_where(it => it.serial == serial) else panic("it isn't on a card")
+    )
+  )
+}
+
 test "only a room that's in the network can be reported on" {
   play(() => {
     (tom, ann) = (build_school(), teacher("ann"))
@@ -41,7 +51,8 @@ test "only a room that's in the network can be reported on" {
 test "only its author can withdraw a complaint, and only once" {
   play(() => {
     (tom, ann) = (build_school(), teacher("ann"))
-    withdrawal = Server.reports.withdraw(say_down(ann, lab))
+    _ = say_down(ann, lab)
+    withdrawal = Server.reports.withdraw(on_card(ann, lab)[0])
     expect tom.send(withdrawal) fails e and e.message == "That isn't your complaint."
     ann.send(withdrawal)
     expect ann.send(withdrawal) fails e and e.message == "That complaint is no longer open."
@@ -134,7 +145,7 @@ test "a late It's working isn't refused for a complaint that has ended, or anoth
   play(() => {
     (tom, ann, bo) = sample_school()
     press_working_slowly(bo.open_tab("/places/{room_101}"))
-    ann.send(Server.reports.withdraw(say_down(ann, room_101)))
+    take_back(ann, say_down(ann, room_101))
     _ = say_down(ann, room_102)
     wait(6s)
     expect with_status(tom, :working) == "Core switch, First floor, Main building, Room 101"
@@ -165,7 +176,7 @@ test "a press that was refused stays refused when its first try turns up" with t
     press_working_slowly(tab)
     complaint = say_down(ann, room_101)
     expect becomes_true(4s, () => tab.is_visible(check_again))
-    ann.send(Server.reports.withdraw(complaint))
+    take_back(ann, complaint)
     wait(10s)
     expect with_status(tom, :working) == ""
   })
@@ -180,7 +191,7 @@ test "after a restore, It's working is only refused for a complaint that's new t
     restore(backup)
     expect say_down(ann, room_101) == lost
     expect bo.send(press) fails e and e.message == check_again
-    ann.send(Server.reports.withdraw(lost))
+    take_back(ann, lost)
     bo.send(press)
     expect with_status(tom, :working) == "Core switch, First floor, Main building, Room 101"
   })

@@ -20,7 +20,7 @@ pub data RoomCard {
   news: Post?,
   kept_update: Post?,          // This is none unless the room has a live complaint.
   complaints: List<Position>,  // These are the live ones, which "It's working" sends back.
-  own_complaint: Int?,
+  own_complaint: Position?,    // A withdrawal sends this back.
   is_mine: Bool,
 }
 
@@ -59,6 +59,8 @@ pub fn card(db: State, current: Situation, user: User, id: Int, now: Moment) -> 
     db.live_room(shown.serial) == id and db.log.row(shown.serial)?.at == shown.at
   }
 
+  claim if result.own_complaint is some(own) { result.complaints.has(own) }
+
   found = cause_of(db, current, id)
   began = found?.1
   since = min(now - news_lasts, began else now)
@@ -80,7 +82,9 @@ pub fn card(db: State, current: Situation, user: User, id: Int, now: Moment) -> 
       timeline.kept_update(db, current.route(id), since)
     },
     complaints: live.map(it => log.position_of(db, it.0)),
-    own_complaint: live.first_where(it => it.1.author_id == user.id)?.0,
+    own_complaint: live
+      .first_where(it => it.1.author_id == user.id)
+      .map(it => log.position_of(db, it.0)),
     is_mine: access.own_rooms(db, user).has(id),
   }
 }

@@ -7,7 +7,7 @@ import ./log { Position }
 import ./main { play }
 import ./network { annex, build_school, core, east, move, new_device, remove_branch, west }
 import ./posts { post_repair }
-import ./reports { on_card, say_down, say_working, teacher }
+import ./reports { on_card, say_down, say_working, take_back, teacher }
 import ./rooms
 import ./thread
 import ./recovery
@@ -146,7 +146,7 @@ fn Model.play_step(edit self, step: Step, tom: TestClient, ann: TestClient) -> (
     }
     :withdraw(choice) => {
       said = @live.remove(try pick(List.filled_by(@live.size, at => at), choice))
-      (if said.is_tom { tom } else { ann }).send(Server.reports.withdraw(said.serial))
+      take_back(if said.is_tom { tom } else { ann }, said.serial)
       _ = @post(said.room)
     }
     :load_screen => {
@@ -401,7 +401,7 @@ fn Model.check_card(self, shown: board.Board, card: rooms.RoomCard) {
     expect card.cause?.complaint_count == outage?.complaint_count
   }
 
-  expect card.own_complaint == @live.first_where(it => it.room == card.id and not it.is_tom)?.serial
+  expect card.own_complaint?.serial == @live.first_where(it => it.room == card.id and not it.is_tom)?.serial
 }
 
 fn Model.check_thread(self, shown: board.Board, found: thread.Thread) {

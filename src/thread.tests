@@ -3,7 +3,7 @@ import server/scenarios { becomes_true, wait }
 import ./main { play }
 import ./network { annex, build_school, core, east, gym, lab, office, remove_branch, room_9, west }
 import ./posts { post_repair }
-import ./reports { say_down, say_working, teacher }
+import ./reports { say_down, say_working, take_back, teacher }
 import ./thread
 
 with scenarios, test_tabs
@@ -31,7 +31,7 @@ test "a device's thread tells the story of its branch, with the newest first" {
   play(() => {
     (tom, ann) = (build_school(), teacher("ann"))
     _ = (say_down(ann, lab), say_down(ann, gym), say_down(ann, lab))
-    ann.send(Server.reports.withdraw(say_down(ann, room_9)))
+    take_back(ann, say_down(ann, room_9))
     _ = say_down(tom, room_9)
     say_working(ann, room_9)
     tab = ann.open_tab("/places/{west}")

@@ -114,12 +114,12 @@ view ReportButtons(room: RoomCard) {
       "It's working"
     </button>
   </div>
-  if room.own_complaint is some(serial) {
+  if room.own_complaint is some(complaint) {
     <button
       class="link withdraw"
       on.click={
         double_press.guard()
-        await Server.reports.withdraw(serial)
+        await Server.reports.withdraw(complaint)
       }
     >
       "Wrong room? Withdraw your complaint"

@@ -46,6 +46,17 @@ test "a teacher can't take a technician's name, but can change the case of her o
   })
 }
 
+test "nobody can take a name by adding a character that doesn't show" {
+  play(() => {
+    (_, _, bo) = sample_school()
+    for unseen in ["\u{fff9}", "\u{2800}", "\u{1}", "\u{7f}"] {
+      expect rename(bo, UserName("Tom{unseen}")) fails e and e.message == taken
+    }
+
+    rename(bo, "Tom.")
+  })
+}
+
 test "an invitation in a name that's taken is refused, and sends no mail" with test_tabs {
   play(() => {
     (tom, _, _) = sample_school()

@@ -55,6 +55,11 @@ pub fn move(technician: TestClient, id: Int, parent: Int?) {
   _ = technician.send(Server.network.update(id, Edit.of(was, Details { ..was, parent })))
 }
 
+pub fn rename_place(technician: TestClient, id: Int, name: PlaceName) {
+  was = technician.send(Server.network.branch(id)).details
+  _ = technician.send(Server.network.update(id, Edit.of(was, Details { ..was, name })))
+}
+
 pub fn remove_branch(technician: TestClient, id: Int) {
   technician.send(Server.network.remove(Seen.of(technician.send(Server.network.branch(id)))))
 }
@@ -87,6 +92,20 @@ test "a place can't be renamed to another's name, but can change the case of its
 
     expect tom.send(Server.network.update(lab, Edit.of(was, Details { ..was, name: "LAB" }))).name
       == "LAB"
+  })
+}
+
+test "a room can't be added again with other spacing, or a character that doesn't show" {
+  play(() => {
+    (tom, _, _) = sample.sample_school()
+    for twin in ["Room101", "Room  101", "Room\u{a0}101", "Room 101\u{200b}"] {
+      expect tom.send(Server.network.add_rooms(sample.second_floor, twin)) fails e
+        and e.message == "There's already a room called Room 101."
+    }
+
+    tom.send(Server.network.add_rooms(sample.second_floor, "Room 101a"))
+    rename_place(tom, sample.room_101, "Room101")
+    expect names(tom).contains("Room 101a") and names(tom).contains("Room101")
   })
 }
 

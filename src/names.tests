@@ -2,11 +2,13 @@ import calls { Edit }
 import random
 import tasks
 import test_tabs { css }
+import unicode
 import server/scenarios { TestClient, anonymous, checkpoint, kill, start, wait }
 import server/two_worlds
 import ./account { UserName, joined_as, mailed_code, signed_in }
 import ./double_press { pause }
 import ./main { play }
+import ./network { PlaceName, new_device, remove_branch, rename_place }
 import ./people { id_of, invited }
 import ./reports { say_down }
 import ./reset
@@ -176,20 +178,39 @@ test "when a rename, an invitation and a newcomer race for a name, just one gets
   }))
 }
 
+// The ranges are written out from Unicode's charts, and don't come from the code's library.
+test "every character that doesn't show counts for nothing, and every letter, digit or sign counts" {
+  for code in 0..=0x10ffff {
+    c = Char.of(code) else continue
+    is_unseen = code is 0..=0x20 | 0x7f..=0xa0 | 0xad | 0x115f | 0x1160 | 0x2000..=0x200f
+      | 0x2028..=0x202f | 0x205f..=0x206f | 0x2800 | 0x3000 | 0x3164 | 0xfe00..=0xfe0f | 0xfeff
+      | 0xffa0 | 0xfff9..=0xfffb | 0xe0000..=0xe0fff
+    if is_unseen
+        or unicode.is_letter(c)
+        or unicode.is_digit(c)
+        or unicode.is_punctuation_or_symbol(c) {
+      expect (code, key("To{c}m") == key("Tom")) == (code, is_unseen)
+    }
+  }
+}
+
 // ## Any run of changes to accounts, against a plain model of NOTES.md
 
 // Two names are the same if they have the same `letters`, which are worked out by hand.
-table Spelling | typed: Str       | letters: Str {
-  tom          | "Tom"            | "tom"
-  shouted      | " TOM "          | "tom"
-  hidden_gap   | "T\u{200b}om"    | "tom"
-  second       | "Tom 2"          | "tom2"
-  third        | "tom  3"         | "tom3"
-  two_words    | "Zoë Lee"        | "zoëlee"
-  odd_space    | "ZOË\u{a0}\tlee" | "zoëlee"
-  no_space     | "Zoe\u{308}Lee"  | "zoëlee"
-  no_accent    | "Zoe Lee"        | "zoelee"
-  admin        | "admin"          | "admin"
+table Spelling | typed: Str            | letters: Str {
+  tom          | "Tom"                 | "tom"
+  shouted      | " TOM "               | "tom"
+  hidden_gap   | "T\u{200b}om"         | "tom"
+  controlled   | "\u{1}Tom\u{7f}"      | "tom"
+  annotated    | "To\u{fffa}m\u{2800}" | "tom"
+  dotted       | "Tom."                | "tom."
+  second       | "Tom 2"               | "tom2"
+  third        | "tom  3"              | "tom3"
+  two_words    | "Zoë Lee"             | "zoëlee"
+  odd_space    | "ZOË\u{a0}\tlee"      | "zoëlee"
+  no_space     | "Zoe\u{308}Lee"       | "zoëlee"
+  no_accent    | "Zoe Lee"             | "zoelee"
+  admin        | "admin"               | "admin"
 }
 
 type Mailbox = a | b | c | d | e | f
@@ -342,4 +363,53 @@ test "names stay apart through a long run of them" {
 
     (Mailbox.all[dice.below(Mailbox.all.size)], action)
   }))
+}
+
+// ## The names of devices and rooms, which are compared in the same way
+
+type PlaceAction = add_room | add_device | rename | remove
+
+test "places' names stay apart through any changes to the network" {
+  set_time_limit(5m)
+  var dice = random.new(each(1..=6))
+  play(() => {
+    admin = signed_in("admin")
+    core = new_device(admin, "Core", none)
+    var places = Map<Int, Spelling>(), next_id = core + 1
+    for _ in 0..60 {
+      (spelling, action) =
+        (Spelling.all[dice.below(Spelling.all.size)], PlaceAction.all[dice.below(4)])
+      is_new = action is :add_room | :add_device
+      id = if is_new {
+        next_id
+      } else {
+        places.keys().get(dice.below(max(places.size, 1))) else continue
+      }
+
+      if action is :remove {
+        remove_branch(admin, id)
+        _ = places.swap_remove(id)
+        continue
+      }
+
+      name = PlaceName(spelling.typed)
+      is_taken = places.any((other, it) => other != id and it.letters == spelling.letters)
+      refusal = {
+        match action {
+          :add_room => admin.send(Server.network.add_rooms(core, name))
+          :add_device => _ = new_device(admin, name, core)
+          else => rename_place(admin, id, name)
+        }
+
+        ""
+      } catch e {
+        e.message
+      }
+
+      expect if is_taken { refusal.starts_with("There's already a ") } else { refusal == "" }
+      if is_taken { continue }
+      places[id] = spelling
+      if is_new { next_id += 1 }
+    }
+  })
 }

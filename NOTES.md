@@ -11,7 +11,7 @@ Who may do what:
 - Only technicians and admins see the notes on equipment, or anyone's email address.
 
 Names:
-- No two people who have been let in or invited share a name, whatever its case or spacing, unless they already did in older data.
+- No two people who have been let in or invited share a name, whatever its case, spacing or invisible characters, unless they already did in older data. Nor do any two devices or rooms.
 - Someone who has never been let in or invited holds no name, and learns nothing about other people's.
 
 Outages:
@@ -81,13 +81,14 @@ The network:
 - On a card that has a live complaint, waiting or not, a repair reads "A repair was posted, but this is still open.", and not "Repaired." Below that, the card keeps its latest update, within the same time limit, if every later repair on or above the card was on a device above that update's place. It never falls back on an older update.
 - A thread follows the tree as it is now. A removed place's posts are kept, but only its repairs are still shown.
 - Complaining about a room adds it to your rooms.
-- No two devices or rooms share a name, whatever its case. Removing a device removes all that's below it.
+- The names of devices and rooms are compared as people's are. Twins in older data keep their names, and can be edited, moved and removed. One may change its name's case or spacing, unless only case would then tell it from another, and can't take the name back once it has given it up.
+- Removing a device removes all that's below it.
 - The sample school can only be loaded into an empty network. Removing its core switch clears it away.
 - The Repairs screen lists the latest 1,000.
 - Disabling someone withdraws the invitations that they sent and nobody has accepted. Setting their role withdraws those that it couldn't send. Undoing either brings none back.
 - An invitation is from whoever sent it last, and for the role that its invitee has now. An admin who changes that role doesn't become its sender, and doesn't end it. One in older data has no sender until it's sent again.
 - People keep their name if they're disabled or lose their role. A withdrawn invitation frees its name, and so does a rename.
-- A rename or an invitation that would clash is refused with "That name is taken.", and no mail is sent. Spaces and invisible characters don't count at all, so "Jo Ann" clashes with "Joann". Accents do count.
+- A rename or an invitation that would clash is refused with "That name is taken.", and no mail is sent. Spaces and invisible characters don't count at all, so "Jo Ann" clashes with "Joann". Those include control characters, U+FFF9 to U+FFFB and U+2800. Accents do count.
 - Names that only look alike don't clash. "Tom." or "Tom" with a Cyrillic "о" is a different name from "Tom", and anyone may take it.
 - If a newcomer's name is taken when they're let in, by any means, they get it with the lowest free number from 2, as in "Tom 2", shortened to fit 100 characters. So does an admin who's added at start-up.
 - People who share a name in older data may keep it, and change its case or spacing. One who gives it up can't take it back while another has it.

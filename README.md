@@ -83,7 +83,7 @@ Who may let someone in or disable them is only tested, and so is that letting so
 **Double presses** (site/src/app.stet): the page never saves anything or signs out without first calling the guard against a second press. That the guard works, and that "Include them" calls it, is only tested.
 
 ## What's checked on every change
-The network stays a tree, a live complaint's room is in it, no device is recorded as working by a report that doesn't exist yet, a waiting room has a live complaint and is below its device, a room only stops waiting for one of the reasons in NOTES.md, a teacher can't rename someone else, whoever has been let in or invited holds their name for as long as their account lasts, and no invitation outlasts its recorded sender's right to send it. A change that breaks one of these isn't saved. The first four are also checked of all the rows when a build with new checks starts.
+The network stays a tree, a live complaint's room is in it, no device is recorded as working by a report that doesn't exist yet, a waiting room has a live complaint and is below its device, a room only stops waiting for one of the reasons in NOTES.md, a teacher can't rename someone else, no device or room takes another's name, whoever has been let in or invited holds their name for as long as their account lasts, and no invitation outlasts its recorded sender's right to send it. A change that breaks one of these isn't saved. The first four are also checked of all the rows when a build with new checks starts.
 
 ## What's only tested
 Everything else, including who may see an email address, the threads, which rooms see an update, and the rest of the page.
@@ -94,11 +94,11 @@ Everything else, including who may see an email address, the threads, which room
 - src/double_press.tests presses one spot twice, by mouse, touch and key, after each kind of button that saves.
 - src/reports.tests holds up "It's working" behind a complaint, a lost connection and a restored backup, and withdraws from cards that were drawn before a restore.
 - src/recovery.tests follows recoveries through the page, a race, a late "Stop waiting" and a restored backup. src/recovery_mail.tests checks who is mailed what, and which mail is dropped, with a relay that's down or stalls.
-- src/names.tests holds everyone's name to a plain model through random changes to accounts, and checks that a stranger can't tell which names are held.
+- src/names.tests holds the names of people and places to a plain model through random changes, tries every character in one, and checks that a stranger can't tell which names are held.
 - src/invitations.tests holds invitations to a plain model while their senders are disabled or given other roles, which is what checks that the right sender is recorded.
 - src/typing.tests checks that what's typed in a report, a post or a note stays until it's sent.
 - src/access.tests and src/handbook.tests try every route as each role, and look for leaks of an address or a note.
-- Other scenes cover stale screens, races and lost replies. test/large_school.py runs the built server with 1,200 rooms down and then waiting, and test/older_data.py starts it on data from before names were held, with no mail set up.
+- Other scenes cover stale screens, races and lost replies. test/large_school.py runs the built server with 1,200 rooms down and then waiting. test/older_data.py starts it on data from before names were held, with no mail set up, and test/older_twins.py on data whose names differ only by what nobody can see.
 
 ## Finding your way
 - src/ is the server. Start with state.stet for what's saved, grouping.stet for the idea, and access.stet for who may do what. Outages aren't saved: situation.stet works them out for each query, and recovery.stet saves which rooms are waiting. src/proofs/ has the lemmas.

@@ -7,13 +7,21 @@ import ./roles { Role }
 import ./state { State, UserName }
 
 // Two names are the same if they differ only in case, in spacing or in characters that don't show.
+// That goes for the names of devices and rooms too.
 pub fn key(name: Str) -> Text {
   var visible = ""
   for c in name.chars {
-    if not c.is_space() and not unicode.is_default_ignorable(c) { visible.push_char(c) }
+    if not is_unseen(c) { visible.push_char(c) }
   }
 
   unicode.name_key(visible)
+}
+
+// Unicode doesn't count its controls, its annotation marks or Braille's blank as ignorable.
+fn is_unseen(c: Char) -> Bool {
+  c.is_space()
+    or unicode.is_default_ignorable(c)
+    or c is '\u{0}'..='\u{1f}' | '\u{7f}'..='\u{9f}' | '\u{fff9}'..='\u{fffb}' | '\u{2800}'
 }
 
 pub fn of(db: State, user_id: Str) -> UserName {

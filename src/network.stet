@@ -4,6 +4,7 @@ import unicode
 import extra/text_order
 import server/backend { Staff }
 import ./access
+import ./names
 import ./recovery
 import ./state { Place, State }
 import ./tree
@@ -86,8 +87,16 @@ export mutation remove(staff: Staff, edit db: State, seen: Seen<Branch>) {
   }
 }
 
+// A twin in older data may keep its name, and respell it in any way that another isn't spelled.
 fn check_name(db: State, id: Int, name: Str) {
-  (other_id, other) = db.places.find(it => it.name, unicode.name_key(name)) else return
+  is_kept = db.places.get(id) is some(own) and names.key(own.name) == names.key(name)
+  namesake = if is_kept {
+    db.places.find(it => it.name, unicode.name_key(name))
+  } else {
+    copy db.places.all_with_key(it => it.key, names.key(name)).to_list().first()
+  }
+
+  (other_id, other) = namesake else return
   if other_id != id {
     fail calls.invalid("There's already a {other.kind.name} called {other.name}.")
   }

@@ -38,8 +38,8 @@ pub fn members_hold_their_names(before: State, after: State, members: Members) -
   })
 }
 
-// This looks at every invitation, since a change doesn't say whom it has disabled. An admin may have
-// given the invitee another role, which only counts against the sender when their own is set.
+// This looks at every invitation, since a change doesn't say whom it has disabled. An admin may
+// have given the invitee another role, which only counts against the sender when their own is set.
 pub fn invitations_have_fit_senders(after: State, members: Members) -> Bool {
   after.invitations.all().to_list().all(((id, invitation)) => {
     invitee = members.get(id) else return true
@@ -47,6 +47,16 @@ pub fn invitations_have_fit_senders(after: State, members: Members) -> Bool {
     has_new_role = members.new_roles().any(given => given.id == sender.id)
     role: Role = if has_new_role { roles.with_rank(invitee.role) } else { :teacher }
     not invitee.invited or access.may_invite(sender, role)
+  })
+}
+
+// Twins in older data may keep the name that they share.
+pub fn place_names_stay_apart(before: State, after: State) -> Bool {
+  after.places.all_changes(before.places, (_, was, changed) => {
+    place = changed else return true
+    key = names.key(place.name)
+    is_kept = was is some(it) and not it.is_removed and names.key(it.name) == key
+    place.is_removed or is_kept or after.places.count_by(it => it.key, key) == 1
   })
 }
 

@@ -401,7 +401,8 @@ fn Model.check_card(self, shown: board.Board, card: rooms.RoomCard) {
     expect card.cause?.complaint_count == outage?.complaint_count
   }
 
-  expect card.own_complaint?.serial == @live.first_where(it => it.room == card.id and not it.is_tom)?.serial
+  expect card.own_complaint?.serial
+    == @live.first_where(it => it.room == card.id and not it.is_tom)?.serial
 }
 
 fn Model.check_thread(self, shown: board.Board, found: thread.Thread) {

@@ -48,12 +48,17 @@ pub data Place {
   is_removed: Bool = false,
 }
 
-pub data PlaceIndexes { name: store.Index<Text>, parent: store.Index<Int> }
+pub data PlaceIndexes {
+  name: store.Index<Text>,  // This ignores only case, and is unique.
+  key: store.Index<Text>,   // by `names.key`, which twins in older data may share
+  parent: store.Index<Int>,
+}
 
 pub PlaceIndexes is store.Indexes<Int, Place> {
   fn add_keys(edit self, _id: Int, place: Place) {
     if place.is_removed { return }
     @name.add_unique(unicode.name_key(place.name))
+    @key.add(names.key(place.name))
     if place.parent is some(parent) { @parent.add(parent) }
   }
 }
@@ -280,6 +285,8 @@ pub State is saved_state.Stored {
         and handbook.all_changes(before.handbook, (_, _, _) => is_technician),
     )
     proved require kept_network
+
+    tx.guard_rule("no place takes another's name", rules.place_names_stay_apart(before, after))
 
     kept_log =
       tx.keeps_rule("nothing that was posted is changed", rules.log_only_grows(before, after))

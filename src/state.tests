@@ -148,6 +148,19 @@ test "only a technician can change the network" {
     == "only a technician can change the network"
 }
 
+test "no place takes another's name, though twins in older data keep theirs" {
+  (rule, twin) =
+    ("no place takes another's name", Place { kind: :room, name: "L ab", parent: core })
+  expect broken_by("tom", :technician, db => db.places.insert(5, twin)) == rule
+  expect broken_by("tom", :technician, db => db.places.put(hall, twin)) == rule
+
+  var older = small_school()
+  older.places.put(hall, twin)
+  expect broken_after(older, "tom", :technician, db => change(edit db, hall, it => {
+    it.parent = wing
+  })) is none
+}
+
 test "the network stays a tree" {
   (id, parent): (Int, Int?) =
     each((core, wing), (wing, wing), (wing, hall), (lab, hall), (lab, none), (lab, 99))

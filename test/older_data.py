@@ -14,10 +14,7 @@ people, whose addresses are at example.com:
     flo    Flo    has never been let in
     gus    Tom    has never been let in
 """
-import pathlib
-import tarfile
-
-from support.server import call, refusal, serving, sign_in
+from support.server import call, refusal, serving, sign_in, unpack
 
 TAKEN = "That name is taken."
 
@@ -31,12 +28,7 @@ def rename(name):
     return refusal("account/rename", change={"was": call("account/me")["name"], "now": name})
 
 
-with tarfile.open(pathlib.Path(__file__).parent / "data/before_held_names.tar.gz") as archive:
-    folder = pathlib.Path("data")
-    folder.mkdir()
-    for file in archive:
-        (folder / file.name).write_bytes(archive.extractfile(file).read())
-
+unpack("before_held_names")
 with serving(admin="new"):
     sign_in("new")
     assert names() == {

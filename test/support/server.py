@@ -3,7 +3,9 @@ import contextlib
 import http.cookiejar
 import json
 import os
+import pathlib
 import subprocess
+import tarfile
 import time
 import urllib.error
 import urllib.request
@@ -31,6 +33,15 @@ def refusal(export, **arguments):
 
 def sign_in(mailbox):
     call("account/sign_in", email=f"{mailbox}@example.com", password=PASSWORD)
+
+
+def unpack(name):
+    """Fills the server's data folder from an archive in test/data."""
+    folder = pathlib.Path("data")
+    folder.mkdir()
+    with tarfile.open(pathlib.Path(__file__).parent.parent / f"data/{name}.tar.gz") as archive:
+        for file in archive:
+            (folder / file.name).write_bytes(archive.extractfile(file).read())
 
 
 def wait_until_serving():

@@ -103,6 +103,13 @@ export mutation withdraw(staff: Staff, edit db: State, edit tx: Tx, id: Text) {
 fn withdraw_lapsed(staff: Staff, edit db: State, edit tx: Tx, sender_id: Text) {
   sender = tx.members.get(sender_id) else panic("their account has just been changed")
   for id in db.invitations.all_with_key(it => it.sender, sender_id).keys() {
+    // It only removes people, so no name can come to clash.
+    invariant every other: Text {
+      (db.names.row(other) is none and db.name_holders.row(other) is none)
+        or (db.names.row(other) == (old db).names.row(other)
+          and db.name_holders.row(other) == (old db).name_holders.row(other))
+    }
+
     invitee = tx.members.get(id) else continue
     if invitee.invited and not access.may_invite(sender, roles.with_rank(invitee.role)) {
       withdraw(staff, edit db, edit tx, id)

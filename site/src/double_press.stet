@@ -42,6 +42,7 @@ task watch_presses {
   window.on_mousedown(event => if @is_dropping { drop(event) }, capture: true)
   window.on_pointerup(event => if @is_dropping { drop(event) }, capture: true)
   window.on_mouseup(event => if @is_dropping { drop(event) }, capture: true)
+  window.on_dblclick(event => if @is_dropping { drop(event) }, capture: true)
   window.on_click(
     event => if event.detail == 0 { press_by_key(event) } else if @is_dropping { drop(event) },
     capture: true,
@@ -79,8 +80,9 @@ fn press_by_key(event: MouseEvent) {
   @pressed = :point(Point { x: box.left + box.width / 2.0, y: box.top + box.height / 2.0 })
 }
 
-data StoredGuard { x: F64, y: F64, since: Moment }
+data StoredGuard { point: Point, since: Moment }
 
+Point is Json
 StoredGuard is Json
 
 // Signing in loads a new page. Stet's Storage is kept apart for each account, so it wouldn't do.
@@ -88,9 +90,9 @@ task outlast_page {
   storage = window.session_storage catch _ { return }  // The browser may allow none.
   key = "guarded spots"
   stored = json.try_decode<List<StoredGuard>>(storage.get_item(key) else "[]") else []
-  @guards = stored.map(it => (Spot.point(Point { x: it.x, y: it.y }), it.since))
+  @guards = stored.map(it => (Spot.point(it.point), it.since))
   window.on_pagehide(_ => {
-    storage.set_item(key, json.encode(live_guards()
-      .map(((spot, since)) => StoredGuard { x: spot.position().x, y: spot.position().y, since })))
+    kept = live_guards().map(((spot, since)) => StoredGuard { point: spot.position(), since })
+    if not kept.is_empty() { storage.set_item(key, json.encode(kept)) }
   })
 }

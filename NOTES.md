@@ -1,5 +1,8 @@
 # Notes
 
+## Open questions
+- **Should a page from before a restore be refused when it names a device or a room that the restore lost?** It isn't. If places were added after the backup and others are added after the restore, they get the same ids, so "It's down" from such a page would be about another room. Complaints are safe from this, since their time is sent with them.
+
 ## Rules that must always hold
 Who may do what:
 - A visitor sees nothing. Nor does someone who has joined, until a technician lets them in.
@@ -44,7 +47,7 @@ The network:
 
 ## Other rules that people will notice
 - On every screen, after a press on a button that posts or saves anything, or on "Include it" or "Include them", another press within 32 pixels of it in the next second and a half does nothing, whatever is there by then. Presses elsewhere, scrolling and typing are unaffected, and a press that did nothing doesn't make the wait longer.
-- Those buttons include signing in and out, picking a room or a menu's item, "Remove from the network" and its confirmation. A key that presses a button counts as a press on the whole of it, but Enter in a field is typing.
+- Those buttons include signing in and out, picking a room or a menu's item, "Remove from the network" and its confirmation. A key that presses a button counts as a press on the whole of it, but Enter in a field is typing. Just after signing in, a link can still be followed until the new page's script has loaded.
 - Of two accepted reports, the newer is the one that reached the server later.
 - A lone complaint is blamed on its room's switch, until a newer report clears that.
 - When a room's own switch is known to work, the room gets an outage of its own, which points to its cable, socket or access point.

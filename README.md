@@ -1,6 +1,6 @@
 # One Thread per Outage
 
-A school's network trouble board. Teachers say that a room is down or working, and the board gathers their complaints under the fewest and lowest switches that explain them. It marks those on a diagram, and says what ruled out the others and which rooms to check next. Technicians record the network, and post updates and repairs that every room below a device sees. [NOTES.md](NOTES.md) has the rules.
+A school's network trouble board. Teachers say that a room is down or working, and the board gathers their complaints under the fewest and lowest switches that explain them. It marks those on a diagram, and says what ruled out the others and which rooms to check next. Technicians record the network, and post updates and repairs that every room below a device sees. [NOTES.md](NOTES.md) has the rules, and an open question.
 
 When a room that was down works again, the rest of its device's outage stays together as a *recovery*. Those rooms show "Check again", their teachers get a mail, and the repair starts with them ticked. **Only a report from a room that's down starts one.** "It's working" from a room with no open complaint narrows the fault down instead, which can split the outage and asks nobody to look. So when the network is back, say so first for a room that was reported down.
 

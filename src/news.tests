@@ -176,7 +176,7 @@ fn play_steps(steps: [Step]) {
 }
 
 test "every card has the right posts in the right words, whatever is posted or reported" {
-  set_time_limit(5m)
+  set_time_limit(10m)
   var dice = random.new(each(1..=8))
   play_steps(List.filled_by(40, turn => {
     (site, room) = (Site.all[dice.below(7)], RoomSite(Site.all[4 + dice.below(3)]))

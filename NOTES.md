@@ -1,8 +1,5 @@
 # Notes
 
-## Open questions
-- **Should a page from before a restore be refused when it names a device or a room that the restore lost?** It isn't. If places were added after the backup and others are added after the restore, they get the same ids, so "It's down" from such a page would be about another room. Complaints are safe from this, since their time is sent with them.
-
 ## Rules that must always hold
 Who may do what:
 - A visitor sees nothing. Nor does someone who has joined, until a technician lets them in.

@@ -1,6 +1,6 @@
 # One Thread per Outage
 
-A school's network trouble board. Teachers say that a room is down or working, and the board gathers their complaints under the fewest and lowest switches that explain them. It marks those on a diagram, and says what ruled out the others and which rooms to check next. Technicians record the network, and post updates and repairs that every room below a device sees. [NOTES.md](NOTES.md) has the rules, and an open question.
+A school's network trouble board. Teachers say that a room is down or working, and the board gathers their complaints under the fewest and lowest switches that explain them. It marks those on a diagram, and says what ruled out the others and which rooms to check next. Technicians record the network, and post updates and repairs that every room below a device sees. [NOTES.md](NOTES.md) has the rules.
 
 When a room that was down works again, the rest of its device's outage stays together as a *recovery*. Those rooms show "Check again", their teachers get a mail, and the repair starts with them ticked. **Only a report from a room that's down starts one.** "It's working" from a room with no open complaint narrows the fault down instead, which can split the outage and asks nobody to look. So when the network is back, say so first for a room that was reported down.
 
@@ -114,3 +114,5 @@ For a hosting service, run `stet release --verify --target x86_64-linux-gnu` and
 - DATA is the folder that it saves in, which has to be on a disk that lasts. After the first start, set DATA_THERE=1, so that it won't start empty if that disk is missing. Back it up with `out/backup --from FOLDER --to NEW_FOLDER`, and never with cp. Take a backup before upgrading from a release that had no recoveries, or didn't record who sent an invitation, since that won't open the data afterward.
 - ADMIN_EMAIL and ADMIN_PASSWORD add an admin, who is called Admin, or Admin 2 if that's taken. Use an address that's yours, since its mail can reset the password. If no admin can sign in, a new address adds another.
 - SMTP is the mail relay's HOST:PORT, and SMTP_LOGIN is user:password@HOST if it needs a login. MAIL_FROM is the sender's address, and SITE_URL is where a mail's links lead. Without those, recoveries still work, but nobody is mailed.
+
+Have everyone reload their page after you restore a backup. A page from before the restore isn't refused for naming a place that was lost, and can report on a newer place that got its id.

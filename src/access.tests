@@ -1,12 +1,12 @@
 import server/access_test { Customer }
 import server/scenarios { anonymous }
 import server/two_worlds
-import ./account { joined, signed_in }
 import ./main { play }
 import ./network
-import ./people { invited }
+import ./people
 import ./reports
 import ./sample
+import ./helpers/accounts { invited, joined, signed_in }
 
 // The whole school shares one board, so this tests the roles. It finds each export by itself, and
 // fails if one of them serves someone whom `set_up_users` says it should refuse.

@@ -6,7 +6,8 @@ import ./main { play }
 import ./network {
   annex, build_school, east, gym, lab, move, new_device, office, remove_branch, room_10, room_9,
 }
-import ./reports { say_down, say_working, take_back, teacher }
+import ./reports { say_down, say_working, take_back }
+import ./helpers/accounts { teacher }
 
 with scenarios
 

@@ -2,7 +2,6 @@
 // on the screen, and not controls, so they run in Chromium.
 import test_tabs { BoundingBox, BrowserTab, css, role }
 import server/scenarios { StoredRow, TestClient, anonymous, stored_rows, wait }
-import ./account { joined_as, signed_in }
 import ./board { outages }
 import ./main { play }
 import ./people
@@ -15,6 +14,7 @@ import ./sample {
   room_201, sample_gym, sample_school,
 }
 import ./thread
+import ./helpers/accounts { joined_as, signed_in }
 
 with scenarios, test_tabs
 

@@ -1,12 +1,12 @@
 import test_tabs { css }
 import server/scenarios { anonymous }
 import server/two_worlds
-import ./account { joined, signed_in }
 import ./handbook
 import ./main { play }
 import ./network { build_school, lab, west }
-import ./reports { say_down, say_working, teacher }
+import ./reports { say_down, say_working }
 import ./sample
+import ./helpers/accounts { joined, signed_in, teacher }
 
 with scenarios
 

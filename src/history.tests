@@ -4,7 +4,8 @@ import ./history
 import ./main { play }
 import ./network { annex, build_school, lab, remove_branch, room_9, west }
 import ./posts { post_repair }
-import ./reports { say_down, teacher }
+import ./reports { say_down }
+import ./helpers/accounts { teacher }
 
 test "each repair is listed with what it closed, and how long that was down"
     with scenarios, test_tabs {

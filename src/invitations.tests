@@ -2,32 +2,14 @@
 import random
 import tasks
 import test_tabs { css }
-import server/scenarios { TestClient, anonymous, checkpoint, kill, start }
-import ./account { mailed_code, signed_in }
-import ./main { play }
-import ./people { id_of, invited }
-import ./reset
-import ./roles { Role }
+import server/scenarios { TestClient, kill, start }
 import ./board
+import ./main { play }
+import ./people
+import ./roles { Role }
+import ./helpers/accounts { accept, id_of, invite, invited, signed_in }
 
 with scenarios
-
-// Returns the code in their link.
-fn invite(sender: TestClient, name: Str, role: Role) -> Text {
-  (since, mailbox) = (checkpoint(), name.lower_ascii())
-  sender.send(Server.people.invite(name, "{mailbox}@example.com", role))
-  mailed_code(mailbox, since)
-}
-
-// Returns whether the link worked.
-fn accept(code: Str) -> Bool {
-  anonymous().send(Server.reset.set_password(code, "a-password")) catch e {
-    expect e.code == "bad-link"
-    return false
-  }
-
-  true
-}
 
 fn listed(staff: TestClient) -> Text {
   staff.send(Server.people.list()).map(it => it.name).sorted().join(", ")

@@ -2,15 +2,14 @@
 import tasks
 import test_tabs { BrowserTab, css, in_row }
 import server/scenarios { TestClient, checkpoint, kill, set_peer, start, wait }
-import ./account { signed_in }
 import ./board { drawn, outages }
 import ./double_press { pause }
 import ./history
 import ./main { play }
-import ./people { invited }
+import ./people
 import ./posts { back_up, positions_sent, restore }
 import ./recovery { cards, headline, say_all_down }
-import ./recovery_mail { mail_count, mails_to }
+import ./recovery_mail { mail_count }
 import ./reports { say_down, say_working }
 import ./roles { Role }
 import ./sample {
@@ -18,6 +17,7 @@ import ./sample {
   room_201, sample_school,
 }
 import ./thread { deeds }
+import ./helpers/accounts { invited, signed_in }
 
 with scenarios, test_tabs
 

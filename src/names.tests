@@ -3,18 +3,18 @@ import random
 import tasks
 import test_tabs { css }
 import unicode
-import server/scenarios { TestClient, anonymous, checkpoint, kill, start, wait }
+import server/scenarios { TestClient, checkpoint, kill, start, wait }
 import server/two_worlds
-import ./account { UserName, joined_as, mailed_code, signed_in }
+import ./account { UserName }
 import ./double_press { pause }
 import ./main { play }
 import ./network { PlaceName, new_device, remove_branch, rename_place }
-import ./people { id_of, invited }
+import ./people
 import ./reports { say_down }
-import ./reset
 import ./roles { Role }
 import ./sample { room_101, sample_school }
 import ./thread { deeds }
+import ./helpers/accounts { accept, id_of, invite, invited, joined_as, signed_in }
 
 with scenarios
 
@@ -25,10 +25,6 @@ fn own_name(client: TestClient) -> UserName { copy client.send(Server.account.me
 fn rename(client: TestClient, name: UserName) {
   saved = client.send(Server.account.rename(Edit.of(own_name(client), name)))
   expect saved == name
-}
-
-fn invite(staff: TestClient, name: UserName, mailbox: Str) {
-  staff.send(Server.people.invite(name, "{mailbox}@example.com", :teacher))
 }
 
 test "a teacher can't take a technician's name, but can change the case of her own" with test_tabs {
@@ -77,12 +73,7 @@ test "an invitation in a name that's taken is refused, and sends no mail" with t
 test "someone can be invited twice, and their name is held until that's withdrawn" {
   play(() => {
     (tom, ann, _) = sample_school()
-    links = [1, 2].map(_ => {
-      since = checkpoint()
-      invite(tom, "Cy", "cy")
-      mailed_code("cy", since)
-    })
-
+    links = [1, 2].map(_ => invite(tom, "Cy", :teacher))
     expect links[0] != links[1]
     expect rename(ann, "Cy") fails e and e.message == taken
     tom.send(Server.people.withdraw(id_of(tom, "cy")))
@@ -159,7 +150,7 @@ test "when a rename, an invitation and a newcomer race for a name, just one gets
       i => {
         match i {
           0 => rename(ann, "Cy")
-          1 => invite(admin, "Cy", "cy")
+          1 => _ = invite(admin, "Cy", :teacher)
           else => admin.send(Server.people.let_in(stranger_id))
         }
 
@@ -304,19 +295,14 @@ fn Model.invite(
   role: Role,
   is_accepted: Bool,
 ) {
-  (name, since) = (UserName(spelling.typed), checkpoint())
-  invitation = Server.people.invite(name, "{mailbox}@example.com", role)
+  name = UserName(spelling.typed)
   if @is_taken(spelling.letters, mailbox) {
-    expect admin.send(invitation) fails e and e.message == taken
+    expect invite(admin, name, role, mailbox: Text(mailbox)) fails e and e.message == taken
     return
   }
 
-  admin.send(invitation)
-  code = mailed_code(mailbox, since)
-  if is_accepted {
-    anonymous().send(Server.reset.set_password(code, "a-password"))
-  }
-
+  code = invite(admin, name, role, mailbox: Text(mailbox))
+  if is_accepted { expect accept(code) }
   @accounts[mailbox] = Account {
     name,
     letters: spelling.letters,

@@ -1,12 +1,11 @@
 import tasks
 import test_tabs { BrowserTab, css, role }
 import server/scenarios { TestClient }
-import ./account { signed_in }
 import ./double_press { pause }
 import ./main { play }
 import ./network
-import ./people { invited }
 import ./sample
+import ./helpers/accounts { invited, signed_in }
 
 with scenarios
 

@@ -2,17 +2,17 @@
 import random
 import test_tabs { BrowserTab, css, in_row }
 import server/scenarios { TestClient, wait }
+import ./board
 import ./main { play }
 import ./posts { post_repair }
 import ./recovery { say_all_down }
 import ./reports { Note, say_down, say_working }
+import ./rooms
 import ./sample {
   biology, core_switch, first_floor, main_building, room_101, room_102, room_103, room_104,
   room_201, sample_school, second_floor,
 }
 import ./thread { deeds }
-import ./board
-import ./rooms
 
 with scenarios, test_tabs
 

@@ -1,24 +1,10 @@
 import test_tabs { becomes_true, css, open_tab }
-import server/scenarios { TestClient, anonymous, checkpoint }
-import ./account { join_by_form, mailed_code, signed_in }
+import server/scenarios { checkpoint }
+import ./account
 import ./main { play }
 import ./people
-import ./reset
 import ./roles { Role }
-
-// Returns someone whom the admin has invited, and their account's id.
-pub fn invited(name: Str, role: Role = :teacher) -> (TestClient, Text) {
-  (admin, since) = (signed_in("admin"), checkpoint())
-  mailbox = name.lower_ascii()
-  admin.send(Server.people.invite(name, "{mailbox}@example.com", role))
-  anonymous().send(Server.reset.set_password(mailed_code(mailbox, since), "a-password"))
-  (signed_in(mailbox), id_of(admin, mailbox))
-}
-
-pub fn id_of(staff: TestClient, name: Str) -> Text {
-  everyone = staff.send(Server.people.list())
-  copy (everyone.first_where(it => it.email == "{name}@example.com") else panic("not listed")).id
-}
+import ./helpers/accounts { accept, id_of, invite, invited, join_by_form, mailed_code, signed_in }
 
 test "an admin invites someone as a technician, demotes them, and disables them"
     with scenarios, test_tabs {
@@ -30,7 +16,7 @@ test "an admin invites someone as a technician, demotes them, and disables them"
     office.type("Their email", "ann@example.com")
     office.type("Their role", "technician")
     office.click("Invite")
-    anonymous().send(Server.reset.set_password(mailed_code("ann", since), "a-password"))
+    expect accept(mailed_code("ann", since))
 
     ann = signed_in("ann")
     expect ann.send(Server.people.list()).size == 2
@@ -68,11 +54,9 @@ test "a technician can't change a teacher's role, even to a lower one" with scen
 test "a technician invites a teacher, and can withdraw that until it's accepted" with scenarios {
   play(() => {
     ((tom, _), (_, ann_id)) = (invited("tom", :technician), invited("ann"))
-    since = checkpoint()
-    tom.send(Server.people.invite("bo", "bo@example.com", :teacher))
-    code = mailed_code("bo", since)
+    code = invite(tom, "bo", :teacher)
     tom.send(Server.people.withdraw(id_of(tom, "bo")))
-    expect anonymous().send(Server.reset.set_password(code, "a-password")) fails _
+    expect not accept(code)
     expect tom.send(Server.people.withdraw(ann_id)) fails e and e.code == "in_use"
     expect tom.send(Server.people.list()).map(it => it.name).sorted() == ["Admin", "ann", "tom"]
   })

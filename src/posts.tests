@@ -3,19 +3,19 @@ import test_tabs { BrowserTab, css }
 import server/scenarios {
   TestClient, becomes_true, kill, power_loss, read_file_bytes, start, stored_rows, wait, write_file,
 }
-import ./account { sign_in_by_form, signed_in }
 import ./board { drawn, outages, with_status }
 import ./double_press { pause }
 import ./main { play }
 import ./network { annex, build_school, core, gym, lab, office, room_10, room_9, west }
-import ./people { invited }
+import ./people
 import ./posts
-import ./reports { say_down, say_working, take_back, teacher }
+import ./reports { say_down, say_working, take_back }
 import ./roles { Role }
 import ./sample {
   all_rooms, core_switch, first_floor, room_101, room_102, room_103, room_201, sample_school,
 }
 import ./thread { deeds }
+import ./helpers/accounts { invited, sign_in_by_form, signed_in, teacher }
 
 with scenarios
 

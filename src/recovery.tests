@@ -9,9 +9,9 @@ import ./posts { back_up, post_repair, restore }
 import ./recovery
 import ./reports { on_card, say_down, say_working, take_back }
 import ./sample {
-  all_rooms, art_studio, lab_a, sample_gym, biology, core_switch, first_floor, library,
-  main_building, room_101, room_102, room_103, room_104, room_201, room_202, sample_school,
-  science_wing, second_floor,
+  all_rooms, art_studio, lab_a, biology, core_switch, first_floor, library, main_building, room_101,
+  room_102, room_103, room_104, room_201, room_202, sample_gym, sample_school, science_wing,
+  second_floor,
 }
 import ./thread { deeds }
 

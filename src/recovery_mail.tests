@@ -1,10 +1,9 @@
 import calls
 import server/scenarios { Checkpoint, checkpoint, kill, now, set_peer, start, wait }
-import ./account { signed_in }
 import ./board { outages }
 import ./main { play }
 import ./network
-import ./people { id_of, invited }
+import ./people
 import ./posts { post_repair }
 import ./recovery { say_all_down, stop_call }
 import ./reports { say_down, say_working }
@@ -12,6 +11,7 @@ import ./sample {
   all_rooms, art_studio, biology, first_floor, lab_a, library, room_101, room_102, room_103,
   room_104, room_201, sample_school,
 }
+import ./helpers/accounts { id_of, invited, signed_in }
 
 with scenarios
 

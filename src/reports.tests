@@ -5,16 +5,14 @@ import server/scenarios { TestClient, becomes_true, wait }
 import ./board { outages, with_status }
 import ./main { play }
 import ./network { build_school, lab, remove_branch, west }
-import ./people { invited }
+import ./posts { back_up, restore }
 import ./reports
+import ./rooms
 import ./sample { first_floor, room_101, room_102, room_201, sample_school }
 import ./thread { deeds }
-import ./posts { back_up, restore }
-import ./rooms
+import ./helpers/accounts { teacher }
 
 with scenarios
-
-pub fn teacher(name: Str) -> TestClient { invited(name).0 }
 
 pub fn say_down(client: TestClient, room: Int) -> Int { client.send(Server.reports.down(room, "")) }
 

@@ -4,8 +4,9 @@ import ./board { outages }
 import ./main { play }
 import ./network { annex, build_school, core, gym, lab, remove_branch, room_10, room_9, west }
 import ./posts { post_repair }
-import ./reports { say_down, say_working, teacher }
+import ./reports { say_down, say_working }
 import ./rooms
+import ./helpers/accounts { teacher }
 
 with scenarios, test_tabs
 

@@ -1,7 +1,7 @@
 import server/scenarios { TestClient }
 import ./board
-import ./people { invited }
 import ./sample
+import ./helpers/accounts { invited }
 
 // Some of the ids in the sample school.
 pub const core_switch = 1

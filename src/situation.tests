@@ -7,10 +7,11 @@ import ./log { Position }
 import ./main { play }
 import ./network { annex, build_school, core, east, move, new_device, remove_branch, west }
 import ./posts { post_repair }
-import ./reports { on_card, say_down, say_working, take_back, teacher }
+import ./recovery
+import ./reports { on_card, say_down, say_working, take_back }
 import ./rooms
 import ./thread
-import ./recovery
+import ./helpers/accounts { teacher }
 
 // Chooses among the rooms, devices or complaints that there are when its step is played.
 type Pick = Int where 0 <= it < 60

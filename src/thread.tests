@@ -3,8 +3,8 @@ import server/scenarios { becomes_true, wait }
 import ./main { play }
 import ./network { annex, build_school, core, east, gym, lab, office, remove_branch, room_9, west }
 import ./posts { post_repair }
-import ./reports { say_down, say_working, take_back, teacher }
-import ./thread
+import ./reports { say_down, say_working, take_back }
+import ./helpers/accounts { teacher }
 
 with scenarios, test_tabs
 

@@ -3,7 +3,8 @@ import test_tabs { BrowserTab, role }
 import server/scenarios { wait }
 import ./main { play }
 import ./network { build_school }
-import ./reports { say_down, teacher }
+import ./reports { say_down }
+import ./helpers/accounts { teacher }
 
 with scenarios, test_tabs
 

@@ -3,11 +3,10 @@ import test_tabs { BrowserTab, css }
 import server/scenarios { TestClient, becomes_true, kill, start, wait }
 import ./board
 import ./main { play }
-import ./network {
-  annex, build_school, east, gym, lab, move, new_device, office, remove_branch, room_10, room_9,
-}
+import ./network { move, new_device, remove_branch }
 import ./reports { say_down, say_working, take_back }
 import ./helpers/accounts { teacher }
+import ./helpers/small_school { annex, build_school, east, gym, lab, office, room_10, room_9 }
 
 with scenarios
 

@@ -9,12 +9,12 @@ import ./posts
 import ./recovery { say_all_down }
 import ./reports { say_working }
 import ./rooms
-import ./sample {
-  biology, core_switch, first_floor, library, main_office, room_101, room_102, room_103, room_104,
-  room_201, sample_gym, sample_school,
-}
 import ./thread
 import ./helpers/accounts { joined_as, signed_in }
+import ./helpers/sample_school {
+  biology, core_switch, first_floor, gym, library, load_sample, main_office, room_101, room_102,
+  room_103, room_104, room_201,
+}
 
 with scenarios, test_tabs
 
@@ -95,7 +95,7 @@ test "It's working, pressed twice, doesn't report the next room" {
   set_time_limit(2m)
   (device, gap) = (each(Device.all), each(gaps))
   play(() => {
-    (_, ann, bo) = sample_school()
+    (_, ann, bo) = load_sample()
     keep_rooms(ann, [room_101, room_102, room_201])
     say_all_down(bo, [room_201, biology])
     tab = open_on(device, ann, "/")
@@ -112,7 +112,7 @@ test "Let in as a teacher, pressed twice, doesn't let in the next stranger" {
   set_time_limit(2m)
   (device, gap) = (each(Device.all), each(gaps))
   play(() => {
-    ((tom, _, _), _, _) = (sample_school(), joined_as("Cy", "cy"), joined_as("Eve", "eve"))
+    ((tom, _, _), _, _) = (load_sample(), joined_as("Cy", "cy"), joined_as("Eve", "eve"))
     tab = open_on(device, tom, "/people")
     Spot.of(tab, device, "Let cy@example.com in").press_twice(gap)
     expect waiting(tom) == ["Eve"]
@@ -125,7 +125,7 @@ test "Mark repaired, pressed twice, doesn't report one of the technician's own r
   set_time_limit(2m)
   (device, gap) = (each(Device.all), each(gaps))
   play(() => {
-    (tom, ann, bo) = sample_school()
+    (tom, ann, bo) = load_sample()
     keep_rooms(tom, [main_office])
     say_all_down(ann, [room_101, room_102])
     say_working(bo, library)
@@ -142,7 +142,7 @@ test "a pin, pressed twice, removes one room" {
   set_time_limit(2m)
   (device, gap) = (each(Device.all), each(gaps))
   play(() => {
-    (_, ann, _) = sample_school()
+    (_, ann, _) = load_sample()
     keep_rooms(ann, [room_101, room_102])
     Spot.of(open_on(device, ann, "/"), device, "Keep Room 101 in your rooms").press_twice(gap)
     expect own_rooms(ann) == [room_102]
@@ -153,7 +153,7 @@ test "Stop waiting, pressed twice, doesn't leave the board" {
   set_time_limit(2m)
   (device, gap) = (each(Device.all), each(gaps))
   play(() => {
-    (tom, ann, bo) = sample_school()
+    (tom, ann, bo) = load_sample()
     say_all_down(ann, [room_101, room_102, room_103])
     say_working(bo, room_101)
     tab = open_on(device, tom, "/")
@@ -195,10 +195,10 @@ test "after any button that saves, a second press changes nothing" {
   set_time_limit(5m)
   (button, device) = (each(Button.all), each(Device.desktop, Device.small_phone))
   play(() => {
-    ((_, ann, bo), admin) = (sample_school(), signed_in("admin"))
+    ((_, ann, bo), admin) = (load_sample(), signed_in("admin"))
     say_all_down(ann, [room_101, room_102])
     say_working(bo, room_101)
-    say_all_down(admin, [sample_gym])
+    say_all_down(admin, [gym])
     keep_rooms(admin, [main_office])
     tab = open_on(device, admin, button.address)
     if button.opener != "" { tab.click(button.opener) }
@@ -216,8 +216,8 @@ test "after any button that saves, a second press changes nothing" {
 test "after Include them, a second press changes nothing" {
   device = each(Device.all)
   play(() => {
-    (tom, ann, _) = sample_school()
-    keep_rooms(tom, [main_office, room_201, sample_gym])
+    (tom, ann, _) = load_sample()
+    keep_rooms(tom, [main_office, room_201, gym])
     tab = open_on(device, tom, "/")
     say_all_down(ann, [room_101, room_102])
     wait(5s)
@@ -231,7 +231,7 @@ test "after Include them, a second press changes nothing" {
 
 test "after Sign in, a second press doesn't act on the board that has loaded" {
   play(() => {
-    (_, ann, _) = sample_school()
+    (_, ann, _) = load_sample()
     keep_rooms(ann, [room_101, room_102, room_103, room_104])
     tab = open_on(:small_phone, anonymous(), "/")
     tab.type("Email", "ann@example.com")
@@ -251,7 +251,7 @@ test "after Sign in, a second press doesn't act on the board that has loaded" {
 
 // Returns Ann, and the spot where she has just said that Room 101 is down. She has four rooms.
 fn after_a_press(device: Device) -> (TestClient, Spot) {
-  (_, ann, _) = sample_school()
+  (_, ann, _) = load_sample()
   keep_rooms(ann, [room_101, room_102, room_103, room_104])
   spot = Spot.of(open_on(device, ann, "/"), device, "Room 101: It's down")
   spot.press()
@@ -316,7 +316,7 @@ test "a finger can scroll from the spot" {
 
 test "a button that saves nothing can be pressed twice" {
   play(() => {
-    tab = open_on(:desktop, sample_school().0, "/people")
+    tab = open_on(:desktop, load_sample().0, "/people")
     Spot.of(tab, :desktop, "Change ann@example.com").press_twice(700ms)
     expect not tab.is_visible("Disable")
     tab.click("Change ann@example.com")
@@ -326,7 +326,7 @@ test "a button that saves nothing can be pressed twice" {
 
 test "Enter, pressed twice on a button, posts once, and works at once on the next" {
   play(() => {
-    (_, ann, _) = sample_school()
+    (_, ann, _) = load_sample()
     tab = ann.open_tab("/places/{room_101}")
     tab.press_in("Room 101: It's down", "enter")
     wait(700ms)
@@ -338,7 +338,7 @@ test "Enter, pressed twice on a button, posts once, and works at once on the nex
 
 test "someone who keeps pressing for a slow reply doesn't press what it brings" {
   play(() => {
-    (_, ann, _) = sample_school()
+    (_, ann, _) = load_sample()
     keep_rooms(ann, [room_101, room_102])
     tab = open_on(:desktop, ann, "/")
     spot = Spot.of(tab, :desktop, "Keep Room 101 in your rooms")

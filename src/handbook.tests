@@ -3,10 +3,10 @@ import server/scenarios { anonymous }
 import server/two_worlds
 import ./handbook
 import ./main { play }
-import ./network { build_school, lab, west }
 import ./reports { say_down, say_working }
 import ./sample
 import ./helpers/accounts { joined, signed_in, teacher }
+import ./helpers/small_school { build_school, lab, west }
 
 with scenarios
 

@@ -2,10 +2,11 @@ import test_tabs { css }
 import server/scenarios { wait }
 import ./history
 import ./main { play }
-import ./network { annex, build_school, lab, remove_branch, room_9, west }
+import ./network { remove_branch }
 import ./posts { post_repair }
 import ./reports { say_down }
 import ./helpers/accounts { teacher }
+import ./helpers/small_school { annex, build_school, lab, room_9, west }
 
 test "each repair is listed with what it closed, and how long that was down"
     with scenarios, test_tabs {

@@ -12,12 +12,12 @@ import ./recovery { cards, headline, say_all_down }
 import ./recovery_mail { mail_count }
 import ./reports { say_down, say_working }
 import ./roles { Role }
-import ./sample {
-  all_rooms, biology, core_switch, first_floor, library, room_101, room_102, room_103, room_104,
-  room_201, sample_school,
-}
 import ./thread { deeds }
 import ./helpers/accounts { invited, signed_in }
+import ./helpers/sample_school {
+  all_rooms, biology, core_switch, first_floor, library, load_sample, room_101, room_102, room_103,
+  room_104, room_201,
+}
 
 with scenarios, test_tabs
 
@@ -37,7 +37,7 @@ fn repairs(client: TestClient) -> List<Text> {
 
 test "a double press posts one repair like any other, and the technician stays on the board" {
   play(() => {
-    (tom, ann, bo) = sample_school()
+    (tom, ann, bo) = load_sample()
     say_all_down(ann, [room_101, room_102])
     _ = say_down(bo, room_101)
     tab = tom.open_tab("/")
@@ -56,7 +56,7 @@ test "a double press posts one repair like any other, and the technician stays o
 
 test "a double press posts one repair on a poor connection, and spares the card that moves up" {
   play(() => {
-    (tom, ann, bo) = sample_school()
+    (tom, ann, bo) = load_sample()
     say_all_down(ann, [room_101, room_201])
     say_working(bo, library)
     tab = tom.open_tab("/")
@@ -71,7 +71,7 @@ test "a double press posts one repair on a poor connection, and spares the card 
 test "a second press in the same spot doesn't mark the card that has moved there" {
   (is_finger, gap) = (each(true, false), each(100ms, 700ms))
   play(() => {
-    (tom, ann, bo) = sample_school()
+    (tom, ann, bo) = load_sample()
     say_all_down(ann, [room_101, room_201])
     say_working(bo, library)
     tab = tom.open_tab("/")
@@ -97,7 +97,7 @@ test "a second press in the same spot doesn't mark the card that has moved there
 
 test "a teacher can't mark a card repaired, and an admin can" {
   play(() => {
-    (_, ann, bo) = sample_school()
+    (_, ann, bo) = load_sample()
     say_all_down(ann, [room_101, room_201])
     say_working(bo, library)
     anns = ann.open_tab("/")
@@ -115,7 +115,7 @@ test "a teacher can't mark a card repaired, and an admin can" {
 
 test "a room's own outage outlasts a repair above it, and has its own button" {
   play(() => {
-    (tom, ann, bo) = sample_school()
+    (tom, ann, bo) = load_sample()
     _ = say_down(ann, room_104)
     say_working(bo, room_103)
     say_all_down(ann, [room_201, biology])
@@ -138,7 +138,7 @@ test "a device's outage and its recovery are marked repaired apart" {
   )
 
   play(() => {
-    (tom, ann, bo) = sample_school()
+    (tom, ann, bo) = load_sample()
     say_all_down(ann, [room_101, room_102, room_201, biology])
     say_working(bo, room_101)
     anns = ann.open_tab("/")
@@ -153,7 +153,7 @@ test "a device's outage and its recovery are marked repaired apart" {
 
 test "marking a recovery repaired drops the mail that was held up" {
   play(() => {
-    (tom, ann, bo) = sample_school()
+    (tom, ann, bo) = load_sample()
     set_peer("smtp", :down)
     say_all_down(ann, [room_101, room_102, room_103])
     say_working(bo, room_101)
@@ -170,7 +170,7 @@ test "marking a recovery repaired drops the mail that was held up" {
 
 test "no card on a place's own screen has the button" {
   play(() => {
-    (tom, ann, bo) = sample_school()
+    (tom, ann, bo) = load_sample()
     say_all_down(ann, all_rooms(ann))
     if each(false, true) { say_working(bo, room_101) }
     for place in [core_switch, first_floor, room_102] {
@@ -188,7 +188,7 @@ fn late_notices(tab: BrowserTab) -> List<Text> { tab.texts(css(".outage .late p"
 
 test "a complaint that appears on an open board stays out of its card's repair" {
   play(() => {
-    (tom, ann, _) = sample_school()
+    (tom, ann, _) = load_sample()
     say_all_down(ann, [room_101, room_102])
     tab = tom.open_tab("/")
     _ = say_down(ann, room_103)
@@ -214,7 +214,7 @@ test "a complaint that appears on an open board stays out of its card's repair" 
 
 test "including a card's late complaints takes in no other card's, and none that come later" {
   play(() => {
-    (tom, ann, bo) = sample_school()
+    (tom, ann, bo) = load_sample()
     tab = tom.open_tab("/")
     say_all_down(ann, [room_101, room_102, room_201])
     say_working(bo, library)
@@ -235,7 +235,7 @@ test "including a card's late complaints takes in no other card's, and none that
 
 test "a late complaint stays out of a recovery's repair too" {
   play(() => {
-    (tom, ann, bo) = sample_school()
+    (tom, ann, bo) = load_sample()
     say_all_down(ann, [room_101, room_102])
     tab = tom.open_tab("/")
     _ = say_down(ann, room_103)
@@ -253,7 +253,7 @@ test "a late complaint stays out of a recovery's repair too" {
 
 test "whatever happens to an open board, it closes nothing newer than it" {
   play(() => {
-    ((_, ann, _), (tia, tia_id)) = (sample_school(), invited("Tia", :technician))
+    ((_, ann, _), (tia, tia_id)) = (load_sample(), invited("Tia", :technician))
     _ = say_down(ann, room_101)
     tab = tia.open_tab("/")
     match each("offline", "hidden", "restart", "demoted", "back") {
@@ -285,7 +285,7 @@ test "whatever happens to an open board, it closes nothing newer than it" {
 
 test "a press that's overtaken closes just what its card showed, wherever that has gone" {
   play(() => {
-    (tom, ann, bo) = sample_school()
+    (tom, ann, bo) = load_sample()
     say_all_down(ann, [room_101, room_102, room_103])
     tab = tom.open_tab("/")
     tab.set_network(:late_request(5s))
@@ -302,7 +302,7 @@ test "a press that's overtaken closes just what its card showed, wherever that h
 
 test "after a restore, a board that had seen what was lost can't mark a card repaired" {
   play(() => {
-    (tom, ann, _) = sample_school()
+    (tom, ann, _) = load_sample()
     backup = back_up()
     lost = say_down(ann, room_101)
     tab = tom.open_tab("/")
@@ -317,7 +317,7 @@ test "after a restore, a board that had seen what was lost can't mark a card rep
 
 test "when two technicians mark one card as a complaint comes, only that card's are closed, once" {
   play(() => simulate(only: [], () => {
-    ((tom, ann, bo), admin) = (sample_school(), signed_in("admin"))
+    ((tom, ann, bo), admin) = (load_sample(), signed_in("admin"))
     _ = say_down(ann, room_104)
     say_working(bo, room_103)
     say_all_down(ann, [room_201, biology])

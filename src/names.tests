@@ -12,9 +12,10 @@ import ./network { PlaceName, new_device, remove_branch, rename_place }
 import ./people
 import ./reports { say_down }
 import ./roles { Role }
-import ./sample { room_101, sample_school }
+import ./sample
 import ./thread { deeds }
 import ./helpers/accounts { accept, id_of, invite, invited, joined_as, signed_in }
+import ./helpers/sample_school { load_sample, room_101 }
 
 with scenarios
 
@@ -29,7 +30,7 @@ fn rename(client: TestClient, name: UserName) {
 
 test "a teacher can't take a technician's name, but can change the case of her own" with test_tabs {
   play(() => {
-    (tom, ann, _) = sample_school()
+    (tom, ann, _) = load_sample()
     _ = say_down(ann, room_101)
     tab = ann.open_tab("/account")
     tab.type("Your name", " tom ")
@@ -46,7 +47,7 @@ test "a teacher can't take a technician's name, but can change the case of her o
 
 test "nobody can take a name by adding a character that doesn't show" {
   play(() => {
-    (_, _, bo) = sample_school()
+    (_, _, bo) = load_sample()
     for unseen in ["\u{fff9}", "\u{2800}", "\u{1}", "\u{7f}"] {
       expect rename(bo, UserName("Tom{unseen}")) fails e and e.message == taken
     }
@@ -57,7 +58,7 @@ test "nobody can take a name by adding a character that doesn't show" {
 
 test "an invitation in a name that's taken is refused, and sends no mail" with test_tabs {
   play(() => {
-    (tom, _, _) = sample_school()
+    (tom, _, _) = load_sample()
     if each(false, true) { tom.send(Server.people.set_disabled(id_of(tom, "bo"), true)) }
     (tab, since) = (tom.open_tab("/people"), checkpoint())
     tab.click("Invite someone")
@@ -72,7 +73,7 @@ test "an invitation in a name that's taken is refused, and sends no mail" with t
 
 test "someone can be invited twice, and their name is held until that's withdrawn" {
   play(() => {
-    (tom, ann, _) = sample_school()
+    (tom, ann, _) = load_sample()
     links = [1, 2].map(_ => invite(tom, "Cy", :teacher))
     expect links[0] != links[1]
     expect rename(ann, "Cy") fails e and e.message == taken
@@ -83,7 +84,7 @@ test "someone can be invited twice, and their name is held until that's withdraw
 
 test "strangers may join under any name, and are numbered when they're let in" with test_tabs {
   play(() => {
-    (tom, _, _) = sample_school()
+    (tom, _, _) = load_sample()
     strangers = ["one", "two"].map(mailbox => joined_as("Tom", mailbox))
     expect strangers.map(it => own_name(it)) == ["Tom", "Tom"]
     tom.open_tab("/people").click("Let one@example.com in")
@@ -95,7 +96,7 @@ test "strangers may join under any name, and are numbered when they're let in" w
 
 test "someone who is set back to waiting keeps their name, and can't take another's" {
   play(() => {
-    (tom, ann, bo) = sample_school()
+    (tom, ann, bo) = load_sample()
     if each(true, false) { _ = say_down(bo, room_101) }
     signed_in("admin").send(Server.people.set_role(id_of(tom, "bo"), :waiting))
     expect rename(bo, "Tom") fails e and e.message == taken

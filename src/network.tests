@@ -5,45 +5,11 @@ import ./double_press { pause }
 import ./main { play }
 import ./network
 import ./sample
-import ./helpers/accounts { invited, signed_in }
+import ./helpers/accounts { signed_in }
+import ./helpers/sample_school { load_sample }
+import ./helpers/small_school { annex, build_school, east, gym, lab, west }
 
 with scenarios
-
-// The ids in the school that `build_school` records:
-//
-//     Core ─┬─ Office
-//           ├─ East ─── Gym
-//           └─ West ─┬─ Room 9, Room 10
-//                    └─ Annex ─── Lab
-pub const core = 1
-pub const west = 2
-pub const east = 3
-pub const annex = 4
-pub const office = 5
-pub const room_9 = 6
-pub const room_10 = 7
-pub const gym = 8
-pub const lab = 9
-
-// Returns Tom, the technician who recorded it.
-pub fn build_school() -> TestClient {
-  (tom, _) = invited("tom", :technician)
-  _ = new_device(tom, "Core", none)
-  for (name, parent) in [("West", core), ("East", core), ("Annex", west)] {
-    _ = new_device(tom, name, parent)
-  }
-
-  for (device, names) in [
-    (core, "Office"),
-    (west, "Room 9\nRoom 10"),
-    (east, "Gym"),
-    (annex, "Lab"),
-  ] {
-    tom.send(Server.network.add_rooms(device, names))
-  }
-
-  tom
-}
 
 pub fn new_device(technician: TestClient, name: PlaceName, parent: Int?) -> Int {
   technician.send(Server.network.add_device(Details { name, parent }))
@@ -96,14 +62,14 @@ test "a place can't be renamed to another's name, but can change the case of its
 
 test "a room can't be added again with other spacing, or a character that doesn't show" {
   play(() => {
-    (tom, _, _) = sample.sample_school()
+    (tom, _, _) = load_sample()
     for twin in ["Room101", "Room  101", "Room\u{a0}101", "Room 101\u{200b}"] {
-      expect tom.send(Server.network.add_rooms(sample.second_floor, twin)) fails e
+      expect tom.send(Server.network.add_rooms(sample_school.second_floor, twin)) fails e
         and e.message == "There's already a room called Room 101."
     }
 
-    tom.send(Server.network.add_rooms(sample.second_floor, "Room 101a"))
-    rename_place(tom, sample.room_101, "Room101")
+    tom.send(Server.network.add_rooms(sample_school.second_floor, "Room 101a"))
+    rename_place(tom, sample_school.room_101, "Room101")
     expect names(tom).contains("Room 101a") and names(tom).contains("Room101")
   })
 }

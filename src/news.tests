@@ -8,11 +8,11 @@ import ./posts { post_repair }
 import ./recovery { say_all_down }
 import ./reports { Note, say_down, say_working }
 import ./rooms
-import ./sample {
-  biology, core_switch, first_floor, main_building, room_101, room_102, room_103, room_104,
-  room_201, sample_school, second_floor,
-}
 import ./thread { deeds }
+import ./helpers/sample_school {
+  biology, core_switch, first_floor, load_sample, main_building, room_101, room_102, room_103,
+  room_104, room_201, second_floor,
+}
 
 with scenarios, test_tabs
 
@@ -24,7 +24,7 @@ fn notes(tab: BrowserTab, card: Str) -> List<Text> { tab.texts(css("{card} .news
 
 test "a repair above a room that's still down doesn't read Repaired, or hide the advice about it" {
   play(() => {
-    (tom, ann, bo) = sample_school()
+    (tom, ann, bo) = load_sample()
     _ = say_down(ann, room_104)
     say_working(bo, room_103)
     say_all_down(bo, [room_201, biology])
@@ -48,7 +48,7 @@ test "a repair above a room that's still down doesn't read Repaired, or hide the
 
 test "a repair that leaves a complaint open takes the place of an update on its own device" {
   play(() => {
-    (tom, ann, _) = sample_school()
+    (tom, ann, _) = load_sample()
     (ticked, _) = (say_down(ann, room_101), say_down(ann, room_102))
     tom.send(Server.posts.update(first_floor, "On my way."))
     _ = post_repair(tom, first_floor, 3, [ticked], "New power supply.")
@@ -148,7 +148,7 @@ fn check_cards(ann: TestClient, all: [Posted]) {
 
 fn play_steps(steps: [Step]) {
   play(() => {
-    (tom, ann, _) = sample_school()
+    (tom, ann, _) = load_sample()
     for room in [room_101, room_102, room_201] { ann.send(Server.rooms.set_mine(room, true)) }
     var all = List<Posted>()
     for turn, step in steps {

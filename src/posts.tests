@@ -3,19 +3,17 @@ import test_tabs { BrowserTab, css }
 import server/scenarios {
   TestClient, becomes_true, kill, power_loss, read_file_bytes, start, stored_rows, wait, write_file,
 }
-import ./board { drawn, outages, with_status }
+import ./board { outages, with_status }
 import ./double_press { pause }
 import ./main { play }
-import ./network { annex, build_school, core, gym, lab, office, room_10, room_9, west }
 import ./people
 import ./posts
 import ./reports { say_down, say_working, take_back }
 import ./roles { Role }
-import ./sample {
-  all_rooms, core_switch, first_floor, room_101, room_102, room_103, room_201, sample_school,
-}
 import ./thread { deeds }
 import ./helpers/accounts { invited, sign_in_by_form, signed_in, teacher }
+import ./helpers/sample_school { all_rooms, load_sample }
+import ./helpers/small_school { annex, build_school, core, gym, lab, office, room_10, room_9, west }
 
 with scenarios
 
@@ -86,58 +84,6 @@ test "neither a repair nor a withdrawal brings back a report from before the out
     expect (with_status(ann, :repaired), with_status(ann, :working)) == ("Lab", "East, Gym")
     wait(1h)
     expect (with_status(ann, :repaired), with_status(ann, :working)) == ("", "")
-  })
-}
-
-test "a repair doesn't turn a room green on a report from before the outage" with test_tabs {
-  play(() => {
-    (tom, ann, bo) = sample_school()
-    for room in [room_103, room_201] { say_working(bo, room) }
-    serials = [room_101, room_102].map(room => say_down(ann, room))
-    expect post_repair(tom, first_floor, 4, serials) == 2
-    (tab, card) = (tom.open_tab("/"), bo.open_tab("/places/{room_103}"))
-    expect drawn(tab, :repaired) == ["Room 101", "Room 102"]
-    expect drawn(tab, :working) == ["Second floor", "Room 201"]
-    expect card.texts(css(".room-card .badge")) == ["No recent reports"]
-
-    say_working(ann, room_101)
-    expect with_status(tom, :working)
-      == "Core switch, First floor, Main building, Room 101, Room 201, Second floor"
-    expect with_status(tom, :quiet).contains("Room 103")
-    card.click("Room 103: It's working")
-    expect card.texts(css(".room-card .badge")) == ["Working"]
-  })
-}
-
-test "nor does it as the hours pass, while newer good news elsewhere lasts its own day" {
-  play(() => {
-    (tom, ann, bo) = sample_school()
-    say_working(bo, room_102)
-    wait(12h)
-    say_working(bo, room_103)
-    seen = say_down(ann, room_101)
-    _ = post_repair(tom, first_floor, seen, [seen])
-    wait(2h)
-    say_working(bo, room_201)
-    for _ in 0..2 {
-      wait(11h)
-      expect with_status(tom, :working) == "Core switch, Main building, Room 201, Second floor"
-    }
-
-    wait(2h)
-    expect with_status(tom, :working) == ""
-  })
-}
-
-test "a room stays green on a report that's newer than all that a repair closed" {
-  play(() => {
-    (tom, ann, bo) = sample_school()
-    complaint = say_down(ann, room_101)
-    say_working(bo, room_103)
-    expect post_repair(tom, first_floor, 2, [complaint]) == 1
-    expect with_status(tom, :working).contains("Room 103")
-    expect post_repair(tom, core_switch, 3, []) == 0
-    expect with_status(tom, :working).contains("Room 103")
   })
 }
 
@@ -272,9 +218,9 @@ test "a repair starts with the complaints that it explains, and the technician d
 test "a repair's list shows all of a whole school's complaints, on a phone and a wide screen"
     with test_tabs {
   play(() => {
-    (tom, ann, _) = sample_school()
+    (tom, ann, _) = load_sample()
     for room in all_rooms(ann) { _ = say_down(ann, room) }
-    tab = tom.open_tab("/places/{core_switch}")
+    tab = tom.open_tab("/places/{sample_school.core_switch}")
     tab.resize(each(390, 1440), 800)
     tab.click("Repair")
     expect tab.is_visible("Post the repair and close 20 complaints")

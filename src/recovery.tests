@@ -8,12 +8,12 @@ import ./network { move }
 import ./posts { back_up, post_repair, restore }
 import ./recovery
 import ./reports { on_card, say_down, say_working, take_back }
-import ./sample {
-  all_rooms, art_studio, lab_a, biology, core_switch, first_floor, library, main_building, room_101,
-  room_102, room_103, room_104, room_201, room_202, sample_gym, sample_school, science_wing,
+import ./thread { deeds }
+import ./helpers/sample_school {
+  all_rooms, art_studio, biology, core_switch, first_floor, gym, lab_a, library, load_sample,
+  main_building, room_101, room_102, room_103, room_104, room_201, room_202, science_wing,
   second_floor,
 }
-import ./thread { deeds }
 
 with scenarios
 
@@ -23,7 +23,7 @@ pub fn say_all_down(client: TestClient, rooms: [Int]) {
 
 test "a report from a room with no complaint narrows an outage down, and starts no recovery" {
   play(() => {
-    (tom, ann, bo) = sample_school()
+    (tom, ann, bo) = load_sample()
     say_all_down(ann, [room_101, room_201])
     say_working(bo, library)
     expect outages(tom) == ["First floor (1): Room 101", "Second floor (1): Room 201"]
@@ -34,7 +34,7 @@ test "a report from a room with no complaint narrows an outage down, and starts 
 
 test "a room that's reported down stops waiting, even if that's withdrawn, and a restart keeps both" {
   play(() => {
-    (tom, ann, bo) = sample_school()
+    (tom, ann, bo) = load_sample()
     say_all_down(ann, [room_101, room_102, room_103])
     say_working(bo, room_101)
     complaint = say_down(bo, room_102)
@@ -50,7 +50,7 @@ test "a room that's reported down stops waiting, even if that's withdrawn, and a
 
 test "a room waits until the last of its complaints ends" {
   play(() => {
-    (tom, ann, bo) = sample_school()
+    (tom, ann, bo) = load_sample()
     (_, anns, bos) = (say_down(ann, room_101), say_down(ann, room_102), say_down(bo, room_102))
     say_working(bo, room_101)
     take_back(ann, anns)
@@ -67,7 +67,7 @@ test "a room waits until the last of its complaints ends" {
 
 test "a move only frees the rooms that it takes out from below the device, and for good" {
   play(() => {
-    (tom, ann, bo) = sample_school()
+    (tom, ann, bo) = load_sample()
     say_all_down(ann, [room_101, room_102, room_201, room_202])
     say_working(bo, room_101)
     move(tom, room_102, main_building)
@@ -82,7 +82,7 @@ test "a move only frees the rooms that it takes out from below the device, and f
 
 test "a waiting complaint keeps the devices above it from showing an older report as working" {
   play(() => {
-    (tom, ann, bo) = sample_school()
+    (tom, ann, bo) = load_sample()
     say_working(bo, biology)
     say_all_down(ann, [room_101, biology])
     say_working(bo, room_101)
@@ -92,7 +92,7 @@ test "a waiting complaint keeps the devices above it from showing an older repor
 
 test "when two rooms come back as a third is reported down, that one only waits if it was first" {
   play(() => simulate(only: [], () => {
-    (tom, ann, bo) = sample_school()
+    (tom, ann, bo) = load_sample()
     say_all_down(ann, [room_101, room_102, room_103, room_104])
     presses = [room_101, room_102].map(room => Server.reports.working(room, on_card(bo, room), ""))
     serials = tasks.map_index(3, i => {
@@ -119,7 +119,7 @@ fn waiting(tab: BrowserTab) -> List<Text> { tab.texts(css(".recovery .waiting"))
 
 test "a whole school that comes back stays one outage, until its repair" with test_tabs {
   play(() => {
-    (tom, ann, bo) = sample_school()
+    (tom, ann, bo) = load_sample()
     say_all_down(ann, all_rooms(ann))
     say_working(bo, room_101)
     tab = tom.open_tab("/")
@@ -151,7 +151,7 @@ test "a whole school that comes back stays one outage, until its repair" with te
 
 test "rooms that are still down are blamed again, and come before the recovery" with test_tabs {
   play(() => {
-    (tom, ann, bo) = sample_school()
+    (tom, ann, bo) = load_sample()
     say_all_down(ann, [room_101, room_102, room_201, room_202])
     say_working(bo, room_101)
     tab = ann.open_tab("/")
@@ -185,7 +185,7 @@ test "rooms that are still down are blamed again, and come before the recovery" 
 
 test "a device can be blamed beside its recovery, which those complaints then join" with test_tabs {
   play(() => {
-    (tom, ann, bo) = sample_school()
+    (tom, ann, bo) = load_sample()
     say_all_down(ann, [room_101, room_102, room_201, biology])
     say_working(bo, room_101)
     say_all_down(ann, [room_201, biology])
@@ -208,7 +208,7 @@ test "a device can be blamed beside its recovery, which those complaints then jo
 test "a repair starts with what's waiting ticked, and Tick all adds the rest of its list"
     with test_tabs {
   play(() => {
-    (tom, ann, bo) = sample_school()
+    (tom, ann, bo) = load_sample()
     _ = say_down(ann, room_104)
     say_working(bo, room_103)
     say_all_down(ann, [room_201, biology])
@@ -221,7 +221,7 @@ test "a repair starts with what's waiting ticked, and Tick all adds the rest of 
     expect tab.texts(css(".checklist label"))
       == ["Room 104 Ann · seems to have another cause", "Room 201 Ann"]
     expect tab.is_checked("Room 201, from Ann") and not tab.is_checked("Room 104, from Ann")
-    _ = say_down(bo, sample_gym)
+    _ = say_down(bo, gym)
     wait(5s)
     tab.click("Tick all")
     tab.click("Post the repair and close 2 complaints")
@@ -233,7 +233,7 @@ test "a repair starts with what's waiting ticked, and Tick all adds the rest of 
 test "a recovery and its rooms keep the outage's latest update, and none from before"
     with test_tabs {
   play(() => {
-    (tom, ann, bo) = sample_school()
+    (tom, ann, bo) = load_sample()
     _ = post_repair(tom, first_floor, 0, [], "Last week's")
     wait(1m)
     say_all_down(ann, [room_101, room_102])
@@ -251,7 +251,7 @@ test "a recovery and its rooms keep the outage's latest update, and none from be
 
 test "a room that may be affected says that its report won't start a recovery" with test_tabs {
   play(() => {
-    (_, ann, bo) = sample_school()
+    (_, ann, bo) = load_sample()
     say_all_down(ann, [room_101, room_102])
     (unreported, down) = (bo.open_tab("/places/{room_103}"), bo.open_tab("/places/{room_101}"))
     expect unreported.screen().contains("saying that it works only narrows the fault down")
@@ -273,7 +273,7 @@ pub fn stop_call(client: TestClient) -> calls.ExportCall<()> {
 test "only a technician can stop waiting, which groups the rooms again and says who did it"
     with test_tabs {
   play(() => {
-    (tom, ann, bo) = sample_school()
+    (tom, ann, bo) = load_sample()
     say_all_down(ann, [room_101, room_102, room_103, room_201, room_202])
     say_working(bo, room_101)
     move(tom, room_103, science_wing)
@@ -300,7 +300,7 @@ test "only a technician can stop waiting, which groups the rooms again and says 
 test "a late Stop waiting leaves the rooms that joined, or started again, after it was pressed"
     with test_tabs {
   play(() => {
-    (tom, ann, bo) = sample_school()
+    (tom, ann, bo) = load_sample()
     say_all_down(ann, [room_101, room_102, room_103])
     say_working(bo, room_101)
     tab = tom.open_tab("/")
@@ -316,7 +316,7 @@ test "a late Stop waiting leaves the rooms that joined, or started again, after 
 
 test "after a restore, Stop waiting is refused from a card that had seen what was lost" {
   play(() => {
-    (tom, ann, bo) = sample_school()
+    (tom, ann, bo) = load_sample()
     backup = back_up()
     say_all_down(ann, [room_101, room_102])
     say_working(bo, room_101)

@@ -7,11 +7,11 @@ import ./people
 import ./posts { post_repair }
 import ./recovery { say_all_down, stop_call }
 import ./reports { say_down, say_working }
-import ./sample {
-  all_rooms, art_studio, biology, first_floor, lab_a, library, room_101, room_102, room_103,
-  room_104, room_201, sample_school,
-}
 import ./helpers/accounts { id_of, invited, signed_in }
+import ./helpers/sample_school {
+  all_rooms, art_studio, biology, first_floor, lab_a, library, load_sample, room_101, room_102,
+  room_103, room_104, room_201,
+}
 
 with scenarios
 
@@ -33,7 +33,7 @@ pub fn mail_count(since: Checkpoint) -> Int {
 
 test "an author gets one mail for a whole outage, and no more as its rooms come back" {
   play(() => {
-    (_, ann, bo) = sample_school()
+    (_, ann, bo) = load_sample()
     (rooms, since) = (all_rooms(ann), checkpoint())
     say_all_down(ann, rooms)
     say_working(bo, room_101)
@@ -47,7 +47,7 @@ test "an author gets one mail for a whole outage, and no more as its rooms come 
 
 test "a second mail has only the rooms that have just started waiting" {
   play(() => {
-    (_, ann, bo) = sample_school()
+    (_, ann, bo) = load_sample()
     since = checkpoint()
     say_all_down(ann, [room_101, room_102, room_201, biology])
     say_working(bo, room_101)
@@ -60,7 +60,7 @@ test "a second mail has only the rooms that have just started waiting" {
 
 test "there's no mail without a recovery" {
   play(() => {
-    (_, ann, bo) = sample_school()
+    (_, ann, bo) = load_sample()
     since = checkpoint()
     say_all_down(ann, [room_101, room_201])
     for room in [library, room_101] { say_working(bo, room) }
@@ -70,7 +70,7 @@ test "there's no mail without a recovery" {
 
 test "two authors of one room each get their own mail, without the other's address" {
   play(() => {
-    (tom, ann, bo) = sample_school()
+    (tom, ann, bo) = load_sample()
     since = checkpoint()
     say_all_down(ann, [room_101, room_102, room_103])
     _ = say_down(bo, room_102)
@@ -103,7 +103,7 @@ fn shut_out(id: Text, is_disabled: Bool) {
 
 test "the sender and anyone who's shut out get no mail, and the relay can't hold up the report" {
   play(() => {
-    ((tom, ann, bo), (cy, cy_id)) = (sample_school(), invited("Cy"))
+    ((tom, ann, bo), (cy, cy_id)) = (load_sample(), invited("Cy"))
     say_all_down(ann, [room_101, room_102])
     _ = (say_down(bo, room_103), say_down(cy, room_104))
     shut_out(cy_id, each(true, false))
@@ -130,7 +130,7 @@ test "the sender and anyone who's shut out get no mail, and the relay can't hold
 
 test "a mail that's held up outlasts a restart, unless its author is shut out meanwhile" {
   play(() => {
-    (tom, ann, bo) = sample_school()
+    (tom, ann, bo) = load_sample()
     say_all_down(ann, [room_101, room_102])
     _ = say_down(bo, room_103)
     set_peer("smtp", :down)
@@ -148,7 +148,7 @@ test "a mail that's held up outlasts a restart, unless its author is shut out me
 
 test "a mail that's held up is dropped once none of its own rooms is waiting" {
   play(() => {
-    (tom, ann, bo) = sample_school()
+    (tom, ann, bo) = load_sample()
     set_peer("smtp", :down)
     say_all_down(bo, [biology, lab_a])
     say_working(tom, biology)  // Bo's other room goes on waiting.
@@ -171,7 +171,7 @@ test "a mail that's held up is dropped once none of its own rooms is waiting" {
 
 test "a mail that's held up goes as written while any of its rooms is waiting" {
   play(() => {
-    (_, ann, bo) = sample_school()
+    (_, ann, bo) = load_sample()
     say_all_down(ann, [room_101, room_102, room_103])
     set_peer("smtp", :down)
     say_working(bo, room_101)
@@ -186,7 +186,7 @@ test "a mail that's held up goes as written while any of its rooms is waiting" {
 
 test "a room's name can't keep its mail from being sent" {
   play(() => {
-    (tom, ann, bo) = sample_school()
+    (tom, ann, bo) = load_sample()
     name: network.PlaceName =
       each("Café ☕", ".", "A\r\n.\r\nBcc: x@example.com", "A\rB", "A\u{0}B")
     was = tom.send(Server.network.branch(room_102)).details

@@ -2,11 +2,12 @@ import test_tabs { BrowserTab, css, role }
 import server/scenarios { becomes_true, wait }
 import ./board { outages }
 import ./main { play }
-import ./network { annex, build_school, core, gym, lab, remove_branch, room_10, room_9, west }
+import ./network { remove_branch }
 import ./posts { post_repair }
 import ./reports { say_down, say_working }
 import ./rooms
 import ./helpers/accounts { teacher }
+import ./helpers/small_school { annex, build_school, core, gym, lab, room_10, room_9, west }
 
 with scenarios, test_tabs
 

@@ -5,13 +5,14 @@ import server/scenarios { TestClient, kill, power_loss, start }
 import ./board
 import ./log { Position }
 import ./main { play }
-import ./network { annex, build_school, core, east, move, new_device, remove_branch, west }
+import ./network { move, new_device, remove_branch }
 import ./posts { post_repair }
 import ./recovery
 import ./reports { on_card, say_down, say_working, take_back }
 import ./rooms
 import ./thread
 import ./helpers/accounts { teacher }
+import ./helpers/small_school { annex, build_school, core, east, west }
 
 // Chooses among the rooms, devices or complaints that there are when its step is played.
 type Pick = Int where 0 <= it < 60

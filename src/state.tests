@@ -8,7 +8,7 @@ const lab = 3
 const hall = 4
 
 // The core has the hall and a wing's switch, which has the lab. Ann has said that the lab is down.
-fn small_school() -> State {
+fn tiny_school() -> State {
   var school = State {}
   school.places.insert(core, Place { kind: :device, name: "Core", parent: none })
   school.places.insert(wing, Place { kind: :device, name: "Wing", parent: core })
@@ -33,9 +33,9 @@ fn close_by(edit db: State, author_id: Text, place: Int, event: Event) {
   db.complaints.put(1, Complaint { ..complaint_by("ann", lab), closed_by: 2 })
 }
 
-// Returns the name of the rule that this edit of the small school breaks, if any.
+// Returns the name of the rule that this edit of the tiny school breaks, if any.
 fn broken_by(user_id: Str, role: Role, make_edit: fn(edit State)) -> Text? {
-  broken_after(small_school(), user_id, role, make_edit)
+  broken_after(tiny_school(), user_id, role, make_edit)
 }
 
 fn broken_after(before: State, user_id: Str, role: Role, make_edit: fn(edit State)) -> Text? {
@@ -57,7 +57,7 @@ test "only a technician can set someone else's name" {
 
 // Tom and Ann hold their names. A stranger has joined as Tom too.
 fn named_school() -> State {
-  var school = small_school()
+  var school = tiny_school()
   for id in ["tom", "ann"] {
     school.names.put(id, UserName(id))
     school.name_holders.put(id, ())
@@ -154,7 +154,7 @@ test "no place takes another's name, though twins in older data keep theirs" {
   expect broken_by("tom", :technician, db => db.places.insert(5, twin)) == rule
   expect broken_by("tom", :technician, db => db.places.put(hall, twin)) == rule
 
-  var older = small_school()
+  var older = tiny_school()
   older.places.put(hall, twin)
   expect broken_after(older, "tom", :technician, db => change(edit db, hall, it => {
     it.parent = wing
@@ -262,7 +262,7 @@ test "a complaint can't be rewritten, closed by an old entry, or replaced by som
 }
 
 test "a complaint that has been closed can't be reopened, or closed again" {
-  var before = small_school()
+  var before = tiny_school()
   close_by(edit before, "ann", lab, :withdrawal)
   closed_by: Int? = each(none, 3)
   expect broken_after(before, "ann", :teacher, db => {
@@ -290,7 +290,7 @@ test "a device is only cleared by a new report through it, and stays cleared" {
     db.last_worked.put(wing, 2)
   }) == rule
 
-  var before = small_school()
+  var before = tiny_school()
   for _ in 0..2 { hall_works(edit before) }
   expect broken_after(before, "bo", :teacher, db => db.last_worked.remove(core)) == rule
   expect broken_after(before, "bo", :teacher, db => db.last_worked.put(core, 2)) == rule
@@ -299,7 +299,7 @@ test "a device is only cleared by a new report through it, and stays cleared" {
 // No change can get past the rules to break this one, so it's for rows that another build saved.
 test "no mark is ahead of the log" {
   (mark, is_allowed) = each((1, true), (2, false))
-  var saved = small_school()
+  var saved = tiny_school()
   empty = State {}
   saved.last_worked.put(core, mark)
   expect rules.marks_are_in_the_log(empty, saved) == is_allowed
@@ -344,7 +344,7 @@ test "Stop waiting closes no complaint" {
 
 // Bo has said that the hall is down too.
 fn down_school() -> State {
-  var school = small_school()
+  var school = tiny_school()
   post(edit school, "bo", hall, :down)
   school.complaints.insert(2, complaint_by("bo", hall))
   school

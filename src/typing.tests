@@ -2,9 +2,9 @@
 import test_tabs { BrowserTab, role }
 import server/scenarios { wait }
 import ./main { play }
-import ./network { build_school }
 import ./reports { say_down }
 import ./helpers/accounts { teacher }
+import ./helpers/small_school { build_school, gym }
 
 with scenarios, test_tabs
 
@@ -33,7 +33,7 @@ test "what's typed outlasts someone else's report, a lost connection and a look 
   play(() => {
     tab = open(field)
     tab.type(field.label, "Half a thought")
-    _ = say_down(teacher("ann"), network.gym)
+    _ = say_down(teacher("ann"), gym)
     tab.set_network(:offline)
     wait(40s)
     tab.set_network(:ok)

@@ -1,9 +1,10 @@
+// The school that "Load a sample school" records, which src/sample.stet lays out, and the ids of
+// some of its places. They mean nothing in the small school.
 import server/scenarios { TestClient }
-import ./board
-import ./sample
-import ./helpers/accounts { invited }
+import ../board
+import ../sample
+import ./accounts { invited }
 
-// Some of the ids in the sample school.
 pub const core_switch = 1
 pub const main_office = 2
 pub const main_building = 4
@@ -20,10 +21,10 @@ pub const science_wing = 17
 pub const biology = 18
 pub const lab_a = 22
 pub const art_studio = 25
-pub const sample_gym = 27
+pub const gym = 27
 
 // Returns Tom, the technician who loaded it, and the teachers Ann and Bo.
-pub fn sample_school() -> (TestClient, TestClient, TestClient) {
+pub fn load_sample() -> (TestClient, TestClient, TestClient) {
   (tom, _) = invited("Tom", :technician)
   tom.send(Server.sample.load())
   (tom, invited("Ann").0, invited("Bo").0)

@@ -7,6 +7,7 @@ import ./people
 import ./reports
 import ./sample
 import ./helpers/accounts { invited, joined, signed_in }
+import ./helpers/actions { new_device }
 
 // The whole school shares one board, so this tests the roles. It finds each export by itself, and
 // fails if one of them serves someone whom `set_up_users` says it should refuse.
@@ -53,7 +54,7 @@ fn set_up_users(name: Str) -> Customer {
   ((teacher, _), (technician, _)) = (invited(name), invited("tech-{name}", :technician))
   (leaver, leaver_id) = invited("left-{name}", :technician)
   admin.send(Server.people.set_disabled(leaver_id, true))
-  device = network.new_device(admin, "Switch {name}", none)
+  device = new_device(admin, "Switch {name}", none)
   admin.send(Server.network.add_rooms(device, "Room {name}"))
   for client in [copy admin, copy teacher] { _ = client.send(Server.reports.down(device + 1, "")) }
   Customer {

@@ -1,29 +1,14 @@
 import tasks
 import test_tabs { BrowserTab, css }
-import server/scenarios { TestClient, becomes_true, kill, start, wait }
+import server/scenarios { becomes_true, kill, start, wait }
 import ./board
 import ./main { play }
-import ./network { move, new_device, remove_branch }
-import ./reports { say_down, say_working, take_back }
 import ./helpers/accounts { teacher }
+import ./helpers/actions { move, new_device, remove_branch, say_down, say_working, take_back }
+import ./helpers/answers { outages, with_status }
 import ./helpers/small_school { annex, build_school, east, gym, lab, office, room_10, room_9 }
 
 with scenarios
-
-fn names(links: [Link]) -> Text { links.map(it => it.name).join(", ") }
-
-// Returns each outage as what's blamed, its number of complaints and their rooms. The
-// recoveries follow, each with its device and its rooms.
-pub fn outages(client: TestClient) -> List<Text> {
-  board = client.send(Server.board.overview())
-  board.outages.map(it => "{it.name} ({it.complaint_count}): {names(it.rooms_down)}")
-    + board.recoveries.map(it => "{it.name} (waiting): {names(it.rooms)}")
-}
-
-pub fn with_status(client: TestClient, status: Status) -> Text {
-  tiles = client.send(Server.board.overview()).tiles
-  tiles.filter(tile => tile.status == status).map(tile => tile.name).join(", ")
-}
 
 test "complaints gather under one device, and working rooms narrow it down" {
   play(() => {

@@ -2,15 +2,14 @@
 // on the screen, and not controls, so they run in Chromium.
 import test_tabs { BoundingBox, BrowserTab, css, role }
 import server/scenarios { StoredRow, TestClient, anonymous, stored_rows, wait }
-import ./board { outages }
 import ./main { play }
 import ./people
 import ./posts
-import ./recovery { say_all_down }
-import ./reports { say_working }
 import ./rooms
 import ./thread
 import ./helpers/accounts { joined_as, signed_in }
+import ./helpers/actions { keep_rooms, say_all_down, say_working }
+import ./helpers/answers { outages }
 import ./helpers/sample_school {
   biology, core_switch, first_floor, gym, library, load_sample, main_office, room_101, room_102,
   room_103, room_104, room_201,
@@ -79,10 +78,6 @@ fn Spot.press_twice(self, gap: Duration) {
 fn posted(client: TestClient) -> List<Text> {
   posts = client.send(Server.thread.of(core_switch, none)).posts
   posts.map(it => "{it.author}: {it.place.name} {it.kind.name}")
-}
-
-fn keep_rooms(client: TestClient, rooms: [Int]) {
-  for room in rooms { client.send(Server.rooms.set_mine(room, true)) }
 }
 
 fn own_rooms(client: TestClient) -> List<Int> { client.send(Server.rooms.mine()).map(it => it.id) }

@@ -1,10 +1,10 @@
 // Which reports still show as "Working" after a repair.
 import test_tabs { css }
 import server/scenarios { wait }
-import ./board { drawn, with_status }
+import ./board { drawn }
 import ./main { play }
-import ./posts { post_repair }
-import ./reports { say_down, say_working }
+import ./helpers/actions { post_repair, say_down, say_working }
+import ./helpers/answers { with_status }
 import ./helpers/sample_school {
   core_switch, first_floor, load_sample, room_101, room_102, room_103, room_201,
 }

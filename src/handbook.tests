@@ -3,9 +3,9 @@ import server/scenarios { anonymous }
 import server/two_worlds
 import ./handbook
 import ./main { play }
-import ./reports { say_down, say_working }
 import ./sample
 import ./helpers/accounts { joined, signed_in, teacher }
+import ./helpers/actions { say_down, say_working }
 import ./helpers/small_school { build_school, lab, west }
 
 with scenarios

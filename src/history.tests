@@ -2,10 +2,9 @@ import test_tabs { css }
 import server/scenarios { wait }
 import ./history
 import ./main { play }
-import ./network { remove_branch }
-import ./posts { post_repair }
-import ./reports { say_down }
+import ./posts
 import ./helpers/accounts { teacher }
+import ./helpers/actions { post_repair, remove_branch, say_down }
 import ./helpers/small_school { annex, build_school, lab, room_9, west }
 
 test "each repair is listed with what it closed, and how long that was down"

@@ -1,12 +1,14 @@
 // Reports from a card that has fallen behind the server.
 import test_tabs { BrowserTab, css }
 import server/scenarios { TestClient, becomes_true, wait }
-import ./board { outages, with_status }
+import ./board
 import ./main { play }
-import ./posts { back_up, restore }
-import ./reports { on_card, say_down, take_back }
+import ./reports
 import ./rooms
 import ./thread { deeds }
+import ./helpers/actions { keep_rooms, say_down, take_back }
+import ./helpers/answers { on_card, outages, with_status }
+import ./helpers/backups { back_up, restore }
 import ./helpers/sample_school { first_floor, load_sample, room_101, room_102, room_201 }
 
 with scenarios
@@ -26,7 +28,7 @@ test "a late It's working is refused if a complaint overtook it, and can be pres
   play(() => {
     (tom, ann, bo) = load_sample()
     _ = say_down(ann, room_102)
-    bo.send(Server.rooms.set_mine(room_101, true))
+    keep_rooms(bo, [room_101])
     tab = bo.open_tab(each("/places/{room_101}", "/"))
     tab.type("Details about Room 101", "Fine here")
     press_working_slowly(tab)

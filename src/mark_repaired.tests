@@ -2,21 +2,22 @@
 import tasks
 import test_tabs { BrowserTab, css, in_row }
 import server/scenarios { TestClient, checkpoint, kill, set_peer, start, wait }
-import ./board { drawn, outages }
+import ./board { drawn }
 import ./double_press { pause }
 import ./history
 import ./main { play }
 import ./people
-import ./posts { back_up, positions_sent, restore }
-import ./recovery { cards, headline, say_all_down }
-import ./recovery_mail { mail_count }
-import ./reports { say_down, say_working }
+import ./posts
+import ./recovery { cards, headline }
 import ./roles { Role }
 import ./thread { deeds }
 import ./helpers/accounts { invited, signed_in }
+import ./helpers/actions { say_all_down, say_down, say_working }
+import ./helpers/answers { all_rooms, mail_count, outages, positions_sent }
+import ./helpers/backups { back_up, restore }
 import ./helpers/sample_school {
-  all_rooms, biology, core_switch, first_floor, library, load_sample, room_101, room_102, room_103,
-  room_104, room_201,
+  biology, core_switch, first_floor, library, load_sample, room_101, room_102, room_103, room_104,
+  room_201,
 }
 
 with scenarios, test_tabs

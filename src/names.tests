@@ -8,13 +8,13 @@ import server/two_worlds
 import ./account { UserName }
 import ./double_press { pause }
 import ./main { play }
-import ./network { PlaceName, new_device, remove_branch, rename_place }
+import ./network { PlaceName }
 import ./people
-import ./reports { say_down }
 import ./roles { Role }
 import ./sample
 import ./thread { deeds }
 import ./helpers/accounts { accept, id_of, invite, invited, joined_as, signed_in }
+import ./helpers/actions { new_device, remove_branch, rename_place, say_down }
 import ./helpers/sample_school { load_sample, room_101 }
 
 with scenarios

@@ -6,28 +6,11 @@ import ./main { play }
 import ./network
 import ./sample
 import ./helpers/accounts { signed_in }
+import ./helpers/actions { move, new_device, remove_branch, rename_place }
 import ./helpers/sample_school { load_sample }
 import ./helpers/small_school { annex, build_school, east, gym, lab, west }
 
 with scenarios
-
-pub fn new_device(technician: TestClient, name: PlaceName, parent: Int?) -> Int {
-  technician.send(Server.network.add_device(Details { name, parent }))
-}
-
-pub fn move(technician: TestClient, id: Int, parent: Int?) {
-  was = technician.send(Server.network.branch(id)).details
-  _ = technician.send(Server.network.update(id, Edit.of(was, Details { ..was, parent })))
-}
-
-pub fn rename_place(technician: TestClient, id: Int, name: PlaceName) {
-  was = technician.send(Server.network.branch(id)).details
-  _ = technician.send(Server.network.update(id, Edit.of(was, Details { ..was, name })))
-}
-
-pub fn remove_branch(technician: TestClient, id: Int) {
-  technician.send(Server.network.remove(Seen.of(technician.send(Server.network.branch(id)))))
-}
 
 fn names(client: TestClient) -> Text {
   client.send(Server.network.places()).map(place => Text(place.details.name)).join(", ")
@@ -49,12 +32,10 @@ test "a name can't be used twice, and one bad line adds no rooms" {
 test "a place can't be renamed to another's name, but can change the case of its own" {
   play(() => {
     tom = build_school()
-    was = tom.send(Server.network.branch(lab)).details
-    expect tom.send(Server.network.update(lab, Edit.of(was, Details {
-      ..was,
-      name: "west",
-    }))) fails e and e.message == "There's already a device called West."
+    expect rename_place(tom, lab, "west") fails e
+      and e.message == "There's already a device called West."
 
+    was = tom.send(Server.network.branch(lab)).details
     expect tom.send(Server.network.update(lab, Edit.of(was, Details { ..was, name: "LAB" }))).name
       == "LAB"
   })

@@ -4,11 +4,11 @@ import test_tabs { BrowserTab, css, in_row }
 import server/scenarios { TestClient, wait }
 import ./board
 import ./main { play }
-import ./posts { post_repair }
-import ./recovery { say_all_down }
-import ./reports { Note, say_down, say_working }
+import ./posts
+import ./reports { Note }
 import ./rooms
 import ./thread { deeds }
+import ./helpers/actions { keep_rooms, post_repair, say_all_down, say_down, say_working }
 import ./helpers/sample_school {
   biology, core_switch, first_floor, load_sample, main_building, room_101, room_102, room_103,
   room_104, room_201, second_floor,
@@ -149,7 +149,7 @@ fn check_cards(ann: TestClient, all: [Posted]) {
 fn play_steps(steps: [Step]) {
   play(() => {
     (tom, ann, _) = load_sample()
-    for room in [room_101, room_102, room_201] { ann.send(Server.rooms.set_mine(room, true)) }
+    keep_rooms(ann, [room_101, room_102, room_201])
     var all = List<Posted>()
     for turn, step in steps {
       (note, at) = (Note("Post {turn}."), Clock.now())

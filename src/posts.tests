@@ -1,33 +1,20 @@
 import tasks
 import test_tabs { BrowserTab, css }
-import server/scenarios {
-  TestClient, becomes_true, kill, power_loss, read_file_bytes, start, stored_rows, wait, write_file,
-}
-import ./board { outages, with_status }
+import server/scenarios { becomes_true, kill, power_loss, start, wait }
 import ./double_press { pause }
 import ./main { play }
 import ./people
 import ./posts
-import ./reports { say_down, say_working, take_back }
 import ./roles { Role }
 import ./thread { deeds }
 import ./helpers/accounts { invited, sign_in_by_form, signed_in, teacher }
-import ./helpers/sample_school { all_rooms, load_sample }
+import ./helpers/actions { post_repair, say_down, say_working, take_back }
+import ./helpers/answers { all_rooms, outages, positions_sent, with_status }
+import ./helpers/backups { back_up, restore }
+import ./helpers/sample_school { load_sample }
 import ./helpers/small_school { annex, build_school, core, gym, lab, office, room_10, room_9, west }
 
 with scenarios
-
-pub fn post_repair(
-  technician: TestClient,
-  place: Int,
-  seen_through: Int,
-  chosen: List<Int>,
-  note: Note = "",
-) -> Int {
-  // The time only matters after a restore, so one that's later than any scene will do.
-  seen = Position { serial: seen_through, at: Moment.epoch() + 1_000_000h }
-  technician.send(Server.posts.repair(place, seen, chosen, note))
-}
 
 test "a repair leaves a complaint that came after the screen, even if it's asked to close it" {
   play(() => {
@@ -242,12 +229,6 @@ fn checklist(tab: BrowserTab) -> List<Text> {
   })
 
   listed + tab.texts(css(".late li")).map(words => "{words.cut_text(" ann").0}: late")
-}
-
-// Returns the position that each repair was sent with. The page also leaves late complaints out of
-// those that it asks to close, so a wrong position wouldn't show on the board.
-pub fn positions_sent() -> List<Int> {
-  stored_rows("log").filter_map(row => (try row.value.cut_text(`{"repair":`).1).cut('}').0.to_int())
 }
 
 type Interruption = offline | hidden_tab | crash | power_loss
@@ -530,24 +511,6 @@ test "Tick all doesn't tick a late complaint that's added afterward" with test_t
 }
 
 // ## When a backup is restored under an open screen
-
-const saved_files = ["state.0", "state.1", "state.end", "state.repeats", "state.room"]
-
-pub fn back_up() -> List<List<u8>?> {
-  kill()
-  backup = saved_files.map(name => read_file_bytes("data/{name}"))
-  start([])
-  backup
-}
-
-pub fn restore(backup: [List<u8>?]) {
-  kill()
-  for at, name in saved_files {
-    if backup[at] is some(bytes) { write_file("data/{name}", bytes) }
-  }
-
-  start([])
-}
 
 test "a repair doesn't close a new complaint that has a lost one's serial" with test_tabs {
   play(() => {

@@ -1,25 +1,23 @@
 import tasks
 import test_tabs { BrowserTab, css }
-import server/scenarios { TestClient, kill, wait }
-import ./board { drawn, outages, with_status }
+import server/scenarios { kill, wait }
+import ./board { drawn }
 import ./double_press { pause }
 import ./main { play }
-import ./network { move }
-import ./posts { back_up, post_repair, restore }
-import ./recovery
-import ./reports { on_card, say_down, say_working, take_back }
+import ./posts
+import ./reports
 import ./thread { deeds }
+import ./helpers/actions {
+  move, post_repair, say_all_down, say_down, say_working, stop_call, take_back,
+}
+import ./helpers/answers { all_rooms, on_card, outages, with_status }
+import ./helpers/backups { back_up, restore }
 import ./helpers/sample_school {
-  all_rooms, art_studio, biology, core_switch, first_floor, gym, lab_a, library, load_sample,
-  main_building, room_101, room_102, room_103, room_104, room_201, room_202, science_wing,
-  second_floor,
+  art_studio, biology, core_switch, first_floor, gym, lab_a, library, load_sample, main_building,
+  room_101, room_102, room_103, room_104, room_201, room_202, science_wing, second_floor,
 }
 
 with scenarios
-
-pub fn say_all_down(client: TestClient, rooms: [Int]) {
-  for room in rooms { _ = say_down(client, room) }
-}
 
 test "a report from a room with no complaint narrows an outage down, and starts no recovery" {
   play(() => {
@@ -264,11 +262,6 @@ test "a room that may be affected says that its report won't start a recovery" w
 }
 
 // ## Stop waiting
-
-pub fn stop_call(client: TestClient) -> calls.ExportCall<()> {
-  card = copy client.send(Server.board.overview()).recoveries[0]
-  Server.recovery.stop_waiting(card.id, card.position)
-}
 
 test "only a technician can stop waiting, which groups the rooms again and says who did it"
     with test_tabs {

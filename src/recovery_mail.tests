@@ -1,35 +1,18 @@
-import calls
-import server/scenarios { Checkpoint, checkpoint, kill, now, set_peer, start, wait }
-import ./board { outages }
+import server/scenarios { checkpoint, kill, now, set_peer, start, wait }
 import ./main { play }
 import ./network
 import ./people
-import ./posts { post_repair }
-import ./recovery { say_all_down, stop_call }
-import ./reports { say_down, say_working }
 import ./helpers/accounts { id_of, invited, signed_in }
+import ./helpers/actions {
+  post_repair, rename_place, say_all_down, say_down, say_working, stop_call,
+}
+import ./helpers/answers { all_rooms, mail_count, mails_to, outages }
 import ./helpers/sample_school {
-  all_rooms, art_studio, biology, first_floor, lab_a, library, load_sample, room_101, room_102,
-  room_103, room_104, room_201,
+  art_studio, biology, first_floor, lab_a, library, load_sample, room_101, room_102, room_103,
+  room_104, room_201,
 }
 
 with scenarios
-
-// Returns the rooms that each mail to someone links to. Every link has to be a room's.
-pub fn mails_to(name: Str, since: Checkpoint) -> List<List<Int>> {
-  wait(10s)
-  since.outgoing_calls("MAIL {name}@example.com").map(sent => {
-    links = sent.body.lines().filter(line => line.contains("://"))
-    links.map(
-      link => link.strip_prefix("https://app.example/places/")?.to_int() else panic("{link}")
-    )
-  })
-}
-
-pub fn mail_count(since: Checkpoint) -> Int {
-  wait(10s)
-  since.outgoing_calls("MAIL ").size
-}
 
 test "an author gets one mail for a whole outage, and no more as its rooms come back" {
   play(() => {
@@ -189,12 +172,7 @@ test "a room's name can't keep its mail from being sent" {
     (tom, ann, bo) = load_sample()
     name: network.PlaceName =
       each("Café ☕", ".", "A\r\n.\r\nBcc: x@example.com", "A\rB", "A\u{0}B")
-    was = tom.send(Server.network.branch(room_102)).details
-    _ = tom.send(Server.network.update(room_102, calls.Edit.of(was, network.Details {
-      ..was,
-      name,
-    })))
-
+    rename_place(tom, room_102, name)
     since = checkpoint()
     say_all_down(ann, [room_101, room_102])
     say_working(bo, room_101)

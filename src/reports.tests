@@ -1,37 +1,15 @@
 import calls { Seen }
 import tasks
-import server/scenarios { TestClient }
-import ./board { outages }
+import server/scenarios
 import ./main { play }
-import ./network { remove_branch }
+import ./network
 import ./reports
-import ./rooms
-import ./thread
 import ./helpers/accounts { teacher }
+import ./helpers/actions { remove_branch, say_down, say_working }
+import ./helpers/answers { on_card, outages }
 import ./helpers/small_school { build_school, lab, west }
 
 with scenarios
-
-pub fn say_down(client: TestClient, room: Int) -> Int { client.send(Server.reports.down(room, "")) }
-
-// Returns the complaints that a room's card has now.
-pub fn on_card(client: TestClient, room: Int) -> List<Position> {
-  copy (client.send(Server.thread.of(room, none)).room else panic("not a room")).complaints
-}
-
-pub fn say_working(client: TestClient, room: Int) {
-  client.send(Server.reports.working(room, on_card(client, room), ""))
-}
-
-// This needs the complaint's room to be among their own, as it is after they've made it.
-pub fn take_back(client: TestClient, serial: Int) {
-  shown = client.send(Server.rooms.mine()).filter_map(card => card.own_complaint)
-  client.send(
-    Server.reports.withdraw(
-      shown.first_where(it => it.serial == serial) else panic("it isn't on a card")
-    )
-  )
-}
 
 test "only a room that's in the network can be reported on" {
   play(() => {

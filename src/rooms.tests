@@ -1,12 +1,11 @@
 import test_tabs { BrowserTab, css, role }
 import server/scenarios { becomes_true, wait }
-import ./board { outages }
 import ./main { play }
-import ./network { remove_branch }
-import ./posts { post_repair }
-import ./reports { say_down, say_working }
+import ./posts
 import ./rooms
 import ./helpers/accounts { teacher }
+import ./helpers/actions { keep_rooms, post_repair, remove_branch, say_down, say_working }
+import ./helpers/answers { outages }
 import ./helpers/small_school { annex, build_school, core, gym, lab, room_10, room_9, west }
 
 with scenarios, test_tabs
@@ -86,7 +85,7 @@ test "a room names the lowest outage above it" {
 test "a card shows a notice for a week, and never an earlier outage's repair" {
   play(() => {
     (tom, ann) = (build_school(), teacher("ann"))
-    ann.send(Server.rooms.set_mine(lab, true))
+    keep_rooms(ann, [lab])
     tom.send(Server.posts.update(west, "Off on Friday"))
     wait(167h)
     expect ann.send(Server.rooms.mine())[0].news?.note == "Off on Friday"
@@ -116,7 +115,7 @@ test "a card shows news from the top of the tree, for as long as its outage last
 test "each person has their own rooms, which a complaint adds to and a removal takes from" {
   play(() => {
     (tom, ann) = (build_school(), teacher("ann"))
-    ann.send(Server.rooms.set_mine(lab, true))
+    keep_rooms(ann, [lab])
     _ = (say_down(ann, gym), say_down(tom, room_9))
     tab = ann.open_tab("/")
     expect tab.texts(css(".room-card h3")) == ["Gym", "Lab"]

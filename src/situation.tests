@@ -5,13 +5,17 @@ import server/scenarios { TestClient, kill, power_loss, start }
 import ./board
 import ./log { Position }
 import ./main { play }
-import ./network { move, new_device, remove_branch }
-import ./posts { post_repair }
+import ./network
+import ./posts
 import ./recovery
-import ./reports { on_card, say_down, say_working, take_back }
+import ./reports
 import ./rooms
 import ./thread
 import ./helpers/accounts { teacher }
+import ./helpers/actions {
+  move, new_device, post_repair, remove_branch, say_down, say_working, take_back,
+}
+import ./helpers/answers { on_card }
 import ./helpers/small_school { annex, build_school, core, east, west }
 
 // Chooses among the rooms, devices or complaints that there are when its step is played.

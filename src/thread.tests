@@ -1,10 +1,9 @@
 import test_tabs { BrowserTab, css }
 import server/scenarios { becomes_true, wait }
 import ./main { play }
-import ./network { remove_branch }
-import ./posts { post_repair }
-import ./reports { say_down, say_working, take_back }
+import ./posts
 import ./helpers/accounts { teacher }
+import ./helpers/actions { post_repair, remove_branch, say_down, say_working, take_back }
 import ./helpers/small_school { annex, build_school, core, east, gym, lab, office, room_9, west }
 
 with scenarios, test_tabs

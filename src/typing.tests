@@ -2,8 +2,8 @@
 import test_tabs { BrowserTab, role }
 import server/scenarios { wait }
 import ./main { play }
-import ./reports { say_down }
 import ./helpers/accounts { teacher }
+import ./helpers/actions { say_down }
 import ./helpers/small_school { build_school, gym }
 
 with scenarios, test_tabs

@@ -1,7 +1,6 @@
 // The school that "Load a sample school" records, which src/sample.stet lays out, and the ids of
 // some of its places. They mean nothing in the small school.
 import server/scenarios { TestClient }
-import ../board
 import ../sample
 import ./accounts { invited }
 
@@ -28,8 +27,4 @@ pub fn load_sample() -> (TestClient, TestClient, TestClient) {
   (tom, _) = invited("Tom", :technician)
   tom.send(Server.sample.load())
   (tom, invited("Ann").0, invited("Bo").0)
-}
-
-pub fn all_rooms(client: TestClient) -> List<Int> {
-  client.send(Server.board.overview()).tiles.filter(it => it.kind is :room).map(it => it.id)
 }

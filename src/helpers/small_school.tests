@@ -6,8 +6,9 @@
 //           └─ West ─┬─ Room 9, Room 10
 //                    └─ Annex ─── Lab
 import server/scenarios { TestClient }
-import ../network { new_device }
+import ../network
 import ./accounts { invited }
+import ./actions { new_device }
 
 pub const core = 1
 pub const west = 2

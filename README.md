@@ -92,7 +92,7 @@ Everything else, including who may see an email address, the threads, which room
 - src/mark_repaired.tests presses the board's button twice, late, as each role and in a race, and checks what it leaves open through a lost connection, Back and a restored backup.
 - src/news.tests holds the updates and repairs that each card shows, and their words, to a plain model through random days.
 - src/double_press.tests presses one spot twice, by mouse, touch and key, after each kind of button that saves.
-- src/reports.tests holds up "It's working" behind a complaint, a lost connection and a restored backup, and withdraws from cards that were drawn before a restore.
+- src/late_reports.tests holds up "It's working" behind a complaint, a lost connection and a restored backup, and withdraws from cards that were drawn before a restore.
 - src/recovery.tests follows recoveries through the page, a race, a late "Stop waiting" and a restored backup. src/recovery_mail.tests checks who is mailed what, and which mail is dropped, with a relay that's down or stalls.
 - src/names.tests holds the names of people and places to a plain model through random changes, tries every character in one, and checks that a stranger can't tell which names are held.
 - src/invitations.tests holds invitations to a plain model while their senders are disabled or given other roles, which is what checks that the right sender is recorded.

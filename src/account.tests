@@ -1,9 +1,9 @@
 import test_tabs { open_tab }
 import server/scenarios { anonymous, checkpoint }
 import ./account
-import ./double_press { pause }
 import ./main { play }
 import ./helpers/accounts { joined, mailed_code, post_join, sign_in_by_form, signed_in }
+import ./helpers/presses { pause }
 
 test "signing in takes the right password, which its owner can change" with scenarios, test_tabs {
   play(() => {

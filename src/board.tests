@@ -1,11 +1,12 @@
 import tasks
-import test_tabs { BrowserTab, css }
+import test_tabs { css }
 import server/scenarios { becomes_true, kill, start, wait }
 import ./board
 import ./main { play }
 import ./helpers/accounts { teacher }
 import ./helpers/actions { move, new_device, remove_branch, say_down, say_working, take_back }
 import ./helpers/answers { outages, with_status }
+import ./helpers/screen { drawn }
 import ./helpers/small_school { annex, build_school, east, gym, lab, office, room_10, room_9 }
 
 with scenarios
@@ -129,13 +130,6 @@ test "teachers who complain at once end up in one outage, which outlasts a resta
 }
 
 // ## Through the page
-
-// Returns the names of the devices and rooms that the diagram shows with this status.
-pub fn drawn(tab: BrowserTab, status: Status) -> List<Text> {
-  tab.texts(
-    css(".diagram :is(.device[data-status={status.name}] b, .room[data-status={status.name}])")
-  )
-}
 
 test "the board follows the reports, and explains each outage" with test_tabs {
   play(() => {

@@ -1,6 +1,6 @@
 // A second press in the same spot does nothing, whatever has moved there. These tests press points
 // on the screen, and not controls, so they run in Chromium.
-import test_tabs { BoundingBox, BrowserTab, css, role }
+import test_tabs { BrowserTab, css, role }
 import server/scenarios { StoredRow, TestClient, anonymous, stored_rows, wait }
 import ./main { play }
 import ./people
@@ -10,6 +10,7 @@ import ./thread
 import ./helpers/accounts { joined_as, signed_in }
 import ./helpers/actions { keep_rooms, say_all_down, say_working }
 import ./helpers/answers { outages }
+import ./helpers/presses { Device, Spot, open_on }
 import ./helpers/sample_school {
   biology, core_switch, first_floor, gym, library, load_sample, main_office, room_101, room_102,
   room_103, room_104, room_201,
@@ -17,62 +18,7 @@ import ./helpers/sample_school {
 
 with scenarios, test_tabs
 
-// Waits until the last press's spot can be pressed again.
-pub fn pause() { wait(1500ms) }
-
-table Device   | width: Int | height: Int | is_touched: Bool {
-  desktop      | 1_300      | 800         | false
-  small_phone  | 390        | 800         | true
-  larger_phone | 412        | 915         | true
-}
-
 const gaps: List<Duration> = [300ms, 700ms, 1200ms]
-
-// A point on a device's screen, which stays where it is when the page moves.
-data Spot { tab: BrowserTab, device: Device, x: F64, y: F64 }
-
-fn open_on(device: Device, client: TestClient, address: Str) -> BrowserTab {
-  tab = client.open_tab(address)
-  tab.resize(device.width, device.height)
-  tab
-}
-
-fn Spot.of(tab: BrowserTab, device: Device, target: Str) -> Spot {
-  // Hovering scrolls to it, but may leave it behind the bar at the foot of a phone's screen.
-  tab.hover(target)
-  if tab.bounding_box(target).y > F64(device.height - 100) { tab.scroll_by(target, 0.0, 100.0) }
-  box = tab.bounding_box(target)
-  Spot { tab, device, x: box.x + box.width / 2.0, y: box.y + box.height / 2.0 }
-}
-
-fn Spot.press(self) {
-  front = css(if @tab.count(css("dialog[open]")) > 0 { "dialog[open]" } else { "html" })
-  box = @tab.bounding_box(front)
-  if @device.is_touched {
-    @tab.finger_down(front, @x - box.x, @y - box.y)
-    @tab.finger_up()
-  } else {
-    @tab.point_at(front, @x - box.x, @y - box.y)
-    @tab.pointer_down()
-    @tab.pointer_up()
-  }
-}
-
-fn Spot.moved(self, right: F64, down: F64) -> Spot { Spot { ..self, x: @x + right, y: @y + down } }
-
-// Scrolls the page until a control is level with the spot.
-fn Spot.bring_under(self, target: Str) {
-  box = @tab.bounding_box(target)
-  @tab.scroll_by(css("html"), 0.0, box.y + box.height / 2.0 - @y)
-  expect @tab.bounding_box(target).overlaps(BoundingBox { x: @x, y: @y, width: 1.0, height: 1.0 })
-}
-
-fn Spot.press_twice(self, gap: Duration) {
-  @press()
-  wait(gap)
-  @press()
-  wait(2s)
-}
 
 // Returns all that has been posted, with the newest first.
 fn posted(client: TestClient) -> List<Text> {

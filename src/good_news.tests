@@ -1,13 +1,13 @@
 // Which reports still show as "Working" after a repair.
-import test_tabs { css }
+import test_tabs
 import server/scenarios { wait }
-import ./board { drawn }
 import ./main { play }
 import ./helpers/actions { post_repair, say_down, say_working }
 import ./helpers/answers { with_status }
 import ./helpers/sample_school {
   core_switch, first_floor, load_sample, room_101, room_102, room_103, room_201,
 }
+import ./helpers/screen { badges, drawn }
 
 with scenarios
 
@@ -20,14 +20,14 @@ test "a repair doesn't turn a room green on a report from before the outage" wit
     (tab, card) = (tom.open_tab("/"), bo.open_tab("/places/{room_103}"))
     expect drawn(tab, :repaired) == ["Room 101", "Room 102"]
     expect drawn(tab, :working) == ["Second floor", "Room 201"]
-    expect card.texts(css(".room-card .badge")) == ["No recent reports"]
+    expect badges(card) == ["No recent reports"]
 
     say_working(ann, room_101)
     expect with_status(tom, :working)
       == "Core switch, First floor, Main building, Room 101, Room 201, Second floor"
     expect with_status(tom, :quiet).contains("Room 103")
     card.click("Room 103: It's working")
-    expect card.texts(css(".room-card .badge")) == ["Working"]
+    expect badges(card) == ["Working"]
   })
 }
 

@@ -5,11 +5,12 @@ import ./board
 import ./main { play }
 import ./reports
 import ./rooms
-import ./thread { deeds }
+import ./thread
 import ./helpers/actions { keep_rooms, say_down, take_back }
 import ./helpers/answers { on_card, outages, with_status }
 import ./helpers/backups { back_up, restore }
 import ./helpers/sample_school { first_floor, load_sample, room_101, room_102, room_201 }
+import ./helpers/screen { badges, deeds }
 
 with scenarios
 
@@ -40,9 +41,9 @@ test "a late It's working is refused if a complaint overtook it, and can be pres
       == ["Ann said Room 101 is down", "Ann said Room 102 is down"]
     expect tab.is_visible(check_again) and tab.value("Details about Room 101") == "Fine here"
 
-    expect becomes_true(10s, () => tab.texts(css(".room-card .badge")) == ["Down"])
+    expect becomes_true(10s, () => badges(tab) == ["Down"])
     tab.click("Room 101: It's working")
-    expect becomes_true(10s, () => tab.texts(css(".room-card .badge")) == ["Working"])
+    expect becomes_true(10s, () => badges(tab) == ["Working"])
     expect outages(tom) == ["First floor (waiting): Room 102"]
     expect tom.send(Server.thread.of(room_101, none)).posts[0].note == "Fine here"
     expect not tab.is_visible(check_again)

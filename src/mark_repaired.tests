@@ -2,23 +2,22 @@
 import tasks
 import test_tabs { BrowserTab, css, in_row }
 import server/scenarios { TestClient, checkpoint, kill, set_peer, start, wait }
-import ./board { drawn }
-import ./double_press { pause }
+import ./board
 import ./history
 import ./main { play }
 import ./people
 import ./posts
-import ./recovery { cards, headline }
 import ./roles { Role }
-import ./thread { deeds }
 import ./helpers/accounts { invited, signed_in }
 import ./helpers/actions { say_all_down, say_down, say_working }
 import ./helpers/answers { all_rooms, mail_count, outages, positions_sent }
 import ./helpers/backups { back_up, restore }
+import ./helpers/presses { Spot, pause }
 import ./helpers/sample_school {
   biology, core_switch, first_floor, library, load_sample, room_101, room_102, room_103, room_104,
   room_201,
 }
+import ./helpers/screen { badges, cards, deeds, drawn, headline, news }
 
 with scenarios, test_tabs
 
@@ -48,8 +47,8 @@ test "a double press posts one repair like any other, and the technician stays o
     expect drawn(tab, :repaired) == ["Room 101", "Room 102"]
 
     anns = ann.open_tab("/")
-    expect anns.texts(css(".room-card .badge")) == List.filled(2, "Repaired, not confirmed")
-    expect anns.texts(css(".room-card .news .note")) == List.filled(2, "Repaired.")
+    expect badges(anns) == List.filled(2, "Repaired, not confirmed")
+    expect news(anns) == List.filled(2, "Repaired.")
     expect repairs(ann) == ["Tom on First floor (3)"]
     expect deeds(ann.open_tab("/places/{room_103}")) == ["Tom repaired First floor"]
   })
@@ -70,29 +69,17 @@ test "a double press posts one repair on a poor connection, and spares the card 
 
 // The page's own guard misses a slow second tap, and two clicks that the browser counts apart.
 test "a second press in the same spot doesn't mark the card that has moved there" {
-  (is_finger, gap) = (each(true, false), each(100ms, 700ms))
+  (is_touched, gap) = (each(true, false), each(100ms, 700ms))
   play(() => {
     (tom, ann, bo) = load_sample()
     say_all_down(ann, [room_101, room_201])
     say_working(bo, library)
     tab = tom.open_tab("/")
     tab.resize(390, 800)
-    spot = tab.bounding_box(button_on("First floor"))
-    for _ in 0..2 {
-      if is_finger {
-        tab.finger_down(css(".shell"), spot.x + 20.0, spot.y + 10.0)
-        tab.finger_up()
-      } else {
-        tab.point_at(css(".shell"), spot.x + 20.0, spot.y + 10.0)
-        tab.pointer_down()
-        tab.pointer_up()
-      }
-
-      wait(gap)
-    }
-
+    button = tab.bounding_box(button_on("First floor"))
+    Spot { tab, is_touched, x: button.x + 20.0, y: button.y + 10.0 }.press_twice(gap)
     expect tab.address() == "/" and repairs(tom) == ["Tom on First floor (1)"]
-    expect tab.bounding_box(button_on("Second floor")).overlaps(spot)
+    expect tab.bounding_box(button_on("Second floor")).overlaps(button)
   })
 }
 

@@ -6,16 +6,16 @@ import unicode
 import server/scenarios { TestClient, checkpoint, kill, start, wait }
 import server/two_worlds
 import ./account { UserName }
-import ./double_press { pause }
 import ./main { play }
 import ./network { PlaceName }
 import ./people
 import ./roles { Role }
 import ./sample
-import ./thread { deeds }
 import ./helpers/accounts { accept, id_of, invite, invited, joined_as, signed_in }
 import ./helpers/actions { new_device, remove_branch, rename_place, say_down }
+import ./helpers/presses { pause }
 import ./helpers/sample_school { load_sample, room_101 }
+import ./helpers/screen { deeds }
 
 with scenarios
 

@@ -1,12 +1,12 @@
 import tasks
 import test_tabs { BrowserTab, css, role }
 import server/scenarios { TestClient }
-import ./double_press { pause }
 import ./main { play }
 import ./network
 import ./sample
 import ./helpers/accounts { signed_in }
 import ./helpers/actions { move, new_device, remove_branch, rename_place }
+import ./helpers/presses { pause }
 import ./helpers/sample_school { load_sample }
 import ./helpers/small_school { annex, build_school, east, gym, lab, west }
 

@@ -1,26 +1,23 @@
 // The technicians' posts that a card shows.
 import random
-import test_tabs { BrowserTab, css, in_row }
+import test_tabs { css, in_row }
 import server/scenarios { TestClient, wait }
 import ./board
 import ./main { play }
 import ./posts
 import ./reports { Note }
 import ./rooms
-import ./thread { deeds }
+import ./thread
 import ./helpers/actions { keep_rooms, post_repair, say_all_down, say_down, say_working }
 import ./helpers/sample_school {
   biology, core_switch, first_floor, load_sample, main_building, room_101, room_102, room_103,
   room_104, room_201, second_floor,
 }
+import ./helpers/screen { deeds, news, outage_cards, recovery_cards, room_card }
 
 with scenarios, test_tabs
 
 const still_open = "A repair was posted, but this is still open."
-const outage_card = ".outage"
-
-fn room_card(name: Str) -> Text { ".room-card[aria-label='{name}']" }
-fn notes(tab: BrowserTab, card: Str) -> List<Text> { tab.texts(css("{card} .news .note")) }
 
 test "a repair above a room that's still down doesn't read Repaired, or hide the advice about it" {
   play(() => {
@@ -28,20 +25,20 @@ test "a repair above a room that's still down doesn't read Repaired, or hide the
     _ = say_down(ann, room_104)
     say_working(bo, room_103)
     say_all_down(bo, [room_201, biology])
-    advice = "Socket is dead. Use Room 103 until Friday."
-    tom.send(Server.posts.update(room_104, advice))
+    update = "Socket is dead. Use Room 103 until Friday."
+    tom.send(Server.posts.update(room_104, update))
     tom.open_tab("/").click(in_row("Core switch", "Mark repaired"))
 
     wait(5m)
     for tab in [ann.open_tab("/"), ann.open_tab("/places/{room_104}")] {
-      for card in [room_card("Room 104"), outage_card] {
-        expect notes(tab, card) == [still_open, advice]
+      for card in [room_card("Room 104"), outage_cards] {
+        expect news(tab, card) == [still_open, update]
         expect tab.texts(css("{card} .news small"))
           == ["Tom on Core switch, 5 minutes ago", "Tom on Room 104, 5 minutes ago"]
       }
     }
 
-    expect notes(bo.open_tab("/"), room_card("Room 201")) == ["Repaired."]
+    expect news(bo.open_tab("/"), room_card("Room 201")) == ["Repaired."]
     expect deeds(ann.open_tab("/places/{room_104}"))[0] == "Tom repaired Core switch"
   })
 }
@@ -53,11 +50,11 @@ test "a repair that leaves a complaint open takes the place of an update on its 
     tom.send(Server.posts.update(first_floor, "On my way."))
     _ = post_repair(tom, first_floor, 3, [ticked], "New power supply.")
     tab = ann.open_tab("/")
-    for card in [room_card("Room 102"), outage_card] {
-      expect notes(tab, card) == ["{still_open} New power supply."]
+    for card in [room_card("Room 102"), outage_cards] {
+      expect news(tab, card) == ["{still_open} New power supply."]
     }
 
-    expect notes(tab, room_card("Room 101")) == ["Repaired. New power supply."]
+    expect news(tab, room_card("Room 101")) == ["Repaired. New power supply."]
   })
 }
 
@@ -116,7 +113,10 @@ fn check_cards(ann: TestClient, all: [Posted]) {
   (shown, tab) = (ann.send(Server.board.overview()), ann.open_tab("/"))
   outages = shown.outages.map(it => (it.id, it.since))
   recoveries = shown.recoveries.map(it => (it.id, it.since))
-  for (kind, cards) in [(".outage:not(.recovery)", copy outages), (".recovery", copy recoveries)] {
+  for (kind, cards) in [
+    (".outage:not(.recovery)", copy outages),
+    (recovery_cards, copy recoveries),
+  ] {
     for (id, since) in cards {
       card = Card {
         site: site_of(id),
@@ -125,7 +125,7 @@ fn check_cards(ann: TestClient, all: [Posted]) {
         repairs_since: since,
       }
 
-      expect notes(tab, "{kind}:has(h3 a[href='/places/{id}'])") == card.words(all)
+      expect news(tab, "{kind}:has(h3 a[href='/places/{id}'])") == card.words(all)
     }
   }
 
@@ -140,7 +140,7 @@ fn check_cards(ann: TestClient, all: [Posted]) {
       repairs_since: began,
     }
 
-    expect notes(tab, room_card(room.name)) == card.words(all)
+    expect news(tab, room_card(room.name)) == card.words(all)
   }
 
   tab.close()

@@ -1,17 +1,17 @@
 import tasks
 import test_tabs { BrowserTab, css }
 import server/scenarios { becomes_true, kill, power_loss, start, wait }
-import ./double_press { pause }
 import ./main { play }
 import ./people
 import ./posts
 import ./roles { Role }
-import ./thread { deeds }
 import ./helpers/accounts { invited, sign_in_by_form, signed_in, teacher }
 import ./helpers/actions { post_repair, say_down, say_working, take_back }
 import ./helpers/answers { all_rooms, outages, positions_sent, with_status }
 import ./helpers/backups { back_up, restore }
+import ./helpers/presses { pause }
 import ./helpers/sample_school { load_sample }
+import ./helpers/screen { deeds, notes }
 import ./helpers/small_school { annex, build_school, core, gym, lab, office, room_10, room_9, west }
 
 with scenarios
@@ -140,7 +140,7 @@ test "a technician can post an update halfway through writing up a repair" with 
     tab.click("Post the update")
     tab.click("Repair")
     tab.click("Post the repair and close 0 complaints")
-    expect tab.texts(css(".timeline .note")) == ["Replaced the power supply", "Nearly there"]
+    expect notes(tab) == ["Replaced the power supply", "Nearly there"]
   })
 }
 

@@ -1,20 +1,21 @@
 import tasks
 import test_tabs { BrowserTab, css }
 import server/scenarios { kill, wait }
-import ./board { drawn }
-import ./double_press { pause }
 import ./main { play }
 import ./posts
 import ./reports
-import ./thread { deeds }
 import ./helpers/actions {
   move, post_repair, say_all_down, say_down, say_working, stop_call, take_back,
 }
 import ./helpers/answers { all_rooms, on_card, outages, with_status }
 import ./helpers/backups { back_up, restore }
+import ./helpers/presses { pause }
 import ./helpers/sample_school {
   art_studio, biology, core_switch, first_floor, gym, lab_a, library, load_sample, main_building,
   room_101, room_102, room_103, room_104, room_201, room_202, science_wing, second_floor,
+}
+import ./helpers/screen {
+  advice, badges, cards, deeds, drawn, headline, news, recovery_cards, room_card, room_cards,
 }
 
 with scenarios
@@ -111,8 +112,6 @@ test "when two rooms come back as a third is reported down, that one only waits 
 
 // ## Through the page
 
-pub fn cards(tab: BrowserTab) -> List<Text> { tab.texts(css(".outage h3 a")) }
-pub fn headline(tab: BrowserTab) -> Text { tab.texts(css("h1")).join("") }
 fn waiting(tab: BrowserTab) -> List<Text> { tab.texts(css(".recovery .waiting")) }
 
 test "a whole school that comes back stays one outage, until its repair" with test_tabs {
@@ -153,10 +152,10 @@ test "rooms that are still down are blamed again, and come before the recovery" 
     say_all_down(ann, [room_101, room_102, room_201, room_202])
     say_working(bo, room_101)
     tab = ann.open_tab("/")
-    expect tab.texts(css("[aria-label='Room 102'] .badge")) == ["Check again"]
-    expect tab.texts(css("[aria-label='Room 102'] .advice"))
+    expect badges(tab, room_card("Room 102")) == ["Check again"]
+    expect advice(tab, room_card("Room 102"))
       == ["The network may be back at Main building. Does it work here now?"]
-    expect tab.attribute(css("[aria-label='Room 102'] .advice a"), "href")
+    expect tab.attribute(css("{room_card("Room 102")} .advice a"), "href")
       == "/places/{main_building}"
 
     tab.click("Room 201: Still down")
@@ -241,8 +240,8 @@ test "a recovery and its rooms keep the outage's latest update, and none from be
     say_working(bo, room_101)
     wait(each(0s, 200h))
     tab = ann.open_tab("/places/{room_102}")
-    for card in [css(".recovery .news .note"), css(".room-card .news .note")] {
-      expect tab.texts(card).join("") == if is_updated { "On my way" } else { "" }
+    for card in [recovery_cards, room_cards] {
+      expect news(tab, card).join("") == if is_updated { "On my way" } else { "" }
     }
   })
 }
@@ -256,7 +255,7 @@ test "a room that may be affected says that its report won't start a recovery" w
     expect down.count(css(".limit")) == 0
     down.click("Room 101: It's working")
     wait(5s)
-    expect unreported.texts(css(".room-card .badge")) == ["No recent reports"]
+    expect badges(unreported) == ["No recent reports"]
     expect unreported.count(css(".limit")) == 0
   })
 }

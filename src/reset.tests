@@ -1,10 +1,10 @@
 import test_tabs { open_tab }
 import server/scenarios { anonymous, checkpoint }
 import ./account
-import ./double_press { pause }
 import ./main { play }
 import ./reset
 import ./helpers/accounts { joined, mailed_code, sign_in_by_form }
+import ./helpers/presses { pause }
 
 test "a mailed link replaces a forgotten password, and works once" with scenarios, test_tabs {
   play(() => {

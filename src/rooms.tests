@@ -1,4 +1,4 @@
-import test_tabs { BrowserTab, css, role }
+import test_tabs { css, role }
 import server/scenarios { becomes_true, wait }
 import ./main { play }
 import ./posts
@@ -6,13 +6,10 @@ import ./rooms
 import ./helpers/accounts { teacher }
 import ./helpers/actions { keep_rooms, post_repair, remove_branch, say_down, say_working }
 import ./helpers/answers { outages }
+import ./helpers/screen { advice, badges, deeds, news, notes }
 import ./helpers/small_school { annex, build_school, core, gym, lab, room_10, room_9, west }
 
 with scenarios, test_tabs
-
-fn advice(tab: BrowserTab) -> List<Text> { tab.texts(css(".room-card .advice")) }
-fn badges(tab: BrowserTab) -> List<Text> { tab.texts(css(".room-card .badge")) }
-fn news(tab: BrowserTab) -> List<Text> { tab.texts(css(".room-card .news .note")) }
 
 test "a teacher finds her room, complains, follows the repair and confirms it" {
   play(() => {
@@ -49,7 +46,7 @@ test "a complaint is made once whatever the network does, and can be withdrawn" 
     tab.set_network(each(:lost_request(1), :lost_reply(1), :repeat(5s)))
     tab.click("Gym: It's down")
     wait(45s)
-    expect tab.texts(css(".timeline .deed")) == ["ann said Gym is down"]
+    expect deeds(tab) == ["ann said Gym is down"]
     expect not tom.open_tab("/places/{gym}").is_visible("Wrong room? Withdraw your complaint")
     tab.click("Wrong room? Withdraw your complaint")
     expect outages(tom).is_empty()
@@ -65,7 +62,7 @@ test "details that are typed while a slow complaint is on its way can be sent wi
     tab.type("Details about Lab", "The socket smells of smoke")
     wait(5s)
     tab.click("Lab: Still down")
-    expect tab.texts(css(".timeline .note")) == ["The socket smells of smoke"]
+    expect notes(tab) == ["The socket smells of smoke"]
   })
 }
 

@@ -1,14 +1,13 @@
-import test_tabs { BrowserTab, css }
+import test_tabs { css }
 import server/scenarios { becomes_true, wait }
 import ./main { play }
 import ./posts
 import ./helpers/accounts { teacher }
 import ./helpers/actions { post_repair, remove_branch, say_down, say_working, take_back }
+import ./helpers/screen { deeds, news, notes, outage_cards }
 import ./helpers/small_school { annex, build_school, core, east, gym, lab, office, room_9, west }
 
 with scenarios, test_tabs
-
-pub fn deeds(tab: BrowserTab) -> List<Text> { tab.texts(css(".timeline .deed")) }
 
 test "every room below a device sees its updates and repairs, and no other room does" {
   play(() => {
@@ -60,7 +59,7 @@ test "an outage shows the latest update from above it, but none from before it b
     tab = ann.open_tab("/")
     expect tab.count(css(".outage .news")) == 0
     tom.send(Server.posts.update(core, "On my way"))
-    expect becomes_true(5s, () => tab.texts(css(".outage .news .note")) == ["On my way"])
+    expect becomes_true(5s, () => news(tab, outage_cards) == ["On my way"])
   })
 }
 
@@ -72,9 +71,9 @@ test "a long thread's second page starts where the first ends" {
     }
 
     tab = tom.open_tab("/places/{west}")
-    expect tab.texts(css(".timeline .note")) == List.filled_by(40, i => "{42 - i}")
+    expect notes(tab) == List.filled_by(40, i => "{42 - i}")
     tab.click("Older")
-    expect tab.texts(css(".timeline .note")) == ["2", "1"] and not tab.is_visible("Older")
+    expect notes(tab) == ["2", "1"] and not tab.is_visible("Older")
   })
 }
 

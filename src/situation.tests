@@ -471,15 +471,33 @@ test "the board keeps the brief's rules through any day" (steps: List<Step>) wit
   play_day(steps)
 }
 
+// ## Long days, whose steps are rolled from a seed
+
+type Dice { rng: random.Rng }
+
+fn Dice.below(edit self, limit: Int) -> Int { @rng.below(limit) }
+fn Dice.flip(edit self) -> Bool { @below(2) == 0 }
+fn Dice.pick(edit self) -> Pick { Pick(@below(60)) }
+fn Dice.two_picks(edit self) -> (Pick, Pick) { (@pick(), @pick()) }
+
+fn Dice.mostly(edit self, choice: Pick) -> Pick? {
+  if @below(5) == 0 { none } else { choice }
+}
+
+// `roll` is given the dice and the turn's number.
+fn play_rolled_day(seed: Int, turns: Size, roll: fn(edit Dice, Int) -> Step) {
+  var dice = Dice { rng: random.new(seed) }
+  play_day(List.filled_by(turns, turn => roll(edit dice, turn)))
+}
+
 // Generated days are short, and seldom have several outages at once.
 test "the board keeps them through a long day that's mostly complaints" with scenarios {
   set_time_limit(5m)
-  var dice = random.new(each(1..=6))
-  play_day(List.filled_by(400, _ => {
-    (first, second) = (Pick(dice.below(60)), Pick(dice.below(60)))
-    mostly: Pick? = if dice.below(5) == 0 { none } else { second }
+  play_rolled_day(each(1..=6), 400, (dice, _) => {
+    (first, second) = dice.two_picks()
+    mostly = dice.mostly(second)
     match dice.below(40) {
-      0..=13 => :down(first, dice.below(2) == 0)
+      0..=13 => :down(first, dice.flip())
       14..=20 => :working(first)
       21 | 22 => :withdraw(first)
       23 | 24 => :load_screen
@@ -489,71 +507,67 @@ test "the board keeps them through a long day that's mostly complaints" with sce
       30 | 31 => :add_room(first)
       32..=36 => :move(first, mostly)
       37 | 38 => :remove(first)
-      else => :restart(dice.below(2) == 0)
+      else => :restart(dice.flip())
     }
-  }))
+  })
 }
 
 // On a busy day, a report is soon overtaken. Here a few have to outlast many changes to the tree.
 test "the board keeps them while the network is rebuilt under old reports" with scenarios {
   set_time_limit(5m)
-  var dice = random.new(each(1..=24))
-  play_day(List.filled_by(40, turn => {
-    (first, second) = (Pick(dice.below(60)), Pick(dice.below(60)))
+  play_rolled_day(each(1..=24), 40, (dice, turn) => {
+    (first, second) = dice.two_picks()
     match (turn % 20, dice.below(6)) {
-      (0..=2, _) => :down(first, dice.below(2) == 0)
+      (0..=2, _) => :down(first, dice.flip())
       (3 | 4, _) => :working(first)
       (_, 0) => :remove(first)
-      (_, 1) => if dice.below(2) == 0 { :add_device(second) } else { :add_room(second) }
-      else => :move(first, if dice.below(5) == 0 { none } else { second })
+      (_, 1) => if dice.flip() { :add_device(second) } else { :add_room(second) }
+      else => :move(first, dice.mostly(second))
     }
-  }))
+  })
 }
 
 test "the board keeps them while It's working is held up behind other reports" with scenarios {
   set_time_limit(5m)
-  var dice = random.new(each(1..=8))
-  play_day(List.filled_by(80, _ => {
-    choice = Pick(dice.below(60))
+  play_rolled_day(each(1..=8), 80, (dice, _) => {
+    choice = dice.pick()
     match dice.below(16) {
-      0..=3 => :down(choice, dice.below(2) == 0)
+      0..=3 => :down(choice, dice.flip())
       4..=7 => :press_working(choice)
       8..=10 => :arrive(choice)
       11 => :working(choice)
       12 => :withdraw(choice)
       13 => :load_screen
       14 => :repair(choice, none)
-      else => :restart(dice.below(2) == 0)
+      else => :restart(dice.flip())
     }
-  }))
+  })
 }
 
 // A place's own status only shows while nothing above it is blamed, which is rare on a busy day.
 test "the board keeps them when each outage is soon repaired" with scenarios {
   set_time_limit(5m)
-  var dice = random.new(each(1..=12))
-  play_day(List.filled_by(80, turn => {
-    (first, second) = (Pick(dice.below(60)), Pick(dice.below(60)))
+  play_rolled_day(each(1..=12), 80, (dice, turn) => {
+    (first, second) = dice.two_picks()
     match (turn % 8, dice.below(3)) {
       (0..=2, _) | (4, 0) => :working(first)
-      (3 | 4, _) => :down(first, dice.below(2) == 0)
+      (3 | 4, _) => :down(first, dice.flip())
       (5, _) => :load_screen
       (6, _) => :repair(Pick(dice.below(4)), none)  // These are the school's four devices.
       (_, 0) => :move(first, second)
       (_, 1) => :withdraw(first)
       else => :repair(first, second)
     }
-  }))
+  })
 }
 
 // Here most working reports come from a room that's down, so recoveries start, grow and break up.
 test "the board keeps them while outages come back room by room" with scenarios {
   set_time_limit(5m)
-  var dice = random.new(each(1..=12))
-  play_day(List.filled_by(100, _ => {
-    (first, second) = (Pick(dice.below(60)), Pick(dice.below(60)))
+  play_rolled_day(each(1..=12), 100, (dice, _) => {
+    (first, second) = dice.two_picks()
     match dice.below(28) {
-      0..=10 => :down(first, dice.below(2) == 0)
+      0..=10 => :down(first, dice.flip())
       11..=14 => :come_back(first)
       15 => :withdraw(first)
       16 | 17 => :repair(first, second)
@@ -561,19 +575,18 @@ test "the board keeps them while outages come back room by room" with scenarios 
       20..=22 => :move(first, second)
       23 | 24 => :load_screen
       25 | 26 => :stop_waiting(first)
-      else => :restart(dice.below(2) == 0)
+      else => :restart(dice.flip())
     }
-  }))
+  })
 }
 
 // Working reports split the outages here, so that several cards are often below one device.
 test "the board keeps them while cards are marked repaired" with scenarios {
   set_time_limit(5m)
-  var dice = random.new(each(1..=8))
-  play_day(List.filled_by(100, _ => {
-    (first, second) = (Pick(dice.below(60)), Pick(dice.below(60)))
+  play_rolled_day(each(1..=8), 100, (dice, _) => {
+    (first, second) = dice.two_picks()
     match dice.below(24) {
-      0..=9 => :down(first, dice.below(2) == 0)
+      0..=9 => :down(first, dice.flip())
       10 | 11 => :working(first)
       12 | 13 => :come_back(first)
       14 => :move(first, second)
@@ -581,5 +594,5 @@ test "the board keeps them while cards are marked repaired" with scenarios {
       16..=19 => :load_screen
       else => :mark_repaired(first)
     }
-  }))
+  })
 }

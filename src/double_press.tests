@@ -277,6 +277,18 @@ test "Enter, pressed twice on a button, posts once, and works at once on the nex
   })
 }
 
+test "Enter, pressed twice in a field, is typing, and saves both times" {
+  play(() => {
+    tab = load_sample().1.open_tab("/account")
+    for name in ["Anne", "Annette"] {
+      tab.type("Your name", name)
+      tab.press("enter")
+      wait(700ms)
+      expect tab.texts(css(".own-name")) == [name]
+    }
+  })
+}
+
 test "someone who keeps pressing for a slow reply doesn't press what it brings" {
   play(() => {
     (_, ann, _) = load_sample()

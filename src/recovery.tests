@@ -260,6 +260,47 @@ test "a room that may be affected says that its report won't start a recovery" w
   })
 }
 
+// ## The order of the cards on a place's screen
+
+// Returns a column's room card, tools, outages and recoveries, from the top down.
+fn column(tab: BrowserTab, number: Int) -> List<Text> {
+  parts = ".room-card h3, [role=tablist] > :first-child, .outage h3 a"
+  tab.texts(css(".board > div:nth-of-type({number}) :is({parts})"))
+    .map(words => if words == "Update" { "tools" } else { words })
+}
+
+test "a device's own outage is above the tools, and a recovery follows every outage"
+    with test_tabs {
+  play(() => {
+    (tom, ann, bo) = load_sample()
+    _ = say_down(ann, room_104)
+    say_working(bo, room_103)
+    say_all_down(ann, [room_101, room_102])
+    say_working(bo, room_101)
+    say_all_down(ann, [room_101, room_201])
+
+    recovery = "Checking again: First floor"
+    tab = tom.open_tab("/places/{main_building}")
+    expect column(tab, 1) == ["Main building", "tools", "Room 104", recovery]
+    expect column(tab, 2).is_empty()
+    tab.visit("/places/{first_floor}")
+    expect column(tab, 1) == ["tools", "Main building", "Room 104", recovery]
+    tab.visit("/places/{room_102}")
+    expect column(tab, 1) == ["Room 102", "tools"] and column(tab, 2) == ["Main building", recovery]
+  })
+}
+
+test "a device's own recovery is above the tools if there's no other outage" with test_tabs {
+  play(() => {
+    (tom, ann, bo) = load_sample()
+    say_all_down(ann, [room_101, room_102])
+    say_working(bo, room_101)
+    recovery = "Checking again: First floor"
+    expect column(tom.open_tab("/places/{first_floor}"), 1) == [recovery, "tools"]
+    expect column(tom.open_tab("/places/{main_building}"), 1) == ["tools", recovery]
+  })
+}
+
 // ## Stop waiting
 
 test "only a technician can stop waiting, which groups the rooms again and says who did it"

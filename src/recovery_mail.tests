@@ -167,6 +167,22 @@ test "a mail that's held up goes as written while any of its rooms is waiting" {
   })
 }
 
+test "a mail that's held up is given up after three days, though its room is still waiting" {
+  (days, count) = each((2, 1), (4, 0))
+  play(() => {
+    (tom, ann, _) = load_sample()
+    set_peer("smtp", :down)
+    say_all_down(ann, [room_101, room_102])
+    say_working(tom, room_101)
+    wait(24h * days)
+    since = checkpoint()
+    set_peer("smtp", :ok)
+    wait(12h)
+    expect mails_to("ann", since) == List.filled(count, [room_102].list())
+    expect outages(tom) == ["First floor (waiting): Room 102"]
+  })
+}
+
 test "a room's name can't keep its mail from being sent" {
   play(() => {
     (tom, ann, bo) = load_sample()

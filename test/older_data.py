@@ -60,7 +60,7 @@ with serving(admin="new"):
     for name in ["Room 201", "Room 202"]:
         call("reports/down", room=rooms[name], note="")
 
-    # Mail isn't set up here, and a report that would ask Ann to check again is still accepted.
+    # A recovery starts in this data as in any other.
     sign_in("new")
     card = call("thread/of", id=rooms["Room 201"], before=None)["room"]
     call("reports/working", room=card["id"], seen=card["complaints"], note="")

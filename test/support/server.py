@@ -54,8 +54,8 @@ def wait_until_serving():
 
 
 @contextlib.contextmanager
-def serving(admin):
-    settings = {"ADMIN_EMAIL": f"{admin}@example.com", "ADMIN_PASSWORD": PASSWORD}
+def serving(admin, **settings):
+    settings |= {"ADMIN_EMAIL": f"{admin}@example.com", "ADMIN_PASSWORD": PASSWORD}
     server = subprocess.Popen([os.environ["PROGRAM"]], env=os.environ | settings, stderr=subprocess.DEVNULL)
     try:
         wait_until_serving()

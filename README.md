@@ -102,7 +102,7 @@ Everything else, including who may see an email address, the threads, which room
 
 ## Finding your way
 - src/ is the server. Start with state.stet for what's saved, grouping.stet for the idea, and access.stet for who may do what. Outages aren't saved: situation.stet works them out for each query, and recovery.stet saves which rooms are waiting. src/proofs/ has the lemmas.
-- site/ is the page, which starts in site/src/app.stet. It uses Stet's look, data_table, tree_view, combobox, dialog, menus, tabs, toasts, relative_time and icons.
+- site/ is the page, which starts in site/src/app.stet. late_complaints.stet has its half of the rule about late complaints. It uses Stet's look, data_table, tree_view, combobox, dialog, menus, tabs, toasts, relative_time and icons.
 - Some of Stet's parts were left out. The diagram doesn't use zoomable, since it rearranges itself to stay readable on a phone, or tree_view, which has one row for each room and no cables. The network's tree isn't `movable` or sortable, since it's in order of name and a slip of the mouse would change what's blamed. It needs no panes, since its two columns stack on a phone. An outage's card only uses relative_time after the first minute, for which that says "now" and not "just now".
 
 ## Putting it online

@@ -2,36 +2,20 @@
 import icons { Icon }
 import ../../src/account
 import ../../src/board { Board }
-import ../../src/log { Position }
 import ../../src/rooms
 import ./diagram { Diagram }
+import ./late_complaints { Opening, held_opening }
 import ./layout { Shell }
 import ./mark_repaired { Positions }
 import ./outage_card { OutageCard, RecoveryCard }
 import ./own_rooms { OwnRooms }
-import ./technician_tools
-
-// The end of the log when the board was opened. As with a repair's list, this lasts until they go
-// to another screen, even if this one starts over.
-var held: Position? = none
-
-task forget_position {
-  restart on technician_tools.shown_path
-
-  @held = none
-}
 
 view BoardScreen() at "/" in Shell {
   live overview = await Server.board.overview()
   live own = await Server.rooms.mine()
   live me = await Server.account.me()
-  live positions = Positions { loaded: @held else @overview.position, drawn: @overview.position }
-
-  task hold_position {
-    run while @held is none
-
-    @held = @positions.loaded
-  }
+  live opening = held_opening(Opening { screen: :board, seen: @overview.position })
+  live positions = Positions { loaded: @opening.current.seen, drawn: @overview.position }
 
   <title>"{headline(@overview)} · One Thread"</title>
   if @overview.tiles.is_empty() {

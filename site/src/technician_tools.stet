@@ -1,52 +1,27 @@
 // The forms with which a technician posts an update or a repair.
-import router
 import widgets/tabs
-import widgets/toasts
-import ../../src/log { Position }
 import ../../src/posts
-import ../../src/reports { Note }
 import ../../src/thread { LiveComplaint, Thread }
 import ./double_press
+import ./late_complaints { LateNotice, Opening, complaints, held_opening, post_repair, split }
 
 table Tool | title: Str {
   update   | "Update"
   repair   | "Repair"
 }
 
-// What a repair is to close. The thread keeps up with the server, but this stays as it was when the
-// screen was loaded, until the technician adds to it.
-data Checklist { place: Int, seen: Position = Position {}, ticked: List<Int> = [] }
-
-fn Checklist.catch_up(self, shown: Thread) -> Checklist {
-  added = shown.complaints.filter(it => it.serial > @seen.serial and it.is_explained)
-  Checklist { ..self, seen: shown.position, ticked: @ticked + added.map(it => it.serial) }
-}
-
-// This isn't a view's var, since a screen can start over without being opened again, as when the
-// connection returns after Back. It lasts until the technician goes to another screen.
-var held: Checklist? = none
-pub live shown_path = Text(router.shown_url().cut('#').0.cut('?').0)
-
-task forget_checklist {
-  restart on @shown_path
-
-  @held = none
+// Returns the serials of those that a repair's list starts with ticked.
+fn first_ticks(listed: [LiveComplaint]) -> List<Int> {
+  listed.filter(it => it.is_explained).map(it => it.serial)
 }
 
 pub view TechnicianTools(shown: Thread) {
   var tool = Tool.update
-  live is_held = @held?.place == shown.place.id
-  live checklist = if @is_held and @held is some(held) {
-    held
-  } else {
-    Checklist { place: shown.place.id }.catch_up(shown)
-  }
-
-  task hold_checklist {
-    run while not @is_held
-
-    @held = @checklist
-  }
+  live held = held_opening(Opening {
+    screen: :place(shown.place.id),
+    seen: shown.position,
+    ticked: first_ticks(shown.complaints),
+  })
 
   <section class="card stack">
     <tabs.Tabs
@@ -61,9 +36,7 @@ pub view TechnicianTools(shown: Thread) {
     <tabs.Panel id="tools">
       // Both are always drawn, so that each keeps what has been typed in it.
       <div hidden={@tool is not :update}><UpdateForm place={shown.place.id}/></div>
-      <div hidden={@tool is not :repair}>
-        <RepairForm shown={shown} checklist={@checklist} on.change={@held = value}/>
-      </div>
+      <div hidden={@tool is not :repair}><RepairForm shown={shown} held={@held}/></div>
     </tabs.Panel>
   </section>
 }
@@ -84,31 +57,37 @@ view UpdateForm(place: Int) {
   </form>
 }
 
-view RepairForm(shown: Thread, checklist: Checklist, on.change: Checklist) {
-  live listed = shown.complaints.filter(it => it.serial <= checklist.seen.serial)
-  live late = shown.complaints.filter(it => it.serial > checklist.seen.serial)
-  live chosen = @listed.map(it => it.serial).filter(serial => checklist.ticked.has(serial))
+view RepairForm(shown: Thread, held: held_opening) {
+  live opening = held.current
+  live came = split(shown.complaints, @opening.seen, it => it.serial)
+  live chosen = @came.in_time.map(it => it.serial).filter(serial => @opening.ticked.has(serial))
 
   fn tick(serial: Int, is_ticked: Bool) {
-    others = checklist.ticked.filter(other => other != serial)
-    on.change(Checklist { ..checklist, ticked: if is_ticked { others + [serial] } else { others } })
+    others = @opening.ticked.filter(other => other != serial)
+    held.change(Opening { ..@opening, ticked: if is_ticked { others + [serial] } else { others } })
   }
 
   fn tick_only(wanted: [LiveComplaint]) {
-    on.change(Checklist { ..checklist, ticked: wanted.map(it => it.serial) })
+    held.change(Opening { ..@opening, ticked: wanted.map(it => it.serial) })
+  }
+
+  // This counts as loading the screen again, but keeps the technician's ticks.
+  fn add_late() {
+    ticked = @opening.ticked + first_ticks(@came.late)
+    held.change(Opening { ..@opening, seen: shown.position, ticked })
   }
 
   // allow(unchecked-edit): a repair is only ever added, and its one named field starts blank.
   <form
     on.submit={
-      await post_repair(shown.place.id, checklist.seen, @chosen, form)
+      await post_repair(shown.place.id, @opening.seen, @chosen, form)
       form.reset()
     }
   >
-    if not @listed.is_empty() {
+    if not @came.in_time.is_empty() {
       <fieldset class="checklist" data-never-store="">
         <legend>"Complaints that it closes"</legend>
-        for complaint in @listed {
+        for complaint in @came.in_time {
           <label>
             <input
               type="checkbox"
@@ -121,7 +100,7 @@ view RepairForm(shown: Thread, checklist: Checklist, on.change: Checklist) {
         }
       </fieldset>
       <div class="row">
-        <button type="button" class="small" on.click={tick_only(@listed)}>"Tick all"</button>
+        <button type="button" class="small" on.click={tick_only(@came.in_time)}>"Tick all"</button>
         <button type="button" class="small" on.click={tick_only([])}>"Untick all"</button>
       </div>
     }
@@ -130,16 +109,13 @@ view RepairForm(shown: Thread, checklist: Checklist, on.change: Checklist) {
       <textarea name="note" placeholder="Replaced the power supply."></textarea>
     </label>
     <button class="primary">"Post the repair and close {complaints(@chosen.size)}"</button>
-    if not @late.is_empty() {
-      <LateComplaints late={@late} on.add={on.change(checklist.catch_up(shown))}/>
-    }
+    <LateNotice screen={@opening.screen} count={@came.late.size}>
+      <ul>
+        for complaint in @came.late { <li><ComplaintWords complaint={complaint}/></li> }
+      </ul>
+      <button type="button" class="small" on.click={add_late()}>"Add to the list"</button>
+    </LateNotice>
   </form>
-}
-
-pub fn post_repair(place: Int, seen: Position, chosen: List<Int>, note: Note) {
-  double_press.guard()
-  closed = await Server.posts.repair(place, seen, chosen, note)
-  toasts.show("The repair was posted, and closed {complaints(closed)}.", kind: :success)
 }
 
 view ComplaintWords(complaint: LiveComplaint) {
@@ -151,15 +127,3 @@ view ComplaintWords(complaint: LiveComplaint) {
     </small>
   </span>
 }
-
-view LateComplaints(late: List<LiveComplaint>, on.add) {
-  <div class="late" role="status">
-    <p>"{complaints(late.size)} came in after you opened this screen, and will stay open:"</p>
-    <ul>
-      for complaint in late { <li><ComplaintWords complaint={complaint}/></li> }
-    </ul>
-    <button type="button" class="small" on.click={on.add()}>"Add to the list"</button>
-  </div>
-}
-
-fn complaints(count: Int) -> Text { count.with_noun("complaint", "complaints") }

@@ -6,6 +6,7 @@ import server/backend { Now, User }
 import ./grouping
 import ./log { Position }
 import ./network { PlaceKind }
+import ./news
 import ./roles { Role }
 import ./situation { Situation, blamed_place }
 import ./state { State }
@@ -40,8 +41,8 @@ pub data Outage {
   rooms_to_check: List<Link>,  // These are below the device, and have no live complaint.
   other_suspects: List<Link>,  // These are above it, and would explain the same complaints.
   alibi: Alibi?,
-  news: Post?,         // The latest update or repair, on it or above it, since it began.
-  kept_update: Post?,  // An update that's still shown after repairs further up.
+  news: Post?,  // news.stet chooses this and the next.
+  kept_update: Post?,
 }
 
 // An outage that blames nothing, whose rooms are waiting to be checked again.
@@ -154,6 +155,7 @@ fn describe(db: State, current: Situation, tiles: [Tile], outage: grouping.Outag
 
   id = blamed_place(outage)
   (place, since) = (db.place(id), began(db, outage))
+  posts = news.for_outage(db, current.route(id), since)
   to_check = tiles.filter(
     tile => tile.kind is :room and tile.above.has(id) and tile.status is not :down | :check_again
   )
@@ -171,8 +173,8 @@ fn describe(db: State, current: Situation, tiles: [Tile], outage: grouping.Outag
       .filter(it => it != id)
       .map(it => link(db, it)),
     alibi: alibi(db, current, outage),
-    news: timeline.latest_news(db, current.route(id), since),
-    kept_update: timeline.kept_update(db, current.route(id), since),
+    news: posts.latest,
+    kept_update: posts.kept_update,
   }
 }
 
@@ -185,6 +187,7 @@ fn describe_recovery(
   claim is_recovery_card_of(result, recovery, tiles) and result.position.serial == db.last_serial()
 
   place = db.place(recovery.device)
+  posts = news.for_outage(db, current.route(recovery.device), recovery.since)
   Recovery {
     id: recovery.device,
     name: place.name,
@@ -193,8 +196,8 @@ fn describe_recovery(
     report: timeline.post(db, recovery.began_by),
     complaints: recovery.complaints.map(complaint => complaint.serial),
     rooms: rooms_of(db, tiles, recovery.complaints),
-    news: timeline.latest_news(db, current.route(recovery.device), recovery.since),
-    kept_update: timeline.kept_update(db, current.route(recovery.device), recovery.since),
+    news: posts.latest,
+    kept_update: posts.kept_update,
     position: log.end(db),
   }
 }

@@ -4,6 +4,7 @@ import server/backend { Now, Tx, User }
 import ./access
 import ./board { Link, Status }
 import ./log { Position }
+import ./news
 import ./roles { Role }
 import ./situation { Situation, blamed_place }
 import ./state { State }
@@ -23,9 +24,6 @@ pub data RoomCard {
   own_complaint: Position?,    // A withdrawal sends this back.
   is_mine: Bool,
 }
-
-// This is long enough for a notice of planned work.
-const news_lasts = 168h
 
 export query mine(user: User, db: State, now: Now) -> List<RoomCard> {
   claim succeeds == (user.role >= Role.teacher.rank())
@@ -61,26 +59,15 @@ pub fn card(db: State, current: Situation, user: User, id: Int, now: Moment) -> 
 
   claim if result.own_complaint is some(own) { result.complaints.has(own) }
 
-  found = cause_of(db, current, id)
-  began = found?.1
-  since = min(now - news_lasts, began else now)
-  news = timeline.latest_news(db, current.route(id), since)
-
-  // The last outage's repair would read as if this one were over.
-  is_outdated =
-    news is some(post) and post.kind is :repair and began is some(start) and post.at < start
-  live = db.live_complaints_in(id)
+  (trouble, live) = (trouble_of(db, current, id), db.live_complaints_in(id))
+  posts = news.for_room(db, current.route(id), trouble?.began, not live.is_empty(), now)
   RoomCard {
     id,
     name: db.place(id).name,
     status: current.status(db, id),
-    cause: found?.0,
-    news: if is_outdated { none } else { news },
-    kept_update: if live.is_empty() {
-      none
-    } else {
-      timeline.kept_update(db, current.route(id), since)
-    },
+    cause: trouble?.cause,
+    news: posts.latest,
+    kept_update: posts.kept_update,
     complaints: live.map(it => log.position_of(db, it.0)),
     own_complaint: live
       .first_where(it => it.1.author_id == user.id)
@@ -89,18 +76,21 @@ pub fn card(db: State, current: Situation, user: User, id: Int, now: Moment) -> 
   }
 }
 
-// Also returns when it began.
-fn cause_of(db: State, current: Situation, id: Int) -> (Cause, Moment)? {
+// The page is only sent the cause.
+data Trouble { cause: Cause, began: Moment }
+
+fn trouble_of(db: State, current: Situation, id: Int) -> Trouble? {
   if db.waiting_rooms.get(id) is some(wait) {
     recovery = current.recoveries.first_where(it => it.device == wait.device)
       else panic("a waiting room is in a recovery")
-    place = board.link(db, wait.device)
-    return (Cause { place, complaint_count: recovery.complaints.size }, recovery.since)
+    cause = Cause { place: board.link(db, wait.device), complaint_count: recovery.complaints.size }
+    return Trouble { cause, began: recovery.since }
   }
 
   // Where one outage is below another, a room's complaints are always in the lower one.
   above = current.outages.filter(outage => current.route(id).has(blamed_place(outage)))
   outage = try above.max_by(it => current.route(blamed_place(it)).size)
   place = board.link(db, blamed_place(outage))
-  (Cause { place, complaint_count: outage.complaints.size }, board.began(db, outage))
+  cause = Cause { place, complaint_count: outage.complaints.size }
+  Trouble { cause, began: board.began(db, outage) }
 }

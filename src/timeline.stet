@@ -49,27 +49,3 @@ pub fn newest_serials(db: State, places: [Int], before: Int?, limit: Size) -> Li
   serials.truncate(limit)
   serials
 }
-
-// Returns the newest update or repair on any of these places, unless that's from before `since`.
-pub fn latest_news(db: State, places: [Int], since: Moment) -> Post? {
-  post_since(db, try newest_news(db, places), since)
-}
-
-// A repair further up may have nothing to do with a card that's still down. So this returns the
-// newest update on a route, if repairs have followed it, and all of those were above its place.
-pub fn kept_update(db: State, route: [Int], since: Moment) -> Post? {
-  update = try route
-    .flat_map(id => db.log.all_with_key(it => it.updates, id).reversed().limit(1).keys())
-    .max()
-  depth = route.find(db.entry(update).place) else panic("it was found on the route")
-  if newest_news(db, route) == update or newest_news(db, route[depth..]) != update { return none }
-  post_since(db, update, since)
-}
-
-fn newest_news(db: State, places: [Int]) -> Int? {
-  places.flat_map(id => db.log.all_with_key(it => it.news, id).reversed().limit(1).keys()).max()
-}
-
-fn post_since(db: State, serial: Int, since: Moment) -> Post? {
-  if db.entry(serial).at >= since { post(db, serial) } else { none }
-}

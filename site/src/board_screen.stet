@@ -7,7 +7,7 @@ import ./diagram { Diagram }
 import ./late_complaints { Opening, held_opening }
 import ./layout { Shell }
 import ./mark_repaired { Positions }
-import ./outage_card { OutageCard, RecoveryCard }
+import ./outage_card { Cards, Group, Reader }
 import ./own_rooms { OwnRooms }
 
 view BoardScreen() at "/" in Shell {
@@ -25,12 +25,12 @@ view BoardScreen() at "/" in Shell {
       // A technician has come to see what's broken, and a teacher to report on a room.
       <div class="stack">
         if @me.is_technician {
-          <Outages overview={@overview} is_technician={true} positions={@positions}/>
+          <Outages overview={@overview} reader={:technician_at_board(@positions)}/>
         }
         <OwnRooms own={@own} tiles={@overview.tiles}/>
       </div>
       <div class="stack">
-        if not @me.is_technician { <Outages overview={@overview} is_technician={false}/> }
+        if not @me.is_technician { <Outages overview={@overview} reader={:teacher}/> }
         <section class="stack">
           <h2>"The network"</h2>
           <Diagram board={@overview}/>
@@ -54,17 +54,14 @@ fn headline(overview: Board) -> Text {
   "{outages}, {down.with_noun("room", "rooms")} down{to_check}"
 }
 
-view Outages(overview: Board, is_technician: Bool, positions: Positions? = none) {
+view Outages(overview: Board, reader: Reader) {
   <section class="stack">
     <h1>{headline(overview)}</h1>
     if overview.outages.is_empty() and overview.recoveries.is_empty() {
       <p class="alert success"><Icon name={icons.circle_check}/>"Nobody has an open complaint."</p>
     } else {
       <div class="outages">
-        for outage in overview.outages { <OutageCard outage={outage} positions={positions}/> }
-        for recovery in overview.recoveries {
-          <RecoveryCard recovery={recovery} is_technician={is_technician} positions={positions}/>
-        }
+        <Cards group={Group.of(overview)} reader={reader}/>
       </div>
     }
   </section>

@@ -1,7 +1,7 @@
-// One outage, with the reasons for where it's blamed, or one recovery.
+// The cards of outages, with the reasons for where each is blamed, and of recoveries.
 import icons { Icon }
 import locale
-import ../../src/board { Link, Outage, Recovery }
+import ../../src/board { Board, Link, Outage, Recovery }
 import ../../src/recovery
 import ./ago { Ago }
 import ./double_press
@@ -12,8 +12,30 @@ import ./posts { News }
 // More names than this are cut short, since the diagram has them all.
 const most_names = 6
 
-// A card has "Mark repaired" if it's given `positions`, as it is on a technician's board.
-pub view OutageCard(outage: Outage, positions: Positions? = none) {
+// A technician has "Stop waiting" on every screen, and "Mark repaired" only on the board.
+pub type Reader = teacher | technician_at_place | technician_at_board(Positions)
+
+// Cards that are drawn together, with the outages first.
+pub data Group { outages: List<Outage> = [], recoveries: List<Recovery> = [] }
+
+pub fn Group.of(board: Board) -> Group {
+  Group { outages: board.outages, recoveries: board.recoveries }
+}
+
+// `is_kept` is given the id of each card's place.
+pub fn Group.filter(self, is_kept: fn(Int) -> Bool) -> Group {
+  Group {
+    outages: @outages.filter(it => is_kept(it.id)),
+    recoveries: @recoveries.filter(it => is_kept(it.id)),
+  }
+}
+
+pub view Cards(group: Group, reader: Reader) {
+  for outage in group.outages { <OutageCard outage={outage} reader={reader}/> }
+  for recovery in group.recoveries { <RecoveryCard recovery={recovery} reader={reader}/> }
+}
+
+view OutageCard(outage: Outage, reader: Reader) {
   live complaints = outage.complaint_count.with_noun("complaint", "complaints")
   live rooms = outage.rooms_down.size.with_noun("room", "rooms")
 
@@ -30,7 +52,7 @@ pub view OutageCard(outage: Outage, positions: Positions? = none) {
     if outage.kind is :device { <p class="down">"Down: {names(outage.rooms_down)}"</p> }
     <Reasons outage={outage}/>
     <News latest={outage.news} kept_update={outage.kept_update} has_complaint={true}/>
-    if positions is some(it) {
+    if reader is :technician_at_board(it) {
       <footer>
         <MarkRepaired place={outage.id} complaints={outage.complaints} positions={it}/>
       </footer>
@@ -38,7 +60,7 @@ pub view OutageCard(outage: Outage, positions: Positions? = none) {
   </article>
 }
 
-pub view RecoveryCard(recovery: Recovery, is_technician: Bool, positions: Positions? = none) {
+view RecoveryCard(recovery: Recovery, reader: Reader) {
   live report = recovery.report
   live rooms = recovery.rooms.size.with_noun("room", "rooms")
 
@@ -61,7 +83,7 @@ pub view RecoveryCard(recovery: Recovery, is_technician: Bool, positions: Positi
       </li>
     </ul>
     <News latest={recovery.news} kept_update={recovery.kept_update} has_complaint={true}/>
-    if is_technician {
+    if reader is not :teacher {
       <footer>
         <button
           class="small"
@@ -73,7 +95,7 @@ pub view RecoveryCard(recovery: Recovery, is_technician: Bool, positions: Positi
         >
           "Stop waiting"
         </button>
-        if positions is some(it) {
+        if reader is :technician_at_board(it) {
           <MarkRepaired place={recovery.id} complaints={recovery.complaints} positions={it}/>
         }
       </footer>

@@ -5,7 +5,7 @@ import ../../src/thread { Thread }
 import ./diagram { Diagram }
 import ./handbook_card { HandbookCard }
 import ./layout { PlaceIcon, Shell }
-import ./outage_card { OutageCard, RecoveryCard }
+import ./outage_card { Cards, Group, Reader }
 import ./posts { Timeline }
 import ./room_card { Room }
 import ./status { StatusBadge }
@@ -14,11 +14,8 @@ import ./technician_tools { TechnicianTools }
 view ThreadScreen(id: Int, before: Int? = none) at "/places/{id}" in Shell {
   live shown = await Server.thread.of(id, before)
   live me = await Server.account.me()
-  live outages = @shown.branch.outages
-  live recoveries = @shown.branch.recoveries
-
-  // A device's own cards are above the tools, except that a recovery follows every other outage.
-  live first_recovery: Int? = if @outages.all(outage => outage.id == id) { id } else { none }
+  live reader: Reader = if @me.is_technician { :technician_at_place } else { :teacher }
+  live cards = arrange(@shown)
 
   <title>"{@shown.place.name} · One Thread"</title>
   <main class="board">
@@ -26,39 +23,44 @@ view ThreadScreen(id: Int, before: Int? = none) at "/places/{id}" in Shell {
     <div class="stack">
       if @shown.room is some(room) {
         <Room room={room}/>
-      } else if @outages.is_empty() and @recoveries.is_empty() {
+      } else if @shown.branch.outages.is_empty() and @shown.branch.recoveries.is_empty() {
         <p class="alert success">
           <Icon name={icons.circle_check}/>"No outage touches this device."
         </p>
-      } else {
-        for outage in @outages if outage.id == id { <OutageCard outage={outage}/> }
-        for recovery in @recoveries if recovery.id == @first_recovery {
-          <RecoveryCard recovery={recovery} is_technician={@me.is_technician}/>
-        }
       }
+      <Cards group={@cards.above_tools} reader={@reader}/>
       if @me.is_technician {
         <TechnicianTools shown={@shown}/>
         <HandbookCard place={id}/>
       }
-      if @shown.room is none {
-        for outage in @outages if outage.id != id { <OutageCard outage={outage}/> }
-        for recovery in @recoveries if recovery.id != @first_recovery {
-          <RecoveryCard recovery={recovery} is_technician={@me.is_technician}/>
-        }
-      }
+      <Cards group={@cards.below_tools} reader={@reader}/>
     </div>
     <div class="stack">
-      if @shown.room is none {
-        <Diagram board={@shown.branch} top={id}/>
-      } else {
-        for outage in @outages { <OutageCard outage={outage}/> }
-        for recovery in @recoveries {
-          <RecoveryCard recovery={recovery} is_technician={@me.is_technician}/>
-        }
-      }
+      if @shown.room is none { <Diagram board={@shown.branch} top={id}/> }
+      <Cards group={@cards.other_column} reader={@reader}/>
       <Posts shown={@shown} is_first_page={before is none}/>
     </div>
   </main>
+}
+
+data Arrangement {
+  above_tools: Group = Group {},
+  below_tools: Group = Group {},
+  other_column: Group = Group {},
+}
+
+// A room's screen has all of its cards in the other column. A device's own are above the tools and
+// the rest are below, except that a recovery follows every outage.
+fn arrange(shown: Thread) -> Arrangement {
+  (id, all) = (shown.place.id, Group.of(shown.branch))
+  if shown.room is not none { return Arrangement { other_column: all } }
+
+  (own, others) = (all.filter(place => place == id), all.filter(place => place != id))
+  if others.outages.is_empty() { return Arrangement { above_tools: own, below_tools: others } }
+  Arrangement {
+    above_tools: Group { outages: own.outages },
+    below_tools: Group { outages: others.outages, recoveries: all.recoveries },
+  }
 }
 
 view Heading(shown: Thread) {

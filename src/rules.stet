@@ -1,11 +1,14 @@
-// The tests behind the rules about people and reports, which `State.rules` names and enforces. Each
-// looks only at the rows that a change has touched, unless it says otherwise.
+// The tests behind `State.rules` and `State.invariants`, which name and enforce them, under the same
+// headings. tree.stet has the one that the network is a tree. Each looks only at the rows that a
+// change has touched, unless it says otherwise.
 import server/members { Members }
 import ./access
 import ./names
 import ./roles { Role }
 import ./state { Complaint, Entry, State }
 import ./tree
+
+// ## Names and invitations
 
 pub fn names_stay_apart(before: State, after: State) -> Bool {
   new_names_do = after.names.all_changes(before.names, (id, old_name, new_name) => {
@@ -50,6 +53,8 @@ pub fn invitations_have_fit_senders(after: State, members: Members) -> Bool {
   })
 }
 
+// ## The network
+
 // Twins in older data may keep the name that they share.
 pub fn place_names_stay_apart(before: State, after: State) -> Bool {
   after.places.all_changes(before.places, (_, was, changed) => {
@@ -59,6 +64,8 @@ pub fn place_names_stay_apart(before: State, after: State) -> Bool {
     place.is_removed or is_kept or after.places.count_by(it => it.key, key) == 1
   })
 }
+
+// ## The log
 
 pub fn log_only_grows(before: State, after: State) -> Bool {
   after.log.all_changes(before.log, (serial, old_entry, _) => {
@@ -78,6 +85,8 @@ pub fn authors_are_allowed(before: State, after: State, user_id: Str, rank: Int)
     entry.author_id == user_id and rank >= least.rank()
   })
 }
+
+// ## Complaints and repairs
 
 pub fn down_reports_open_complaints(before: State, after: State) -> Bool {
   after.log.all_changes(before.log, (serial, _, added) => {
@@ -136,6 +145,8 @@ pub fn repairs_stay_in_their_branch(before: State, after: State) -> Bool {
   })
 }
 
+// ## Recoveries
+
 pub fn waiting_starts_properly(before: State, after: State) -> Bool {
   after.waiting_rooms.all_changes(before.waiting_rooms, (room, _, added) => {
     wait = added else return true
@@ -180,6 +191,8 @@ fn may_wait(db: State, room: Int, device: Int) -> Bool {
   db.complaints.count_by(it => it.live, room) > 0 and tree.devices_above(db, room).has(device)
 }
 
+// ## Working reports
+
 // The grouping only reads `last_worked`, so a report that was missing there would be ignored.
 pub fn working_reports_are_remembered(before: State, after: State) -> Bool {
   after.log.all_changes(before.log, (serial, _, added) => {
@@ -189,7 +202,7 @@ pub fn working_reports_are_remembered(before: State, after: State) -> Bool {
   })
 }
 
-// A mark is never removed. It's only replaced by that of a new report, which is a higher one.
+// A row of `last_worked` is never removed. It's only replaced by a new report's higher serial.
 pub fn only_working_reports_clear(before: State, after: State) -> Bool {
   after.last_worked.all_changes(before.last_worked, (id, old_serial, new_serial) => {
     serial = new_serial else return false
@@ -201,11 +214,13 @@ pub fn only_working_reports_clear(before: State, after: State) -> Bool {
   })
 }
 
-// Otherwise, a later working report would put a device's mark back.
-pub fn marks_are_in_the_log(before: State, after: State) -> Bool {
+// ## Invariants
+
+// Otherwise, the next working report through a place would lower its row of `last_worked`.
+pub fn last_worked_is_in_the_log(before: State, after: State) -> Bool {
   after.last_serial() >= before.last_serial()
-    and after.last_worked.all_changes(before.last_worked, (_, _, mark) => {
-      (mark else 0) <= after.last_serial()
+    and after.last_worked.all_changes(before.last_worked, (_, _, serial) => {
+      (serial else 0) <= after.last_serial()
     })
 }
 

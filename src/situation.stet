@@ -71,7 +71,7 @@ pub fn outage_of(db: State, room: Int) -> Outage? {
 }
 
 fn blame(db: State, working: [WorkingReport]) -> List<Outage> {
-  proved require are_the_marks(db, working)
+  proved require are_the_working_reports(db, working)
   claim are_sound(db, result)
 
   complaints = down_complaints(db)
@@ -152,7 +152,7 @@ fn waiting_complaints(db: State, device: Int) -> List<(Int, Complaint)> {
 
 // This includes the places that have been removed, since their reports still count.
 fn working_reports(db: State) -> List<WorkingReport> {
-  claim are_the_marks(db, result)
+  claim are_the_working_reports(db, result)
 
   db.last_worked.all()
     .to_list()
@@ -182,7 +182,7 @@ fn good_news(db: State, now: Moment) -> Map<Int, Int> {
 
   var recent = Map<Int, Int>(), oldest = db.last_serial()
   for (id, serial) in db.last_worked.all().to_list() {
-    invariant every kept, mark in recent { db.last_worked.row(kept) == mark and mark >= oldest }
+    invariant every kept, worked in recent { db.last_worked.row(kept) == worked and worked >= oldest }
 
     if now - db.entry(serial).at >= good_news_lasts { continue }
     recent[id] = serial
@@ -275,9 +275,9 @@ pub spec fn Situation.follows_from(self, db: State) -> Bool {
 // Whether a report has gone through a place since each complaint that was closed by a repair on it
 // or above it.
 pub spec fn has_worked_since_repairs(db: State, id: Int) -> Bool {
-  db.last_worked.row(id) is some(mark) and every serial: Int {
+  db.last_worked.row(id) is some(worked) and every serial: Int {
     if repaired_place(db, serial) is some(place) and tree.is_at_or_below(db.places, id, place) {
-      serial <= mark
+      serial <= worked
     }
   }
 }
@@ -347,7 +347,7 @@ pub spec fn waits_for(recovery: Recovery, room: Int) -> Bool {
 pub spec fn may_be_blamed(db: State, place: Int, room: Int, serial: Int) -> Bool {
   place == room
     or (tree.is_at_or_below(db.places, room, place) and every id: Int {
-      if db.last_worked.row(id) is some(mark) and mark > serial {
+      if db.last_worked.row(id) is some(worked) and worked > serial {
         not tree.is_at_or_below(db.places, id, place)
       }
     })

@@ -144,7 +144,8 @@ pub type State {
   // By room. A recovery is no more than the rooms that wait at one device.
   pub waiting_rooms: store.Table<Int, Wait, store.InMemory, WaitIndexes> = store.Table(),
 
-  // For each place, the serial of the newest report of a room working in it or through it.
+  // For each place, the serial of the newest report of a room working in it or through it. That
+  // clears a device of every older complaint.
   pub last_worked: store.Table<Int, Int> = store.Table(),
 
   // The rooms on each person's board, by user id and room.
@@ -239,7 +240,10 @@ pub State is saved_state.Stored {
   staff_role = Role.technician.rank()  // The lowest rank for an export that takes `Staff`.
 
   // This runs after every change, whichever mutation, job or sign-up made it. If a rule is broken,
-  // nothing is saved. state.tests breaks each one on purpose.
+  // nothing is saved. rules.stet has the longer tests, and state.tests breaks each rule on purpose.
+  //
+  // Every rule is checked in that way. With `keeps_rule` and its `proved require`, it's also proved
+  // that no change can break it. A `guard_rule` has no such proof, unless it says otherwise.
   fn rules(before: State, after: State, edit tx: saved_state.Tx) {
     State {
       names,
@@ -254,6 +258,8 @@ pub State is saved_state.Stored {
       last_worked: _,
     } = after
 
+    // ## Names and invitations
+
     only_own_name = names.all_changes(before.names, (member_id, _, _) => member_id == tx.user_id)
     tx.guard_rule(
       "only a technician can set someone else's name",
@@ -264,6 +270,7 @@ pub State is saved_state.Stored {
       tx.keeps_rule("nobody takes a name that's held", rules.names_stay_apart(before, after))
     proved require kept_names
 
+    // These two are about Stet's accounts, and no proof was found for a rule that reads those.
     tx.guard_rule(
       "whoever has been let in or invited holds their name",
       rules.members_hold_their_names(before, after, tx.members),
@@ -274,9 +281,13 @@ pub State is saved_state.Stored {
       rules.invitations_have_fit_senders(after, tx.members),
     )
 
+    // ## People's own rooms
+
     only_own_rooms = own_rooms.all_changes(before.own_rooms, (key, _, _) => key.0 == tx.user_id)
     kept_own_rooms = tx.keeps_rule("people choose only their own rooms", only_own_rooms)
     proved require kept_own_rooms
+
+    // ## The network
 
     is_technician = tx.role >= Role.technician.rank()
     kept_network = tx.keeps_rule(
@@ -288,6 +299,8 @@ pub State is saved_state.Stored {
 
     tx.guard_rule("no place takes another's name", rules.place_names_stay_apart(before, after))
 
+    // ## The log
+
     kept_log =
       tx.keeps_rule("nothing that was posted is changed", rules.log_only_grows(before, after))
     proved require kept_log
@@ -297,6 +310,8 @@ pub State is saved_state.Stored {
       rules.authors_are_allowed(before, after, tx.user_id, tx.role),
     )
     proved require kept_authors
+
+    // ## Complaints and repairs
 
     kept_openings = tx.keeps_rule(
       "a report that a room is down opens a complaint",
@@ -328,6 +343,8 @@ pub State is saved_state.Stored {
     )
     proved require kept_branches
 
+    // ## Recoveries
+
     kept_starts = tx.keeps_rule(
       "a room only starts waiting when another below the device goes from down to working",
       rules.waiting_starts_properly(before, after),
@@ -345,12 +362,17 @@ pub State is saved_state.Stored {
       rules.waiting_ends_properly(before, after),
     )
 
+    // ## Working reports
+
     kept_working = tx.keeps_rule(
       "a working report is remembered by every device that it went through",
       rules.working_reports_are_remembered(before, after),
     )
     proved require kept_working
 
+    // This one is proved too, but only of a state that `invariants` has passed, which `keeps_rule`
+    // can't say. So it also has to leave out by hand what that does by itself: a change that skips
+    // its proof, as those in state.tests do.
     are_cleared_properly = rules.only_working_reports_clear(before, after)
     tx.guard_rule(
       "a device is only cleared by a new report of a room working through it",
@@ -361,6 +383,8 @@ pub State is saved_state.Stored {
     }
   }
 
+  // These hold of all the rows. So they're checked after every change, and also at the start of a
+  // build that has new ones. The last line proves that they make a state valid.
   fn invariants(before: State, after: State, edit checks: saved_state.Checks) {
     is_tree = tree.stays_a_tree(before, after)
     checks.guard_rule("the network is a tree", is_tree)
@@ -372,7 +396,10 @@ pub State is saved_state.Stored {
       "a waiting room has a live complaint, and is below its device",
       not is_tree or rules.waiting_rooms_may_wait(before, after),  // A loop would keep it walking.
     )
-    checks.guard_rule("no mark is ahead of the log", rules.marks_are_in_the_log(before, after))
+    checks.guard_rule(
+      "no place is recorded as working by a report that doesn't exist yet",
+      rules.last_worked_is_in_the_log(before, after),
+    )
     proved require if before.is_valid() and checks.have_passed() { after.is_valid() }
   }
 }

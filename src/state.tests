@@ -297,22 +297,22 @@ test "a device is only cleared by a new report through it, and stays cleared" {
 }
 
 // No change can get past the rules to break this one, so it's for rows that another build saved.
-test "no mark is ahead of the log" {
-  (mark, is_allowed) = each((1, true), (2, false))
+test "no place is recorded as working by a report that doesn't exist yet" {
+  (serial, is_allowed) = each((1, true), (2, false))
   var saved = tiny_school()
   empty = State {}
-  saved.last_worked.put(core, mark)
-  expect rules.marks_are_in_the_log(empty, saved) == is_allowed
+  saved.last_worked.put(core, serial)
+  expect rules.last_worked_is_in_the_log(empty, saved) == is_allowed
 }
 
-test "a working report has to mark its whole route" {
-  marked: List<Int> = each([core, wing, lab], [wing, lab])
+test "a working report has to be recorded for its whole route" {
+  recorded: List<Int> = each([core, wing, lab], [wing, lab])
   broken = broken_by("bo", :teacher, db => {
     close_by(edit db, "bo", lab, :working)
-    for id in marked { db.last_worked.put(id, 2) }
+    for id in recorded { db.last_worked.put(id, 2) }
   })
 
-  expect (broken is none) == marked.has(core)
+  expect (broken is none) == recorded.has(core)
   expect broken_by("bo", :teacher, db => db.last_worked.put(core, 1)) is not none
 }
 

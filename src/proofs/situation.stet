@@ -14,16 +14,16 @@ spec fn are_the_down_complaints(db: State, complaints: [grouping.Complaint]) -> 
     }
 }
 
-spec fn are_the_marks(db: State, working: [WorkingReport]) -> Bool {
+spec fn are_the_working_reports(db: State, working: [WorkingReport]) -> Bool {
   (every report in working {
     any id: Int {
       db.last_worked.row(id) == report.serial and tree.leads_to(db.places, report.route, id)
     }
   })
     and every id: Int {
-      if db.last_worked.row(id) is some(mark) {
+      if db.last_worked.row(id) is some(worked) {
         any report in working {
-          report.serial == mark and tree.leads_to(db.places, report.route, id)
+          report.serial == worked and tree.leads_to(db.places, report.route, id)
         }
       }
     }
@@ -35,7 +35,7 @@ proof fn grouping_fits_the_store(
   working: [WorkingReport],
   outages: [Outage],
 ) {
-  require are_the_down_complaints(db, complaints) and are_the_marks(db, working)
+  require are_the_down_complaints(db, complaints) and are_the_working_reports(db, working)
   require every complaint in complaints {
     outages.count(outage => outage.complaints.has(complaint)) == 1
   }
@@ -77,7 +77,7 @@ proof fn explaining_device_may_be_blamed(
   complaint: grouping.Complaint,
   working: [WorkingReport],
 ) {
-  require grouping.explains(device, complaint, working) and are_the_marks(db, working)
+  require grouping.explains(device, complaint, working) and are_the_working_reports(db, working)
   require tree.leads_to(db.places, complaint.route + [complaint.room], complaint.room)
   claim may_be_blamed(db, device[device.size - 1], complaint.room, complaint.serial)
   claim device[device.size - 1] != complaint.room
@@ -104,7 +104,7 @@ proof fn unexplained_room_is_last_resort(
   complaint: grouping.Complaint,
   working: [WorkingReport],
 ) {
-  require are_the_marks(db, working) and db.live_room(complaint.serial) == complaint.room
+  require are_the_working_reports(db, working) and db.live_room(complaint.serial) == complaint.room
   require tree.leads_to(db.places, complaint.route + [complaint.room], complaint.room)
   require every device: grouping.Route { not grouping.explains(device, complaint, working) }
   claim is_last_resort(db, complaint.room)

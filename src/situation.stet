@@ -34,7 +34,7 @@ pub type Situation {
   pub readonly recoveries: List<Recovery>,
   pub readonly working: List<WorkingReport>,
   routes: Map<Int, List<Int>>,
-  repaired: Map<Int, Int>,
+  repaired_below: Map<Int, Int>,
   good_news: Map<Int, Int>,
 }
 
@@ -51,7 +51,7 @@ pub fn Situation.new(db: State, rank: Int, now: Moment) -> Situation {
     outages: blame(db, working),
     recoveries: recoveries(db),
     working,
-    repaired: lately_repaired(db, now),
+    repaired_below: repaired_below_each_place(db, now),
     good_news: good_news(db, now),
   }
 }
@@ -159,9 +159,10 @@ fn working_reports(db: State) -> List<WorkingReport> {
     .map(((id, serial)) => { WorkingReport { serial, route: tree.route_to(db, id) } })
 }
 
-// Returns, for each place, the newest complaint at or below it that a recent repair has closed. An
-// older repair doesn't matter, since any report from before its complaints has lapsed too.
-fn lately_repaired(db: State, now: Moment) -> Map<Int, Int> {
+// Returns, for each place, the newest complaint at or below it that a recent repair has closed,
+// wherever that was posted. So this goes up from each complaint's room, which is to be confirmed.
+// An older repair doesn't matter, since any report from before its complaints has lapsed too.
+fn repaired_below_each_place(db: State, now: Moment) -> Map<Int, Int> {
   var newest = Map<Int, Int>()
   for repair in db.log.all_by(it => it.repairs).reversed() {
     if now - repair.value().at >= good_news_lasts { break }
@@ -182,14 +183,16 @@ fn good_news(db: State, now: Moment) -> Map<Int, Int> {
 
   var recent = Map<Int, Int>(), oldest = db.last_serial()
   for (id, serial) in db.last_worked.all().to_list() {
-    invariant every kept, worked in recent { db.last_worked.row(kept) == worked and worked >= oldest }
+    invariant every kept, worked in recent {
+      db.last_worked.row(kept) == worked and worked >= oldest
+    }
 
     if now - db.entry(serial).at >= good_news_lasts { continue }
     recent[id] = serial
     oldest = min(oldest, serial)
   }
 
-  closed = newest_closed(db, oldest)
+  closed = closed_by_repair_on_each_place(db, oldest)
   var reports = Map<Int, Int>()
   for id, serial in recent {
     invariant every kept, _ in reports { has_worked_since_repairs(db, kept) }
@@ -202,8 +205,9 @@ fn good_news(db: State, now: Moment) -> Map<Int, Int> {
   reports
 }
 
-// Returns, for each place, the newest complaint after `since` that a repair on it has closed.
-fn newest_closed(db: State, since: Int) -> Map<Int, Int> {
+// Returns, for each place, the newest complaint after `since` that a repair on that very place has
+// closed. `good_news` carries that down to all that's below it, even rooms that never complained.
+fn closed_by_repair_on_each_place(db: State, since: Int) -> Map<Int, Int> {
   claim every serial: Int {
     if serial > since and repaired_place(db, serial) is some(place) {
       result.get(place) is some(found) and found >= serial
@@ -255,7 +259,7 @@ pub fn Situation.status(self, db: State, id: Int) -> Status {
   if @outages.any(outage => blamed_place(outage) == id) { return :down }
   if @outages.any(outage => @route(id).has(blamed_place(outage))) { return :at_risk }
 
-  if @repaired.get(id) is some(complaint) and complaint > (db.last_worked.get(id) else 0) {
+  if @repaired_below.get(id) is some(complaint) and complaint > (db.last_worked.get(id) else 0) {
     return if db.place(id).kind is :room { :repaired } else { :quiet }
   }
 

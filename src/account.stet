@@ -10,8 +10,6 @@ import ./state { database, State }
 
 pub type UserName = state.UserName
 
-pub fn name_of(db: State, user_id: Str) -> Text { db.names.get(user_id) else "" }
-
 pub data Me { name: UserName, is_technician: Bool, is_admin: Bool }
 
 export query me(user: User, db: State) -> Me {

@@ -2,7 +2,7 @@
 import fields
 import server/backend { User }
 import ./access
-import ./account
+import ./names
 import ./roles { Role }
 import ./state { State }
 
@@ -41,7 +41,7 @@ fn describe(db: State, serial: Int) -> Repair {
     at: entry.at,
     place_id: if place.is_removed { none } else { entry.place },
     place: place.name,
-    technician: account.name_of(db, entry.author_id),
+    technician: names.of(db, entry.author_id),
     note: entry.note,
     complaints: closed.size,
     minutes_down: closed.map(complaint => (entry.at - complaint.since).ms() / 60_000).max(),

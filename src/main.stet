@@ -14,6 +14,7 @@ import server/private_rows
 import server/saved_state
 import ./access
 import ./handbook
+import ./names
 import ./people
 import ./privacy
 import ./routes
@@ -34,7 +35,7 @@ fn main() {
   with saved_state.Store = database.open(state.store_options) {
     // After a deploy, a returning visitor then downloads only what has changed in the scripts.
     earlier_pages.remember(edit page, database.upload_folder().path)
-    people.hold_names_in_older_data()  // before a new admin is given a name
+    names.hold_in_older_data()  // before a new admin is given a name
     people.add_first_admin()
 
     // Up to four cores serve requests. They share what's provided above, and each has its own

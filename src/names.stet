@@ -3,8 +3,9 @@
 import calls
 import unicode
 import server/members { Member }
+import server/rules
 import ./roles { Role }
-import ./state { State, UserName }
+import ./state { State, UserName, database }
 
 // Two names are the same if they differ only in case, in spacing or in characters that don't show.
 // That goes for the names of devices and rooms too.
@@ -24,6 +25,7 @@ fn is_unseen(c: Char) -> Bool {
     or c is '\u{0}'..='\u{1f}' | '\u{7f}'..='\u{9f}' | '\u{fff9}'..='\u{fffb}' | '\u{2800}'
 }
 
+// A name only goes when an invitation is withdrawn, so whoever has signed in or posted has one.
 pub fn of(db: State, user_id: Str) -> UserName {
   db.names.get(user_id) else panic("every account is given a name")
 }
@@ -71,6 +73,19 @@ pub fn hold_or_number(edit db: State, user_id: Str, wanted: UserName) {
   }
 
   hold(edit db, user_id, name)
+}
+
+// Data from before names were held has no holders. It doesn't say who was once let in and has lost
+// their role, so those are known by having posted or chosen a room.
+pub fn hold_in_older_data() {
+  database.change(rules.no_caller(), (db, tx) => {
+    if db.name_holders.size() > 0 { return }
+    authors = Set.of(db.log.all().map(row => row.value().author_id))
+    for member in tx.members.list().items {
+      has_taken_part = authors.has(member.id) or db.own_rooms.count_under(member.id) > 0
+      if is_let_in_or_invited(member) or has_taken_part { db.name_holders.put(member.id, ()) }
+    }
+  })
 }
 
 fn hold(edit db: State, user_id: Str, name: UserName) {

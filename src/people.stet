@@ -9,15 +9,13 @@ import fields
 import server/backend { After, Staff, Tx }
 import server/members
 import server/password_reset
-import server/rules
 import ./access
-import ./account
 import ./account { UserName }
 import ./account_mail
 import ./names
 import ./roles
 import ./roles { Role }
-import ./state { database, State }
+import ./state { Invitation, State, database }
 
 // If the role went to whoever joined first, a stranger could take over a new server. If no admin
 // can sign in, a new ADMIN_EMAIL adds another, who can then disable the old ones.
@@ -29,19 +27,6 @@ pub fn add_first_admin() {
     Role.admin.rank(),
     (draft, admin) => names.hold_or_number(edit draft.state, admin.id, "Admin"),
   )
-}
-
-// Data from before names were held has no holders. It doesn't say who was once let in and has lost
-// their role, so those are known by having posted or chosen a room.
-pub fn hold_names_in_older_data() {
-  database.change(rules.no_caller(), (db, tx) => {
-    if db.name_holders.size() > 0 { return }
-    authors = Set.of(db.log.all().map(row => row.value().author_id))
-    for member in tx.members.list().items {
-      has_taken_part = authors.has(member.id) or db.own_rooms.count_under(member.id) > 0
-      if names.is_let_in_or_invited(member) or has_taken_part { db.name_holders.put(member.id, ()) }
-    }
-  })
 }
 
 pub data Person {
@@ -59,7 +44,8 @@ pub Person is fields.Fields
 export query list(staff: Staff) -> List<Person> {
   database.members().list().items.map(member => Person {
     id: member.id,
-    name: account.name_of(database.state(), member.id),
+    // The accounts were read first, so this invitee may have been withdrawn since, with their name.
+    name: database.state().names.get(member.id) else "",
     email: member.name,
     role: roles.with_rank(member.role),
     is_invited: member.invited,
@@ -71,15 +57,15 @@ export query list(staff: Staff) -> List<Person> {
 
 // Adds a member, and mails them a link. Until they've used it, inviting them again sends a new one.
 // Checking the mail settings needs a port, which a transaction can't use. So this returns `After`,
-// and Invitation's `save` is the transaction.
-export mutation invite(_: Staff, name: UserName, email: Text, role: Role) -> After<Invitation, ()> {
+// and Invitee's `save` is the transaction.
+export mutation invite(_: Staff, name: UserName, email: Text, role: Role) -> After<Invitee, ()> {
   account_mail.check_can_send()
-  After(Invitation { name, email, role })
+  After(Invitee { name, email, role })
 }
 
-data Invitation { name: UserName, email: Text, role: Role }
+data Invitee { name: UserName, email: Text, role: Role }
 
-Invitation is backend.Change {
+Invitee is backend.Change {
   fn save(self, staff: Staff, edit db: State, edit tx: Tx) {
     claim if succeeds { @role is :teacher or staff.role >= Role.admin.rank() }
 
@@ -87,7 +73,7 @@ Invitation is backend.Change {
     member = password_reset.invite(edit tx, @email, members.as_staff(staff), database)
     members.set_role(edit tx, member.id, @role.rank(), members.as_staff(staff), database)
     names.reserve(edit db, member.id, @name)
-    db.invitations.put(member.id, state.Invitation { sender_id: staff.id })
+    db.invitations.put(member.id, Invitation { sender_id: staff.id })
   }
 }
 

@@ -1,6 +1,6 @@
-// The tests behind `State.rules` and `State.invariants`, which name and enforce them, under the same
-// headings. tree.stet has the one that the network is a tree. Each looks only at the rows that a
-// change has touched, unless it says otherwise.
+// The tests behind `State.rules` and `State.invariants`, which name and enforce them, under the
+// same headings. tree.stet has the one that the network is a tree. Each looks only at the rows that
+// a change has touched, unless it says otherwise.
 import server/members { Members }
 import ./access
 import ./names

@@ -3,9 +3,9 @@
 import extra/text_order
 import server/backend { Now, User }
 import ./access
-import ./account
 import ./board { Board, Link, Tile }
 import ./log { Position }
+import ./names
 import ./roles { Role }
 import ./rooms { RoomCard }
 import ./situation { Situation }
@@ -82,6 +82,6 @@ fn live_complaints(db: State, current: Situation, id: Int) -> List<LiveComplaint
 
 fn describe(db: State, serial: Int, is_explained: Bool) -> LiveComplaint {
   complaint = db.complaint(serial)
-  (room, author) = (db.place(complaint.room).name, account.name_of(db, complaint.author_id))
+  (room, author) = (db.place(complaint.room).name, names.of(db, complaint.author_id))
   LiveComplaint { serial, room, author, is_explained }
 }

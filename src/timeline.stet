@@ -1,6 +1,6 @@
 // The log's entries, as people are shown them.
-import ./account
 import ./board { Link }
+import ./names
 import ./state { State }
 
 pub type PostKind = down | still_down | working | withdrawal | update | repair | stop_waiting
@@ -30,7 +30,7 @@ pub fn post(db: State, serial: Int) -> Post {
       :stop_waiting(_) => :stop_waiting
     },
     place: board.link(db, entry.place),
-    author: account.name_of(db, entry.author_id),
+    author: names.of(db, entry.author_id),
     at: entry.at,
     note: entry.note,
     is_live: db.complaints.get(serial) is some(complaint) and complaint.closed_by is none,

@@ -7,7 +7,6 @@ import test_tabs { BrowserTab }
 import server/scenarios {
   Checkpoint, Reply, TestClient, anonymous, as_user, becomes_true, checkpoint, last_as_reply,
 }
-import ../../share/joining { anyone_may_join }
 import ../account { UserName }
 import ../people
 import ../reset
@@ -69,10 +68,7 @@ pub fn accept(code: Str) -> Bool {
 
 // ## People who join by themselves, and haven't been let in
 
-pub fn joined(name: Str) -> TestClient {
-  if not anyone_may_join { return invited(name).0 }
-  joined_as(name, name)
-}
+pub fn joined(name: Str) -> TestClient { joined_as(name, name) }
 
 pub fn joined_as(name: UserName, mailbox: Str) -> TestClient {
   since = checkpoint()
@@ -85,11 +81,6 @@ pub fn post_join(name: UserName, mailbox: Str, code: Text?) -> Reply {
 }
 
 pub fn join_by_form(tab: BrowserTab, name: Str) {
-  if not anyone_may_join {
-    _ = invited(name)
-    return sign_in_by_form(tab, name, "a-password")
-  }
-
   tab.click("Create an account")
   tab.type("Email", "{name}@example.com")
   tab.type("Name", name)

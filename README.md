@@ -45,7 +45,7 @@ These are proved too:
 
 No proof rules out a panic. They all trust Stet's store, and that signing in gives each call the right person and role. The order of the roles' ranks is only tested.
 
-A few rules aren't proved, but are checked on every change, which isn't saved if it breaks one. Some proofs rest on the first three.
+A few rules aren't proved, but are checked on every change, which isn't saved if it breaks one. Some proofs rest on those in the first two lines.
 - A live complaint's room is in the network, and no place is recorded as working by a report that doesn't exist yet.
 - Whoever has been let in or invited holds their name, and no teacher renames someone else.
 - The network is a tree, and no place takes another's name.

@@ -239,6 +239,26 @@ test "a late complaint stays out of a recovery's repair too" {
   })
 }
 
+test "the board and a place's screen each count from their own opening" {
+  play(() => {
+    (tom, ann, _) = load_sample()
+    _ = say_down(ann, room_101)
+    tab = tom.open_tab("/")
+    _ = say_down(ann, room_102)
+    wait(5s)
+    tab.click(css(".outage h3 a"))
+    tab.click("Repair")
+    _ = say_down(ann, room_103)
+    wait(5s)
+    expect tab.texts(css(".late li")) == ["Room 103 Ann"]
+
+    tab.click("One Thread")
+    expect late_notices(tab).is_empty()
+    tab.click("Mark repaired")
+    expect says_it_closed(tab, "3 complaints") and positions_sent() == [3]
+  })
+}
+
 test "whatever happens to an open board, it closes nothing newer than it" {
   play(() => {
     ((_, ann, _), (tia, tia_id)) = (load_sample(), invited("Tia", :technician))

@@ -153,6 +153,7 @@ test "a complaint that appears on an open screen stays out of its repair" with t
     wait(5s)
     tab.click("Repair")
     expect tab.texts(css(".checklist label")) == ["Room 9 ann"]
+    expect tab.is_visible("1 complaint came in after you opened this screen, and will stay open:")
     expect tab.texts(css(".late li")) == ["Lab ann"]
     tab.click("Post the repair and close 1 complaint")
     expect tab.is_visible("The repair was posted, and closed 1 complaint.")

@@ -151,7 +151,8 @@ test "when a rename, an invitation and a newcomer race for a name, just one gets
       i => {
         match i {
           0 => rename(ann, "Cy")
-          1 => _ = invite(admin, "Cy", :teacher)
+          // The helper `invite` takes a checkpoint first, and so would never win.
+          1 => admin.send(Server.people.invite("Cy", "cy@example.com", :teacher))
           else => admin.send(Server.people.let_in(stranger_id))
         }
 
